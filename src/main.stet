@@ -1,0 +1,38 @@
+// safe-to-delete --listen HOST:PORT [--data DIR]
+//
+// Keeps a family's videos on several drives, with parity, and tells each phone which originals it
+// can erase. README.md describes the protocol.
+import cli
+import net
+import system
+import tasks
+import server/listener
+import server/saved_state
+import ./catalog { database }
+import ./talk
+
+data Options is cli.Cli {
+  listen: net.Address,  // where phones connect
+  data: cli.File?,      // the folder for the catalog and the drives (data by default)
+}
+
+fn main() {
+  system.private_file_modes()  // so that this machine's other users can't watch the videos
+  options = cli.read<Options>("safe-to-delete")
+  home: Path = options.data?.path() else "data"
+  with saved_state.Store = database.open_in("{home}/catalog") {
+    database.upkeep().run(() => serve(options.listen, home))
+  }
+}
+
+fn serve(address: net.Address, home: Path) {
+  has_listened = listener.serve(
+    address.host,
+    address.port,
+    talk.options,
+    port => Console.line("listening on {address.line_with_port(port)}"),
+    connection => talk.handle_connection(edit connection, home),
+    talk.send_goodbye,
+  )
+  if not has_listened { tasks.quit(1) }
+}

@@ -1,0 +1,12 @@
+// Helpers for the tests that run the real main on a simulated network, disk and clock.
+import server/scenarios { write_bytes }
+import ./main
+
+pub fn with_server(scene: fn()) {
+  scenarios.run(main.main, settings: ["--listen", "127.0.0.1:8090"], scene)
+}
+
+// Sends a request on the named connection, and returns the reply without its last newline.
+pub fn ask(who: Str, request: Str) -> Text {
+  write_bytes(who, "{request}\n", 10s).bytes().utf8_lossy().trim_end()
+}
