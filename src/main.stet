@@ -1,4 +1,4 @@
-// safe-to-delete --listen HOST:PORT [--data DIR]
+// TOKENS=NAME:TOKEN,... safe-to-delete --listen HOST:PORT [--data DIR]
 //
 // Keeps a family's videos on several drives, with parity, and tells each phone which originals it
 // can erase. README.md describes the protocol.
@@ -6,6 +6,7 @@ import cli
 import net
 import system
 import tasks
+import server/config
 import server/listener
 import server/saved_state
 import ./catalog { database }
@@ -20,18 +21,19 @@ fn main() {
   system.private_file_modes()  // so that this machine's other users can't watch the videos
   options = cli.read<Options>("safe-to-delete")
   home: Path = options.data?.path() else "data"
+  tokens = config.tokens_from_env("TOKENS")
   with saved_state.Store = database.open_in("{home}/catalog") {
-    database.upkeep().run(() => serve(options.listen, home))
+    database.upkeep().run(() => serve(options.listen, home, tokens))
   }
 }
 
-fn serve(address: net.Address, home: Path) {
+fn serve(address: net.Address, home: Path, tokens: config.Tokens) {
   has_listened = listener.serve(
     address.host,
     address.port,
     talk.options,
     port => Console.line("listening on {address.line_with_port(port)}"),
-    connection => talk.handle_connection(edit connection, home),
+    connection => talk.handle_connection(edit connection, home, tokens),
     talk.send_goodbye,
   )
   if not has_listened { tasks.quit(1) }

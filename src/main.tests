@@ -1,9 +1,9 @@
 // Connections, and the commands for drives.
 import tasks
 import server/scenarios {
-  checkpoint, power_loss, read_file, send_sigterm, set_disk_fault, start, write_bytes,
+  checkpoint, close, power_loss, read_file, send_sigterm, set_disk_fault, start, write_bytes,
 }
-import ./scene { ask, with_server }
+import ./scene { ask, token, with_server }
 
 with scenarios
 
@@ -15,14 +15,14 @@ test "drives of unequal size are added, and outlast a power failure" {
 
     power_loss()
     start([])
-    expect ask("later", "DRIVES") == "DRIVE attic 2000 0\nDRIVE laptop 500 0\nOK"
+    expect ask("ann", "DRIVES") == "DRIVE attic 2000 0\nDRIVE laptop 500 0\nOK"
     expect read_file("data/drives/attic/label.txt") == "attic"
   })
 }
 
 test "of two clients that add the same drive at once, one is refused" {
   with_server(() => {
-    replies = simulate(only: [], () => tasks.map_index(2, i => ask("client-{i}", "ADD attic 9")))
+    replies = simulate(only: [], () => tasks.map_index(2, i => ask("admin/{i}", "ADD attic 9")))
     expect replies.sorted() == ["ERR exists", "OK"]
   })
 }
@@ -37,8 +37,9 @@ test "a bad line closes the connection, and the lines after it aren't run" {
       "ADD attic -1",
       "x".repeat(2000),
     )
-    reply = write_bytes("stranger", "{line}\nADD attic 9\n", 1s)
-    expect reply.bytes() == "ERR bad\n" and reply.is_closed()
+    reply = write_bytes("admin", "HELLO {token("admin")}\n{line}\nADD attic 9\n", 1s)
+    expect reply.bytes() == "OK admin\nERR bad\n" and reply.is_closed()
+    close("admin")
     expect ask("admin", "DRIVES") == "OK"
   })
 }
@@ -54,10 +55,27 @@ test "a drive that can't be saved isn't confirmed" {
 
 test "a shutdown doesn't wait for an idle client" {
   with_server(() => {
-    expect ask("admin", "DRIVES") == "OK"
+    expect write_bytes("ann", "HELLO {token("ann")}\n", 1s).bytes() == "OK ann\n"
     since = checkpoint()
     send_sigterm()
     expect since.exit_codes() == [0]
     expect checkpoint().at - since.at < 1000
+  })
+}
+
+test "nothing runs without the right token" {
+  with_server(() => {
+    (hello, refusal) =
+      each(("HELLO guess", "ERR token\n"), ("HELLO ", "ERR token\n"), ("DRIVES", "ERR bad\n"))
+    reply = write_bytes("stranger", "{hello}\nADD attic 9\n", 1s)
+    expect reply.bytes() == refusal and reply.is_closed()
+    expect ask("ann", "DRIVES") == "OK"
+  })
+}
+
+test "only the admin may change the drives" {
+  with_server(() => {
+    expect ask("ann", "ADD attic 9") == "ERR denied"
+    expect ask("ann", "DRIVES") == "OK"
   })
 }

@@ -1,24 +1,28 @@
 // Handles one connection. A reply is any number of rows, and then a line that starts with OK or
 // ERR.
 import net
+import server/auth_throttle
+import server/config
 import server/listener { Connection }
 import ./catalog { database }
 import ./drives
-import ./protocol { Request }
+import ./protocol { DriveCommand, Request }
 import ./refusal { Refusal }
 
 const max_line_size = 1024
+const admin = "admin"  // the name in TOKENS that may change the drives
 
 pub const options: listener.Options = listener.Options { shutdown_timeout: 4s }
 
-pub fn handle_connection(edit connection: Connection, home: Path) {
+pub fn handle_connection(edit connection: Connection, home: Path, tokens: config.Tokens) {
+  phone = sign_in(edit connection, tokens) else return
   loop {
     connection.mark_idle()  // A shutdown doesn't wait for a connection that is between requests.
     line = connection.read_line(max_line_size)
 
     // After a bad line there's no telling where the next request starts.
     request = protocol.parse(line) else return connection.send("ERR bad\n")
-    respond(edit connection, home, request) catch e {
+    respond(edit connection, home, phone, request) catch e {
       match e {
         listener.EndReason(reason) => fail reason
         Refusal(reason) => connection.send("ERR {reason.name}\n")
@@ -31,12 +35,32 @@ pub fn handle_connection(edit connection: Connection, home: Path) {
   }
 }
 
-fn respond(edit connection: Connection, home: Path, request: Request) {
+// Answers the first line, and returns the name of the phone if its token is right.
+fn sign_in(edit connection: Connection, tokens: config.Tokens) -> Text? {
+  connection.mark_idle()
+  line = connection.read_line(max_line_size)
+  token = protocol.parse_hello(line) else {
+    connection.send("ERR bad\n")
+    return none
+  }
+
+  match auth_throttle.verify_token_text(connection.socket, token, tokens) {
+    :valid(phone) => {
+      connection.send("OK {phone}\n")
+      return phone
+    }
+    :invalid => connection.send("ERR token\n")
+    :try_later => connection.send("ERR busy\n")
+  }
+
+  none
+}
+
+fn respond(edit connection: Connection, home: Path, phone: Str, request: Request) {
   match request {
-    :add_drive(name, capacity) => {
-      database.state().check_new_drive(name)
-      drives.prepare(home, name)
-      catalog.change(state => state.add_drive(name, capacity))
+    :manage(command) => {
+      if phone != admin { fail Refusal.denied }
+      manage_drives(home, command)
       connection.send("OK\n")
     }
     :list_drives => {
@@ -45,6 +69,16 @@ fn respond(edit connection: Connection, home: Path, request: Request) {
       }
 
       connection.send("OK\n")
+    }
+  }
+}
+
+fn manage_drives(home: Path, command: DriveCommand) {
+  match command {
+    :add(name, capacity) => {
+      database.state().check_new_drive(name)
+      drives.prepare(home, name)
+      catalog.change(state => state.add_drive(name, capacity))
     }
   }
 }
