@@ -1,0 +1,135 @@
+// Where a video's pieces are, and whether that's enough to lose a drive.
+import server/store
+import ./names { DriveName }
+import ./shape { Shape }
+
+// A piece is damaged if it didn't read back right the last time that it was checked.
+pub data Piece { drive: DriveName, is_damaged: Bool = false }
+
+pub fn Piece.is_usable(self, working: Set<DriveName>) -> Bool {
+  working.has(@drive) and not @is_damaged
+}
+
+// ## Groups
+
+// A run of a video's data pieces, from number `first` on, and then their parity piece. A position
+// in `pieces` is called a slot. With only one data piece, the parity is a second copy.
+pub type Group { pub readonly first: Size, pub readonly pieces: List<Piece> }
+  claim @pieces.size >= 2
+
+  // **No two pieces of a parity group share a drive.**
+  // allow(slow-guard): a group has no more pieces than the server has drives.
+  claim every slot in 0..@pieces.size {
+    every earlier in 0..slot { @pieces[earlier].drive != @pieces[slot].drive }
+  }
+
+pub Group is store.Row
+
+pub fn Group.new(first: Size, drives: [DriveName]) -> Group {
+  proved require drives.size >= 2
+  proved require every slot in 0..drives.size {
+    every earlier in 0..slot { drives[earlier] != drives[slot] }
+  }
+
+  Group { first, pieces: drives.map(drive => Piece { drive }) }
+}
+
+pub fn Group.parity_slot(self) -> Size { @pieces.size - 1 }
+
+// The number of the first data piece after this group.
+pub fn Group.end(self) -> Int { @first + @pieces.size - 1 }
+
+// Parity is as long as the group's longest data piece, which is its first.
+pub fn Group.size_of(self, slot: Size, shape: Shape) -> Size {
+  shape.size_of(if slot == @parity_slot() { @first } else { @first + slot })
+}
+
+// ## Layouts
+
+pub type Layout { pub readonly shape: Shape, pub readonly groups: List<Group> }
+  // The groups follow one another, from the video's first piece to its last.
+  claim @groups.size >= 1 and @groups[0].first == 0
+  claim every at in 1..@groups.size { @groups[at].first == @groups[at - 1].end() }
+  claim @groups[@groups.size - 1].end() == @shape.piece_count()
+
+pub Layout is store.Row
+
+pub fn Layout.new(shape: Shape, take groups: List<Group>) -> Layout {
+  proved require groups.size >= 1 and groups[0].first == 0
+  proved require every at in 1..groups.size { groups[at].first == groups[at - 1].end() }
+  proved require groups[groups.size - 1].end() == shape.piece_count()
+
+  Layout { shape, groups }
+}
+
+// Returns the position of the group that holds a data piece.
+pub fn Layout.find_group(self, index: Size) -> Size {
+  require index < @shape.piece_count()
+
+  // Every piece of the video is in a group.
+  claim never panics
+  claim result < @groups.size and @groups[result].first <= index < @groups[result].end()
+
+  var at: Size = 0
+  while @groups[at].end() <= index {
+    invariant at < @groups.size and @groups[at].first <= index
+
+    at += 1
+  }
+
+  at
+}
+
+// The bytes that this layout takes up on each of its drives.
+pub fn Layout.usage(self) -> Map<DriveName, Int> {
+  var usage = Map<DriveName, Int>()
+  for group in @groups {
+    for slot, piece in group.pieces {
+      usage.get_or_insert(piece.drive, 0) += group.size_of(slot, @shape)
+    }
+  }
+
+  usage
+}
+
+// ## Health
+
+pub type Health =
+  | protected  // It can be rebuilt after losing any one drive.
+  | degraded   // It can be rebuilt now, but might not survive another loss.
+  | lost       // Some group has lost more than its parity can rebuild.
+
+pub fn Layout.health(self, working: Set<DriveName>) -> Health {
+  // **A protected video can be rebuilt after losing any one drive.**
+  claim if result is :protected {
+    every drive: DriveName {
+      every group in @groups { survives(group, working, drive) }
+    }
+  }
+
+  // One piece that's damaged, or on a drive that isn't working, ends that. Nothing else does.
+  claim (result is :protected) == every group in @groups {
+    every piece in group.pieces { working.has(piece.drive) and not piece.is_damaged }
+  }
+
+  if @groups.all(group => group.pieces.all(piece => piece.is_usable(working))) { return :protected }
+  if @groups.any(group => group.losses(working) >= 2) { :lost } else { :degraded }
+}
+
+fn Group.losses(self, working: Set<DriveName>) -> Int {
+  @pieces.count(piece => not piece.is_usable(working))
+}
+
+// Whether a group would be missing at most one piece, if `drive` were lost as well.
+spec fn survives(group: Group, working: Set<DriveName>, drive: DriveName) -> Bool {
+  every slot in 0..group.pieces.size {
+    every earlier in 0..slot {
+      outlasts(group.pieces[slot], working, drive)
+        or outlasts(group.pieces[earlier], working, drive)
+    }
+  }
+}
+
+spec fn outlasts(piece: Piece, working: Set<DriveName>, drive: DriveName) -> Bool {
+  working.has(piece.drive) and not piece.is_damaged and piece.drive != drive
+}
