@@ -1,0 +1,48 @@
+type SmallSize = Int where 1 <= it <= 40
+type SmallPieceSize = Int where 1 <= it <= 6
+type SmallRoom = Int where 0 <= it <= 30
+
+fn rooms_of(sizes: [Int]) -> Rooms {
+  var rooms = Rooms()
+  for at, size in sizes { rooms["d{at}"] = size }
+  rooms
+}
+
+// The drives of each group, with the parity's last.
+fn drawn(planned: Layout?) -> List<Text> {
+  groups = planned?.groups else return []
+  groups.map(group => group.pieces.map(piece => piece.drive).join(" "))
+}
+
+test "groups get narrower as the small drives fill up" {
+  rooms = rooms_of([4, 12, 8, 12])
+  expect drawn(plan(Shape { size: 24, piece_size: 4 }, rooms))
+    == ["d1 d3 d2 d0", "d1 d3 d2", "d1 d3"]
+  expect plan(Shape { size: 25, piece_size: 4 }, rooms) is none
+}
+
+test "a video of one piece is kept twice, on the roomiest drives" {
+  expect drawn(plan(Shape { size: 3, piece_size: 4 }, rooms_of([5, 3, 9]))) == ["d2 d0"]
+}
+
+test "one drive protects nothing, however large" {
+  expect plan(Shape { size: 1, piece_size: 4 }, rooms_of([1 << 50])) is none
+  expect protectable_bytes(rooms_of([1 << 50])) == 0 and protectable_bytes(rooms_of([])) == 0
+}
+
+test "no drive is given more than its room" (
+  size: SmallSize,
+  piece_size: SmallPieceSize,
+  sizes: [SmallRoom; 5],
+) {
+  rooms = rooms_of(sizes.map(room => Int(room)))
+  planned = plan(Shape { size, piece_size }, rooms) else return
+  for drive, used in planned.usage() { expect used <= rooms[drive] }
+  expect size <= protectable_bytes(rooms)
+}
+
+test "a video can fill everything but the largest drive" (sizes: [SmallRoom; 5]) {
+  rooms = rooms_of(sizes.map(room => room * 4))
+  shape = Shape.cut(sizes.sorted()[..4].sum() * 4, 4) else return
+  expect plan(shape, rooms) is not none
+}
