@@ -1,17 +1,38 @@
 // Everything that the server remembers, apart from the videos' bytes. Nothing here waits or touches
 // a drive.
+import sha256 { Sha256 }
 import server/rules
 import server/saved_state
 import server/store
-import ./names { Capacity, DriveName }
+import ./names { Capacity, DriveName, Title, VideoId }
+import ./planner { Rooms }
 import ./refusal { Refusal }
+import ./shape { PieceSize, Shape }
 
 const max_drives = 100
+const max_uploads = 10_000
 
 pub data Drive { capacity: Capacity, used: Size = 0 } where used <= capacity
 
+// A video whose pieces are in the inbox, or still on their way.
+pub data Upload {
+  title: Title,
+  shape: Shape,
+  ticket: Int,  // names its folder in the inbox, and is never used again
+  received: Size = 0,
+  hash_state: [u8; 106],  // the SHA-256 of the pieces so far
+}
+
+pub fn Upload.is_complete(self) -> Bool { @received == @shape.piece_count() }
+
+// A phone's own copy of a video.
+pub data Original { title: Title }
+
 pub type Catalog {
   pub readonly drives: store.Table<DriveName, Drive> = store.Table(max_rows: max_drives),
+  pub readonly uploads: store.Table<VideoId, Upload> = store.Table(max_rows: max_uploads),
+  pub readonly originals: store.Table<(Text, VideoId), Original> = store.Table(),  // by phone
+  last_ticket: Int = 0,
 }
 
 pub Catalog is store.Tables
@@ -37,4 +58,67 @@ pub fn Catalog.check_new_drive(self, name: DriveName) {
 pub fn Catalog.add_drive(edit self, name: DriveName, capacity: Capacity) {
   @check_new_drive(name)
   @drives.insert(name, Drive { capacity })
+}
+
+pub fn Catalog.rooms(self) -> Rooms {
+  Map.of(@drives.all().to_list(), ((name, drive)) => (name, drive.capacity - drive.used))
+}
+
+// ## Uploads
+
+// `next` is the piece that the server wants next, or the number of pieces if it has them all.
+pub data Progress { shape: Shape, next: Size }
+
+pub fn Catalog.progress(self, id: VideoId) -> Progress? {
+  upload = try @uploads.get(id)
+  Progress { shape: upload.shape, next: upload.received }
+}
+
+// Notes that a phone has a video, and opens an upload unless some phone has done so already.
+pub fn Catalog.offer(
+  edit self,
+  phone: Str,
+  id: VideoId,
+  title: Title,
+  size: Int,
+  piece_size: PieceSize,
+) -> Progress {
+  @originals.put((phone, id), Original { title })
+  if @progress(id) is some(progress) {
+    if progress.shape.size != size { fail Refusal.size }
+    return progress
+  }
+
+  shape = Shape.cut(size, piece_size) else fail Refusal.too_large
+  if @uploads.size() >= max_uploads { fail Refusal.too_many }
+
+  promised = @uploads.all().values().sum(upload => Int(upload.shape.size))
+  if promised + size > planner.protectable_bytes(@rooms()) { fail Refusal.full }
+
+  @start_upload(id, title, shape)
+  Progress { shape, next: 0 }
+}
+
+fn Catalog.start_upload(edit self, id: VideoId, title: Title, shape: Shape) {
+  @last_ticket += 1
+  @uploads.put(id, Upload { title, shape, ticket: @last_ticket, hash_state: Sha256().save_state() })
+}
+
+// Returns an upload, unless it has been dropped or has started over since `ticket` was read.
+fn Catalog.same_upload(self, id: VideoId, ticket: Int) -> Upload {
+  upload = @uploads.get(id) else fail Refusal.missing
+  if upload.ticket != ticket { fail Refusal.busy }
+  upload
+}
+
+// Counts a piece that's now in the inbox. `hash` has had that piece added.
+pub fn Catalog.record_piece(edit self, id: VideoId, ticket: Int, index: Size, hash: Sha256) {
+  upload = @same_upload(id, ticket)
+  if index != upload.received { fail Refusal.busy }
+  @uploads.put(id, Upload { ..upload, received: index + 1, hash_state: hash.save_state() })
+}
+
+pub fn Catalog.restart_upload(edit self, id: VideoId, ticket: Int) {
+  upload = @same_upload(id, ticket)
+  @start_upload(id, upload.title, upload.shape)
 }

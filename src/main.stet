@@ -1,4 +1,4 @@
-// TOKENS=NAME:TOKEN,... safe-to-delete --listen HOST:PORT [--data DIR]
+// TOKENS=NAME:TOKEN,... safe-to-delete --listen HOST:PORT [--data DIR] [--piece-size BYTES]
 //
 // Keeps a family's videos on several drives, with parity, and tells each phone which originals it
 // can erase. README.md describes the protocol.
@@ -10,11 +10,13 @@ import server/config
 import server/listener
 import server/saved_state
 import ./catalog { database }
+import ./shape { PieceSize, max_piece_size }
 import ./talk
 
 data Options is cli.Cli {
   listen: net.Address,  // where phones connect
-  data: cli.File?,      // the folder for the catalog and the drives (data by default)
+  data: cli.File?,  // the folder for the catalog and the drives (data by default)
+  piece_size: PieceSize = max_piece_size,  // in bytes, for new uploads
 }
 
 fn main() {
@@ -22,18 +24,19 @@ fn main() {
   options = cli.read<Options>("safe-to-delete")
   home: Path = options.data?.path() else "data"
   tokens = config.tokens_from_env("TOKENS")
+  settings = talk.Settings { home, piece_size: options.piece_size, tokens }
   with saved_state.Store = database.open_in("{home}/catalog") {
-    database.upkeep().run(() => serve(options.listen, home, tokens))
+    database.upkeep().run(() => serve(options.listen, settings))
   }
 }
 
-fn serve(address: net.Address, home: Path, tokens: config.Tokens) {
+fn serve(address: net.Address, settings: talk.Settings) {
   has_listened = listener.serve(
     address.host,
     address.port,
     talk.options,
     port => Console.line("listening on {address.line_with_port(port)}"),
-    connection => talk.handle_connection(edit connection, home, tokens),
+    connection => talk.handle_connection(edit connection, settings),
     talk.send_goodbye,
   )
   if not has_listened { tasks.quit(1) }

@@ -1,9 +1,12 @@
 // Reads a request's line.
-import ./names { Capacity, DriveName }
+import ./names { Capacity, DriveName, Title, VideoId }
+import ./shape { PieceSize }
 
 pub type Request =
-  | manage(DriveCommand)  // Only the admin may send these.
+  | begin(VideoId, size: Size, Title)
+  | put(VideoId, index: Size, PieceSize)  // The piece's bytes follow the line.
   | list_drives
+  | manage(DriveCommand)  // Only the admin may send these.
 
 pub type DriveCommand = add(DriveName, Capacity)
 
@@ -11,11 +14,26 @@ pub type DriveCommand = add(DriveName, Capacity)
 pub fn parse_hello(line: [u8]) -> Str? { (try line.utf8()).strip_prefix("HELLO ") }
 
 pub fn parse(line: [u8]) -> Request? {
-  match (try line.utf8()).words().list() {
-    ["ADD", name, capacity] => {
-      :manage(:add(try DriveName.of(name), try Capacity.of(try capacity.parse_digits(10))))
+  text = try line.utf8()
+  match text.split(' ').list() {
+    ["BEGIN", id, size, _, ..] => {
+      title = try text.strip_prefix("BEGIN {id} {size} ")  // It may have spaces.
+      :begin(try VideoId.of(id), try positive(size), try Title.of(title))
+    }
+    ["PUT", id, index, size] => {
+      :put(try VideoId.of(id), try number(index), try PieceSize.of(try number(size)))
     }
     ["DRIVES"] => :list_drives
+    ["ADD", name, capacity] => {
+      :manage(:add(try DriveName.of(name), try Capacity.of(try number(capacity))))
+    }
     else => none
   }
+}
+
+fn number(word: Str) -> Size? { Size.of(try word.parse_digits(10)) }
+
+fn positive(word: Str) -> Size? {
+  value = try number(word)
+  if value > 0 { value } else { none }
 }

@@ -1,12 +1,29 @@
 // Helpers for the tests that run the real main on a simulated network, disk and clock.
+import codec
+import sha256
 import server/scenarios { close, write_bytes }
 import ./main
+
+// Pieces are tiny here, so that a short text can stand for a long video.
+pub const piece_size = 4
 
 pub fn token(who: Str) -> Text { "the-secret-token-of-{who}" }
 
 pub fn with_server(scene: fn()) {
   tokens = ["admin", "ann", "bo"].map(who => "{who}:{token(who)}").join(",")
-  scenarios.run(main.main, settings: ["--listen", "127.0.0.1:8090", "TOKENS={tokens}"], scene)
+  flags = ["--listen", "127.0.0.1:8090", "--piece-size", "4"]
+  scenarios.run(main.main, settings: flags + ["TOKENS={tokens}"], scene)
+}
+
+// Starts a server with drives of these sizes, named a, b, c and so on.
+pub fn with_drives(capacities: [Int], scene: fn()) {
+  with_server(() => {
+    for at, capacity in capacities {
+      expect ask("admin", "ADD {Char(u8('a' + at))} {capacity}") == "OK"
+    }
+
+    scene()
+  })
 }
 
 // Signs in on a new connection, sends a request, and returns what follows the greeting. Several
@@ -21,4 +38,23 @@ pub fn exchange(connection: Str, request: [u8]) -> List<u8> {
 // Sends a line, and returns the reply without its last newline.
 pub fn ask(connection: Str, request: Str) -> Text {
   exchange(connection, "{request}\n").utf8_lossy().trim_end()
+}
+
+pub fn id_of(video: Str) -> Text { codec.hex(sha256.sha256(video)) }
+
+pub fn begin(phone: Str, video: Str, title: Str = "clip.mov") -> Text {
+  ask(phone, "BEGIN {id_of(video)} {video.size} {title}")
+}
+
+pub fn piece_of(video: Str, index: Int) -> Str {
+  video[index * piece_size..min((index + 1) * piece_size, video.size)]
+}
+
+// Sends any bytes as a piece of the video.
+pub fn put_as(phone: Str, video: Str, index: Int, piece: Str) -> Text {
+  exchange(phone, "PUT {id_of(video)} {index} {piece.size}\n{piece}").utf8_lossy().trim_end()
+}
+
+pub fn put(phone: Str, video: Str, index: Int) -> Text {
+  put_as(phone, video, index, piece_of(video, index))
 }

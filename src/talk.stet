@@ -1,28 +1,40 @@
 // Handles one connection. A reply is any number of rows, and then a line that starts with OK or
 // ERR.
 import net
+import tasks
 import server/auth_throttle
 import server/config
 import server/listener { Connection }
 import ./catalog { database }
 import ./drives
+import ./inbox
 import ./protocol { DriveCommand, Request }
 import ./refusal { Refusal }
+import ./shape { PieceSize, max_piece_size }
 
 const max_line_size = 1024
 const admin = "admin"  // the name in TOKENS that may change the drives
 
-pub const options: listener.Options = listener.Options { shutdown_timeout: 4s }
+pub const options: listener.Options = listener.Options {
+  shutdown_timeout: 4s,
+  request_read_timeout: 10m,
+  files_per_connection: 2,
+  memory_per_connection: 4 * max_piece_size,
+  limits: tasks.Limits { cpu: :per_slice(10s), memory: 32 * max_piece_size },
+}
 
-pub fn handle_connection(edit connection: Connection, home: Path, tokens: config.Tokens) {
-  phone = sign_in(edit connection, tokens) else return
+// `piece_size` is for new uploads. A video keeps the one that it began with.
+pub data Settings { home: Path, piece_size: PieceSize, tokens: config.Tokens }
+
+pub fn handle_connection(edit connection: Connection, settings: Settings) {
+  phone = sign_in(edit connection, settings.tokens) else return
   loop {
     connection.mark_idle()  // A shutdown doesn't wait for a connection that is between requests.
     line = connection.read_line(max_line_size)
 
     // After a bad line there's no telling where the next request starts.
     request = protocol.parse(line) else return connection.send("ERR bad\n")
-    respond(edit connection, home, phone, request) catch e {
+    respond(edit connection, settings, phone, request) catch e {
       match e {
         listener.EndReason(reason) => fail reason
         Refusal(reason) => connection.send("ERR {reason.name}\n")
@@ -56,8 +68,19 @@ fn sign_in(edit connection: Connection, tokens: config.Tokens) -> Text? {
   none
 }
 
-fn respond(edit connection: Connection, home: Path, phone: Str, request: Request) {
+fn respond(edit connection: Connection, settings: Settings, phone: Str, request: Request) {
+  home = settings.home
   match request {
+    :begin(id, size, title) => {
+      progress = catalog.change(state => state.offer(phone, id, title, size, settings.piece_size))
+      connection.send(
+        "OK {progress.next} {progress.shape.piece_count()} {progress.shape.piece_size}\n"
+      )
+    }
+    :put(id, index, size) => {
+      piece = connection.read_exact(size)
+      connection.send("OK {inbox.receive(home, id, index, piece)}\n")
+    }
     :manage(command) => {
       if phone != admin { fail Refusal.denied }
       manage_drives(home, command)

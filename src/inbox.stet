@@ -1,0 +1,40 @@
+// Receives uploads. Their pieces wait under inbox/, on the server's own disk, until all have come.
+import codec
+import io
+import sha256 { Sha256 }
+import server/slots
+import ./catalog { Upload, database }
+import ./names { VideoId }
+import ./refusal { Refusal }
+
+// Takes a video's next piece, and returns the number of the one to send after it. Sending a piece
+// again does nothing, so a phone can repeat one whose reply it missed.
+pub fn receive(home: Path, id: VideoId, index: Size, piece: [u8]) -> Size {
+  // Two connections take turns, or one could overwrite a piece that the other had just counted.
+  slots.run_when_free(id, () => 1, 30s, () => receive_alone(home, id, index, piece))
+    else fail Refusal.busy
+}
+
+fn receive_alone(home: Path, id: VideoId, index: Size, piece: [u8]) -> Size {
+  // A piece is counted only once it's on disk.
+  claim before catalog.Catalog.record_piece(_, _, _, _, _) { io.save returned _ }
+
+  progress = database.state().progress(id) else fail Refusal.missing
+  if index >= progress.shape.piece_count() { fail Refusal.missing }
+  if index > progress.next { fail Refusal.order }
+  if piece.size != progress.shape.size_of(index) { fail Refusal.size }
+  if index < progress.next { return progress.next }
+
+  upload = database.state().uploads.get(id) else panic("a video that lacks a piece has an upload")
+  var hash = Sha256.restore_state(upload.hash_state) else panic("only a hash's state is saved")
+  hash.add(piece)
+  if index + 1 == upload.shape.piece_count() and codec.hex(hash.digest()) != id {
+    catalog.change(state => state.restart_upload(id, upload.ticket))
+    fail Refusal.mismatch
+  }
+
+  io.make_folders("{home}/inbox/{upload.ticket}")
+  io.save("{home}/inbox/{upload.ticket}/{index}", piece)
+  catalog.change(state => state.record_piece(id, upload.ticket, index, hash))
+  index + 1
+}

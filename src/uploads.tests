@@ -1,0 +1,81 @@
+// Uploads that are cut off, repeated, wrong or too large.
+import tasks
+import server/scenarios { close, power_loss, set_disk_fault, start, write_bytes }
+import ./scene { ask, begin, id_of, put, put_as, token, with_drives }
+
+with scenarios
+
+const video = "first steps"  // three pieces
+
+test "an upload goes on from its last whole piece, after a dropped connection and a power failure" {
+  with_drives([100, 100], () => {
+    expect begin("ann", video) == "OK 0 3 4"
+    expect put("ann", video, 0) == "OK 1"
+    _ = write_bytes("ann", "HELLO {token("ann")}\nPUT {id_of(video)} 1 4\nt ", 1s)
+    close("ann")
+
+    power_loss()
+    start([])
+    expect begin("ann", video) == "OK 1 3 4"
+    expect put("ann", video, 1) == "OK 2"
+    expect put("ann", video, 2) == "OK 3"
+    expect begin("bo", video) == "OK 3 3 4"
+  })
+}
+
+test "a piece that's repeated, early or the wrong size changes nothing" {
+  with_drives([100, 100], () => {
+    expect put("ann", video, 0) == "ERR missing"
+    _ = begin("ann", video)
+    expect put("ann", video, 0) == "OK 1"
+    expect put_as("ann", video, 0, "junk") == "OK 1"
+    expect put("ann", video, 2) == "ERR order"
+    expect put_as("ann", video, 1, "t") == "ERR size"
+    expect put_as("ann", video, 3, "more") == "ERR missing"
+    expect ask("bo", "BEGIN {id_of(video)} 5 clip.mov") == "ERR size"
+    expect put("ann", video, 1) == "OK 2"
+    expect put("ann", video, 2) == "OK 3"
+  })
+}
+
+test "an upload starts over if its pieces aren't the video" {
+  with_drives([100, 100], () => {
+    _ = begin("ann", video)
+    expect put_as("ann", video, 0, "junk") == "OK 1"
+    expect put("ann", video, 1) == "OK 2"
+    expect put("ann", video, 2) == "ERR mismatch"
+    expect begin("ann", video) == "OK 0 3 4"
+  })
+}
+
+test "a video is refused at once if the drives couldn't protect it" {
+  with_drives([1000, 12], () => {
+    expect begin("ann", "thirteen byte") == "ERR full"
+    expect begin("ann", video) == "OK 0 3 4"
+    expect begin("bo", "hi") == "ERR full"  // The room is promised to Ann.
+    expect ask("ann", "BEGIN {id_of("film")} 65537 film.mov") == "ERR too_large"
+  })
+}
+
+test "a piece that can't be saved isn't counted" {
+  with_drives([100, 100], () => {
+    _ = begin("ann", video)
+    set_disk_fault(:full)
+    expect put("ann", video, 0) == "ERR down"
+    set_disk_fault(:ok)
+    expect begin("ann", video) == "OK 0 3 4"
+  })
+}
+
+test "two phones can send the same video at once" {
+  with_drives([100, 100], () => {
+    simulate(only: [], () => {
+      _ = tasks.map(["ann", "bo"], phone => {
+        expect begin(phone, video).starts_with("OK")
+        for index in 0..3 { expect put(phone, video, index).starts_with("OK") }
+      })
+    })
+
+    expect begin("ann", video) == "OK 3 3 4"
+  })
+}
