@@ -4,10 +4,12 @@ import sha256 { Sha256 }
 import server/rules
 import server/saved_state
 import server/store
+import ./layout { Layout }
 import ./names { Capacity, DriveName, Title, VideoId }
 import ./planner { Rooms }
 import ./refusal { Refusal }
 import ./shape { PieceSize, Shape }
+import ./video { Video }
 
 const max_drives = 100
 const max_uploads = 10_000
@@ -31,14 +33,20 @@ pub data Original { title: Title }
 pub type Catalog {
   pub readonly drives: store.Table<DriveName, Drive> = store.Table(max_rows: max_drives),
   pub readonly uploads: store.Table<VideoId, Upload> = store.Table(max_rows: max_uploads),
+  pub readonly videos: store.Table<VideoId, Video> = store.Table(),
   pub readonly originals: store.Table<(Text, VideoId), Original> = store.Table(),  // by phone
+  pub readonly wakeups: Int = 0,  // goes up whenever the keeper has something new to do
   last_ticket: Int = 0,
 }
 
 pub Catalog is store.Tables
 
 pub Catalog is saved_state.Stored {
-  fn rules(_before: Catalog, _after: Catalog, edit _tx: saved_state.Tx) {}
+  fn rules(before: Catalog, after: Catalog, edit tx: saved_state.Tx) {
+    none_dropped = after.videos.all_changes(before.videos, (_, _, video) => video is not none)
+    kept = tx.keeps_rule("a stored video is never dropped", none_dropped)
+    proved require kept
+  }
 }
 
 pub const database = saved_state.Database<Catalog>.new()
@@ -58,6 +66,7 @@ pub fn Catalog.check_new_drive(self, name: DriveName) {
 pub fn Catalog.add_drive(edit self, name: DriveName, capacity: Capacity) {
   @check_new_drive(name)
   @drives.insert(name, Drive { capacity })
+  @wakeups += 1
 }
 
 pub fn Catalog.rooms(self) -> Rooms {
@@ -70,8 +79,12 @@ pub fn Catalog.rooms(self) -> Rooms {
 pub data Progress { shape: Shape, next: Size }
 
 pub fn Catalog.progress(self, id: VideoId) -> Progress? {
-  upload = try @uploads.get(id)
-  Progress { shape: upload.shape, next: upload.received }
+  if @uploads.get(id) is some(upload) {
+    return Progress { shape: upload.shape, next: upload.received }
+  }
+
+  shape = try @videos.read(id, video => video.layout.shape)
+  Progress { shape, next: shape.piece_count() }
 }
 
 // Notes that a phone has a video, and opens an upload unless some phone has done so already.
@@ -116,9 +129,27 @@ pub fn Catalog.record_piece(edit self, id: VideoId, ticket: Int, index: Size, ha
   upload = @same_upload(id, ticket)
   if index != upload.received { fail Refusal.busy }
   @uploads.put(id, Upload { ..upload, received: index + 1, hash_state: hash.save_state() })
+  if index + 1 == upload.shape.piece_count() { @wakeups += 1 }
 }
 
 pub fn Catalog.restart_upload(edit self, id: VideoId, ticket: Int) {
   upload = @same_upload(id, ticket)
   @start_upload(id, upload.title, upload.shape)
+}
+
+// ## Videos
+
+// Records a video whose pieces have all been read back from the drives.
+pub fn Catalog.put_video(edit self, id: VideoId, video: Video) {
+  if @videos.get(id) is some(replaced) { @charge(replaced.layout, -1) }
+  @charge(video.layout, 1)
+  @videos.put(id, video)
+  @uploads.remove(id)
+}
+
+fn Catalog.charge(edit self, layout: Layout, sign: Int) {
+  for name, bytes in layout.usage() {
+    drive = @drives.get(name) else panic("a drive is never removed")
+    @drives.put(name, Drive { ..drive, used: drive.used + sign * bytes })
+  }
 }

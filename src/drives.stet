@@ -1,10 +1,47 @@
 // The files on the simulated drives. Each drive is a folder under drives/, which holds a label with
-// the drive's name.
+// the drive's name, and a folder of pieces for each video.
 import io
-import ./names { DriveName }
+import ./files
+import ./layout { Group }
+import ./names { DriveName, VideoId }
+import ./shape { Shape }
+
+// A drive didn't take a piece, or didn't give it back.
+pub data DriveFault { drive: DriveName, cause: Text }
 
 // Makes a drive's folder and label. Whatever is already in the folder stays there.
 pub fn prepare(home: Path, drive: DriveName) {
   io.make_folders("{home}/drives/{drive}")
   io.save("{home}/drives/{drive}/label.txt", drive)
+}
+
+// A name says which bytes of the video a piece is made from. So when a new layout uses an old name,
+// it writes the same bytes there, and the old layout is good until the new one has been saved.
+fn file_name(group: Group, slot: Size) -> Text {
+  if slot == group.parity_slot() {
+    "{group.first.zero_pad(5)}-{(group.end() - 1).zero_pad(5)}.parity"
+  } else {
+    "{(group.first + slot).zero_pad(5)}.data"
+  }
+}
+
+// Returns none if the piece can't be read. Its bytes haven't been checked.
+pub fn read(home: Path, id: VideoId, shape: Shape, group: Group, slot: Size) -> List<u8>? {
+  drive = group.pieces[slot].drive
+  files.read_exactly(
+    "{home}/drives/{drive}/{id}/{file_name(group, slot)}",
+    group.size_of(slot, shape),
+  )
+}
+
+// The piece is on disk when this returns.
+pub fn write(home: Path, id: VideoId, group: Group, slot: Size, bytes: [u8]) {
+  drive = group.pieces[slot].drive
+  {
+    io.make_folders("{home}/drives/{drive}/{id}")
+    io.save("{home}/drives/{drive}/{id}/{file_name(group, slot)}", bytes)
+  } catch e {
+    if e.reason is :canceled { fail e }
+    fail DriveFault { drive, cause: "{e}" }
+  }
 }

@@ -4,8 +4,13 @@ import io
 import sha256 { Sha256 }
 import server/slots
 import ./catalog { Upload, database }
+import ./files
 import ./names { VideoId }
 import ./refusal { Refusal }
+import ./video { Checksum }
+
+// What's in the inbox is no longer what the phone sent.
+pub data Spoiled {}
 
 // Takes a video's next piece, and returns the number of the one to send after it. Sending a piece
 // again does nothing, so a phone can repeat one whose reply it missed.
@@ -37,4 +42,32 @@ fn receive_alone(home: Path, id: VideoId, index: Size, piece: [u8]) -> Size {
   io.save("{home}/inbox/{upload.ticket}/{index}", piece)
   catalog.change(state => state.record_piece(id, upload.ticket, index, hash))
   index + 1
+}
+
+pub fn read_piece(home: Path, upload: Upload, index: Size) -> List<u8> {
+  files.read_exactly("{home}/inbox/{upload.ticket}/{index}", upload.shape.size_of(index))
+    else fail Spoiled {}
+}
+
+// Returns each piece's checksum, if together the pieces are still the video that `id` names.
+pub fn checksums(home: Path, id: VideoId, upload: Upload) -> List<Checksum> {
+  var whole = Sha256(), found = List<Checksum>()
+  for index in 0..upload.shape.piece_count() {
+    piece = read_piece(home, upload, index)
+    whole.add(piece)
+    found.push(sha256.sha256(piece))
+  }
+
+  if codec.hex(whole.digest()) != id { fail Spoiled {} }
+  found
+}
+
+// Removes the pieces of uploads that have been stored, dropped or started over.
+pub fn sweep(home: Path) {
+  // List the folders first, so that any upload that has one is already in the catalog.
+  folders = io.list_names("{home}/inbox") catch io.Error { reason: :missing, .. } { return }
+  in_use = Set.of(database.state().uploads.all().values().map(upload => "{upload.ticket}"))
+  for folder in folders {
+    if not in_use.has(folder) { io.remove_tree("{home}/inbox/{folder}") }
+  }
 }

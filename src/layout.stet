@@ -46,6 +46,9 @@ pub fn Group.size_of(self, slot: Size, shape: Shape) -> Size {
 
 // ## Layouts
 
+// One piece of a layout.
+pub data Spot { group: Size, slot: Size }
+
 pub type Layout { pub readonly shape: Shape, pub readonly groups: List<Group> }
   // The groups follow one another, from the video's first piece to its last.
   claim @groups.size >= 1 and @groups[0].first == 0

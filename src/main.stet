@@ -10,6 +10,7 @@ import server/config
 import server/listener
 import server/saved_state
 import ./catalog { database }
+import ./keeper
 import ./shape { PieceSize, max_piece_size }
 import ./talk
 
@@ -38,6 +39,7 @@ fn serve(address: net.Address, settings: talk.Settings) {
     port => Console.line("listening on {address.line_with_port(port)}"),
     connection => talk.handle_connection(edit connection, settings),
     talk.send_goodbye,
+    background: () => keeper.run(settings.home),
   )
   if not has_listened { tasks.quit(1) }
 }

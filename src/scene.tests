@@ -1,7 +1,7 @@
 // Helpers for the tests that run the real main on a simulated network, disk and clock.
 import codec
 import sha256
-import server/scenarios { close, write_bytes }
+import server/scenarios { close, wait, write_bytes }
 import ./main
 
 // Pieces are tiny here, so that a short text can stand for a long video.
@@ -57,4 +57,18 @@ pub fn put_as(phone: Str, video: Str, index: Int, piece: Str) -> Text {
 
 pub fn put(phone: Str, video: Str, index: Int) -> Text {
   put_as(phone, video, index, piece_of(video, index))
+}
+
+pub fn piece_count(video: Str) -> Int { video.size.ceil_div(piece_size) }
+
+// Sends whatever the server lacks of a video, and gives the keeper time to store it.
+pub fn upload(phone: Str, video: Str, title: Str = "clip.mov") {
+  next = begin(phone, video, title).words().get(1)?.to_int() else panic("the upload was refused")
+  for index in next..piece_count(video) { expect put(phone, video, index) == "OK {index + 1}" }
+  wait(1s)
+}
+
+// The path of one of a video's files on a drive.
+pub fn on_drive(drive: Str, video: Str, file: Str) -> Text {
+  "data/drives/{drive}/{id_of(video)}/{file}"
 }

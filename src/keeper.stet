@@ -1,0 +1,37 @@
+// The background task that looks after the drives. It works out what to do from the catalog, so
+// after a crash it simply starts again.
+import tasks
+import ./catalog { database }
+import ./inbox
+import ./placing
+
+const retry_interval = 1m  // how long until work that failed is tried again
+
+pub fn run(home: Path) {
+  while tasks.may_wait() {
+    seen = database.state().wakeups
+    do_round(home)
+    attempt("wait for work", () => {
+      news = database.watch(state => state.wakeups != seen)
+      _ = news.key.wait_until(retry_interval, () => news.is_due())
+    })
+  }
+}
+
+fn do_round(home: Path) {
+  for (id, upload) in database.state().uploads.all().to_list() {
+    if not upload.is_complete() { continue }
+    attempt("store {id}", () => placing.store_upload(home, id, upload))
+    attempt("sweep the inbox", () => inbox.sweep(home))
+  }
+
+  attempt("sweep the inbox", () => inbox.sweep(home))
+}
+
+// One job's failure doesn't hold up the others.
+fn attempt<E: Shown + Copy>(what: LogLine, job: fn() fails E) {
+  if tasks.is_canceled() { return }
+  job() catch e {
+    if not tasks.is_canceled() { Log.line("couldn't {what}: {e}") }
+  }
+}

@@ -1,0 +1,48 @@
+// Reads videos back from the drives, and trusts no byte that hasn't been checked.
+import ./drives
+import ./layout { Group, Spot }
+import ./names { VideoId }
+import ./parity
+import ./video { Video }
+
+// Reads every piece of a video, parity included, and returns the ones that are missing or wrong.
+pub fn find_damage(home: Path, id: VideoId, video: Video) -> List<Spot> {
+  var damage = List<Spot>()
+  for at, group in video.layout.groups {
+    for slot in find_bad_slots(home, id, video, group) { damage.push(Spot { group: at, slot }) }
+  }
+
+  damage
+}
+
+fn find_bad_slots(home: Path, id: VideoId, video: Video, group: Group) -> List<Size> {
+  var sum = List<u8>(), bad = List<Size>()
+  for slot in 0..group.parity_slot() {
+    if read_data(home, id, video, group, slot) is some(bytes) {
+      parity.mix(edit sum, bytes)
+    } else {
+      bad.push(slot)
+    }
+  }
+
+  shape = video.layout.shape
+  stored =
+    drives.read(home, id, shape, group, group.parity_slot()) else return bad + [group.parity_slot()]
+  is_parity_wrong = match bad {
+    [] => stored != sum
+    [slot] => {
+      parity.mix(edit sum, stored)
+      not video.has_piece(group.first + slot, sum[..group.size_of(slot, shape)])
+    }
+    else => false  // There's too little left to tell.
+  }
+
+  if is_parity_wrong { bad.push(group.parity_slot()) }
+  bad
+}
+
+// Returns a data piece from its own drive, if it's there and right.
+fn read_data(home: Path, id: VideoId, video: Video, group: Group, slot: Size) -> List<u8>? {
+  bytes = try drives.read(home, id, video.layout.shape, group, slot)
+  if video.has_piece(group.first + slot, bytes) { bytes } else { none }
+}

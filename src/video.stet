@@ -1,0 +1,14 @@
+// A video that's on the drives.
+import sha256
+import ./layout { Layout }
+import ./names { Title }
+
+pub type Checksum = [u8; 32]
+
+// There's a checksum for each data piece. Parity needs none, since it's checked against the data.
+pub data Video { title: Title, checksums: List<Checksum>, layout: Layout }
+  where checksums.size == layout.shape.piece_count()
+
+pub fn Video.has_piece(self, index: Size, bytes: [u8]) -> Bool {
+  sha256.sha256(bytes) == @checksums[index]
+}
