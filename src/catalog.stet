@@ -4,7 +4,7 @@ import sha256 { Sha256 }
 import server/rules
 import server/saved_state
 import server/store
-import ./layout { Layout }
+import ./layout { Health, Layout }
 import ./names { Capacity, DriveName, Title, VideoId }
 import ./planner { Rooms }
 import ./refusal { Refusal }
@@ -68,6 +68,8 @@ pub fn Catalog.add_drive(edit self, name: DriveName, capacity: Capacity) {
   @drives.insert(name, Drive { capacity })
   @wakeups += 1
 }
+
+pub fn Catalog.working_drives(self) -> Set<DriveName> { Set.of(@drives.all().keys()) }
 
 pub fn Catalog.rooms(self) -> Rooms {
   Map.of(@drives.all().to_list(), ((name, drive)) => (name, drive.capacity - drive.used))
@@ -138,6 +140,36 @@ pub fn Catalog.restart_upload(edit self, id: VideoId, ticket: Int) {
 }
 
 // ## Videos
+
+pub fn Catalog.video(self, id: VideoId) -> Video {
+  @videos.get(id) else fail if @uploads.has(id) { Refusal.not_yet } else { Refusal.missing }
+}
+
+pub type Stage =
+  | uploading
+  | waiting  // Every piece is in the inbox.
+  | stored(Health)
+
+pub data Summary { stage: Stage, shape: Shape, title: Title }
+
+pub fn Catalog.summary(self, id: VideoId) -> Summary? {
+  if @uploads.get(id) is some(upload) {
+    stage: Stage = if upload.is_complete() { :waiting } else { :uploading }
+    return Summary { stage, shape: upload.shape, title: upload.title }
+  }
+
+  working = @working_drives()
+  @videos.read(id, video => Summary {
+    stage: :stored(video.layout.health(working)),
+    shape: video.layout.shape,
+    title: video.title,
+  })
+}
+
+// The videos that are stored, and then the ones that aren't yet.
+pub fn Catalog.all_ids(self) -> List<VideoId> {
+  @videos.all().keys() + @uploads.all().keys().filter(id => not @videos.has(id))
+}
 
 // Records a video whose pieces have all been read back from the drives.
 pub fn Catalog.put_video(edit self, id: VideoId, video: Video) {

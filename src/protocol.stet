@@ -5,6 +5,9 @@ import ./shape { PieceSize }
 pub type Request =
   | begin(VideoId, size: Size, Title)
   | put(VideoId, index: Size, PieceSize)  // The piece's bytes follow the line.
+  | get(VideoId, index: Size)
+  | status(VideoId)
+  | list_videos
   | list_drives
   | manage(DriveCommand)  // Only the admin may send these.
 
@@ -23,6 +26,9 @@ pub fn parse(line: [u8]) -> Request? {
     ["PUT", id, index, size] => {
       :put(try VideoId.of(id), try number(index), try PieceSize.of(try number(size)))
     }
+    ["GET", id, index] => :get(try VideoId.of(id), try number(index))
+    ["STATUS", id] => :status(try VideoId.of(id))
+    ["LIST"] => :list_videos
     ["DRIVES"] => :list_drives
     ["ADD", name, capacity] => {
       :manage(:add(try DriveName.of(name), try Capacity.of(try number(capacity))))

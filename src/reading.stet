@@ -1,9 +1,52 @@
 // Reads videos back from the drives, and trusts no byte that hasn't been checked.
+import ./catalog { database }
 import ./drives
 import ./layout { Group, Spot }
 import ./names { VideoId }
 import ./parity
+import ./refusal { Refusal }
 import ./video { Video }
+
+// ## Downloads
+
+pub fn download(home: Path, id: VideoId, index: Size) -> List<u8> {
+  loop {
+    video = database.state().video(id)
+    if index >= video.layout.shape.piece_count() { fail Refusal.missing }
+    if read_piece(home, id, video, index) is some(bytes) { return bytes }
+
+    // The keeper may have moved the pieces in the meantime.
+    if database.state().video(id).layout == video.layout { fail Refusal.lost }
+  }
+}
+
+// Returns a data piece, from its own drive or else from the rest of its group.
+pub fn read_piece(home: Path, id: VideoId, video: Video, index: Size) -> List<u8>? {
+  claim if succeeds and result is some(bytes) { video.has_piece(index, bytes) }
+
+  group = video.layout.groups[video.layout.find_group(index)]
+  slot = index - group.first
+  if read_data(home, id, video, group, slot) is some(bytes) { return bytes }
+
+  rebuilt = try rebuild(home, id, video, group, slot)
+  if video.has_piece(index, rebuilt) { rebuilt } else { none }
+}
+
+// Works out any piece of a group from the others. The result hasn't been checked.
+pub fn rebuild(home: Path, id: VideoId, video: Video, group: Group, lost: Size) -> List<u8>? {
+  shape = video.layout.shape
+  var sum = List<u8>()
+  for slot in 0..group.pieces.size {
+    if slot != lost {
+      parity.mix(edit sum, try drives.read(home, id, shape, group, slot))
+    }
+  }
+
+  sum.truncate(group.size_of(lost, shape))
+  sum
+}
+
+// ## Checks
 
 // Reads every piece of a video, parity included, and returns the ones that are missing or wrong.
 pub fn find_damage(home: Path, id: VideoId, video: Video) -> List<Spot> {

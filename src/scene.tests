@@ -1,7 +1,7 @@
 // Helpers for the tests that run the real main on a simulated network, disk and clock.
 import codec
 import sha256
-import server/scenarios { close, wait, write_bytes }
+import server/scenarios { close, read_file_bytes, wait, write_bytes, write_file }
 import ./main
 
 // Pieces are tiny here, so that a short text can stand for a long video.
@@ -71,4 +71,38 @@ pub fn upload(phone: Str, video: Str, title: Str = "clip.mov") {
 // The path of one of a video's files on a drive.
 pub fn on_drive(drive: Str, video: Str, file: Str) -> Text {
   "data/drives/{drive}/{id_of(video)}/{file}"
+}
+
+// Such as "uploading" or "protected".
+pub fn stage(video: Str) -> Text {
+  ask("ann", "STATUS {id_of(video)}").words().get(1) else panic("no reply")
+}
+
+// Returns the video's bytes as text, or the first refusal.
+pub fn download(phone: Str, video: Str) -> Text {
+  var text = ""
+  for index in 0..piece_count(video) {
+    reply = exchange(phone, "GET {id_of(video)} {index}\n").utf8_lossy()
+    text.add(reply.strip_prefix("OK {piece_of(video, index).size}\n") else return reply.trim_end())
+  }
+
+  text
+}
+
+// Every file that a video of up to ten pieces has on a drive.
+pub fn files_on(drive: Str, video: Str) -> List<Text> {
+  var names = List<Text>()
+  for first in 0..piece_count(video) {
+    names.push("0000{first}.data")
+    for last in first..piece_count(video) { names.push("0000{first}-0000{last}.parity") }
+  }
+
+  names.map(name => on_drive(drive, video, name)).filter(path => read_file_bytes(path) is not none)
+}
+
+// Changes a bit of a file, behind the server's back.
+pub fn rot(path: Str) {
+  var bytes = read_file_bytes(path) else panic("there's no {path}")
+  bytes[0] ^= 1
+  write_file(path, bytes)
 }

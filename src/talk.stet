@@ -5,10 +5,11 @@ import tasks
 import server/auth_throttle
 import server/config
 import server/listener { Connection }
-import ./catalog { database }
+import ./catalog { Summary, database }
 import ./drives
 import ./inbox
 import ./protocol { DriveCommand, Request }
+import ./reading
 import ./refusal { Refusal }
 import ./shape { PieceSize, max_piece_size }
 
@@ -81,6 +82,23 @@ fn respond(edit connection: Connection, settings: Settings, phone: Str, request:
       piece = connection.read_exact(size)
       connection.send("OK {inbox.receive(home, id, index, piece)}\n")
     }
+    :get(id, index) => {
+      piece = reading.download(home, id, index)
+      connection.send("OK {piece.size}\n")
+      connection.send(piece)
+    }
+    :status(id) => {
+      summary = database.state().summary(id) else fail Refusal.missing
+      connection.send("OK {describe(summary)}\n")
+    }
+    :list_videos => {
+      for id in database.state().all_ids() {
+        summary = database.state().summary(id) else continue  // It was dropped during a send.
+        connection.send("VIDEO {id} {describe(summary)}\n")
+      }
+
+      connection.send("OK\n")
+    }
     :manage(command) => {
       if phone != admin { fail Refusal.denied }
       manage_drives(home, command)
@@ -94,6 +112,16 @@ fn respond(edit connection: Connection, settings: Settings, phone: Str, request:
       connection.send("OK\n")
     }
   }
+}
+
+fn describe(summary: Summary) -> Text {
+  stage = match summary.stage {
+    :uploading => "uploading"
+    :waiting => "waiting"
+    :stored(health) => health.name
+  }
+
+  "{stage} {summary.shape.size} {summary.shape.piece_count()} {summary.title}"
 }
 
 fn manage_drives(home: Path, command: DriveCommand) {
