@@ -14,7 +14,12 @@ import ./video { Video }
 const max_drives = 100
 const max_uploads = 10_000
 
-pub data Drive { capacity: Capacity, used: Size = 0 } where used <= capacity
+pub type DriveStatus =
+  | working
+  | failed  // The admin says so. It's never read or written, whatever is in its folder.
+
+pub data Drive { capacity: Capacity, used: Size = 0, status: DriveStatus = :working }
+  where used <= capacity
 
 // A video whose pieces are in the inbox, or still on their way.
 pub data Upload {
@@ -69,10 +74,30 @@ pub fn Catalog.add_drive(edit self, name: DriveName, capacity: Capacity) {
   @wakeups += 1
 }
 
-pub fn Catalog.working_drives(self) -> Set<DriveName> { Set.of(@drives.all().keys()) }
+pub fn Catalog.drive(self, name: DriveName) -> Drive { @drives.get(name) else fail Refusal.missing }
+
+pub fn Catalog.set_drive_status(edit self, name: DriveName, status: DriveStatus) {
+  @drives.put(name, Drive { ..@drive(name), status })
+  @wakeups += 1
+}
+
+pub fn Catalog.is_working(self, name: DriveName) -> Bool { @drives.get(name)?.status == :working }
+
+pub fn Catalog.working_drives(self) -> Set<DriveName> {
+  claim every name in result {
+    @drives.row(name) is some(drive) and drive.status is :working
+  }
+
+  Set.of(@drives.all().keys().filter(name => @is_working(name)))
+}
 
 pub fn Catalog.rooms(self) -> Rooms {
-  Map.of(@drives.all().to_list(), ((name, drive)) => (name, drive.capacity - drive.used))
+  var rooms = Rooms()
+  for (name, drive) in @drives.all().to_list() {
+    if drive.status is :working { rooms[name] = drive.capacity - drive.used }
+  }
+
+  rooms
 }
 
 // ## Uploads

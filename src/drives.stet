@@ -1,6 +1,7 @@
 // The files on the simulated drives. Each drive is a folder under drives/, which holds a label with
 // the drive's name, and a folder of pieces for each video.
 import io
+import ./catalog { database }
 import ./files
 import ./layout { Group }
 import ./names { DriveName, VideoId }
@@ -28,6 +29,7 @@ fn file_name(group: Group, slot: Size) -> Text {
 // Returns none if the piece can't be read. Its bytes haven't been checked.
 pub fn read(home: Path, id: VideoId, shape: Shape, group: Group, slot: Size) -> List<u8>? {
   drive = group.pieces[slot].drive
+  if not database.state().is_working(drive) { return none }
   files.read_exactly(
     "{home}/drives/{drive}/{id}/{file_name(group, slot)}",
     group.size_of(slot, shape),
@@ -37,6 +39,8 @@ pub fn read(home: Path, id: VideoId, shape: Shape, group: Group, slot: Size) -> 
 // The piece is on disk when this returns.
 pub fn write(home: Path, id: VideoId, group: Group, slot: Size, bytes: [u8]) {
   drive = group.pieces[slot].drive
+  if not database.state().is_working(drive) { fail DriveFault { drive, cause: "it isn't working" } }
+
   {
     io.make_folders("{home}/drives/{drive}/{id}")
     io.save("{home}/drives/{drive}/{id}/{file_name(group, slot)}", bytes)

@@ -15,7 +15,7 @@ test "drives of unequal size are added, and outlast a power failure" {
 
     power_loss()
     start([])
-    expect ask("ann", "DRIVES") == "DRIVE attic 2000 0\nDRIVE laptop 500 0\nOK"
+    expect ask("ann", "DRIVES") == "DRIVE attic working 2000 0\nDRIVE laptop working 500 0\nOK"
     expect read_file("data/drives/attic/label.txt") == "attic"
   })
 }
@@ -75,7 +75,8 @@ test "nothing runs without the right token" {
 
 test "only the admin may change the drives" {
   with_server(() => {
-    expect ask("ann", "ADD attic 9") == "ERR denied"
-    expect ask("ann", "DRIVES") == "OK"
+    expect ask("admin", "ADD attic 9") == "OK"
+    expect ask("ann", each("ADD laptop 9", "FAIL attic", "REVIVE attic")) == "ERR denied"
+    expect ask("ann", "DRIVES") == "DRIVE attic working 9 0\nOK"
   })
 }

@@ -11,7 +11,7 @@ pub type Request =
   | list_drives
   | manage(DriveCommand)  // Only the admin may send these.
 
-pub type DriveCommand = add(DriveName, Capacity)
+pub type DriveCommand = add(DriveName, Capacity) | mark_failed(DriveName) | revive(DriveName)
 
 // Returns the token in a connection's first line.
 pub fn parse_hello(line: [u8]) -> Str? { (try line.utf8()).strip_prefix("HELLO ") }
@@ -33,6 +33,8 @@ pub fn parse(line: [u8]) -> Request? {
     ["ADD", name, capacity] => {
       :manage(:add(try DriveName.of(name), try Capacity.of(try number(capacity))))
     }
+    ["FAIL", name] => :manage(:mark_failed(try DriveName.of(name)))
+    ["REVIVE", name] => :manage(:revive(try DriveName.of(name)))
     else => none
   }
 }

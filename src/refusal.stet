@@ -3,7 +3,7 @@ pub type Refusal =
   | denied     // Only the admin may change the drives.
   | exists     // A drive already has that name.
   | too_many   // The server has as many drives, or unfinished uploads, as it takes.
-  | missing    // There's no such video or piece.
+  | missing    // There's no such drive, video or piece.
   | too_large  // The video would have too many pieces.
   | full       // The drives haven't room to protect the video.
   | size       // The video or the piece isn't the size that was given before.

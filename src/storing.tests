@@ -15,7 +15,8 @@ test "a video is spread over the drives with parity, and leaves the inbox" {
     expect read_file(on_drive("a", video, "00002.data")) == "eps"
     expect read_file(on_drive("b", video, "00002-00002.parity")) == "eps"
     expect read_file("data/inbox/1/0") is none
-    expect ask("ann", "DRIVES") == "DRIVE a 100 7\nDRIVE b 50 7\nDRIVE c 4 4\nOK"
+    expect ask("ann", "DRIVES")
+      == "DRIVE a working 100 7\nDRIVE b working 50 7\nDRIVE c working 4 4\nOK"
 
     // It's not stored a second time, for this phone or another.
     expect put("ann", video, 2) == "OK 3"
@@ -46,6 +47,7 @@ test "a drive that won't take a piece is left out" {
   with_drives([100, 100, 100], () => {
     write_file("data/drives/b/{id_of(video)}", "a file where the folder should go")
     upload("ann", video)
-    expect ask("ann", "DRIVES") == "DRIVE a 100 11\nDRIVE b 100 0\nDRIVE c 100 11\nOK"
+    expect ask("ann", "DRIVES")
+      == "DRIVE a working 100 11\nDRIVE b working 100 0\nDRIVE c working 100 11\nOK"
   })
 }

@@ -106,7 +106,7 @@ fn respond(edit connection: Connection, settings: Settings, phone: Str, request:
     }
     :list_drives => {
       for (name, drive) in database.state().drives.all().to_list() {
-        connection.send("DRIVE {name} {drive.capacity} {drive.used}\n")
+        connection.send("DRIVE {name} {drive.status.name} {drive.capacity} {drive.used}\n")
       }
 
       connection.send("OK\n")
@@ -130,6 +130,12 @@ fn manage_drives(home: Path, command: DriveCommand) {
       database.state().check_new_drive(name)
       drives.prepare(home, name)
       catalog.change(state => state.add_drive(name, capacity))
+    }
+    :mark_failed(name) => catalog.change(state => state.set_drive_status(name, :failed))
+    :revive(name) => {
+      _ = database.state().drive(name)
+      drives.prepare(home, name)
+      catalog.change(state => state.set_drive_status(name, :working))
     }
   }
 }

@@ -1,0 +1,42 @@
+// Drives that fail and come back.
+import server/scenarios
+import ./scene { ask, begin, download, put, stage, upload, with_drives }
+
+with scenarios
+
+const video = "she took her first steps!"
+
+test "downloads work with any one drive failed" {
+  with_drives([16, 13, 8, 4], () => {
+    upload("ann", video)
+    expect ask("admin", "FAIL {each("a", "b", "c", "d")}") == "OK"
+    expect stage(video) == "degraded"
+    expect download("bo", video) == video
+  })
+}
+
+test "a video that has lost two drives is back when one of them is" {
+  with_drives([100, 100], () => {
+    upload("ann", video)
+    for drive in ["a", "b"] { expect ask("admin", "FAIL {drive}") == "OK" }
+    expect ask("ann", "DRIVES") == "DRIVE a failed 100 25\nDRIVE b failed 100 25\nOK"
+    expect stage(video) == "lost" and download("ann", video) == "ERR lost"
+
+    expect ask("admin", "REVIVE b") == "OK"
+    expect stage(video) == "degraded" and download("ann", video) == video
+    expect ask("admin", each("FAIL z", "REVIVE z")) == "ERR missing"
+  })
+}
+
+test "an upload waits in the inbox until there are two drives for it" {
+  with_drives([100, 100], () => {
+    _ = begin("ann", "bath")
+    _ = ask("admin", "FAIL b")
+    expect put("ann", "bath", 0) == "OK 1"
+    expect stage("bath") == "waiting"
+    expect begin("ann", video) == "ERR full"
+
+    _ = ask("admin", "ADD c 4")
+    expect stage("bath") == "protected"
+  })
+}
