@@ -35,11 +35,19 @@ pub fn Upload.is_complete(self) -> Bool { @received == @shape.piece_count() }
 // A phone's own copy of a video.
 pub data Original { title: Title }
 
+pub type OriginalKey = (Text, VideoId)  // the phone and the video
+pub data OriginalIndexes { video: store.Index<VideoId> }
+
+pub OriginalIndexes is store.Indexes<OriginalKey, Original> {
+  fn add_keys(edit self, key: OriginalKey, _original: Original) { @video.add(key.1) }
+}
+
 pub type Catalog {
   pub readonly drives: store.Table<DriveName, Drive> = store.Table(max_rows: max_drives),
   pub readonly uploads: store.Table<VideoId, Upload> = store.Table(max_rows: max_uploads),
   pub readonly videos: store.Table<VideoId, Video> = store.Table(),
-  pub readonly originals: store.Table<(Text, VideoId), Original> = store.Table(),  // by phone
+  pub readonly originals: store.Table<OriginalKey, Original, store.InMemory, OriginalIndexes> =
+    store.Table(),
   pub readonly wakeups: Int = 0,  // goes up whenever the keeper has something new to do
   last_ticket: Int = 0,
 }
@@ -139,6 +147,17 @@ pub fn Catalog.offer(
   Progress { shape, next: 0 }
 }
 
+// Notes that a phone no longer has a video. If that leaves nobody to finish its upload, the upload
+// is dropped, and its room is free again.
+pub fn Catalog.forget_original(edit self, phone: Str, id: VideoId) {
+  @originals.remove((phone, id))
+  is_unfinished = @uploads.get(id) is some(upload) and not upload.is_complete()
+  if is_unfinished and @originals.count_by(it => it.video, id) == 0 {
+    @uploads.remove(id)
+    @wakeups += 1
+  }
+}
+
 fn Catalog.start_upload(edit self, id: VideoId, title: Title, shape: Shape) {
   @last_ticket += 1
   @uploads.put(id, Upload { title, shape, ticket: @last_ticket, hash_state: Sha256().save_state() })
@@ -168,6 +187,25 @@ pub fn Catalog.restart_upload(edit self, id: VideoId, ticket: Int) {
 
 pub fn Catalog.video(self, id: VideoId) -> Video {
   @videos.get(id) else fail if @uploads.has(id) { Refusal.not_yet } else { Refusal.missing }
+}
+
+// Whether this is a video's layout now, and would outlast any one drive.
+pub fn Catalog.protects(self, id: VideoId, layout: Layout) -> Bool {
+  claim if result { @videos.row(id) is some(video) and video.layout == layout }
+
+  // **A failed drive suspends the advice** for every video that has a piece on it.
+  claim if result {
+    every group in layout.groups {
+      every piece in group.pieces {
+        not piece.is_damaged
+          and @drives.row(piece.drive) is some(drive)
+          and drive.status is :working
+      }
+    }
+  }
+
+  video = @videos.get(id) else return false
+  video.layout == layout and layout.health(@working_drives()) is :protected
 }
 
 pub type Stage =

@@ -6,6 +6,8 @@ pub type Request =
   | begin(VideoId, size: Size, Title)
   | put(VideoId, index: Size, PieceSize)  // The piece's bytes follow the line.
   | get(VideoId, index: Size)
+  | space(wanted: Size)
+  | erased(VideoId)
   | status(VideoId)
   | list_videos
   | list_drives
@@ -27,6 +29,8 @@ pub fn parse(line: [u8]) -> Request? {
       :put(try VideoId.of(id), try number(index), try PieceSize.of(try number(size)))
     }
     ["GET", id, index] => :get(try VideoId.of(id), try number(index))
+    ["SPACE", wanted] => :space(try number(wanted))
+    ["ERASED", id] => :erased(try VideoId.of(id))
     ["STATUS", id] => :status(try VideoId.of(id))
     ["LIST"] => :list_videos
     ["DRIVES"] => :list_drives

@@ -106,3 +106,10 @@ pub fn rot(path: Str) {
   bytes[0] ^= 1
   write_file(path, bytes)
 }
+
+// Whether the phone is told that it can erase the video.
+pub fn is_safe(phone: Str, video: Str) -> Bool {
+  reply = ask(phone, "SPACE 1000000")
+  expect reply.lines().last() is some(last) and last.starts_with("OK ")
+  reply.contains("SAFE {id_of(video)} ")
+}

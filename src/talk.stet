@@ -5,6 +5,7 @@ import tasks
 import server/auth_throttle
 import server/config
 import server/listener { Connection }
+import ./advice { Safe }
 import ./catalog { Summary, database }
 import ./drives
 import ./inbox
@@ -87,6 +88,11 @@ fn respond(edit connection: Connection, settings: Settings, phone: Str, request:
       connection.send("OK {piece.size}\n")
       connection.send(piece)
     }
+    :space(wanted) => advise(edit connection, home, phone, wanted)
+    :erased(id) => {
+      catalog.change(state => state.forget_original(phone, id))
+      connection.send("OK\n")
+    }
     :status(id) => {
       summary = database.state().summary(id) else fail Refusal.missing
       connection.send("OK {describe(summary)}\n")
@@ -112,6 +118,24 @@ fn respond(edit connection: Connection, settings: Settings, phone: Str, request:
       connection.send("OK\n")
     }
   }
+}
+
+// Names videos that are safe to delete, until they add up to the bytes that the phone wants.
+fn advise(edit connection: Connection, home: Path, phone: Str, wanted: Size) {
+  var freed = 0
+  for candidate in advice.candidates(phone) {
+    if freed >= wanted { break }
+    safe = advice.confirm(home, candidate) else continue
+    send_safe(edit connection, safe)
+    freed += candidate.size
+  }
+
+  connection.send("OK {freed}\n")
+}
+
+fn send_safe(edit connection: Connection, safe: Safe) {
+  connection.send("SAFE {safe.original.id} {safe.original.size} {safe.original.title}\n")
+  connection.flush()  // The advice would go stale while the next video was being read.
 }
 
 fn describe(summary: Summary) -> Text {

@@ -1,0 +1,42 @@
+// Decides which originals a phone can erase. That can't be undone, so the catalog's word isn't
+// enough: each video is read back from the drives just before it's named.
+import ./catalog { database }
+import ./names { Title, VideoId }
+import ./reading
+
+pub data Candidate { id: VideoId, size: Size, title: Title }
+
+// Only `confirm` makes one.
+pub check Safe { pub original: Candidate }
+
+// The stored videos that a phone still has. The largest come first, so that there are as few as
+// possible to erase.
+pub fn candidates(phone: Str) -> List<Candidate> {
+  state = database.state()
+  found = state.originals.all().under(phone).to_list().filter_map((((_, id), original)) => {
+    size = try state.videos.read(id, video => video.layout.shape.size)
+    Candidate { id, size, title: original.title }
+  })
+
+  found.sorted_by(candidate => -candidate.size)
+}
+
+pub fn confirm(home: Path, candidate: Candidate) -> Safe? {
+  // **Safe to delete.** Every piece of the video was read back without damage, and the catalog's
+  // latest word on that layout is that it's protected.
+  claim if succeeds and result is some(safe) {
+    safe.original == candidate and any reading.find_damage(_, id, video) returned damage {
+      id == candidate.id
+        and damage.is_empty()
+        and last catalog.Catalog.protects(_, id, video.layout) returned true
+    }
+  }
+
+  video = database.state().video(candidate.id)
+  if not database.state().protects(candidate.id, video.layout) { return none }
+  if not reading.find_damage(home, candidate.id, video).is_empty() { return none }
+
+  // A drive may have failed while that was being read.
+  if not database.state().protects(candidate.id, video.layout) { return none }
+  Safe { original: candidate }
+}
