@@ -44,6 +44,17 @@ pub fn Group.size_of(self, slot: Size, shape: Shape) -> Size {
   shape.size_of(if slot == @parity_slot() { @first } else { @first + slot })
 }
 
+pub fn Group.has_other_piece_on(self, drive: DriveName, slot: Size) -> Bool {
+  any other in 0..@pieces.size { other != slot and @pieces[other].drive == drive }
+}
+
+// Puts a fresh piece in a slot.
+pub fn Group.replace(edit self, slot: Size, drive: DriveName) {
+  proved require slot < @pieces.size and not @has_other_piece_on(drive, slot)
+
+  @pieces[slot] = Piece { drive }
+}
+
 // ## Layouts
 
 // One piece of a layout.
@@ -119,7 +130,7 @@ pub fn Layout.health(self, working: Set<DriveName>) -> Health {
   if @groups.any(group => group.losses(working) >= 2) { :lost } else { :degraded }
 }
 
-fn Group.losses(self, working: Set<DriveName>) -> Int {
+pub fn Group.losses(self, working: Set<DriveName>) -> Int {
   @pieces.count(piece => not piece.is_usable(working))
 }
 

@@ -36,6 +36,45 @@ pub fn plan(shape: Shape, take rooms: Rooms) -> Layout? {
   Layout(shape, groups)
 }
 
+// Finds a new place for each piece that isn't usable, and leaves the rest where they are. Returns
+// none if a group has lost two pieces, or if no drive outside the group has room.
+pub fn patch(layout: Layout, working: Set<DriveName>, take rooms: Rooms) -> Layout? {
+  var groups = List<Group>()
+  for at, group in layout.groups {
+    invariant groups.size == at
+    invariant every done in 0..at {
+      groups[done].first == layout.groups[done].first
+        and groups[done].end() == layout.groups[done].end()
+    }
+
+    groups.push(try patch_group(group, layout.shape, working, edit rooms))
+  }
+
+  Layout(layout.shape, groups)
+}
+
+fn patch_group(group: Group, shape: Shape, working: Set<DriveName>, edit rooms: Rooms) -> Group? {
+  claim if result is some(patched) {
+    patched.first == group.first and patched.end() == group.end()
+  }
+
+  slot = group.pieces.find_where(piece => not piece.is_usable(working)) else return group
+  if group.losses(working) > 1 { return none }
+
+  // A damaged piece can be written over where it is, which takes no more room.
+  var drive = copy group.pieces[slot].drive
+  if not rooms.has(drive) {
+    size = group.size_of(slot, shape)
+    drive = try roomiest_first(rooms, size)
+      .first_where(spare => not group.has_other_piece_on(spare, slot))
+    rooms[drive] -= size
+  }
+
+  var patched = copy group
+  patched.replace(slot, drive)
+  patched
+}
+
 // The drives that have room for a piece of this size.
 fn roomiest_first(rooms: Rooms, size: Size) -> List<DriveName> {
   claim every at in 0..result.size {

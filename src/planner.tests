@@ -46,3 +46,46 @@ test "a video can fill everything but the largest drive" (sizes: [SmallRoom; 5])
   shape = Shape.cut(sizes.sorted()[..4].sum() * 4, 4) else return
   expect plan(shape, rooms) is not none
 }
+
+fn sample() -> Layout {
+  plan(Shape { size: 12, piece_size: 4 }, rooms_of([8, 8, 4])) else panic("it fits exactly")
+}
+
+fn patched(rooms: [(DriveName, Int)]) -> List<Text> {
+  drawn(patch(sample(), Set.of(rooms.map(room => room.0)), Map.of_pairs(rooms)))
+}
+
+test "a lost piece goes to a drive that has none of its group" {
+  expect drawn(sample()) == ["d0 d1 d2", "d0 d1"]
+  expect patched([("d1", 99), ("d2", 50), ("new", 4)]) == ["new d1 d2", "d2 d1"]
+  expect patched([("d1", 0), ("d2", 0), ("new", 8)]) == ["new d1 d2", "new d1"]
+}
+
+test "there's no patch without a spare drive, without room, or after two losses" {
+  expect patched([("d1", 99), ("d2", 99)]) == []
+  expect patched([("d1", 0), ("d2", 0), ("new", 7)]) == []
+  expect patched([("d2", 99), ("new", 99), ("newer", 99)]) == []
+}
+
+test "a patched video is protected, within the room" (
+  size: SmallSize,
+  sizes: [SmallRoom; 5],
+  spare: SmallRoom,
+) {
+  var rooms = rooms_of(sizes.map(room => Int(room)))
+  before = plan(Shape { size, piece_size: 3 }, copy rooms) else return
+  for drive, used in before.usage() { rooms[drive] -= used }
+  rooms.swap_remove("d0")
+  rooms["spare"] = spare
+
+  working = Set.of(rooms.keys())
+  after = patch(before, working, copy rooms) else {
+    expect spare < (before.usage().get("d0") else 0)
+    return
+  }
+
+  expect after.health(working) == :protected
+  for drive, used in after.usage() {
+    expect used - (before.usage().get(drive) else 0) <= rooms[drive]
+  }
+}
