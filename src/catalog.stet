@@ -123,6 +123,7 @@ pub fn Catalog.progress(self, id: VideoId) -> Progress? {
 }
 
 // Notes that a phone has a video, and opens an upload unless some phone has done so already.
+// A video that has been lost can be uploaded again.
 pub fn Catalog.offer(
   edit self,
   phone: Str,
@@ -132,12 +133,14 @@ pub fn Catalog.offer(
   piece_size: PieceSize,
 ) -> Progress {
   @originals.put((phone, id), Original { title })
-  if @progress(id) is some(progress) {
+  known = @progress(id)
+  if known is some(progress) {
     if progress.shape.size != size { fail Refusal.size }
-    return progress
+    if @uploads.has(id) or @health(id) != :lost { return progress }
   }
 
-  shape = Shape.cut(size, piece_size) else fail Refusal.too_large
+  // A video is always cut the same way, so that a file's name always stands for the same bytes.
+  shape = known?.shape else Shape.cut(size, piece_size) else fail Refusal.too_large
   if @uploads.size() >= max_uploads { fail Refusal.too_many }
 
   promised = @uploads.all().values().sum(upload => Int(upload.shape.size))
@@ -187,6 +190,11 @@ pub fn Catalog.restart_upload(edit self, id: VideoId, ticket: Int) {
 
 pub fn Catalog.video(self, id: VideoId) -> Video {
   @videos.get(id) else fail if @uploads.has(id) { Refusal.not_yet } else { Refusal.missing }
+}
+
+pub fn Catalog.health(self, id: VideoId) -> Health? {
+  working = @working_drives()
+  @videos.read(id, video => video.layout.health(working))
 }
 
 // Whether this is a video's layout now, and would outlast any one drive.

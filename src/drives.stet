@@ -3,7 +3,7 @@
 import io
 import ./catalog { database }
 import ./files
-import ./layout { Group }
+import ./layout { Group, Layout }
 import ./names { DriveName, VideoId }
 import ./shape { Shape }
 
@@ -48,4 +48,29 @@ pub fn write(home: Path, id: VideoId, group: Group, slot: Size, bytes: [u8]) {
     if e.reason is :canceled { fail e }
     fail DriveFault { drive, cause: "{e}" }
   }
+}
+
+// Removes a video's files that aren't part of its layout, as a rebuild or a crash leaves behind.
+// Call it only when the whole layout has just read back right.
+pub fn remove_strays(home: Path, id: VideoId, layout: Layout) {
+  var in_use = Set<(DriveName, Text)>()
+  for group in layout.groups {
+    for slot, piece in group.pieces { in_use.add((piece.drive, file_name(group, slot))) }
+  }
+
+  for drive in database.state().working_drives() {
+    remove_others(home, drive, id, name => in_use.has((drive, name))) catch e {
+      Log.line("couldn't tidy drive {drive}: {e}")
+    }
+  }
+}
+
+fn remove_others(home: Path, drive: DriveName, id: VideoId, is_in_use: fn(Str) -> Bool) {
+  folder: Path = "{home}/drives/{drive}/{id}"
+  names = io.list_names(folder) catch io.Error { reason: :missing, .. } { return }
+  for name in names {
+    if not is_in_use(name) { io.remove("{folder}/{name}") }
+  }
+
+  if not names.any(name => is_in_use(name)) { io.remove(folder) }
 }

@@ -18,7 +18,15 @@ pub fn run(home: Path) {
   }
 }
 
+// Rebuilds come before uploads, since a degraded video may be the only copy.
 fn do_round(home: Path) {
+  for id in database.state().videos.all().keys() {
+    if not tasks.yield_now() { return }
+    if database.state().health(id) == :degraded {
+      attempt("rebuild {id}", () => placing.rebuild(home, id))
+    }
+  }
+
   for (id, upload) in database.state().uploads.all().to_list() {
     if not upload.is_complete() { continue }
     attempt("store {id}", () => placing.store_upload(home, id, upload))

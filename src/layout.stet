@@ -48,6 +48,14 @@ pub fn Group.has_other_piece_on(self, drive: DriveName, slot: Size) -> Bool {
   any other in 0..@pieces.size { other != slot and @pieces[other].drive == drive }
 }
 
+// The slots whose pieces aren't just as they are in an earlier group.
+pub fn Group.slots_unlike(self, earlier: Group?) -> List<Size> {
+  slots = List.filled_by(@pieces.size, slot => Size(slot))
+  same_run = earlier else return slots
+  if same_run.first != @first or same_run.end() != @end() { return slots }
+  slots.filter(slot => same_run.pieces[slot] != @pieces[slot])
+}
+
 // Puts a fresh piece in a slot.
 pub fn Group.replace(edit self, slot: Size, drive: DriveName) {
   proved require slot < @pieces.size and not @has_other_piece_on(drive, slot)

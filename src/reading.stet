@@ -33,7 +33,7 @@ pub fn read_piece(home: Path, id: VideoId, video: Video, index: Size) -> List<u8
 }
 
 // Works out any piece of a group from the others. The result hasn't been checked.
-pub fn rebuild(home: Path, id: VideoId, video: Video, group: Group, lost: Size) -> List<u8>? {
+fn rebuild(home: Path, id: VideoId, video: Video, group: Group, lost: Size) -> List<u8>? {
   shape = video.layout.shape
   var sum = List<u8>()
   for slot in 0..group.pieces.size {

@@ -1,0 +1,53 @@
+// How a video gets its protection back after a drive fails.
+import server/scenarios { wait }
+import ./scene { ask, begin, download, files_on, is_safe, stage, upload, with_drives }
+
+with scenarios
+
+const video = "she took her first steps"  // six pieces
+
+fn fail_drive(drive: Str) {
+  expect ask("admin", "FAIL {drive}") == "OK"
+  wait(1s)
+}
+
+test "the advice is suspended until a new drive has taken the failed one's place" {
+  with_drives([12, 12, 12], () => {
+    upload("ann", video)
+    fail_drive(each("a", "c"))
+    wait(5m)
+    expect not is_safe("ann", video)
+
+    expect ask("admin", "ADD new 12") == "OK"
+    expect is_safe("ann", video)
+    fail_drive("b")
+    expect download("ann", video) == video
+  })
+}
+
+test "with no spare drive, a video is regrouped on the ones that are left" {
+  with_drives([100, 100, 100], () => {
+    upload("ann", video)
+    fail_drive("b")
+    expect is_safe("ann", video)
+    expect ask("ann", "DRIVES")
+      == "DRIVE a working 100 24\nDRIVE b failed 100 0\nDRIVE c working 100 24\nOK"
+    expect files_on("a", video).size == 6 and files_on("c", video).size == 6
+
+    fail_drive(each("a", "c"))
+    expect not is_safe("ann", video) and download("ann", video) == video
+  })
+}
+
+test "a lost video can be uploaded again, by a phone that still has it" {
+  with_drives([100, 100], () => {
+    upload("ann", video)
+    for drive in ["a", "b"] { fail_drive(drive) }
+    for drive in ["c", "d"] { expect ask("admin", "ADD {drive} 24") == "OK" }
+    expect stage(video) == "lost" and not is_safe("ann", video)
+
+    expect begin("ann", video) == "OK 0 6 4"
+    upload("ann", video)
+    expect is_safe("ann", video) and download("bo", video) == video
+  })
+}
