@@ -16,7 +16,8 @@ const max_uploads = 10_000
 
 pub type DriveStatus =
   | working
-  | failed  // The admin says so. It's never read or written, whatever is in its folder.
+  | missing  // Its label can't be read. It's working again as soon as that can.
+  | failed   // The admin says so. It's never read or written, whatever is in its folder.
 
 pub data Drive { capacity: Capacity, used: Size = 0, status: DriveStatus = :working }
   where used <= capacity
@@ -87,6 +88,11 @@ pub fn Catalog.drive(self, name: DriveName) -> Drive { @drives.get(name) else fa
 pub fn Catalog.set_drive_status(edit self, name: DriveName, status: DriveStatus) {
   @drives.put(name, Drive { ..@drive(name), status })
   @wakeups += 1
+}
+
+// The status that a drive should have, after a look for its label.
+pub fn DriveStatus.after_probe(self, has_label: Bool) -> DriveStatus {
+  if self is :failed { :failed } else if has_label { :working } else { :missing }
 }
 
 pub fn Catalog.is_working(self, name: DriveName) -> Bool { @drives.get(name)?.status == :working }

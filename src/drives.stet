@@ -16,6 +16,12 @@ pub fn prepare(home: Path, drive: DriveName) {
   io.save("{home}/drives/{drive}/label.txt", drive)
 }
 
+// Without its label, the folder has been moved or wiped, or leads to some other drive.
+pub fn has_label(home: Path, drive: DriveName) -> Bool {
+  label = files.read_exactly("{home}/drives/{drive}/label.txt", drive.size) else return false
+  label == drive.bytes
+}
+
 // A name says which bytes of the video a piece is made from. So when a new layout uses an old name,
 // it writes the same bytes there, and the old layout is good until the new one has been saved.
 fn file_name(group: Group, slot: Size) -> Text {
@@ -39,7 +45,9 @@ pub fn read(home: Path, id: VideoId, shape: Shape, group: Group, slot: Size) -> 
 // The piece is on disk when this returns.
 pub fn write(home: Path, id: VideoId, group: Group, slot: Size, bytes: [u8]) {
   drive = group.pieces[slot].drive
-  if not database.state().is_working(drive) { fail DriveFault { drive, cause: "it isn't working" } }
+  if not (database.state().is_working(drive) and has_label(home, drive)) {
+    fail DriveFault { drive, cause: "it isn't working" }
+  }
 
   {
     io.make_folders("{home}/drives/{drive}/{id}")

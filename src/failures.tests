@@ -1,6 +1,6 @@
 // Drives that fail and come back.
-import server/scenarios
-import ./scene { ask, begin, download, put, stage, upload, with_drives }
+import server/scenarios { remove_file, wait, write_file }
+import ./scene { ask, begin, download, files_on, is_safe, put, stage, upload, with_drives }
 
 with scenarios
 
@@ -38,5 +38,36 @@ test "an upload waits in the inbox until there are two drives for it" {
 
     _ = ask("admin", "ADD c 4")
     expect stage("bath") == "protected"
+  })
+}
+
+test "a drive that disappears is noticed, and so is its return" {
+  with_drives([24, 24], () => {
+    upload("ann", "bath")
+    label = "data/drives/b/label.txt"
+    if each(true, false) { remove_file(label) } else { write_file(label, "a") }
+    wait(6s)
+    expect ask("ann", "DRIVES") == "DRIVE a working 24 4\nDRIVE b missing 24 4\nOK"
+    expect not is_safe("ann", "bath") and download("ann", "bath") == "bath"
+
+    write_file(label, "b")
+    wait(6s)
+    expect is_safe("ann", "bath")
+  })
+}
+
+test "a drive that the admin has failed stays failed, though its label is there" {
+  with_drives([24], () => {
+    _ = ask("admin", "FAIL a")
+    wait(6s)
+    expect ask("ann", "DRIVES") == "DRIVE a failed 24 0\nOK"
+  })
+}
+
+test "nothing is written where a drive used to be, even before a probe notices" {
+  with_drives([100, 100, 100], () => {
+    remove_file("data/drives/a/label.txt")
+    upload("ann", "bath")
+    expect files_on("a", "bath") == [] and is_safe("ann", "bath")
   })
 }

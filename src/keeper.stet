@@ -2,12 +2,26 @@
 // after a crash it simply starts again.
 import tasks
 import ./catalog { database }
+import ./checks
 import ./inbox
 import ./placing
 
+const probe_interval = 5s
 const retry_interval = 1m  // how long until work that failed is tried again
 
+// The probes have a task of their own, since one video can keep the other busy for minutes.
 pub fn run(home: Path) {
+  _ = tasks.all(() => keep_probing(home), () => keep_working(home))
+}
+
+fn keep_probing(home: Path) {
+  loop {
+    attempt("probe the drives", () => checks.probe_drives(home))
+    if tasks.sleep(probe_interval) is not :woke { return }
+  }
+}
+
+fn keep_working(home: Path) {
   while tasks.may_wait() {
     seen = database.state().wakeups
     do_round(home)
