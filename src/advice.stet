@@ -34,7 +34,10 @@ pub fn confirm(home: Path, candidate: Candidate) -> Safe? {
 
   video = database.state().video(candidate.id)
   if not database.state().protects(candidate.id, video.layout) { return none }
-  if not reading.find_damage(home, candidate.id, video).is_empty() { return none }
+  if not reading.find_damage(home, candidate.id, video).is_empty() {
+    reading.report_damage(candidate.id)
+    return none
+  }
 
   // A drive may have failed while that was being read.
   if not database.state().protects(candidate.id, video.layout) { return none }

@@ -4,7 +4,7 @@ import sha256 { Sha256 }
 import server/rules
 import server/saved_state
 import server/store
-import ./layout { Health, Layout }
+import ./layout { Health, Layout, Spot }
 import ./names { Capacity, DriveName, Title, VideoId }
 import ./planner { Rooms }
 import ./refusal { Refusal }
@@ -43,10 +43,14 @@ pub OriginalIndexes is store.Indexes<OriginalKey, Original> {
   fn add_keys(edit self, key: OriginalKey, _original: Original) { @video.add(key.1) }
 }
 
+// A video in which a request found a bad piece, and which the keeper has yet to check.
+pub data Suspect {}
+
 pub type Catalog {
   pub readonly drives: store.Table<DriveName, Drive> = store.Table(max_rows: max_drives),
   pub readonly uploads: store.Table<VideoId, Upload> = store.Table(max_rows: max_uploads),
   pub readonly videos: store.Table<VideoId, Video> = store.Table(),
+  pub readonly suspects: store.Table<VideoId, Suspect> = store.Table(),
   pub readonly originals: store.Table<OriginalKey, Original, store.InMemory, OriginalIndexes> =
     store.Table(),
   pub readonly wakeups: Int = 0,  // goes up whenever the keeper has something new to do
@@ -260,5 +264,24 @@ fn Catalog.charge(edit self, layout: Layout, sign: Int) {
   for name, bytes in layout.usage() {
     drive = @drives.get(name) else panic("a drive is never removed")
     @drives.put(name, Drive { ..drive, used: drive.used + sign * bytes })
+  }
+}
+
+// ## Damage
+
+pub fn Catalog.suspect(edit self, id: VideoId) {
+  @suspects.put(id, Suspect {})
+  @wakeups += 1
+}
+
+// Records what the keeper found when it read a whole video.
+pub fn Catalog.record_check(edit self, id: VideoId, damage: [Spot]) {
+  @suspects.remove(id)
+  video = @video(id)
+  var layout = copy video.layout
+  layout.mark_damage(damage, @working_drives())
+  if layout != video.layout {
+    @videos.put(id, Video { ..video, layout })
+    @wakeups += 1
   }
 }

@@ -1,6 +1,8 @@
 // Finds the failures that nobody has reported.
 import ./catalog { database }
 import ./drives
+import ./names { VideoId }
+import ./reading
 
 // Notes which drives have gone, and which have come back.
 pub fn probe_drives(home: Path) {
@@ -16,4 +18,18 @@ pub fn probe_drives(home: Path) {
       state => state.set_drive_status(name, state.drive(name).status.after_probe(has_label))
     )
   }
+}
+
+// Reads a whole video, and records which of its pieces need rebuilding.
+pub fn check_video(home: Path, id: VideoId) {
+  video = database.state().video(id)
+  damage = reading.find_damage(home, id, video)
+  if damage.is_empty() {
+    drives.remove_strays(home, id, video.layout)
+  } else {
+    Log.line("{id} has {damage.size.with_noun("piece", "pieces")} that can't be read")
+    probe_drives(home)  // so that a drive that has only been unplugged isn't taken for damage
+  }
+
+  catalog.change(state => state.record_check(id, damage))
 }

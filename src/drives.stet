@@ -10,6 +10,10 @@ import ./shape { Shape }
 // A drive didn't take a piece, or didn't give it back.
 pub data DriveFault { drive: DriveName, cause: Text }
 
+pub DriveFault is Shown {
+  fn text(self) -> LogLine { "drive {@drive} is at fault: {@cause}" }
+}
+
 // Makes a drive's folder and label. Whatever is already in the folder stays there.
 pub fn prepare(home: Path, drive: DriveName) {
   io.make_folders("{home}/drives/{drive}")

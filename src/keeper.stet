@@ -4,6 +4,7 @@ import tasks
 import ./catalog { database }
 import ./checks
 import ./inbox
+import ./names { VideoId }
 import ./placing
 
 const probe_interval = 5s
@@ -34,11 +35,13 @@ fn keep_working(home: Path) {
 
 // Rebuilds come before uploads, since a degraded video may be the only copy.
 fn do_round(home: Path) {
+  for id in database.state().suspects.all().keys() {
+    attempt("check {id}", () => checks.check_video(home, id))
+  }
+
   for id in database.state().videos.all().keys() {
     if not tasks.yield_now() { return }
-    if database.state().health(id) == :degraded {
-      attempt("rebuild {id}", () => placing.rebuild(home, id))
-    }
+    if database.state().health(id) == :degraded { attempt("rebuild {id}", () => rebuild(home, id)) }
   }
 
   for (id, upload) in database.state().uploads.all().to_list() {
@@ -48,6 +51,14 @@ fn do_round(home: Path) {
   }
 
   attempt("sweep the inbox", () => inbox.sweep(home))
+}
+
+fn rebuild(home: Path, id: VideoId) {
+  placing.rebuild(home, id) catch e {
+    // There may be more damage than the plan knew of.
+    checks.check_video(home, id)
+    fail e
+  }
 }
 
 // One job's failure doesn't hold up the others.

@@ -102,6 +102,19 @@ pub fn Layout.find_group(self, index: Size) -> Size {
   at
 }
 
+// Marks which pieces are damaged. One on a drive that isn't working keeps its mark, since being
+// unreadable says nothing about it.
+pub fn Layout.mark_damage(edit self, damage: [Spot], working: Set<DriveName>) {
+  spots = Set.of(damage)
+  for at in 0..@groups.size {
+    for slot in 0..@groups[at].pieces.size {
+      if working.has(@groups[at].pieces[slot].drive) {
+        @groups[at].pieces[slot].is_damaged = spots.has(Spot { group: at, slot })
+      }
+    }
+  }
+}
+
 // The bytes that this layout takes up on each of its drives.
 pub fn Layout.usage(self) -> Map<DriveName, Int> {
   var usage = Map<DriveName, Int>()

@@ -63,7 +63,7 @@ fn avoiding_faults<E>(attempt: fn(Rooms) fails E | DriveFault) {
   var rooms = database.state().rooms()
   loop {
     attempt(rooms) catch DriveFault(fault) {
-      Log.line("avoiding drive {fault.drive}: {fault.cause}")
+      Log.line("{fault}")
       if rooms.swap_remove(fault.drive) is none { fail fault }
       continue
     }

@@ -10,15 +10,38 @@ import ./video { Video }
 // ## Downloads
 
 pub fn download(home: Path, id: VideoId, index: Size) -> List<u8> {
+  // **What's sent is what was uploaded,** as far as the piece's checksum can tell.
+  claim if succeeds {
+    any catalog.Catalog.video(_, asked) returned stored {
+      asked == id and stored.has_piece(index, result)
+    }
+  }
+
   loop {
     video = database.state().video(id)
     if index >= video.layout.shape.piece_count() { fail Refusal.missing }
-    if read_piece(home, id, video, index) is some(bytes) { return bytes }
+
+    group = video.layout.groups[video.layout.find_group(index)]
+    slot = index - group.first
+    if read_data(home, id, video, group, slot) is some(bytes) { return bytes }
+
+    if group.pieces[slot].is_usable(database.state().working_drives()) { report_damage(id) }
+    if rebuild_data(home, id, video, group, slot) is some(bytes) { return bytes }
 
     // The keeper may have moved the pieces in the meantime.
     if database.state().video(id).layout == video.layout { fail Refusal.lost }
   }
 }
+
+// Asks the keeper to check a video. The request that found the damage goes on even if this fails.
+pub fn report_damage(id: VideoId) {
+  if database.state().suspects.has(id) { return }
+  catalog.change(state => state.suspect(id)) catch e {
+    Log.line("couldn't report damage to {id}: {e}")
+  }
+}
+
+// ## Pieces
 
 // Returns a data piece, from its own drive or else from the rest of its group.
 pub fn read_piece(home: Path, id: VideoId, video: Video, index: Size) -> List<u8>? {
@@ -26,14 +49,17 @@ pub fn read_piece(home: Path, id: VideoId, video: Video, index: Size) -> List<u8
 
   group = video.layout.groups[video.layout.find_group(index)]
   slot = index - group.first
-  if read_data(home, id, video, group, slot) is some(bytes) { return bytes }
-
-  rebuilt = try rebuild(home, id, video, group, slot)
-  if video.has_piece(index, rebuilt) { rebuilt } else { none }
+  read_data(home, id, video, group, slot) else rebuild_data(home, id, video, group, slot)
 }
 
-// Works out any piece of a group from the others. The result hasn't been checked.
-fn rebuild(home: Path, id: VideoId, video: Video, group: Group, lost: Size) -> List<u8>? {
+// Returns a data piece from its own drive, if it's there and right.
+fn read_data(home: Path, id: VideoId, video: Video, group: Group, slot: Size) -> List<u8>? {
+  bytes = try drives.read(home, id, video.layout.shape, group, slot)
+  if video.has_piece(group.first + slot, bytes) { bytes } else { none }
+}
+
+// Works out a data piece from the rest of its group, if they're all there and it comes out right.
+fn rebuild_data(home: Path, id: VideoId, video: Video, group: Group, lost: Size) -> List<u8>? {
   shape = video.layout.shape
   var sum = List<u8>()
   for slot in 0..group.pieces.size {
@@ -43,7 +69,7 @@ fn rebuild(home: Path, id: VideoId, video: Video, group: Group, lost: Size) -> L
   }
 
   sum.truncate(group.size_of(lost, shape))
-  sum
+  if video.has_piece(group.first + lost, sum) { sum } else { none }
 }
 
 // ## Checks
@@ -82,10 +108,4 @@ fn find_bad_slots(home: Path, id: VideoId, video: Video, group: Group) -> List<S
 
   if is_parity_wrong { bad.push(group.parity_slot()) }
   bad
-}
-
-// Returns a data piece from its own drive, if it's there and right.
-fn read_data(home: Path, id: VideoId, video: Video, group: Group, slot: Size) -> List<u8>? {
-  bytes = try drives.read(home, id, video.layout.shape, group, slot)
-  if video.has_piece(group.first + slot, bytes) { bytes } else { none }
 }

@@ -1,0 +1,56 @@
+// Pieces that go bad on a drive that still works.
+import server/scenarios { read_file, read_file_bytes, remove_file, wait }
+import ./scene { ask, download, files_on, is_safe, on_drive, rot, stage, upload, with_drives }
+
+with scenarios
+
+const video = "she took her first steps"  // three groups of two pieces and parity
+
+test "a bad piece that's found by a request for space is mended, even on full drives" {
+  with_drives([12, 12, 12], () => {
+    upload("ann", video)
+    path = files_on(each("a", "c"), video)[1]
+    good = read_file_bytes(path)
+    if each(true, false) { rot(path) } else { remove_file(path) }
+
+    expect not is_safe("ann", video)
+    wait(1s)
+    expect read_file_bytes(path) == good and is_safe("ann", video)
+  })
+}
+
+test "a bad piece that's found by a download is mended" {
+  with_drives([12, 12, 12], () => {
+    upload("ann", video)
+    rot(on_drive("b", video, "00001.data"))
+    expect download("bo", video) == video
+    wait(1s)
+    expect read_file(on_drive("b", video, "00001.data")) == "took"
+  })
+}
+
+test "a rebuild that meets bad parity writes nothing wrong, and the old drive can still save the day" {
+  with_drives([12, 12, 12], () => {
+    upload("ann", video)
+    rot(on_drive("c", video, "00002-00003.parity"))
+    for request in ["FAIL a", "ADD new 12"] { expect ask("admin", request) == "OK" }
+    wait(1s)
+    expect stage(video) == "lost" and not is_safe("ann", video)
+    expect read_file(on_drive("new", video, "00002.data")) is none
+
+    expect ask("admin", "REVIVE a") == "OK"
+    wait(1s)
+    expect is_safe("ann", video) and download("ann", video) == video
+    expect files_on("new", video) == []
+  })
+}
+
+test "a rebuild also mends what it finds in other groups" {
+  with_drives([16, 16, 4], () => {
+    upload("ann", "first two, then one")
+    rot(on_drive("b", "first two, then one", "00003-00003.parity"))
+    for request in ["FAIL c", "ADD new 4"] { expect ask("admin", request) == "OK" }
+    wait(1s)
+    expect is_safe("ann", "first two, then one")
+  })
+}
