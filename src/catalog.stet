@@ -13,6 +13,7 @@ import ./video { Video }
 
 const max_drives = 100
 const max_uploads = 10_000
+const patrol_interval = 24h * 30
 
 pub type DriveStatus =
   | working
@@ -53,7 +54,9 @@ pub type Catalog {
   pub readonly suspects: store.Table<VideoId, Suspect> = store.Table(),
   pub readonly originals: store.Table<OriginalKey, Original, store.InMemory, OriginalIndexes> =
     store.Table(),
-  pub readonly wakeups: Int = 0,  // goes up whenever the keeper has something new to do
+  pub readonly wakeups: Int = 0,              // goes up whenever the keeper has something new to do
+  patrol_began: Moment? = none,               // none if a patrol is owed
+  pub readonly patrol_next: VideoId? = none,  // none between patrols
   last_ticket: Int = 0,
 }
 
@@ -91,6 +94,9 @@ pub fn Catalog.drive(self, name: DriveName) -> Drive { @drives.get(name) else fa
 
 pub fn Catalog.set_drive_status(edit self, name: DriveName, status: DriveStatus) {
   @drives.put(name, Drive { ..@drive(name), status })
+
+  // A drive that comes back may have lost pieces, or have some that were rebuilt elsewhere.
+  if status is :working { @patrol_began = none }
   @wakeups += 1
 }
 
@@ -284,4 +290,25 @@ pub fn Catalog.record_check(edit self, id: VideoId, damage: [Spot]) {
     @videos.put(id, Video { ..video, layout })
     @wakeups += 1
   }
+}
+
+// ## Patrols
+// A patrol checks every video in turn. Once the originals are erased, nothing else might read them
+// for years.
+
+pub fn Catalog.is_patrol_due(self, now: Moment) -> Bool {
+  if @patrol_next is not none { return false }
+  began = @patrol_began else return true
+
+  // If the clock was wrong at the last one, waiting for it to catch up could take years.
+  now < began or now - began >= patrol_interval
+}
+
+pub fn Catalog.begin_patrol(edit self, now: Moment) {
+  @patrol_began = now
+  @patrol_next = @videos.all().limit(1).keys().first()
+}
+
+pub fn Catalog.patrol_past(edit self, id: VideoId) {
+  @patrol_next = @videos.all().after(id).limit(1).keys().first()
 }

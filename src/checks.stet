@@ -33,3 +33,14 @@ pub fn check_video(home: Path, id: VideoId) {
 
   catalog.change(state => state.record_check(id, damage))
 }
+
+// Checks the patrol's next video. Returns false if no patrol is due or under way.
+pub fn patrol_step(home: Path) -> Bool {
+  now = Clock.now()
+  if database.state().is_patrol_due(now) { catalog.change(state => state.begin_patrol(now)) }
+
+  id = database.state().patrol_next else return false
+  check_video(home, id)
+  catalog.change(state => state.patrol_past(id))
+  true
+}

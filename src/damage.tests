@@ -1,5 +1,5 @@
 // Pieces that go bad on a drive that still works.
-import server/scenarios { read_file, read_file_bytes, remove_file, wait }
+import server/scenarios { day, move_clock, read_file, read_file_bytes, remove_file, wait }
 import ./scene { ask, download, files_on, is_safe, on_drive, rot, stage, upload, with_drives }
 
 with scenarios
@@ -52,5 +52,48 @@ test "a rebuild also mends what it finds in other groups" {
     for request in ["FAIL c", "ADD new 4"] { expect ask("admin", request) == "OK" }
     wait(1s)
     expect is_safe("ann", "first two, then one")
+  })
+}
+
+test "a monthly patrol mends videos that nobody asks for, even if the clock was set back" {
+  with_drives([100, 90], () => {
+    for clip in ["bath", "cake"] {
+      upload("ann", clip)
+      rot(on_drive("b", clip, "00000-00000.parity"))
+    }
+
+    move_clock(day * 29)
+    wait(2m)
+    expect read_file(on_drive("b", "bath", "00000-00000.parity")) != "bath"
+
+    move_clock(day * each(1, -400))
+    wait(2m)
+    for clip in ["bath", "cake"] {
+      expect read_file(on_drive("b", clip, "00000-00000.parity")) == clip
+    }
+  })
+}
+
+test "a drive that comes back is cleared of what was rebuilt elsewhere" {
+  with_drives([100, 100, 100], () => {
+    upload("ann", video)
+    for request in ["FAIL b", "REVIVE b"] {
+      expect not files_on("b", video).is_empty()
+      _ = ask("admin", request)
+      wait(1s)
+    }
+
+    expect files_on("b", video) == [] and is_safe("ann", video)
+  })
+}
+
+test "a drive that comes back empty is filled again" {
+  with_drives([12, 12, 12], () => {
+    upload("ann", video)
+    _ = ask("admin", "FAIL b")
+    for path in files_on("b", video) { remove_file(path) }
+    _ = ask("admin", "REVIVE b")
+    wait(1s)
+    expect files_on("b", video).size == 3 and is_safe("ann", video)
   })
 }

@@ -26,9 +26,18 @@ fn keep_working(home: Path) {
   while tasks.may_wait() {
     seen = database.state().wakeups
     do_round(home)
+
+    // The patrol gets the time until there's other work.
+    next_round = Clock.monotonic() + retry_interval
+    attempt("patrol", () => {
+      while database.state().wakeups == seen and Clock.monotonic() < next_round {
+        if not checks.patrol_step(home) { break }
+      }
+    })
+
     attempt("wait for work", () => {
       news = database.watch(state => state.wakeups != seen)
-      _ = news.key.wait_until(retry_interval, () => news.is_due())
+      _ = news.key.wait_until(next_round - Clock.monotonic(), () => news.is_due())
     })
   }
 }
