@@ -13,6 +13,7 @@ import ./video { Video }
 
 const max_drives = 100
 const max_uploads = 10_000
+const upload_patience = 24h * 30
 const patrol_interval = 24h * 30
 
 pub type DriveStatus =
@@ -30,9 +31,14 @@ pub data Upload {
   ticket: Int,  // names its folder in the inbox, and is never used again
   received: Size = 0,
   hash_state: [u8; 106],  // the SHA-256 of the pieces so far
+  touched: Moment,        // when it began, or last got a piece
 }
 
 pub fn Upload.is_complete(self) -> Bool { @received == @shape.piece_count() }
+
+pub fn Upload.is_abandoned(self, now: Moment) -> Bool {
+  not @is_complete() and now - @touched >= upload_patience
+}
 
 // A phone's own copy of a video.
 pub data Original { title: Title }
@@ -72,9 +78,12 @@ pub Catalog is saved_state.Stored {
 
 pub const database = saved_state.Database<Catalog>.new()
 
-// Makes an edit, and returns once it's on disk. If `apply` fails, nothing is saved.
-pub fn change<T: Copy + Owned>(apply: pure fn(edit Catalog) -> T fails Refusal uses nothing) -> T {
-  database.change(rules.no_caller(), (catalog, _) => apply(edit catalog))
+// Makes an edit, and returns once it's on disk. If `apply` fails, nothing is saved. Its second
+// argument is the time.
+pub fn change<T: Copy + Owned>(
+  apply: pure fn(edit Catalog, Moment) -> T fails Refusal uses nothing,
+) -> T {
+  database.change(rules.no_caller(), (catalog, tx) => apply(edit catalog, tx.now))
 }
 
 // ## Drives
@@ -147,6 +156,7 @@ pub fn Catalog.offer(
   title: Title,
   size: Int,
   piece_size: PieceSize,
+  now: Moment,
 ) -> Progress {
   @originals.put((phone, id), Original { title })
   known = @progress(id)
@@ -162,7 +172,7 @@ pub fn Catalog.offer(
   promised = @uploads.all().values().sum(upload => Int(upload.shape.size))
   if promised + size > planner.protectable_bytes(@rooms()) { fail Refusal.full }
 
-  @start_upload(id, title, shape)
+  @start_upload(id, title, shape, now)
   Progress { shape, next: 0 }
 }
 
@@ -177,9 +187,15 @@ pub fn Catalog.forget_original(edit self, phone: Str, id: VideoId) {
   }
 }
 
-fn Catalog.start_upload(edit self, id: VideoId, title: Title, shape: Shape) {
+fn Catalog.start_upload(edit self, id: VideoId, title: Title, shape: Shape, now: Moment) {
   @last_ticket += 1
-  @uploads.put(id, Upload { title, shape, ticket: @last_ticket, hash_state: Sha256().save_state() })
+  @uploads.put(id, Upload {
+    title,
+    shape,
+    ticket: @last_ticket,
+    hash_state: Sha256().save_state(),
+    touched: now,
+  })
 }
 
 // Returns an upload, unless it has been dropped or has started over since `ticket` was read.
@@ -190,16 +206,36 @@ fn Catalog.same_upload(self, id: VideoId, ticket: Int) -> Upload {
 }
 
 // Counts a piece that's now in the inbox. `hash` has had that piece added.
-pub fn Catalog.record_piece(edit self, id: VideoId, ticket: Int, index: Size, hash: Sha256) {
+pub fn Catalog.record_piece(
+  edit self,
+  id: VideoId,
+  ticket: Int,
+  index: Size,
+  hash: Sha256,
+  now: Moment,
+) {
   upload = @same_upload(id, ticket)
   if index != upload.received { fail Refusal.busy }
-  @uploads.put(id, Upload { ..upload, received: index + 1, hash_state: hash.save_state() })
+  @uploads.put(id, Upload {
+    ..upload,
+    received: index + 1,
+    hash_state: hash.save_state(),
+    touched: now,
+  })
+
   if index + 1 == upload.shape.piece_count() { @wakeups += 1 }
 }
 
-pub fn Catalog.restart_upload(edit self, id: VideoId, ticket: Int) {
+pub fn Catalog.restart_upload(edit self, id: VideoId, ticket: Int, now: Moment) {
   upload = @same_upload(id, ticket)
-  @start_upload(id, upload.title, upload.shape)
+  @start_upload(id, upload.title, upload.shape, now)
+}
+
+// Frees the room that was promised to uploads which no phone has gone on with.
+pub fn Catalog.drop_abandoned(edit self, now: Moment) {
+  for (id, upload) in @uploads.all().to_list() {
+    if upload.is_abandoned(now) { @uploads.remove(id) }
+  }
 }
 
 // ## Videos

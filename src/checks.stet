@@ -15,7 +15,7 @@ pub fn probe_drives(home: Path) {
 
     // Read the status again, since the admin may have failed the drive in the meantime.
     catalog.change(
-      state => state.set_drive_status(name, state.drive(name).status.after_probe(has_label))
+      (state, _) => state.set_drive_status(name, state.drive(name).status.after_probe(has_label))
     )
   }
 }
@@ -31,16 +31,17 @@ pub fn check_video(home: Path, id: VideoId) {
     probe_drives(home)  // so that a drive that has only been unplugged isn't taken for damage
   }
 
-  catalog.change(state => state.record_check(id, damage))
+  catalog.change((state, _) => state.record_check(id, damage))
 }
 
 // Checks the patrol's next video. Returns false if no patrol is due or under way.
 pub fn patrol_step(home: Path) -> Bool {
-  now = Clock.now()
-  if database.state().is_patrol_due(now) { catalog.change(state => state.begin_patrol(now)) }
+  if database.state().is_patrol_due(Clock.now()) {
+    catalog.change((state, now) => state.begin_patrol(now))
+  }
 
   id = database.state().patrol_next else return false
   check_video(home, id)
-  catalog.change(state => state.patrol_past(id))
+  catalog.change((state, _) => state.patrol_past(id))
   true
 }

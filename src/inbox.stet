@@ -22,7 +22,7 @@ pub fn receive(home: Path, id: VideoId, index: Size, piece: [u8]) -> Size {
 
 fn receive_alone(home: Path, id: VideoId, index: Size, piece: [u8]) -> Size {
   // A piece is counted only once it's on disk.
-  claim before catalog.Catalog.record_piece(_, _, _, _, _) { io.save returned _ }
+  claim before catalog.Catalog.record_piece(_, _, _, _, _, _) { io.save returned _ }
 
   progress = database.state().progress(id) else fail Refusal.missing
   if index >= progress.shape.piece_count() { fail Refusal.missing }
@@ -34,13 +34,13 @@ fn receive_alone(home: Path, id: VideoId, index: Size, piece: [u8]) -> Size {
   var hash = Sha256.restore_state(upload.hash_state) else panic("only a hash's state is saved")
   hash.add(piece)
   if index + 1 == upload.shape.piece_count() and codec.hex(hash.digest()) != id {
-    catalog.change(state => state.restart_upload(id, upload.ticket))
+    catalog.change((state, now) => state.restart_upload(id, upload.ticket, now))
     fail Refusal.mismatch
   }
 
   io.make_folders("{home}/inbox/{upload.ticket}")
   io.save("{home}/inbox/{upload.ticket}/{index}", piece)
-  catalog.change(state => state.record_piece(id, upload.ticket, index, hash))
+  catalog.change((state, now) => state.record_piece(id, upload.ticket, index, hash, now))
   index + 1
 }
 

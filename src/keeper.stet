@@ -59,6 +59,13 @@ fn do_round(home: Path) {
     attempt("sweep the inbox", () => inbox.sweep(home))
   }
 
+  if database.state().uploads.all().values().any(upload => upload.is_abandoned(Clock.now())) {
+    attempt(
+      "drop abandoned uploads",
+      () => catalog.change((state, now) => state.drop_abandoned(now)),
+    )
+  }
+
   attempt("sweep the inbox", () => inbox.sweep(home))
 }
 

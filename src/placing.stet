@@ -27,7 +27,7 @@ pub fn store_upload(home: Path, id: VideoId, upload: Upload) {
     adopt(home, id, video)
   }) catch inbox.Spoiled(_) {
     Log.line("the inbox lost part of {id}, so its upload starts over")
-    catalog.change(state => state.restart_upload(id, upload.ticket))
+    catalog.change((state, now) => state.restart_upload(id, upload.ticket, now))
   }
 }
 
@@ -107,6 +107,6 @@ fn adopt(home: Path, id: VideoId, video: Video) {
     fail DriveFault { drive, cause: "a piece didn't read back" }
   }
 
-  catalog.change(state => state.put_video(id, video))
+  catalog.change((state, _) => state.put_video(id, video))
   drives.remove_strays(home, id, video.layout)
 }

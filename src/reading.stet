@@ -36,7 +36,7 @@ pub fn download(home: Path, id: VideoId, index: Size) -> List<u8> {
 // Asks the keeper to check a video. The request that found the damage goes on even if this fails.
 pub fn report_damage(id: VideoId) {
   if database.state().suspects.has(id) { return }
-  catalog.change(state => state.suspect(id)) catch e {
+  catalog.change((state, _) => state.suspect(id)) catch e {
     Log.line("couldn't report damage to {id}: {e}")
   }
 }

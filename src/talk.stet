@@ -74,7 +74,9 @@ fn respond(edit connection: Connection, settings: Settings, phone: Str, request:
   home = settings.home
   match request {
     :begin(id, size, title) => {
-      progress = catalog.change(state => state.offer(phone, id, title, size, settings.piece_size))
+      progress = catalog.change(
+        (state, now) => state.offer(phone, id, title, size, settings.piece_size, now)
+      )
       connection.send(
         "OK {progress.next} {progress.shape.piece_count()} {progress.shape.piece_size}\n"
       )
@@ -90,7 +92,7 @@ fn respond(edit connection: Connection, settings: Settings, phone: Str, request:
     }
     :space(wanted) => advise(edit connection, home, phone, wanted)
     :erased(id) => {
-      catalog.change(state => state.forget_original(phone, id))
+      catalog.change((state, _) => state.forget_original(phone, id))
       connection.send("OK\n")
     }
     :status(id) => {
@@ -153,13 +155,13 @@ fn manage_drives(home: Path, command: DriveCommand) {
     :add(name, capacity) => {
       database.state().check_new_drive(name)
       drives.prepare(home, name)
-      catalog.change(state => state.add_drive(name, capacity))
+      catalog.change((state, _) => state.add_drive(name, capacity))
     }
-    :mark_failed(name) => catalog.change(state => state.set_drive_status(name, :failed))
+    :mark_failed(name) => catalog.change((state, _) => state.set_drive_status(name, :failed))
     :revive(name) => {
       _ = database.state().drive(name)
       drives.prepare(home, name)
-      catalog.change(state => state.set_drive_status(name, :working))
+      catalog.change((state, _) => state.set_drive_status(name, :working))
     }
   }
 }

@@ -1,7 +1,9 @@
 // Uploads that are cut off, repeated, wrong or too large.
 import tasks
-import server/scenarios { close, power_loss, set_disk_fault, start, write_bytes }
-import ./scene { ask, begin, id_of, put, put_as, token, with_drives }
+import server/scenarios {
+  close, day, move_clock, power_loss, read_file, set_disk_fault, start, wait, write_bytes,
+}
+import ./scene { ask, begin, id_of, put, put_as, stage, token, with_drives }
 
 with scenarios
 
@@ -77,5 +79,24 @@ test "two phones can send the same video at once" {
     })
 
     expect begin("ann", video) == "OK 3 3 4"
+  })
+}
+
+test "an upload is dropped after thirty days without a piece, unless it has them all" {
+  with_drives([100, 100], () => {
+    for clip in [video, "bath"] { _ = begin("ann", clip) }
+    _ = ask("admin", "FAIL b")
+    expect put("ann", "bath", 0) == "OK 1"
+    for index in 0..2 {
+      move_clock(day * 29)
+      wait(2m)
+      expect put("ann", video, index) == "OK {index + 1}"
+    }
+
+    expect read_file("data/inbox/1/0") == "firs"
+    move_clock(day * 30)
+    wait(2m)
+    expect stage(video) == "missing" and read_file("data/inbox/1/0") is none
+    expect stage("bath") == "waiting"
   })
 }
