@@ -1,5 +1,7 @@
 // Pieces that go bad on a drive that still works.
-import server/scenarios { day, move_clock, read_file, read_file_bytes, remove_file, wait }
+import server/scenarios {
+  day, move_clock, read_file, read_file_bytes, remove_file, wait, write_file,
+}
 import ./scene { ask, download, files_on, is_safe, on_drive, rot, stage, upload, with_drives }
 
 with scenarios
@@ -95,5 +97,20 @@ test "a drive that comes back empty is filled again" {
     _ = ask("admin", "REVIVE b")
     wait(1s)
     expect files_on("b", video).size == 3 and is_safe("ann", video)
+  })
+}
+
+test "a video that only seemed lost is rebuilt once it can be read again" {
+  with_drives([100, 100, 100], () => {
+    upload("ann", video)
+    path = on_drive("a", video, "00000.data")
+    remove_file(path)
+    _ = ask("admin", "FAIL b")
+    wait(90s)
+    expect stage(video) == "lost"
+
+    write_file(path, "she ")
+    wait(3m)
+    expect is_safe("ann", video)
   })
 }

@@ -7,6 +7,8 @@ import ./layout { Group, Layout }
 import ./names { DriveName, VideoId }
 import ./shape { Shape }
 
+const read_patience = 100ms  // It's short, since parity can stand in for the piece.
+
 // A drive didn't take a piece, or didn't give it back.
 pub data DriveFault { drive: DriveName, cause: Text }
 
@@ -22,7 +24,8 @@ pub fn prepare(home: Path, drive: DriveName) {
 
 // Without its label, the folder has been moved or wiped, or leads to some other drive.
 pub fn has_label(home: Path, drive: DriveName) -> Bool {
-  label = files.read_exactly("{home}/drives/{drive}/label.txt", drive.size) else return false
+  label = files.read_exactly("{home}/drives/{drive}/label.txt", drive.size, read_patience)
+    else return false
   label == drive.bytes
 }
 
@@ -43,6 +46,7 @@ pub fn read(home: Path, id: VideoId, shape: Shape, group: Group, slot: Size) -> 
   files.read_exactly(
     "{home}/drives/{drive}/{id}/{file_name(group, slot)}",
     group.size_of(slot, shape),
+    read_patience,
   )
 }
 

@@ -2,16 +2,27 @@
 import io
 import tasks
 
-// Returns none unless the file can be read and has exactly this size. It fails only for a reason
-// that says nothing about the file, so that a shutdown isn't taken for damage.
-pub fn read_exactly(path: Path, size: Size) -> List<u8>? {
+const retries = 4
+
+// Returns none unless the file can be read and has exactly this size. An error that may pass gets
+// more tries, spread over `patience`. It fails only for a reason that says nothing about the file,
+// so that a shutdown isn't taken for damage.
+pub fn read_exactly(path: Path, size: Size, patience: Duration) -> List<u8>? {
   // A read doesn't let other tasks run, and callers go through whole videos.
   if not tasks.yield_now() { fail io.error(path, :canceled) }
 
-  bytes = io.read(path, max_bytes: size) catch e {
-    if e.reason is :canceled | :too_many { fail e }
-    return none
+  for retry in 0..=retries {
+    if retry > 0 and tasks.sleep(patience / retries) is not :woke { fail io.error(path, :canceled) }
+    bytes = io.read(path, max_bytes: size) catch e {
+      match e.reason {
+        :canceled | :too_many => fail e
+        :missing | :not_folder | :too_large => return none
+        else => continue
+      }
+    }
+
+    return if bytes.size == size { bytes } else { none }
   }
 
-  if bytes.size == size { bytes } else { none }
+  none
 }

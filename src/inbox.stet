@@ -9,6 +9,8 @@ import ./names { VideoId }
 import ./refusal { Refusal }
 import ./video { Checksum }
 
+const read_patience = 1m  // It's long, since giving up costs the phone its whole upload.
+
 // What's in the inbox is no longer what the phone sent.
 pub data Spoiled {}
 
@@ -45,8 +47,11 @@ fn receive_alone(home: Path, id: VideoId, index: Size, piece: [u8]) -> Size {
 }
 
 pub fn read_piece(home: Path, upload: Upload, index: Size) -> List<u8> {
-  files.read_exactly("{home}/inbox/{upload.ticket}/{index}", upload.shape.size_of(index))
-    else fail Spoiled {}
+  files.read_exactly(
+    "{home}/inbox/{upload.ticket}/{index}",
+    upload.shape.size_of(index),
+    read_patience,
+  ) else fail Spoiled {}
 }
 
 // Returns each piece's checksum, if together the pieces are still the video that `id` names.

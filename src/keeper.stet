@@ -10,6 +10,10 @@ import ./placing
 const probe_interval = 5s
 const retry_interval = 1m  // how long until work that failed is tried again
 
+// When to look again at each video that seems to be lost to damage.
+type Rechecks = Map<VideoId, Recheck>
+type Recheck { due: MonotonicTime, delay: Duration = retry_interval }
+
 // The probes have a task of their own, since one video can keep the other busy for minutes.
 pub fn run(home: Path) {
   _ = tasks.all(() => keep_probing(home), () => keep_working(home))
@@ -23,9 +27,10 @@ fn keep_probing(home: Path) {
 }
 
 fn keep_working(home: Path) {
+  var rechecks = Rechecks()
   while tasks.may_wait() {
     seen = database.state().wakeups
-    do_round(home)
+    do_round(home, edit rechecks)
 
     // The patrol gets the time until there's other work.
     next_round = Clock.monotonic() + retry_interval
@@ -43,14 +48,18 @@ fn keep_working(home: Path) {
 }
 
 // Rebuilds come before uploads, since a degraded video may be the only copy.
-fn do_round(home: Path) {
+fn do_round(home: Path, edit rechecks: Rechecks) {
   for id in database.state().suspects.all().keys() {
     attempt("check {id}", () => checks.check_video(home, id))
   }
 
   for id in database.state().videos.all().keys() {
     if not tasks.yield_now() { return }
-    if database.state().health(id) == :degraded { attempt("rebuild {id}", () => rebuild(home, id)) }
+    match database.state().health(id) else panic("a stored video is never dropped") {
+      :protected => rechecks.swap_remove(id)
+      :degraded => attempt("rebuild {id}", () => rebuild(home, id))
+      :lost => recheck(home, id, edit rechecks)
+    }
   }
 
   for (id, upload) in database.state().uploads.all().to_list() {
@@ -75,6 +84,17 @@ fn rebuild(home: Path, id: VideoId) {
     checks.check_video(home, id)
     fail e
   }
+}
+
+// The read errors that made a video look lost may pass. So it's read again, less and less often.
+fn recheck(home: Path, id: VideoId, edit rechecks: Rechecks) {
+  if database.state().videos.read(id, video => video.layout.has_damage()) != true { return }
+
+  now = Clock.monotonic()
+  next = rechecks.get(id) else Recheck { due: now }
+  if now < next.due { return }
+  rechecks[id] = Recheck { due: now + next.delay, delay: next.delay * 2 }
+  attempt("check {id}", () => checks.check_video(home, id))
 }
 
 // One job's failure doesn't hold up the others.

@@ -102,6 +102,10 @@ pub fn Layout.find_group(self, index: Size) -> Size {
   at
 }
 
+pub fn Layout.has_damage(self) -> Bool {
+  @groups.any(group => group.pieces.any(piece => piece.is_damaged))
+}
+
 // Marks which pieces are damaged. One on a drive that isn't working keeps its mark, since being
 // unreadable says nothing about it.
 pub fn Layout.mark_damage(edit self, damage: [Spot], working: Set<DriveName>) {

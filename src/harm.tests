@@ -1,0 +1,183 @@
+// Looks for the harm that must never happen, through crashes, races and any order of mishaps. The
+// advice is judged from the files on the drives, by code that shares nothing with the server's.
+import tasks
+import server/scenarios { power_loss, read_file_bytes, remove_file, start, wait }
+import ./scene {
+  ask, begin, download, files_on, is_safe, on_drive, piece_count, piece_of, put, rot, upload,
+  with_drives,
+}
+
+with scenarios
+
+fn is_intact(drives: [Text], content: Str, file: Str, bytes: [u8]) -> Bool {
+  drives.any(
+    drive => read_file_bytes(on_drive(drive, content, file)) is some(found) and found == bytes
+  )
+}
+
+// Whether these drives hold each piece of the video, or else parity and the rest of a run with it.
+fn can_rebuild(drives: [Text], content: Str) -> Bool {
+  count = piece_count(content)
+  held =
+    List.filled_by(count, at => is_intact(drives, content, "0000{at}.data", piece_of(content, at)))
+  var known = copy held
+  for first in 0..count {
+    var xor = List.filled(piece_of(content, first).size, u8(0))
+    for last in first..count {
+      for at, byte in piece_of(content, last).bytes { xor[at] ^= byte }
+      has_parity = is_intact(drives, content, "0000{first}-0000{last}.parity", xor)
+      if has_parity and held[first..last + 1].count(is_held => not is_held) == 1 {
+        for at in first..=last { known[at] = true }
+      }
+    }
+  }
+
+  known.all(is_known => is_known)
+}
+
+fn outlasts_any_drive(drives: [Text], content: Str) -> Bool {
+  not drives.is_empty()
+    and drives.all(lost => can_rebuild(drives.filter(drive => drive != lost), content))
+}
+
+const abc: List<Text> = ["a", "b", "c"]
+const video = "first steps"
+
+test "the judge tells a protected video from one that's a piece short" {
+  with_drives([100, 90, 80], () => {
+    upload("ann", video)
+    expect outlasts_any_drive(abc, video) and not outlasts_any_drive(["a", "b"], video)
+    rot(on_drive("c", video, "00000-00001.parity"))
+    expect can_rebuild(abc, video) and not outlasts_any_drive(abc, video)
+  })
+}
+
+// ## Crashes and bad disks
+
+test "whatever fails as a video is stored, no confirmed piece is asked for again" {
+  set_time_limit(120s)
+  with_drives([100, 90, 80], () => {
+    _ = begin("ann", video)
+    for index in 0..2 { _ = put("ann", video, index) }
+    reply = simulate(() => {
+      confirmation = put("ann", video, 2)
+      wait(1s)
+      confirmation
+    })
+
+    wait(61s)
+    progress = begin("ann", video)
+    expect progress == "OK 3 3 4" or (progress == "OK 2 3 4" and reply != "OK 3")
+    upload("ann", video)
+    expect is_safe("ann", video)
+
+    power_loss()
+    start([])
+    expect outlasts_any_drive(abc, video) and download("bo", video) == video
+  })
+}
+
+test "whatever fails during a rebuild, the video is kept and gets its protection back" {
+  set_time_limit(120s)
+
+  // With the fourth drive it's patched, and without it it's regrouped.
+  has_spare = each(true, false)
+  with_drives([100, 90, 80], () => {
+    upload("ann", video)
+    if has_spare { _ = ask("admin", "ADD d 70") }
+    simulate(() => {
+      _ = ask("admin", "FAIL b")
+      wait(1s)
+    })
+
+    expect ask("admin", "FAIL b") == "OK"
+    expect download("bo", video) == video
+    wait(61s)
+    expect is_safe("ann", video)
+
+    power_loss()
+    expect outlasts_any_drive(["a", "c", "d"], video)
+  })
+}
+
+// ## Races
+
+test "downloads are right while a video is being regrouped" {
+  with_drives([100, 90, 80], () => {
+    upload("ann", video)
+    simulate(only: [], () => {
+      _ = tasks.all(
+        () => ask("admin", "FAIL a"),
+        () => tasks.map_index(4, at => {
+          wait(20ms * at)
+          expect download("bo/{at}", video) == video
+        }),
+      )
+    })
+  })
+}
+
+test "two phones that upload at once don't get the same room" {
+  with_drives([11, 11], () => {
+    replies =
+      simulate(only: [], () => tasks.map(["ann", "bo"], phone => begin(phone, "{phone}'s clip")))
+    expect replies.sorted() == ["ERR full", "OK 0 3 4"]
+  })
+}
+
+// ## Any order of mishaps
+
+type DriveNumber = Int where 0 <= it <= 3
+type Room = Int where 1 <= it <= 40
+
+table Clip | bytes: Str {
+  short    | "hi"
+  exact    | "bathtime"
+  long     | "she took two steps"
+}
+
+type Step =
+  | send(Clip)
+  | fail_drive(DriveNumber)
+  | revive(DriveNumber)
+  | spoil(DriveNumber, Clip, is_removed: Bool)
+  | cut_power
+
+test "what's called safe outlasts any drive, and no download is wrong" (
+  rooms: [Room; 4],
+  steps: [Step; 6],
+) {
+  set_time_limit(120s)
+  names: List<Text> = ["a", "b", "c", "d"]
+  with_drives(rooms.map(room => Int(room)), () => {
+    var working = copy names
+    for step in steps {
+      match step {
+        :send(clip) => if begin("ann", clip.bytes) != "ERR full" { upload("ann", clip.bytes) }
+        :fail_drive(at) => {
+          expect ask("admin", "FAIL {names[at]}") == "OK"
+          working.retain(name => name != names[at])
+        }
+        :revive(at) => {
+          expect ask("admin", "REVIVE {names[at]}") == "OK"
+          working.push_unique(names[at])
+        }
+        :spoil(at, clip, is_removed) => if files_on(names[at], clip.bytes).first() is some(path) {
+          if is_removed { remove_file(path) } else { rot(path) }
+        }
+        :cut_power => {
+          power_loss()
+          start([])
+        }
+      }
+
+      for clip in Clip.all {
+        is_called_safe = is_safe("ann", clip.bytes)
+        if is_called_safe { expect outlasts_any_drive(working, clip.bytes) }
+
+        got = download("bo", clip.bytes)
+        expect got == clip.bytes or (got.starts_with("ERR ") and not is_called_safe)
+      }
+    }
+  })
+}
