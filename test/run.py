@@ -1,0 +1,150 @@
+#!/usr/bin/env python3
+"""Takes the built server through a drive's death, with real sockets, files and sizes.
+
+PROGRAM and PORT come from the test runner. The arguments, both optional, are the size of the large
+video and of a piece, in bytes.
+"""
+import concurrent.futures, glob, hashlib, os, random, shutil, socket, subprocess, sys, time
+
+PORT = int(os.environ["PORT"])
+SIZE = int(sys.argv[1]) if len(sys.argv) > 1 else (100 << 20) + 12345
+PIECE = int(sys.argv[2]) if len(sys.argv) > 2 else 4 << 20
+TOKENS = {name: os.urandom(16).hex() for name in ["admin", "ann", "bo"]}
+NOISE = random.Random(1).randbytes(2 * PIECE)
+
+
+class Video:
+    """Makes up each piece when it's asked for, so that a video needn't fit in memory."""
+
+    def __init__(self, title, size):
+        self.title, self.size, self.count = title, size, -(-size // PIECE)
+        whole = hashlib.sha256()
+        for index in range(self.count):
+            whole.update(self.piece(index))
+        self.id = whole.hexdigest()
+
+    def piece(self, index):
+        start = random.Random(f"{self.title} {index}").randrange(PIECE)
+        return NOISE[start : start + min(PIECE, self.size - index * PIECE)]
+
+
+class Phone:
+    def __init__(self, name):
+        self.socket = socket.create_connection(("127.0.0.1", PORT), timeout=300)
+        self.replies = self.socket.makefile("rb")
+        self.expect(f"HELLO {TOKENS[name]}", f"OK {name}")
+
+    def ask(self, line, body=b""):
+        self.socket.sendall(line.encode() + b"\n" + body)
+        lines = []
+        while not lines or not lines[-1].startswith(("OK", "ERR")):
+            lines.append(self.replies.readline().decode().rstrip("\n"))
+            assert lines[-1], f"no reply to {line}"
+        return lines
+
+    def expect(self, line, reply, body=b""):
+        got = self.ask(line, body)
+        assert got == [reply], f"{line} gave {got}, not {reply}"
+
+    def upload(self, video, start, end):
+        self.expect(f"BEGIN {video.id} {video.size} {video.title}", f"OK {start} {video.count} {PIECE}")
+        for index in range(start, end):
+            piece = video.piece(index)
+            self.expect(f"PUT {video.id} {index} {len(piece)}", f"OK {index + 1}", piece)
+
+    def download(self, video):
+        for index in range(video.count):
+            piece = video.piece(index)
+            self.expect(f"GET {video.id} {index}", f"OK {len(piece)}")
+            assert self.replies.read(len(piece)) == piece, f"piece {index} of {video.title} is wrong"
+
+    def wait_for(self, stage, video):
+        deadline = time.monotonic() + 300
+        while self.ask(f"STATUS {video.id}")[0].split()[1] != stage:
+            assert time.monotonic() < deadline, f"{video.title} never became {stage}"
+            time.sleep(0.05)
+
+    def safe_ids(self):
+        return [line.split()[1] for line in self.ask(f"SPACE {1 << 50}")[:-1]]
+
+
+def start_server():
+    global server
+    command = [os.environ["PROGRAM"], "--listen", f"127.0.0.1:{PORT}", "--piece-size", str(PIECE)]
+    tokens = ",".join(f"{name}:{token}" for name, token in TOKENS.items())
+    server = subprocess.Popen(command, env={**os.environ, "TOKENS": tokens}, stdout=subprocess.PIPE)
+    assert server.stdout.readline().startswith(b"listening"), "the server didn't start"
+
+
+def done(step, clock=[time.monotonic()]):
+    print(f"{time.monotonic() - clock[0]:6.1f} s  {step}", flush=True)
+    clock[0] = time.monotonic()
+
+
+def main():
+    video = Video("First steps.mov", SIZE)
+    admin = Phone("admin")
+    for name, share in [("attic", 0.6), ("laptop", 0.5), ("stick", 0.3)]:
+        admin.expect(f"ADD {name} {int(SIZE * share) + SIZE // 10 + 2 * PIECE}", "OK")
+    done("made up a video")
+
+    Phone("ann").upload(video, 0, video.count // 2)
+    server.kill()
+    server.wait()
+    start_server()
+    ann, admin = Phone("ann"), Phone("admin")
+    ann.upload(video, video.count // 2, video.count)
+    done("uploaded it, across a kill")
+
+    ann.wait_for("protected", video)
+    done("spread it")
+    assert ann.safe_ids() == [video.id]
+    done("called it safe")
+
+    shutil.rmtree("data/drives/attic")
+    assert ann.safe_ids() == []
+    Phone("bo").download(video)
+    ann.wait_for("degraded", video)
+    done("downloaded it without the largest drive")
+
+    Phone("admin").expect(f"ADD new {2 * SIZE}", "OK")
+    ann.wait_for("protected", video)
+    assert ann.safe_ids() == [video.id]
+    done("rebuilt it, and called it safe again")
+
+    # README.md says that the pieces can be joined by hand.
+    whole = hashlib.sha256()
+    for path in sorted(glob.glob(f"data/drives/*/{video.id}/*.data"), key=os.path.basename):
+        with open(path, "rb") as piece:
+            whole.update(piece.read())
+    assert whole.hexdigest() == video.id
+    done("joined its pieces without the server")
+
+    Phone("admin").expect(f"ADD large {64 * PIECE}", "OK")
+    Phone("admin").expect(f"ADD larger {65 * PIECE}", "OK")
+
+    def round_trip(number):
+        phone, clip = Phone("bo"), Video(f"clip {number}.mov", PIECE + 1 + number)
+        phone.upload(clip, 0, clip.count)
+        phone.wait_for("protected", clip)
+        phone.download(clip)
+
+    with concurrent.futures.ThreadPoolExecutor(20) as pool:
+        list(pool.map(round_trip, range(20)))
+    assert len(Phone("bo").safe_ids()) == 20
+    done("served twenty connections at once")
+
+    for row in Phone("bo").ask("DRIVES")[:-1]:
+        _, name, status, capacity, used = row.split()
+        on_disk = sum(os.path.getsize(path) for path in glob.glob(f"data/drives/{name}/*/*"))
+        assert on_disk == int(used) <= int(capacity), f"{row}, with {on_disk} bytes in its folder"
+
+    server.terminate()
+    assert server.wait(10) == 0, "the server didn't stop cleanly"
+
+
+start_server()
+try:
+    main()
+finally:
+    server.kill()
