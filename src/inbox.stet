@@ -67,6 +67,8 @@ pub fn checksums(home: Path, id: VideoId, upload: Upload) -> List<Checksum> {
   found
 }
 
+pub fn discard(home: Path, upload: Upload) { io.remove_tree("{home}/inbox/{upload.ticket}") }
+
 // Removes the pieces of uploads that have been stored, dropped or started over.
 pub fn sweep(home: Path) {
   // List the folders first, so that any upload that has one is already in the catalog.

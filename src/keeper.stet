@@ -65,7 +65,6 @@ fn do_round(home: Path, edit rechecks: Rechecks) {
   for (id, upload) in database.state().uploads.all().to_list() {
     if not upload.is_complete() { continue }
     attempt("store {id}", () => placing.store_upload(home, id, upload))
-    attempt("sweep the inbox", () => inbox.sweep(home))
   }
 
   if database.state().uploads.all().values().any(upload => upload.is_abandoned(Clock.now())) {

@@ -25,6 +25,7 @@ pub fn store_upload(home: Path, id: VideoId, upload: Upload) {
     }
 
     adopt(home, id, video)
+    inbox.discard(home, upload)
   }) catch inbox.Spoiled(_) {
     Log.line("the inbox lost part of {id}, so its upload starts over")
     catalog.change((state, now) => state.restart_upload(id, upload.ticket, now))
