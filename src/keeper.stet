@@ -96,10 +96,10 @@ fn recheck(home: Path, id: VideoId, edit rechecks: Rechecks) {
   attempt("check {id}", () => checks.check_video(home, id))
 }
 
-// One job's failure doesn't hold up the others.
-fn attempt<E: Shown + Copy>(what: LogLine, job: fn() fails E) {
+// One job's failure, or even its panic, doesn't hold up the others or take downloads down.
+fn attempt<E: Shown + Copy>(what: LogLine, job: concurrent fn() fails E) {
   if tasks.is_canceled() { return }
-  job() catch e {
+  tasks.isolated(job) catch e {
     if not tasks.is_canceled() { Log.line("couldn't {what}: {e}") }
   }
 }
