@@ -32,6 +32,11 @@ pub fn confirm(home: Path, candidate: Candidate) -> Safe? {
     }
   }
 
+  // That word was given after the reading, and not just before it.
+  claim if succeeds and result is not none {
+    after reading.find_damage(_, _, _) returned _ { catalog.Catalog.protects returned true }
+  }
+
   video = database.state().video(candidate.id)
   if not database.state().protects(candidate.id, video.layout) { return none }
   if not reading.find_damage(home, candidate.id, video).is_empty() {
