@@ -2,16 +2,43 @@
 
 ## Open questions
 - **Is the server's own disk one of the drives that may be lost?** We assume not. It holds the
-  catalog, which says where each piece is, and the uploads that aren't on the drives yet.
+  catalog, which says where each piece is, and the uploads that aren't on the drives yet. Without the
+  catalog the pieces stay on the drives, but the server can't import them again.
 - **Who may see a video?** We assume that one server serves one family, and that every phone in it
   may download every video.
+- **Should anyone be able to delete a video from the server?** The spec doesn't say so, and nobody can.
 
 ## What must always hold
 1. My phone is told that a video is safe to delete only when the server could still give it back
    after losing any one drive.
 2. No two pieces of a parity group share a drive.
-3. Once a drive has failed, no video that has a piece on it is called safe until it's rebuilt.
+3. Once a drive has failed, no video that has a piece on it is called safe until it's rebuilt, or
+   the drive is back and the video reads back whole.
 4. What I download is exactly what was uploaded, even with one drive missing.
 5. An upload that's cut off goes on from the last piece that the server confirmed.
 6. A video that has been stored is never dropped.
 7. No drive is given more than it can hold.
+
+## Other rules
+- `SPACE` names only videos that this phone has sent a `BEGIN` for and not `ERASED`, largest first.
+- Identical videos are stored once. `LIST` shows the title from the phone that started the upload,
+  and `SPACE` the phone's own.
+- A group has one video's pieces, on as many drives as have room. A video of one piece is kept twice.
+- `BEGIN` is refused with `full` if the open uploads would exceed the working drives' free room, less
+  the roomiest one's. An upload that's accepted and then doesn't fit stays `waiting` until it does.
+- An upload starts over if its pieces don't hash to its id, or if the inbox loses one.
+- An unfinished upload is dropped after 30 days without a piece, or once every phone that had the
+  video has sent `ERASED`.
+- A video can't be downloaded until it's on the drives.
+- A drive is `missing` within about 5 seconds of its label becoming unreadable, and `working` again
+  when that's back. `REVIVE` writes a new label.
+- A video is rebuilt whole or not at all. Without a spare drive it's laid out afresh, which takes room
+  for both layouts for a while. Rebuilds go before uploads.
+- A failed drive's `used` falls as its videos are rebuilt, and at 0 nothing needs it.
+- A `lost` video can be uploaded again, and its other groups can still be downloaded.
+- Every video is read back each 30 days, and after a drive comes back. A bad piece is rebuilt.
+- Files that a crash or a rebuild leaves behind don't count toward a drive's capacity. They're removed
+  the next time that the server stores, rebuilds or patrols their video and finds it whole.
+- A video has from 1 byte to 16,384 pieces, which is 64 GiB, and a title of up to 255 bytes. There
+  can be 10,000 open uploads, and 100 drives, failed ones included. A drive's name has up to 32
+  lower-case letters, digits and hyphens.
