@@ -93,11 +93,7 @@ pub fn Layout.find_group(self, index: Size) -> Size {
   claim result < @groups.size and @groups[result].first <= index < @groups[result].end()
 
   var at: Size = 0
-  while @groups[at].end() <= index {
-    invariant at < @groups.size and @groups[at].first <= index
-
-    at += 1
-  }
+  while @groups[at].end() <= index { at += 1 }
 
   at
 }

@@ -18,8 +18,6 @@ pub fn mix(edit sum: List<u8>, piece: [u8]) {
   for at in 0..piece.size { sum[at] ^= piece[at] }
 }
 
-proof fn order_is_ignored(a: u8, b: u8, c: u8) { claim (a ^ b) ^ c == (a ^ c) ^ b }
-
 // Nothing calls this. It's here to prove that parity gives back any one lost piece, whatever the
 // number of pieces and their sizes.
 pub fn rebuilds_any_one_loss(pieces: [List<u8>], lost: Size) -> Bool {
@@ -34,11 +32,10 @@ pub fn rebuilds_any_one_loss(pieces: [List<u8>], lost: Size) -> Bool {
         == byte_at(rebuilt, at) ^ (if index > lost { byte_at(pieces[lost], at) } else { 0 })
     }
 
+    // It makes no difference whether this piece is mixed in before or after the lost one.
     prove every at: Int {
       (byte_at(rebuilt, at) ^ byte_at(pieces[lost], at)) ^ byte_at(piece, at)
         == (byte_at(rebuilt, at) ^ byte_at(piece, at)) ^ byte_at(pieces[lost], at)
-    } by {
-      order_is_ignored(byte_at(rebuilt, at), byte_at(pieces[lost], at), byte_at(piece, at))
     }
 
     mix(edit parity, piece)

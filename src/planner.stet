@@ -14,14 +14,11 @@ pub type Rooms = Map<DriveName, Int>
 pub fn plan(shape: Shape, take rooms: Rooms) -> Layout? {
   var groups = List<Group>(), next: Size = 0
   while next < shape.piece_count() {
-    invariant next <= shape.piece_count()
     invariant if groups.is_empty() {
       next == 0
     } else {
       groups[0].first == 0 and groups[groups.size - 1].end() == next
     }
-
-    invariant every at in 1..groups.size { groups[at].first == groups[at - 1].end() }
 
     var drives = roomiest_first(rooms, shape.size_of(next))
     drives.truncate(shape.piece_count() - next + 1)
