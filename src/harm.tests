@@ -1,44 +1,13 @@
-// Looks for the harm that must never happen, through crashes, races and any order of mishaps. The
-// advice is judged from the files on the drives, by code that shares nothing with the server's.
+// Looks for the harm that must never happen, through crashes, races and any order of mishaps.
 import tasks
 import server/scenarios { power_loss, read_file_bytes, remove_file, start, wait }
+import ./judge { can_rebuild, outlasts_any_drive }
 import ./scene {
-  ask, begin, download, files_on, is_safe, on_drive, piece_count, piece_of, put, rot, upload,
-  with_drives,
+  ask, begin, download, files_on, footage, is_safe, on_drive, piece_count, piece_of, put, rot,
+  upload, with_drives,
 }
 
 with scenarios
-
-fn is_intact(drives: [Text], content: Str, file: Str, bytes: [u8]) -> Bool {
-  drives.any(
-    drive => read_file_bytes(on_drive(drive, content, file)) is some(found) and found == bytes
-  )
-}
-
-// Whether these drives hold each piece of the video, or else parity and the rest of a run with it.
-fn can_rebuild(drives: [Text], content: Str) -> Bool {
-  count = piece_count(content)
-  held =
-    List.filled_by(count, at => is_intact(drives, content, "0000{at}.data", piece_of(content, at)))
-  var known = copy held
-  for first in 0..count {
-    var xor = List.filled(piece_of(content, first).size, u8(0))
-    for last in first..count {
-      for at, byte in piece_of(content, last).bytes { xor[at] ^= byte }
-      has_parity = is_intact(drives, content, "0000{first}-0000{last}.parity", xor)
-      if has_parity and held[first..last + 1].count(is_held => not is_held) == 1 {
-        for at in first..=last { known[at] = true }
-      }
-    }
-  }
-
-  known.all(is_known => is_known)
-}
-
-fn outlasts_any_drive(drives: [Text], content: Str) -> Bool {
-  not drives.is_empty()
-    and drives.all(lost => can_rebuild(drives.filter(drive => drive != lost), content))
-}
 
 const abc: List<Text> = ["a", "b", "c"]
 const video = "first steps"
@@ -49,6 +18,23 @@ test "the judge tells a protected video from one that's a piece short" {
     expect outlasts_any_drive(abc, video) and not outlasts_any_drive(["a", "b"], video)
     rot(on_drive("c", video, "00000-00001.parity"))
     expect can_rebuild(abc, video) and not outlasts_any_drive(abc, video)
+  })
+}
+
+test "the judge misses no file of a long video" {
+  film = footage(450)  // 113 pieces
+  with_drives([300, 250, 200], () => {
+    upload("ann", film)
+    wait(30s)  // Each call of the simulated disk takes a little time.
+    expect is_safe("ann", film) and outlasts_any_drive(abc, film)
+
+    paths = abc.flat_map(drive => files_on(drive, film))
+    expect paths.size >= 170
+    for path in paths {
+      rot(path)
+      expect not outlasts_any_drive(abc, film)
+      rot(path)  // That puts it back.
+    }
   })
 }
 

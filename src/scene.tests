@@ -1,7 +1,8 @@
 // Helpers for the tests that run the real main on a simulated network, disk and clock.
 import codec
+import random
 import sha256
-import server/scenarios { close, read_file_bytes, wait, write_bytes, write_file }
+import server/scenarios { close, main_host, read_file_bytes, wait, write_bytes, write_file }
 import ./main
 
 // Pieces are tiny here, so that a short text can stand for a long video.
@@ -89,15 +90,23 @@ pub fn download(phone: Str, video: Str) -> Text {
   text
 }
 
-// Every file that a video of up to ten pieces has on a drive.
-pub fn files_on(drive: Str, video: Str) -> List<Text> {
-  var names = List<Text>()
-  for first in 0..piece_count(video) {
-    names.push("0000{first}.data")
-    for last in first..piece_count(video) { names.push("0000{first}-0000{last}.parity") }
-  }
+// The paths of the files under a folder, in order.
+pub fn files_under(folder: Str) -> List<Text> {
+  main_host()
+    .edit_disk(disk => disk.files.keys().filter(path => path.starts_with("{folder}/")))
+    .sorted()
+}
 
-  names.map(name => on_drive(drive, video, name)).filter(path => read_file_bytes(path) is not none)
+// Every file that a video has on a drive.
+pub fn files_on(drive: Str, video: Str) -> List<Text> {
+  files_under("data/drives/{drive}/{id_of(video)}")
+}
+
+// A video of any size, made of random letters.
+pub fn footage(size: Int, seed: Int = 0) -> Text {
+  var rng = random.new(seed), text = ""
+  for _ in 0..size { text.push_char(Char(u8('a' + rng.below(26)))) }
+  text
 }
 
 // Changes a bit of a file, behind the server's back.

@@ -1,0 +1,53 @@
+// Judges a video from the files on the drives, by code that shares nothing with the server's.
+import server/scenarios { read_file_bytes }
+import ./scene { files_on, piece_count, piece_of }
+
+// A file whose bytes are right. It's one piece of the video, or the parity of a run of them.
+type Intact { drive: Text, first: Int, last: Int, is_parity: Bool }
+
+fn judge_file(drive: Str, content: Str, path: Str) -> Intact? {
+  (numbers, kind) = (try path.cut_last('/').1).cut('.')
+  (from, to) = numbers.cut('-')
+  (first, last) = (try from.to_int(), try (to else from).to_int())
+
+  var xor = List.filled(piece_of(content, first).size, u8(0))
+  for index in first..=last {
+    for at, byte in piece_of(content, index).bytes { xor[at] ^= byte }
+  }
+
+  if read_file_bytes(path) != xor { return none }
+  Intact { drive, first, last, is_parity: kind == "parity" }
+}
+
+fn intact_files(drives: [Text], content: Str) -> List<Intact> {
+  drives.flat_map(
+    drive => files_on(drive, content).filter_map(path => judge_file(drive, content, path))
+  )
+}
+
+// Whether these files have each piece of the video, or else parity and the rest of a run with it.
+fn are_enough(files: [Intact], content: Str) -> Bool {
+  var held = List.filled(piece_count(content), false)
+  for file in files {
+    if not file.is_parity { held[file.first] = true }
+  }
+
+  var known = copy held
+  for file in files {
+    if file.is_parity and held[file.first..file.last + 1].count(is_held => not is_held) == 1 {
+      for index in file.first..=file.last { known[index] = true }
+    }
+  }
+
+  known.all(is_known => is_known)
+}
+
+pub fn can_rebuild(drives: [Text], content: Str) -> Bool {
+  are_enough(intact_files(drives, content), content)
+}
+
+pub fn outlasts_any_drive(drives: [Text], content: Str) -> Bool {
+  files = intact_files(drives, content)
+  not drives.is_empty()
+    and drives.all(lost => are_enough(files.filter(file => file.drive != lost), content))
+}
