@@ -1,4 +1,4 @@
-// Looks for the harm that must never happen, through crashes, races and any order of mishaps.
+// Looks for the harm that must never happen, through crashes and races.
 import tasks
 import server/scenarios { power_loss, read_file_bytes, remove_file, start, wait }
 import ./judge { can_rebuild, outlasts_any_drive }
@@ -108,62 +108,5 @@ test "two phones that upload at once don't get the same room" {
     replies =
       simulate(only: [], () => tasks.map(["ann", "bo"], phone => begin(phone, "{phone}'s clip")))
     expect replies.sorted() == ["ERR full", "OK 0 3 4"]
-  })
-}
-
-// ## Any order of mishaps
-
-type DriveNumber = Int where 0 <= it <= 3
-type Room = Int where 1 <= it <= 40
-
-table Clip | bytes: Str {
-  short    | "hi"
-  exact    | "bathtime"
-  long     | "she took two steps"
-}
-
-type Step =
-  | send(Clip)
-  | fail_drive(DriveNumber)
-  | revive(DriveNumber)
-  | spoil(DriveNumber, Clip, is_removed: Bool)
-  | cut_power
-
-test "what's called safe outlasts any drive, and no download is wrong" (
-  rooms: [Room; 4],
-  steps: [Step; 6],
-) {
-  set_time_limit(120s)
-  names: List<Text> = ["a", "b", "c", "d"]
-  with_drives(rooms.map(room => Int(room)), () => {
-    var working = copy names
-    for step in steps {
-      match step {
-        :send(clip) => if begin("ann", clip.bytes) != "ERR full" { upload("ann", clip.bytes) }
-        :fail_drive(at) => {
-          expect ask("admin", "FAIL {names[at]}") == "OK"
-          working.retain(name => name != names[at])
-        }
-        :revive(at) => {
-          expect ask("admin", "REVIVE {names[at]}") == "OK"
-          working.push_unique(names[at])
-        }
-        :spoil(at, clip, is_removed) => if files_on(names[at], clip.bytes).first() is some(path) {
-          if is_removed { remove_file(path) } else { rot(path) }
-        }
-        :cut_power => {
-          power_loss()
-          start([])
-        }
-      }
-
-      for clip in Clip.all {
-        is_called_safe = is_safe("ann", clip.bytes)
-        if is_called_safe { expect outlasts_any_drive(working, clip.bytes) }
-
-        got = download("bo", clip.bytes)
-        expect got == clip.bytes or (got.starts_with("ERR ") and not is_called_safe)
-      }
-    }
   })
 }

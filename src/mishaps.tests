@@ -1,0 +1,192 @@
+// Takes the server through drawn mishaps, in any order, and looks for harm after each one.
+import io
+import server/scenarios { main_host, power_loss, read_file_bytes, remove_file, start, wait }
+import ./judge { outlasts_any_drive }
+import ./scene {
+  ask, begin, download, files_on, files_under, footage, id_of, is_safe, piece_count, put, rot,
+  stage, with_drives,
+}
+
+with scenarios
+
+// Small rooms run out, and large ones have space for a second layout.
+type Room = tight(SmallRoom) | ample(LargeRoom)
+type SmallRoom = Int where 1 <= it <= 40
+type LargeRoom = Int where 41 <= it <= 400
+
+fn Room.bytes(self) -> Int {
+  match self {
+    :tight(bytes) => bytes
+    :ample(bytes) => bytes
+  }
+}
+
+type Pick = Int where 0 <= it <= 59  // chooses one of however many there are
+
+table Clip | size: Int {
+  short    | 2
+  exact    | 8
+  long     | 18
+  film     | 103  // 26 pieces
+}
+
+fn Clip.bytes(self) -> Text { footage(@size, seed: @size) }
+
+type Step =
+  | send(Clip)
+  | send_part(Clip, pieces: Pick)
+  | add_drive(Room)
+  | fail_drive(Pick)
+  | revive(Pick)
+  | remove_folder(Pick)  // A later `revive` brings the drive back empty.
+  | unplug(Pick)         // moves its folder away, or back again
+  | spoil(Pick, Clip, file: Pick, is_removed: Bool)
+  | cut_power
+  | rest
+
+// What the family knows, from what it has done and been told.
+type Family {
+  drives: List<Text>,
+  failed: Set<Text> = Set(),
+  confirmed: Map<Clip, Int> = Map(),  // the pieces of each upload
+  stored: Set<Clip> = Set(),
+  safe: Set<Clip> = Set(),  // at the last look
+}
+
+fn Family.drive(self, pick: Pick) -> Text { @drives[pick % @drives.size] }
+
+fn Family.add_drive(edit self, capacity: Int) {
+  name = "{Char(u8('a' + @drives.size))}"
+  expect ask("admin", "ADD {name} {capacity}") == "OK"
+  @drives.push(name)
+}
+
+fn Family.revive(edit self, drive: Str) {
+  expect ask("admin", "REVIVE {drive}") == "OK"
+  @failed.swap_remove(drive)
+}
+
+fn Family.send(edit self, clip: Clip, most: Int) {
+  video = clip.bytes()
+  was_lost = stage(video) == "lost"
+  reply = begin("ann", video)
+  if reply == "ERR full" and (was_lost or not @confirmed.has(clip)) { return }
+
+  // The upload goes on from the last piece that was confirmed.
+  next = reply.words().get(1)?.to_int() else panic("the upload was refused: {reply}")
+  if not @stored.has(clip) { expect next == (@confirmed.get(clip) else 0) }
+
+  end = min(next + most, piece_count(video))
+  for index in next..end { expect put("ann", video, index).starts_with("OK ") }
+  @confirmed[clip] = end
+}
+
+fn Family.take_step(edit self, step: Step) {
+  match step {
+    :send(clip) => {
+      @send(clip, 999)
+      wait(1s)
+    }
+    :send_part(clip, pieces) => @send(clip, pieces)
+    :add_drive(room) => @add_drive(room.bytes())
+    :fail_drive(pick) => {
+      expect ask("admin", "FAIL {@drive(pick)}") == "OK"
+      @failed.add(@drive(pick))
+    }
+    :revive(pick) => @revive(@drive(pick))
+    :remove_folder(pick) => main_host().run_function(() => {
+      io.remove_tree("data/drives/{@drive(pick)}") catch e { panic("{e}") }
+    })
+    :unplug(pick) => main_host().run_function(() => {
+      move_folder(@drive(pick)) catch e { panic("{e}") }
+    })
+    :spoil(pick, clip, file, is_removed) => {
+      paths = files_on(@drive(pick), clip.bytes()).filter(path => not path.contains("/."))
+      if paths.is_empty() { return }
+      if is_removed { remove_file(paths[file % paths.size]) } else { rot(paths[file % paths.size]) }
+    }
+    :cut_power => {
+      power_loss()
+      start([])
+    }
+    :rest => wait(6s)
+  }
+}
+
+fn move_folder(drive: Str) {
+  (place, shelf): (Path, Path) = ("data/drives/{drive}", "data/{drive}.unplugged")
+  if io.exists(place) {
+    io.remove_tree(shelf)
+    io.rename(place, shelf)
+  } else if io.exists(shelf) {
+    io.rename(shelf, place)
+  }
+}
+
+fn Family.look_for_harm(edit self) {
+  for clip in Clip.all {
+    if not @confirmed.has(clip) { continue }
+    video = clip.bytes()
+
+    // No step harms more than one drive, so what was safe before it can still be downloaded.
+    got = download("bo", video)
+    expect got == video or (got.starts_with("ERR ") and not @safe.has(clip))
+
+    @safe.swap_remove(clip)
+    if is_safe("ann", video) {
+      expect outlasts_any_drive(@drives.filter(drive => not @failed.has(drive)), video)
+      expect download("bo", video) == video
+      @safe.add(clip)
+    }
+
+    // A video that has been stored is never dropped.
+    is_stored = ask("bo", "GET {id_of(video)} 999") == "ERR missing"
+    expect stage(video) != "missing" and (is_stored or not @stored.has(clip))
+    if is_stored { @stored.add(clip) }
+  }
+}
+
+// With every drive back and room to spare, each video gets to be safe, and the drives hold just
+// what the server says.
+fn Family.recover(edit self) {
+  for drive in copy @drives { @revive(drive) }
+  for _ in 0..2 { @add_drive(999) }
+  wait(30s)
+  for clip in @confirmed.keys() { @send(clip, 999) }
+  wait(30s)
+  @look_for_harm()
+  expect @safe.size == @confirmed.size
+
+  for row in ask("ann", "DRIVES").lines().filter(line => line != "OK") {
+    [_, name, status, capacity, used] = row.words().list() else panic("that's no drive: {row}")
+    pieces = files_under("data/drives/{name}").filter(path => not path.ends_with("label.txt"))
+    on_disk = pieces.sum(path => read_file_bytes(path)?.size else 0)
+    expect status == "working" and used == "{on_disk}" and on_disk <= (capacity.to_int() else 0)
+  }
+}
+
+fn go_through(rooms: [Int], steps: [Step]) {
+  with_drives(rooms, () => {
+    var family = Family { drives: List.filled_by(rooms.size, at => "{Char(u8('a' + at))}") }
+    for step in steps {
+      family.take_step(step)
+      family.look_for_harm()
+    }
+
+    family.recover()
+  })
+}
+
+test "what's called safe outlasts any drive, and no download is wrong" (
+  rooms: [SmallRoom; 4],
+  steps: [Step; 6],
+) {
+  set_time_limit(120s)
+  go_through(rooms.map(room => Int(room)), steps)
+}
+
+// Here every step has a long video to harm.
+test "a long video comes through any mishaps" (rooms: [LargeRoom; 3], steps: [Step; 8]) {
+  set_time_limit(120s)
+  go_through([200] + rooms.map(room => Int(room)), [Step.send(:film), :rest] + steps)
+}
