@@ -84,6 +84,15 @@ pub fn Layout.new(shape: Shape, take groups: List<Group>) -> Layout {
   Layout { shape, groups }
 }
 
+// No group runs past the end of the video.
+pub proof fn groups_stay_inside(layout: Layout, at: Int) {
+  require 0 <= at < layout.groups.size
+  decreases layout.groups.size - at
+  claim layout.groups[at].end() <= layout.shape.piece_count()
+
+  if at + 1 < layout.groups.size { groups_stay_inside(layout, at + 1) }
+}
+
 // Returns the position of the group that holds a data piece.
 pub fn Layout.find_group(self, index: Size) -> Size {
   require index < @shape.piece_count()
@@ -91,10 +100,12 @@ pub fn Layout.find_group(self, index: Size) -> Size {
   // Every piece of the video is in a group.
   claim never panics
   claim result < @groups.size and @groups[result].first <= index < @groups[result].end()
+  claim @groups[result].end() <= @shape.piece_count()
 
   var at: Size = 0
   while @groups[at].end() <= index { at += 1 }
 
+  proof groups_stay_inside(self, at)
   at
 }
 

@@ -1,11 +1,20 @@
 // Reads videos back from the drives, and trusts no byte that hasn't been checked.
 import ./catalog { database }
+import ./contents { fits, is_content_of, right_bytes }
 import ./drives
 import ./layout { Group, Spot }
-import ./names { VideoId }
+import ./names { DriveName, VideoId }
 import ./parity
 import ./refusal { Refusal }
 import ./video { Video }
+
+// Whether every read so far gave the right bytes, but for those from one drive.
+spec fn all_read_right_except(lost: DriveName, content: [List<u8>]) -> Bool {
+  every drives.read(_, _, _, group, slot) returned found {
+    group.pieces.get(slot)?.drive == lost
+      or (found is some(bytes) and bytes == right_bytes(content, group, slot))
+  }
+}
 
 // ## Downloads
 
@@ -14,6 +23,20 @@ pub fn download(home: Path, id: VideoId, index: Size) -> List<u8> {
   claim if succeeds {
     any catalog.Catalog.video(_, asked) returned stored {
       asked == id and stored.has_piece(index, result)
+    }
+  }
+
+  // **A download works with one drive missing,** or giving wrong bytes. It fails only if there's no
+  // such video or piece, or a read was cut short.
+  claim every content: List<List<u8>> {
+    every lost: DriveName {
+      if index < content.size
+          and all_read_right_except(lost, content)
+          and (every catalog.Catalog.video(_, _) returned stored {
+            is_content_of(stored, content)
+          }) {
+        succeeds or catalog.Catalog.video failed _ or drives.read failed _
+      }
     }
   }
 
@@ -60,9 +83,46 @@ fn read_data(home: Path, id: VideoId, video: Video, group: Group, slot: Size) ->
 
 // Works out a data piece from the rest of its group, if they're all there and it comes out right.
 fn rebuild_data(home: Path, id: VideoId, video: Video, group: Group, lost: Size) -> List<u8>? {
+  proved require lost < group.parity_slot() and group.end() <= video.checksums.size
+  claim if succeeds and result is some(bytes) { video.has_piece(group.first + lost, bytes) }
+  claim if fails { drives.read failed _ }
+
+  // It mixes the right pieces.
+  claim every content: List<List<u8>> {
+    if succeeds
+        and is_content_of(video, content)
+        and all_read_right_except(group.pieces[lost].drive, content) {
+      result is some(bytes) and bytes == content[group.first + lost]
+    }
+  }
+
   shape = video.layout.shape
   var sum = List<u8>()
   for slot in 0..group.pieces.size {
+    invariant every content: List<List<u8>> {
+      if is_content_of(video, content)
+          and all_read_right_except(group.pieces[lost].drive, content) {
+        if slot < group.pieces.size {
+          sum == parity.parity_without(content, group.first, group.first + slot, group.first + lost)
+        } else {
+          content[group.first + lost].is_prefix_of(sum)
+        }
+      }
+    }
+
+    prove every content: List<List<u8>> {
+      if is_content_of(video, content) {
+        content[group.first + lost].is_prefix_of(
+          parity.xor(
+            parity.parity_without(content, group.first, group.end(), group.first + lost),
+            parity.parity_of(content, group.first, group.end()),
+          )
+        )
+      }
+    } by {
+      parity.rebuilds_any_one_loss(content, group.first, group.end(), group.first + lost)
+    }
+
     if slot != lost {
       parity.mix(edit sum, try drives.read(home, id, shape, group, slot))
     }

@@ -22,8 +22,14 @@ pub fn Shape.piece_count(self) -> Size {
 
 pub fn Shape.size_of(self, index: Size) -> Size {
   require index < @piece_count()
+  claim result == @exact_size_of(index)
 
   min(@piece_size, @size - index * @piece_size)
+}
+
+// For claims: how far it is from where a piece starts to where the next one does, or to the end.
+pub spec fn Shape.exact_size_of(self, index: Int) -> Int {
+  min((index + 1) * @piece_size, @size) - min(index * @piece_size, @size)
 }
 
 test "the pieces add up to the video" {
