@@ -1,6 +1,7 @@
 // Decides which originals a phone can erase. That can't be undone, so the catalog's word isn't
 // enough: each video is read back from the drives just before it's named.
 import ./catalog { database }
+import ./contents { is_content_of }
 import ./names { Title, VideoId }
 import ./reading
 
@@ -35,6 +36,25 @@ pub fn confirm(home: Path, candidate: Candidate) -> Safe? {
   // That word was given after the reading, and not just before it.
   claim if succeeds and result is not none {
     after reading.find_damage(_, _, _) returned _ { catalog.Catalog.protects returned true }
+  }
+
+  // So each piece that the catalog names was on its drive, with the bytes that it should have.
+  claim if succeeds and result is not none {
+    any catalog.Catalog.video(_, id) returned stored {
+      id == candidate.id
+        and last catalog.Catalog.protects(_, id, stored.layout) returned true
+        and every content: List<List<u8>> {
+          if is_content_of(stored, content) and reading.met_no_collision(stored, content) {
+            reading.was_read_whole(home, id, stored, content)
+          }
+        }
+    }
+  }
+
+  // Nothing else holds the advice back.
+  claim if succeeds and result is none {
+    catalog.Catalog.protects returned false
+      or any reading.find_damage(_, _, _) returned damage { not damage.is_empty() }
   }
 
   video = database.state().video(candidate.id)

@@ -114,11 +114,15 @@ pub fn DriveStatus.after_probe(self, has_label: Bool) -> DriveStatus {
   if self is :failed { :failed } else if has_label { :working } else { :missing }
 }
 
-pub fn Catalog.is_working(self, name: DriveName) -> Bool { @drives.get(name)?.status == :working }
+pub fn Catalog.is_working(self, name: DriveName) -> Bool {
+  claim result == (@drives.row(name) is some(drive) and drive.status is :working)
+
+  @drives.get(name)?.status == :working
+}
 
 pub fn Catalog.working_drives(self) -> Set<DriveName> {
-  claim every name in result {
-    @drives.row(name) is some(drive) and drive.status is :working
+  claim every name: DriveName {
+    result.has(name) == (@drives.row(name) is some(drive) and drive.status is :working)
   }
 
   Set.of(@drives.all().keys().filter(name => @is_working(name)))
@@ -241,6 +245,8 @@ pub fn Catalog.drop_abandoned(edit self, now: Moment) {
 // ## Videos
 
 pub fn Catalog.video(self, id: VideoId) -> Video {
+  claim if @videos.row(id) is some(stored) { succeeds and identical(result, stored) } else { fails }
+
   @videos.get(id) else fail if @uploads.has(id) { Refusal.not_yet } else { Refusal.missing }
 }
 
@@ -251,18 +257,15 @@ pub fn Catalog.health(self, id: VideoId) -> Health? {
 
 // Whether this is a video's layout now, and would outlast any one drive.
 pub fn Catalog.protects(self, id: VideoId, layout: Layout) -> Bool {
-  claim if result { @videos.row(id) is some(video) and video.layout == layout }
-
-  // **A failed drive suspends the advice** for every video that has a piece on it.
-  claim if result {
-    every group in layout.groups {
+  // **A failed drive suspends the advice** for every video that has a piece on it, and no others.
+  claim result
+    == (@videos.row(id) is some(video) and video.layout == layout and every group in layout.groups {
       every piece in group.pieces {
         not piece.is_damaged
           and @drives.row(piece.drive) is some(drive)
           and drive.status is :working
       }
-    }
-  }
+    })
 
   video = @videos.get(id) else return false
   video.layout == layout and layout.health(@working_drives()) is :protected

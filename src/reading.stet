@@ -134,10 +134,84 @@ fn rebuild_data(home: Path, id: VideoId, video: Video, group: Group, lost: Size)
 
 // ## Checks
 
+// Whether no data piece that was read had the right checksum but the wrong bytes. That would take a
+// collision in SHA-256.
+pub spec fn met_no_collision(video: Video, content: [List<u8>]) -> Bool {
+  every drives.read(_, _, _, group, slot) returned found {
+    if found is some(bytes)
+        and slot < group.parity_slot()
+        and fits(video, group.first + slot, bytes) {
+      bytes == right_bytes(content, group, slot)
+    }
+  }
+}
+
+// Whether this piece of the video has been read from its drive, and had the right bytes.
+spec fn was_read_right(
+  home: Path,
+  id: VideoId,
+  content: [List<u8>],
+  group: Group,
+  slot: Int,
+) -> Bool {
+  any drives.read(read_home, read_id, _, read_group, read_slot) returned some(bytes) {
+    read_home == home
+      and read_id == id
+      and read_group == group
+      and read_slot == slot
+      and bytes == right_bytes(content, group, slot)
+  }
+}
+
+spec fn all_read_right(content: [List<u8>]) -> Bool {
+  every drives.read(_, _, _, group, slot) returned found {
+    found is some(bytes) and bytes == right_bytes(content, group, slot)
+  }
+}
+
+// Whether every piece of every group, parity included, has been read and had the right bytes.
+pub spec fn was_read_whole(home: Path, id: VideoId, video: Video, content: [List<u8>]) -> Bool {
+  every group in video.layout.groups {
+    every slot in 0..group.pieces.size { was_read_right(home, id, content, group, slot) }
+  }
+}
+
 // Reads every piece of a video, parity included, and returns the ones that are missing or wrong.
 pub fn find_damage(home: Path, id: VideoId, video: Video) -> List<Spot> {
+  // **It finds no damage only if every piece of every group was read, and was right.**
+  claim every content: List<List<u8>> {
+    if succeeds
+        and result.is_empty()
+        and is_content_of(video, content)
+        and met_no_collision(video, content) {
+      was_read_whole(home, id, video, content)
+    }
+  }
+
+  // It raises no false alarm.
+  claim every content: List<List<u8>> {
+    if succeeds and is_content_of(video, content) and all_read_right(content) { result.is_empty() }
+  }
+
+  claim if fails { drives.read failed _ }
+
   var damage = List<Spot>()
   for at, group in video.layout.groups {
+    invariant every content: List<List<u8>> {
+      if damage.is_empty() and is_content_of(video, content) and met_no_collision(video, content) {
+        every done in 0..at {
+          every slot in 0..video.layout.groups[done].pieces.size {
+            was_read_right(home, id, content, video.layout.groups[done], slot)
+          }
+        }
+      }
+    }
+
+    invariant every content: List<List<u8>> {
+      if is_content_of(video, content) and all_read_right(content) { damage.is_empty() }
+    }
+
+    proof layout.groups_stay_inside(video.layout, at)
     for slot in find_bad_slots(home, id, video, group) { damage.push(Spot { group: at, slot }) }
   }
 
@@ -145,8 +219,37 @@ pub fn find_damage(home: Path, id: VideoId, video: Video) -> List<Spot> {
 }
 
 fn find_bad_slots(home: Path, id: VideoId, video: Video, group: Group) -> List<Size> {
+  proved require group.end() <= video.checksums.size
+  claim every content: List<List<u8>> {
+    if succeeds
+        and result.is_empty()
+        and is_content_of(video, content)
+        and met_no_collision(video, content) {
+      every slot in 0..group.pieces.size { was_read_right(home, id, content, group, slot) }
+    }
+  }
+
+  claim every content: List<List<u8>> {
+    if succeeds and is_content_of(video, content) and all_read_right(content) { result.is_empty() }
+  }
+
+  claim if fails { drives.read failed _ }
+
   var sum = List<u8>(), bad = List<Size>()
   for slot in 0..group.parity_slot() {
+    invariant every content: List<List<u8>> {
+      if bad.is_empty() and is_content_of(video, content) and met_no_collision(video, content) {
+        sum == parity.parity_of(content, group.first, group.first + slot)
+          and every done in 0..slot { was_read_right(home, id, content, group, done) }
+      }
+    }
+
+    invariant every content: List<List<u8>> {
+      if is_content_of(video, content) and all_read_right(content) {
+        bad.is_empty() and sum == parity.parity_of(content, group.first, group.first + slot)
+      }
+    }
+
     if read_data(home, id, video, group, slot) is some(bytes) {
       parity.mix(edit sum, bytes)
     } else {
