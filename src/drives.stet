@@ -2,6 +2,7 @@
 // the drive's name, and a folder of pieces for each video.
 import io
 import ./catalog { database }
+import ./contents { right_bytes }
 import ./files
 import ./layout { Group, Layout }
 import ./names { DriveName, VideoId }
@@ -39,12 +40,52 @@ fn file_name(group: Group, slot: Size) -> Text {
   }
 }
 
+// **One name always stands for the same bytes,** in any two layouts of a video.
+pub proof fn a_name_fixes_the_bytes(
+  shape: Shape,
+  content: [List<u8>],
+  a: Group,
+  a_slot: Size,
+  b: Group,
+  b_slot: Size,
+) {
+  require a_slot < a.pieces.size, a.end() <= shape.piece_count()
+  require b_slot < b.pieces.size, b.end() <= shape.piece_count()
+  claim if file_name(a, a_slot) == file_name(b, b_slot) {
+    right_bytes(content, a, a_slot) == right_bytes(content, b, b_slot)
+  }
+
+  int_reads_back(a.first + a_slot, 5)
+  int_reads_back(b.first + b_slot, 5)
+  int_reads_back(a.first, 5)
+  int_reads_back(b.first, 5)
+  int_reads_back(a.end() - 1, 5)
+  int_reads_back(b.end() - 1, 5)
+}
+
+fn path_of(home: Path, drive: DriveName, id: VideoId, name: Str) -> Path {
+  "{home}/drives/{drive}/{id}/{name}"
+}
+
 // Returns none if the piece can't be read. Its bytes haven't been checked.
 pub fn read(home: Path, id: VideoId, shape: Shape, group: Group, slot: Size) -> List<u8>? {
+  // A drive that isn't working is never read.
+  claim before files.read_exactly(path, _, _) {
+    path == path_of(home, group.pieces[slot].drive, id, file_name(group, slot))
+      and last catalog.Catalog.is_working(_, group.pieces[slot].drive) returned true
+  }
+
+  claim if succeeds {
+    (result is none and catalog.Catalog.is_working(_, group.pieces[slot].drive) returned false)
+      or any files.read_exactly(_, size, _) returned found {
+        size == group.size_of(slot, shape) and found == result
+      }
+  }
+
   drive = group.pieces[slot].drive
   if not database.state().is_working(drive) { return none }
   files.read_exactly(
-    "{home}/drives/{drive}/{id}/{file_name(group, slot)}",
+    path_of(home, drive, id, file_name(group, slot)),
     group.size_of(slot, shape),
     read_patience,
   )
@@ -52,6 +93,16 @@ pub fn read(home: Path, id: VideoId, shape: Shape, group: Group, slot: Size) -> 
 
 // The piece is on disk when this returns.
 pub fn write(home: Path, id: VideoId, group: Group, slot: Size, bytes: [u8]) {
+  claim before io.save(path, saved, durable) {
+    path == path_of(home, group.pieces[slot].drive, id, file_name(group, slot))
+      and saved == bytes
+      and durable
+      and last catalog.Catalog.is_working(_, group.pieces[slot].drive) returned true
+      and last has_label(home, group.pieces[slot].drive) returned true
+  }
+
+  claim if succeeds { io.save returned _ }
+
   drive = group.pieces[slot].drive
   if not (database.state().is_working(drive) and has_label(home, drive)) {
     fail DriveFault { drive, cause: "it isn't working" }
@@ -59,7 +110,7 @@ pub fn write(home: Path, id: VideoId, group: Group, slot: Size, bytes: [u8]) {
 
   {
     io.make_folders("{home}/drives/{drive}/{id}")
-    io.save("{home}/drives/{drive}/{id}/{file_name(group, slot)}", bytes)
+    io.save(path_of(home, drive, id, file_name(group, slot)), bytes)
   } catch e {
     if e.reason is :canceled { fail e }
     fail DriveFault { drive, cause: "{e}" }

@@ -8,6 +8,14 @@ const retries = 4
 // more tries, spread over `patience`. It fails only for a reason that says nothing about the file,
 // so that a shutdown isn't taken for damage.
 pub fn read_exactly(path: Path, size: Size, patience: Duration) -> List<u8>? {
+  claim before io.read(from, max_bytes) { from == path and max_bytes >= size }
+  claim if succeeds {
+    io.read called and match result {
+      some(bytes) => bytes.size == size and last io.read returned bytes
+      none => every io.read(_, _) returned found { found.size != size }
+    }
+  }
+
   // A read doesn't let other tasks run, and callers go through whole videos.
   if not tasks.yield_now() { fail io.error(path, :canceled) }
 
