@@ -50,10 +50,19 @@ pub fn Group.has_other_piece_on(self, drive: DriveName, slot: Size) -> Bool {
 
 // The slots whose pieces aren't just as they are in an earlier group.
 pub fn Group.slots_unlike(self, earlier: Group?) -> List<Size> {
+  claim every slot in 0..@pieces.size { result.has(slot) == not @shares_slot_with(earlier, slot) }
+
   slots = List.filled_by(@pieces.size, slot => Size(slot))
   same_run = earlier else return slots
   if same_run.first != @first or same_run.end() != @end() { return slots }
   slots.filter(slot => same_run.pieces[slot] != @pieces[slot])
+}
+
+pub spec fn Group.shares_slot_with(self, earlier: Group?, slot: Int) -> Bool {
+  earlier is some(other)
+    and other.first == @first
+    and other.pieces.size == @pieces.size
+    and other.pieces.get(slot) == @pieces.get(slot)
 }
 
 // Puts a fresh piece in a slot.

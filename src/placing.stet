@@ -1,6 +1,7 @@
 // Writes videos to the drives. Only the keeper calls this, so nothing else takes the room that a
 // plan has counted on.
 import ./catalog { Upload, database }
+import ./contents { fits, right_bytes }
 import ./drives { DriveFault }
 import ./inbox
 import ./layout { Group }
@@ -16,14 +17,7 @@ pub fn store_upload(home: Path, id: VideoId, upload: Upload) {
   avoiding_faults(rooms => {
     layout = planner.plan(upload.shape, copy rooms) else return
     video = Video { title: upload.title, checksums: inbox.checksums(home, id, upload), layout }
-    for group in layout.groups {
-      write_group(home, id, group, none, index => {
-        piece = inbox.read_piece(home, upload, index)
-        if not video.has_piece(index, piece) { fail inbox.Spoiled {} }
-        piece
-      })
-    }
-
+    write_layout(home, id, video, :inbox(upload))
     adopt(home, id, video)
     inbox.discard(home, upload)
   }) catch inbox.Spoiled(_) {
@@ -43,18 +37,9 @@ pub fn rebuild(home: Path, id: VideoId) {
     layout = planner.patch(video.layout, working, copy rooms)
       else planner.plan(video.layout.shape, copy rooms)
       else return
-    for at, group in layout.groups {
-      kept = video.layout.groups.get(at)
-      write_group(
-        home,
-        id,
-        group,
-        kept,
-        index => reading.read_piece(home, id, video, index) else fail Refusal.lost,
-      )
-    }
-
-    adopt(home, id, Video { ..video, layout })
+    rebuilt = Video { ..video, layout }
+    write_layout(home, id, rebuilt, :drives(video))
+    adopt(home, id, rebuilt)
     Log.line("rebuilt {id}")
   })
 }
@@ -73,26 +58,127 @@ fn avoiding_faults<E>(attempt: fn(Rooms) fails E | DriveFault) {
   }
 }
 
-// Writes a group's pieces, but for those that `before` already has in good order on the same drive.
-fn write_group<E>(
+// ## Writing
+
+// Where a video's data pieces are, while its new layout is being written.
+type Source = inbox(Upload) | drives(Video)
+
+spec fn Source.is_of(self, video: Video) -> Bool {
+  if self is :drives(stored) { stored.checksums == video.checksums }
+}
+
+// The group that the drives hold now, at this position in the video.
+fn Source.group_at(self, at: Size) -> Group? {
+  match self {
+    :inbox(_) => none
+    :drives(stored) => stored.layout.groups.get(at)
+  }
+}
+
+// Whether no piece that was fetched had the right checksum but the wrong bytes. That would take a
+// collision in SHA-256.
+spec fn fetched_no_collision(video: Video, content: [List<u8>]) -> Bool {
+  every fetch(_, _, _, _, index) returned piece {
+    if fits(video, index, piece) { content.get(index) == piece }
+  }
+}
+
+spec fn was_written(home: Path, id: VideoId, group: Group, slot: Int) -> Bool {
+  any drives.write(to_home, to_id, to_group, to_slot, _) returned _ {
+    to_home == home and to_id == id and to_group == group and to_slot == slot
+  }
+}
+
+fn write_layout(home: Path, id: VideoId, video: Video, source: Source) {
+  proved require source.is_of(video)
+
+  // **What's written to a slot is what belongs there,** be it a piece or its group's parity.
+  claim before drives.write(_, to_id, group, slot, bytes) {
+    to_id == id and video.layout.groups.has(group) and every content: List<List<u8>> {
+      if fetched_no_collision(video, content) { bytes == right_bytes(content, group, slot) }
+    }
+  }
+
+  // Every slot is written, unless its piece is in place already.
+  claim if succeeds {
+    every at, group in video.layout.groups {
+      every slot in 0..group.pieces.size {
+        was_written(home, id, group, slot) or group.shares_slot_with(source.group_at(at), slot)
+      }
+    }
+  }
+
+  for at, group in video.layout.groups {
+    invariant every done in 0..at {
+      every slot in 0..video.layout.groups[done].pieces.size {
+        was_written(home, id, video.layout.groups[done], slot)
+          or video.layout.groups[done].shares_slot_with(source.group_at(done), slot)
+      }
+    }
+
+    write_group(home, id, video, source, group, group.slots_unlike(source.group_at(at)))
+  }
+}
+
+fn write_group(
   home: Path,
   id: VideoId,
+  video: Video,
+  source: Source,
   group: Group,
-  before: Group?,
-  read_piece: fn(Size) -> List<u8> fails E,
+  needed: [Size],
 ) {
-  needed = group.slots_unlike(before)
+  proved require source.is_of(video)
+  claim before drives.write(_, to_id, to_group, slot, bytes) {
+    to_id == id and to_group == group and every content: List<List<u8>> {
+      if fetched_no_collision(video, content) { bytes == right_bytes(content, group, slot) }
+    }
+  }
+
+  claim if succeeds {
+    every slot in 0..group.pieces.size {
+      if needed.has(slot) { was_written(home, id, group, slot) }
+    }
+  }
+
   if needed.is_empty() { return }
 
   var sum = List<u8>()
   for slot in 0..group.parity_slot() {
-    piece = read_piece(group.first + slot)
+    invariant every content: List<List<u8>> {
+      if fetched_no_collision(video, content) {
+        sum == parity.parity_of(content, group.first, group.first + slot)
+      }
+    }
+
+    invariant every done in 0..slot {
+      if needed.has(done) { was_written(home, id, group, done) }
+    }
+
+    piece = fetch(home, id, video, source, group.first + slot)
     if needed.has(slot) { drives.write(home, id, group, slot, piece) }
     parity.mix(edit sum, piece)
   }
 
   if needed.has(group.parity_slot()) { drives.write(home, id, group, group.parity_slot(), sum) }
 }
+
+// Returns a data piece that has the right checksum.
+fn fetch(home: Path, id: VideoId, video: Video, source: Source, index: Size) -> List<u8> {
+  proved require source.is_of(video)
+  claim if succeeds { fits(video, index, result) }
+
+  match source {
+    :inbox(upload) => {
+      piece = inbox.read_piece(home, upload, index)
+      if not video.has_piece(index, piece) { fail inbox.Spoiled {} }
+      piece
+    }
+    :drives(stored) => reading.read_piece(home, id, stored, index) else fail Refusal.lost
+  }
+}
+
+// ## Saving
 
 // Saves a layout whose pieces have been written, if they all read back right.
 fn adopt(home: Path, id: VideoId, video: Video) {
