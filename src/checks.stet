@@ -22,6 +22,22 @@ pub fn probe_drives(home: Path) {
 
 // Reads a whole video, and records which of its pieces need rebuilding.
 pub fn check_video(home: Path, id: VideoId) {
+  // Files are removed only after a clean reading of the layout that the catalog has.
+  claim before drives.remove_strays(tidied_home, tidied, layout) {
+    tidied_home == home
+      and tidied == id
+      and last catalog.Catalog.video(_, id) returned stored
+      and stored.layout == layout
+      and last reading.find_damage(home, id, stored) returned damage
+      and damage.is_empty()
+  }
+
+  // What's recorded is what the reading found.
+  claim before catalog.Catalog.record_check(_, checked, recorded) {
+    checked == id
+      and any reading.find_damage(_, read, _) returned damage { read == id and damage == recorded }
+  }
+
   video = database.state().video(id)
   damage = reading.find_damage(home, id, video)
   if damage.is_empty() {

@@ -117,27 +117,60 @@ pub fn write(home: Path, id: VideoId, group: Group, slot: Size, bytes: [u8]) {
   }
 }
 
+// ## Tidying
+
 // Removes a video's files that aren't part of its layout, as a rebuild or a crash leaves behind.
 // Call it only when the whole layout has just read back right.
 pub fn remove_strays(home: Path, id: VideoId, layout: Layout) {
+  // **It spares every file in use,** and every other video's.
+  claim never uses files except [files.read, remove_file, remove_empty_folder]
+  claim before remove_file(_, drive, of_video, name) {
+    of_video == id and every group in layout.groups {
+      every slot, piece in group.pieces { piece.drive != drive or file_name(group, slot) != name }
+    }
+  }
+
+  in_use = files_in_use(layout)
+  for drive in database.state().working_drives() {
+    remove_others(home, drive, id, in_use) catch e { Log.line("couldn't tidy drive {drive}: {e}") }
+  }
+}
+
+fn files_in_use(layout: Layout) -> Set<(DriveName, Text)> {
+  claim every group in layout.groups {
+    every slot, piece in group.pieces { result.has((piece.drive, file_name(group, slot))) }
+  }
+
   var in_use = Set<(DriveName, Text)>()
   for group in layout.groups {
     for slot, piece in group.pieces { in_use.add((piece.drive, file_name(group, slot))) }
   }
 
-  for drive in database.state().working_drives() {
-    remove_others(home, drive, id, name => in_use.has((drive, name))) catch e {
-      Log.line("couldn't tidy drive {drive}: {e}")
-    }
-  }
+  in_use
 }
 
-fn remove_others(home: Path, drive: DriveName, id: VideoId, is_in_use: fn(Str) -> Bool) {
-  folder: Path = "{home}/drives/{drive}/{id}"
-  names = io.list_names(folder) catch io.Error { reason: :missing, .. } { return }
-  for name in names {
-    if not is_in_use(name) { io.remove("{folder}/{name}") }
+fn remove_others(home: Path, drive: DriveName, id: VideoId, in_use: Set<(DriveName, Text)>) {
+  names = io.list_names("{home}/drives/{drive}/{id}") catch io.Error { reason: :missing, .. } {
+    return
   }
 
-  if not names.any(name => is_in_use(name)) { io.remove(folder) }
+  for name in names {
+    if not in_use.has((drive, name)) { remove_file(home, drive, id, name) }
+  }
+
+  if not names.any(name => in_use.has((drive, name))) { remove_empty_folder(home, drive, id) }
+}
+
+fn remove_file(home: Path, drive: DriveName, id: VideoId, name: Str) {
+  claim never uses files except [io.remove]
+  claim before io.remove(path, _) { path == path_of(home, drive, id, name) }
+
+  io.remove(path_of(home, drive, id, name))
+}
+
+// `io.remove` refuses a folder that has anything in it.
+fn remove_empty_folder(home: Path, drive: DriveName, id: VideoId) {
+  claim never uses files except [io.remove]
+
+  io.remove("{home}/drives/{drive}/{id}")
 }

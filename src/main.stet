@@ -10,9 +10,31 @@ import server/config
 import server/listener
 import server/saved_state
 import ./catalog { database }
+import ./checks
+import ./drives
+import ./inbox
 import ./keeper
+import ./placing
 import ./shape { PieceSize, max_piece_size }
 import ./talk
+
+// There's no way round the functions whose claims protect the videos.
+claim never uses files except [
+  files.read,
+  saved_state.Database.open_in,
+  saved_state.Database.attend,
+  saved_state.Store,
+  drives.prepare,
+  drives.write,
+  drives.remove_strays,
+  inbox.receive,
+  inbox.discard,
+  inbox.sweep,
+]
+
+claim never uses drives.write except [placing.write_layout]
+claim never uses drives.remove_strays except [placing.adopt, checks.check_video]
+claim never uses catalog.Catalog.put_video except [placing.adopt]
 
 data Options is cli.Cli {
   listen: net.Address,  // where phones connect

@@ -183,11 +183,19 @@ fn fetch(home: Path, id: VideoId, video: Video, source: Source, index: Size) -> 
 // Saves a layout whose pieces have been written, if they all read back right.
 fn adopt(home: Path, id: VideoId, video: Video) {
   claim before catalog.change<()>(_) {
-    last reading.find_damage(_, id, video) returned damage and damage.is_empty()
+    last reading.find_damage(home, id, video) returned damage and damage.is_empty()
   }
 
+  claim before catalog.Catalog.put_video(_, saved_id, saved) { saved_id == id and saved == video }
+
   // The old pieces stay until the new layout is on disk.
-  claim before drives.remove_strays(_, _, _) { catalog.change<()>(_) returned _ }
+  claim before drives.remove_strays(_, tidied, layout) {
+    tidied == id and layout == video.layout and catalog.change<()>(_) returned _
+  }
+
+  claim if succeeds {
+    catalog.change<()>(_) returned _ and catalog.Catalog.put_video returned _
+  }
 
   if reading.find_damage(home, id, video).first() is some(spot) {
     drive = video.layout.groups[spot.group].pieces[spot.slot].drive

@@ -29,6 +29,11 @@ pub const options: listener.Options = listener.Options {
 pub data Settings { home: Path, piece_size: PieceSize, tokens: config.Tokens }
 
 pub fn handle_connection(edit connection: Connection, settings: Settings) {
+  // Only the keeper writes pieces, removes them or changes a layout.
+  claim never uses drives.write
+  claim never uses drives.remove_strays
+  claim never uses catalog.Catalog.put_video
+
   phone = sign_in(edit connection, settings.tokens) else return
   loop {
     connection.mark_idle()  // A shutdown doesn't wait for a connection that is between requests.
