@@ -39,6 +39,7 @@
 - Every video is read back each 30 days, and after a drive comes back. A bad piece is rebuilt.
 - Files that a crash or a rebuild leaves behind don't count toward a drive's capacity. They're removed
   the next time that the server stores, rebuilds or patrols their video and finds it whole.
+  Nothing is written to a drive, or removed from it, unless its folder has that drive's label.
 - A video has from 1 byte to 16,384 pieces, which is 64 GiB, and a title of up to 255 bytes. There
   can be 10,000 open uploads, and 100 drives, failed ones included. A drive's name has up to 32
   lower-case letters, digits and hyphens.

@@ -130,6 +130,8 @@ pub fn remove_strays(home: Path, id: VideoId, layout: Layout) {
     }
   }
 
+  claim before remove_file(_, drive, _, _) { last has_label(home, drive) returned true }
+
   in_use = files_in_use(layout)
   for drive in database.state().working_drives() {
     remove_others(home, drive, id, in_use) catch e { Log.line("couldn't tidy drive {drive}: {e}") }
@@ -153,6 +155,9 @@ fn remove_others(home: Path, drive: DriveName, id: VideoId, in_use: Set<(DriveNa
   names = io.list_names("{home}/drives/{drive}/{id}") catch io.Error { reason: :missing, .. } {
     return
   }
+
+  // If the folder leads to some other drive, these are that drive's files, and may be in use.
+  if not has_label(home, drive) { return }
 
   for name in names {
     if not in_use.has((drive, name)) { remove_file(home, drive, id, name) }

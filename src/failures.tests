@@ -1,5 +1,7 @@
 // Drives that fail and come back.
-import server/scenarios { remove_file, wait, write_file }
+import file_details
+import io
+import server/scenarios { main_host, remove_file, wait, write_file }
 import ./scene { ask, begin, download, files_on, is_safe, put, stage, upload, with_drives }
 
 with scenarios
@@ -69,5 +71,24 @@ test "nothing is written where a drive used to be, even before a probe notices" 
     remove_file("data/drives/a/label.txt")
     upload("ann", "bath")
     expect files_on("a", "bath") == [] and is_safe("ann", "bath")
+  })
+}
+
+test "nothing is removed through a folder that leads to some other drive" {
+  with_drives([100, 100, 1], () => {
+    upload("ann", "bath")  // on a and b
+    main_host().run_function(() => {
+      {
+        io.remove_tree("data/drives/c")
+        file_details.make_symlink("b", "data/drives/c")
+      } catch e {
+        panic("{e}")
+      }
+    })
+
+    // That starts a patrol, before any probe has looked at c.
+    expect ask("admin", "REVIVE a") == "OK"
+    wait(1s)
+    expect files_on("b", "bath").size == 1 and is_safe("ann", "bath")
   })
 }
