@@ -73,6 +73,29 @@ pub Catalog is saved_state.Stored {
     none_dropped = after.videos.all_changes(before.videos, (_, _, video) => video is not none)
     kept = tx.keeps_rule("a stored video is never dropped", none_dropped)
     proved require kept
+
+    // Its layout may change, but it's always the same bytes, cut the same way.
+    none_altered = after.videos.all_changes(
+      before.videos,
+      (_, earlier, later) => match (earlier, later) {
+        (some(was), some(video)) =>
+          was.checksums == video.checksums and was.layout.shape == video.layout.shape
+        else => true
+      },
+    )
+
+    kept_bytes = tx.keeps_rule("a stored video keeps its size and checksums", none_altered)
+    proved require kept_bytes
+
+    // Otherwise a lost video that's uploaded again would put other bytes under its files' names.
+    cut_alike = after.uploads.all_changes(before.uploads, (id, was, upload) => {
+      shape = upload?.shape else return true
+      known = was?.shape else before.videos.read(id, video => video.layout.shape) else return true
+      shape == known
+    })
+
+    kept_shape = tx.keeps_rule("a video is always cut the same way", cut_alike)
+    proved require kept_shape
   }
 }
 
@@ -237,6 +260,13 @@ pub fn Catalog.restart_upload(edit self, id: VideoId, ticket: Int, now: Moment) 
 
 // Frees the room that was promised to uploads which no phone has gone on with.
 pub fn Catalog.drop_abandoned(edit self, now: Moment) {
+  claim every id: VideoId {
+    @uploads.row(id) == (old @uploads).row(id)
+      or (@uploads.row(id) is none
+        and (old @uploads).row(id) is some(upload)
+        and upload.is_abandoned(now))
+  }
+
   for (id, upload) in @uploads.all().to_list() {
     if upload.is_abandoned(now) { @uploads.remove(id) }
   }
@@ -299,7 +329,14 @@ pub fn Catalog.all_ids(self) -> List<VideoId> {
 
 // Records a video whose pieces have all been read back from the drives.
 pub fn Catalog.put_video(edit self, id: VideoId, video: Video) {
-  if @videos.get(id) is some(replaced) { @charge(replaced.layout, -1) }
+  if @videos.get(id) is some(replaced) {
+    if replaced.checksums != video.checksums or replaced.layout.shape != video.layout.shape {
+      panic("one id always stands for the same pieces")
+    }
+
+    @charge(replaced.layout, -1)
+  }
+
   @charge(video.layout, 1)
   @videos.put(id, video)
   @uploads.remove(id)

@@ -1,0 +1,50 @@
+// These tests break each of the catalog's rules on purpose. The server never does, so nothing else
+// would notice if one were weakened.
+
+const stored: VideoId = "a".repeat(64)
+const began = Moment.epoch()
+
+// A video of two pieces, with its parity on the last of these drives.
+fn video_on(drives: [DriveName], size: Int = 8, checksum: u8 = 0) -> Video {
+  layout = planner.plan(Shape { size, piece_size: 4 }, Map.of(drives, drive => (drive, 100)))
+    else panic("there's room")
+  Video { title: "bath.mov", checksums: [[0; 32], [checksum; 32]], layout }
+}
+
+fn sample() -> Catalog {
+  var state = Catalog {}
+  for name in ["a", "b", "c", "d"] { state.add_drive(name, 100) }
+  state.put_video(stored, video_on(["a", "b", "c"]))
+  state
+}
+
+// The name of the rule that an edit breaks.
+fn broken_rule(before: Catalog, make_edit: fn(edit Catalog), now: Moment = began) -> Text? {
+  var after = copy before, tx = saved_state.fake_tx("", now)
+  make_edit(edit after)
+  saved_state.run_rules(before, after, edit tx)
+  tx.broken_rule.map(rule => copy Str(rule.text()))
+}
+
+test "a stored video may move, but can't be dropped or altered" {
+  expect broken_rule(sample(), state => state.put_video(stored, video_on(["b", "c", "d"]))) is none
+  expect broken_rule(sample(), state => state.videos.remove(stored))
+    == "a stored video is never dropped"
+
+  altered = each(video_on(["a", "b", "c"], size: 7), video_on(["a", "b", "c"], checksum: 1))
+  expect broken_rule(sample(), state => state.videos.put(stored, altered))
+    == "a stored video keeps its size and checksums"
+}
+
+test "a lost video is cut as it was before, whatever the piece size is now" {
+  var before = sample()
+  for name in ["a", "b"] { before.set_drive_status(name, :failed) }
+  expect broken_rule(before, state => {
+    expect state.offer("ann", stored, "bath.mov", 8, 2, began).shape.piece_size == 4
+  }) is none
+
+  expect broken_rule(
+    before,
+    state => state.start_upload(stored, "bath.mov", Shape { size: 8, piece_size: 2 }, began),
+  ) == "a video is always cut the same way"
+}
