@@ -96,7 +96,43 @@ pub Catalog is saved_state.Stored {
 
     kept_shape = tx.keeps_rule("a video is always cut the same way", cut_alike)
     proved require kept_shape
+
+    // **An upload's count of pieces never falls,** unless it starts over or may be dropped.
+    goes_on = after.uploads.all_changes(
+      before.uploads,
+      (id, earlier, later) => match (earlier, later) {
+        (some(was), some(upload)) =>
+          follows(was, upload) or (has_reached_the_end(was) and is_fresh(upload, before, after))
+        (none, some(upload)) => is_fresh(upload, before, after)
+        (some(was), none) => after.videos.has(id) or may_drop(was, id, after, tx.now)
+        (none, none) => true
+      },
+    )
+
+    kept_progress = tx.keeps_rule("an upload keeps the pieces that were confirmed", goes_on)
+    proved require kept_progress
+
+    kept_tickets =
+      tx.keeps_rule("a ticket is never used again", after.last_ticket >= before.last_ticket)
+    proved require kept_tickets
   }
+}
+
+fn follows(was: Upload, upload: Upload) -> Bool {
+  upload.ticket == was.ticket and 0 <= upload.received - was.received <= 1
+}
+
+// An upload can only be found wrong as its last piece comes, or afterward.
+fn has_reached_the_end(upload: Upload) -> Bool { upload.received >= upload.shape.piece_count() - 1 }
+
+fn is_fresh(upload: Upload, before: Catalog, after: Catalog) -> Bool {
+  upload.received == 0 and before.last_ticket < upload.ticket <= after.last_ticket
+}
+
+// This says it apart from `is_abandoned`, so that a slip there is caught.
+fn may_drop(upload: Upload, id: VideoId, after: Catalog, now: Moment) -> Bool {
+  upload.received != upload.shape.piece_count()
+    and (now - upload.touched >= 720h or after.originals.count_by(it => it.video, id) == 0)
 }
 
 pub const database = saved_state.Database<Catalog>.new()
@@ -166,6 +202,10 @@ pub fn Catalog.rooms(self) -> Rooms {
 pub data Progress { shape: Shape, next: Size }
 
 pub fn Catalog.progress(self, id: VideoId) -> Progress? {
+  claim if @uploads.row(id) is some(upload) {
+    result == Progress { shape: upload.shape, next: upload.received }
+  }
+
   if @uploads.get(id) is some(upload) {
     return Progress { shape: upload.shape, next: upload.received }
   }
@@ -185,6 +225,13 @@ pub fn Catalog.offer(
   piece_size: PieceSize,
   now: Moment,
 ) -> Progress {
+  // **An upload goes on from the last piece that was counted.**
+  claim if (old @uploads).row(id) is some(upload) and upload.shape.size == size {
+    succeeds and result == Progress { shape: upload.shape, next: upload.received }
+  }
+
+  claim if (old @uploads).row(id) is not none { identical(@uploads, old @uploads) }
+
   @originals.put((phone, id), Original { title })
   known = @progress(id)
   if known is some(progress) {
@@ -206,6 +253,11 @@ pub fn Catalog.offer(
 // Notes that a phone no longer has a video. If that leaves nobody to finish its upload, the upload
 // is dropped, and its room is free again.
 pub fn Catalog.forget_original(edit self, phone: Str, id: VideoId) {
+  claim identical(@uploads, old @uploads)
+    or (@uploads.differs_only_at(old @uploads, id)
+      and (old @uploads).row(id) is some(upload)
+      and may_drop(upload, id, self, upload.touched))
+
   @originals.remove((phone, id))
   is_unfinished = @uploads.get(id) is some(upload) and not upload.is_complete()
   if is_unfinished and @originals.count_by(it => it.video, id) == 0 {
@@ -241,6 +293,12 @@ pub fn Catalog.record_piece(
   hash: Sha256,
   now: Moment,
 ) {
+  claim succeeds
+    == ((old @uploads).row(id) is some(was) and was.ticket == ticket and was.received == index)
+  claim if succeeds {
+    @uploads.row(id) is some(upload) and upload.received == index + 1 and upload.touched == now
+  }
+
   upload = @same_upload(id, ticket)
   if index != upload.received { fail Refusal.busy }
   @uploads.put(id, Upload {
@@ -255,6 +313,10 @@ pub fn Catalog.record_piece(
 
 pub fn Catalog.restart_upload(edit self, id: VideoId, ticket: Int, now: Moment) {
   upload = @same_upload(id, ticket)
+  if upload.received + 1 < upload.shape.piece_count() {
+    panic("only a whole upload is found wrong")
+  }
+
   @start_upload(id, upload.title, upload.shape, now)
 }
 

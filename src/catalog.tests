@@ -48,3 +48,49 @@ test "a lost video is cut as it was before, whatever the piece size is now" {
     state => state.start_upload(stored, "bath.mov", Shape { size: 8, piece_size: 2 }, began),
   ) == "a video is always cut the same way"
 }
+
+const sending: VideoId = "b".repeat(64)
+
+// Ann has sent some of a video's four pieces.
+fn with_upload(received: Size) -> Catalog {
+  var state = sample()
+  _ = state.offer("ann", sending, "cake.mov", 16, 4, began)
+  for index in 0..received { state.record_piece(sending, 1, index, Sha256(), began) }
+  state
+}
+
+fn Catalog.set_received(edit self, received: Size) {
+  _ = @uploads.update(sending, upload => upload.received = received)
+}
+
+const keeps_pieces = "an upload keeps the pieces that were confirmed"
+
+test "an upload's count only goes up, a piece at a time" {
+  expect broken_rule(with_upload(2), state => state.set_received(3)) is none
+  expect broken_rule(with_upload(2), state => state.set_received(each(0, 1, 4))) == keeps_pieces
+}
+
+test "an upload starts over only at its end, and in a new folder" {
+  shape = Shape { size: 16, piece_size: 4 }
+  received: Size = each(0..=4)
+  expect broken_rule(
+    with_upload(received),
+    state => state.start_upload(sending, "cake.mov", shape, began),
+  ) == if received >= 3 { none } else { keeps_pieces }
+
+  expect broken_rule(with_upload(4), state => state.set_received(0)) == keeps_pieces
+  expect broken_rule(with_upload(4), state => state.last_ticket = 0)
+    == "a ticket is never used again"
+}
+
+test "only an unfinished upload is dropped, after thirty days or once no phone has it" {
+  is_finished = each(true, false)
+  (idle, is_erased) = (each(-24h, 24h * 30 - 1ms, 24h * 30), each(true, false))
+  broken = broken_rule(with_upload(if is_finished { 4 } else { 3 }), now: began + idle, state => {
+    if is_erased { state.originals.remove(("ann", sending)) }
+    state.uploads.remove(sending)
+  })
+
+  is_fair = not is_finished and (is_erased or idle == 24h * 30)
+  expect broken == if is_fair { none } else { keeps_pieces }
+}
