@@ -214,6 +214,14 @@ pub fn Catalog.progress(self, id: VideoId) -> Progress? {
   Progress { shape, next: shape.piece_count() }
 }
 
+pub fn Catalog.open_tickets(self) -> List<Int> {
+  claim every id: VideoId {
+    if @uploads.row(id) is some(upload) { result.has(upload.ticket) }
+  }
+
+  @uploads.all().values().map(upload => upload.ticket)
+}
+
 // Notes that a phone has a video, and opens an upload unless some phone has done so already.
 // A video that has been lost can be uploaded again.
 pub fn Catalog.offer(

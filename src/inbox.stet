@@ -14,6 +14,10 @@ const read_patience = 1m  // It's long, since giving up costs the phone its whol
 // What's in the inbox is no longer what the phone sent.
 pub data Spoiled {}
 
+fn path_of(home: Path, ticket: Int, index: Size) -> Path { "{home}/inbox/{ticket}/{index}" }
+
+fn hashes_to(hash: Sha256, id: VideoId) -> Bool { codec.hex(hash.digest()) == id }
+
 // Takes a video's next piece, and returns the number of the one to send after it. Sending a piece
 // again does nothing, so a phone can repeat one whose reply it missed.
 pub fn receive(home: Path, id: VideoId, index: Size, piece: [u8]) -> Size {
@@ -24,7 +28,26 @@ pub fn receive(home: Path, id: VideoId, index: Size, piece: [u8]) -> Size {
 
 fn receive_alone(home: Path, id: VideoId, index: Size, piece: [u8]) -> Size {
   // A piece is counted only once it's on disk.
-  claim before catalog.Catalog.record_piece(_, _, _, _, _, _) { io.save returned _ }
+  claim before catalog.Catalog.record_piece(_, counted_id, ticket, counted, _, _) {
+    counted_id == id and counted == index and any io.save(path, saved, durable) returned _ {
+      path == path_of(home, ticket, index) and saved == piece and durable
+    }
+  }
+
+  // It's confirmed only once the count is on disk too.
+  claim if succeeds {
+    (result == index + 1
+        and catalog.Catalog.record_piece returned _
+        and catalog.change<()>(_) returned _)
+      or any catalog.Catalog.progress(_, asked) returned some(progress) {
+        asked == id and index < progress.next and result == progress.next
+      }
+  }
+
+  // The upload starts over only if its hash isn't its id.
+  claim before catalog.Catalog.restart_upload(_, restarted, _, _) {
+    restarted == id and hashes_to(_, id) returned false
+  }
 
   progress = database.state().progress(id) else fail Refusal.missing
   if index >= progress.shape.piece_count() { fail Refusal.missing }
@@ -35,35 +58,76 @@ fn receive_alone(home: Path, id: VideoId, index: Size, piece: [u8]) -> Size {
   upload = database.state().uploads.get(id) else panic("a video that lacks a piece has an upload")
   var hash = Sha256.restore_state(upload.hash_state) else panic("only a hash's state is saved")
   hash.add(piece)
-  if index + 1 == upload.shape.piece_count() and codec.hex(hash.digest()) != id {
+  if index + 1 == upload.shape.piece_count() and not hashes_to(hash, id) {
     catalog.change((state, now) => state.restart_upload(id, upload.ticket, now))
     fail Refusal.mismatch
   }
 
   io.make_folders("{home}/inbox/{upload.ticket}")
-  io.save("{home}/inbox/{upload.ticket}/{index}", piece)
+  io.save(path_of(home, upload.ticket, index), piece)
   catalog.change((state, now) => state.record_piece(id, upload.ticket, index, hash, now))
   index + 1
 }
 
 pub fn read_piece(home: Path, upload: Upload, index: Size) -> List<u8> {
+  claim if succeeds { result.size <= upload.shape.piece_size }
+  claim before files.read_exactly(path, _, _) { path == path_of(home, upload.ticket, index) }
+
   files.read_exactly(
-    "{home}/inbox/{upload.ticket}/{index}",
+    path_of(home, upload.ticket, index),
     upload.shape.size_of(index),
     read_patience,
   ) else fail Spoiled {}
 }
 
+spec fn joined(content: [List<u8>], count: Int) -> [u8] {
+  if count <= 0 {
+    []
+  } else {
+    joined(content, count - 1) + (content.get(count - 1) else [])
+  }
+}
+
+spec fn read_only_from(content: [List<u8>]) -> Bool {
+  every read_piece(_, _, index) returned piece { content.get(index) == piece }
+}
+
 // Returns each piece's checksum, if together the pieces are still the video that `id` names.
 pub fn checksums(home: Path, id: VideoId, upload: Upload) -> List<Checksum> {
+  // **The checksums are those of pieces that together hash to the video's id.**
+  claim every content: List<List<u8>> {
+    if succeeds and read_only_from(content) {
+      result.size == upload.shape.piece_count()
+        and result.size <= content.size
+        and (every index, checksum in result { checksum == sha256.sha256_of(content[index]) })
+        and codec.hex(sha256.sha256_of(joined(content, result.size))) == id
+    }
+  }
+
   var whole = Sha256(), found = List<Checksum>()
+  spec var hashed: List<u8> = []
   for index in 0..upload.shape.piece_count() {
+    invariant found.size == index
+      and hashed.size <= index * upload.shape.piece_size
+      and whole.has_input(hashed)
+    invariant every content: List<List<u8>> {
+      if read_only_from(content) {
+        index <= content.size
+          and hashed == joined(content, index)
+          and every done, checksum in found { checksum == sha256.sha256_of(content[done]) }
+      }
+    }
+
     piece = read_piece(home, upload, index)
+    spec earlier = whole
     whole.add(piece)
+    proof whole.add_appends_input(earlier, hashed, piece)
+    spec hashed = hashed + piece
     found.push(sha256.sha256(piece))
   }
 
-  if codec.hex(whole.digest()) != id { fail Spoiled {} }
+  proof whole.digest_matches_spec(hashed)
+  if not hashes_to(whole, id) { fail Spoiled {} }
   found
 }
 
@@ -71,10 +135,21 @@ pub fn discard(home: Path, upload: Upload) { io.remove_tree("{home}/inbox/{uploa
 
 // Removes the pieces of uploads that have been stored, dropped or started over.
 pub fn sweep(home: Path) {
-  // List the folders first, so that any upload that has one is already in the catalog.
+  claim never uses files except [files.read, remove_folder]
+
+  // **It spares the folder of every open upload.** It lists the folders first, so that any upload
+  // that has one is already in the catalog.
+  claim before catalog.Catalog.open_tickets(_) { io.list_names returned _ }
+  claim before remove_folder(_, folder) {
+    last catalog.Catalog.open_tickets returned tickets
+      and every ticket in tickets { "{ticket}" != folder }
+  }
+
   folders = io.list_names("{home}/inbox") catch io.Error { reason: :missing, .. } { return }
-  in_use = Set.of(database.state().uploads.all().values().map(upload => "{upload.ticket}"))
+  in_use = Set.of(database.state().open_tickets().map(ticket => "{ticket}"))
   for folder in folders {
-    if not in_use.has(folder) { io.remove_tree("{home}/inbox/{folder}") }
+    if not in_use.has(folder) { remove_folder(home, folder) }
   }
 }
+
+fn remove_folder(home: Path, folder: Str) { io.remove_tree("{home}/inbox/{folder}") }

@@ -14,6 +14,21 @@ import ./video { Video }
 
 // Moves a complete upload to the drives. If there's no room, it stays in the inbox.
 pub fn store_upload(home: Path, id: VideoId, upload: Upload) {
+  // The checksums that are stored are the ones that were checked against the id.
+  claim before adopt(_, adopted, video) {
+    adopted == id
+      and last inbox.checksums(home, id, upload) returned found
+      and found == video.checksums
+  }
+
+  // The inbox keeps the pieces until the drives have them.
+  claim before inbox.discard(_, discarded) { discarded == upload and adopt returned _ }
+
+  // The upload starts over only if the inbox has lost part of it.
+  claim before catalog.Catalog.restart_upload(_, restarted, _, _) {
+    restarted == id and (inbox.checksums failed inbox.Spoiled or fetch failed inbox.Spoiled)
+  }
+
   avoiding_faults(rooms => {
     layout = planner.plan(upload.shape, copy rooms) else return
     video = Video { title: upload.title, checksums: inbox.checksums(home, id, upload), layout }
