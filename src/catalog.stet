@@ -115,8 +115,23 @@ pub Catalog is saved_state.Stored {
     kept_tickets =
       tx.keeps_rule("a ticket is never used again", after.last_ticket >= before.last_ticket)
     proved require kept_tickets
+
+    // **A drive's `used` is the sum of the pieces on it.** Nothing tests that as the server runs.
+    if not tx.skips_proof {
+      proved require if before.adds_up() { after.adds_up() }
+    }
   }
 }
+
+spec fn Catalog.adds_up(self) -> Bool {
+  every name: DriveName {
+    @used(name) == @videos.sum(video => video.layout.bytes_on(name))
+  }
+}
+
+spec fn Catalog.used(self, name: DriveName) -> Int { @drives.row(name)?.used else 0 }
+
+pub proof fn a_new_catalog_adds_up() { claim Catalog {}.adds_up() }
 
 fn follows(was: Upload, upload: Upload) -> Bool {
   upload.ticket == was.ticket and 0 <= upload.received - was.received <= 1
@@ -413,7 +428,19 @@ pub fn Catalog.put_video(edit self, id: VideoId, video: Video) {
 }
 
 fn Catalog.charge(edit self, layout: Layout, sign: Int) {
-  for name, bytes in layout.usage() {
+  require sign == 1 or sign == -1
+  claim identical(self, Catalog { ..old self, drives: @drives })
+  claim every name: DriveName {
+    @used(name) == (old self).used(name) + sign * layout.bytes_on(name)
+  }
+
+  usage = layout.usage()
+  for name, bytes in usage {
+    invariant every other: DriveName {
+      @used(other)
+        == (old self).used(other) + if _rest.has(other) { 0 } else { sign * layout.bytes_on(other) }
+    }
+
     drive = @drives.get(name) else panic("a drive is never removed")
     @drives.put(name, Drive { ..drive, used: drive.used + sign * bytes })
   }

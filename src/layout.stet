@@ -41,7 +41,38 @@ pub fn Group.end(self) -> Int { @first + @pieces.size - 1 }
 
 // Parity is as long as the group's longest data piece, which is its first.
 pub fn Group.size_of(self, slot: Size, shape: Shape) -> Size {
+  claim result == @exact_size_of(slot, shape)
+
   shape.size_of(if slot == @parity_slot() { @first } else { @first + slot })
+}
+
+pub spec fn Group.exact_size_of(self, slot: Int, shape: Shape) -> Int {
+  shape.exact_size_of(if slot == @pieces.size - 1 { @first } else { @first + slot })
+}
+
+// The bytes that the first `slots` of this group take up on a drive.
+pub spec fn Group.bytes_before(self, slots: Int, drive: DriveName, shape: Shape) -> Int {
+  if slots <= 0 { return 0 }
+  is_there = @pieces.get(slots - 1)?.drive == drive
+  @bytes_before(slots - 1, drive, shape)
+    + if is_there { @exact_size_of(slots - 1, shape) } else { 0 }
+}
+
+pub spec fn Group.bytes_on(self, drive: DriveName, shape: Shape) -> Int {
+  @bytes_before(@pieces.size, drive, shape)
+}
+
+pub spec fn Group.has_places_of(self, other: Group) -> Bool {
+  @first == other.first
+    and @pieces.size == other.pieces.size
+    and every slot in 0..@pieces.size { @pieces[slot].drive == other.pieces[slot].drive }
+}
+
+proof fn same_places_same_bytes(a: Group, b: Group, slots: Int, drive: DriveName, shape: Shape) {
+  require a.has_places_of(b)
+  claim a.bytes_before(slots, drive, shape) == b.bytes_before(slots, drive, shape)
+
+  if slots > 0 { same_places_same_bytes(a, b, slots - 1, drive, shape) }
 }
 
 pub fn Group.has_other_piece_on(self, drive: DriveName, slot: Size) -> Bool {
@@ -125,9 +156,24 @@ pub fn Layout.has_damage(self) -> Bool {
 // Marks which pieces are damaged. One on a drive that isn't working keeps its mark, since being
 // unreadable says nothing about it.
 pub fn Layout.mark_damage(edit self, damage: [Spot], working: Set<DriveName>) {
+  // No piece moves.
+  claim @shape == old @shape and @groups.size == (old @groups).size
+  claim every at in 0..@groups.size { @groups[at].has_places_of((old @groups)[at]) }
+  claim every drive: DriveName { @bytes_on(drive) == (old self).bytes_on(drive) } by {
+    same_layout_same_bytes(self, old self, @groups.size, drive)
+  }
+
   spots = Set.of(damage)
   for at in 0..@groups.size {
+    invariant @shape == old @shape and @groups.size == (old @groups).size
+    invariant every other in 0..@groups.size { @groups[other].has_places_of((old @groups)[other]) }
+
     for slot in 0..@groups[at].pieces.size {
+      invariant @shape == old @shape and @groups.size == (old @groups).size
+      invariant every other in 0..@groups.size {
+        @groups[other].has_places_of((old @groups)[other])
+      }
+
       if working.has(@groups[at].pieces[slot].drive) {
         @groups[at].pieces[slot].is_damaged = spots.has(Spot { group: at, slot })
       }
@@ -135,11 +181,46 @@ pub fn Layout.mark_damage(edit self, damage: [Spot], working: Set<DriveName>) {
   }
 }
 
+// The sum of this layout's pieces on a drive, parity included.
+pub spec fn Layout.bytes_on(self, drive: DriveName) -> Int {
+  @groups.sum(group => group.bytes_on(drive, @shape))
+}
+
+proof fn same_layout_same_bytes(a: Layout, b: Layout, count: Int, drive: DriveName) {
+  require a.shape == b.shape, 0 <= count <= a.groups.size, a.groups.size == b.groups.size
+  require every at in 0..a.groups.size { a.groups[at].has_places_of(b.groups[at]) }
+  claim a.groups[..count].sum(group => group.bytes_on(drive, a.shape))
+    == b.groups[..count].sum(group => group.bytes_on(drive, b.shape))
+
+  if count > 0 {
+    same_layout_same_bytes(a, b, count - 1, drive)
+    same_places_same_bytes(
+      a.groups[count - 1],
+      b.groups[count - 1],
+      a.groups[count - 1].pieces.size,
+      drive,
+      a.shape,
+    )
+  }
+}
+
 // The bytes that this layout takes up on each of its drives.
 pub fn Layout.usage(self) -> Map<DriveName, Int> {
+  claim every drive: DriveName { (result.get(drive) else 0) == @bytes_on(drive) }
+
   var usage = Map<DriveName, Int>()
-  for group in @groups {
+  for at, group in @groups {
+    invariant every drive: DriveName {
+      (usage.get(drive) else 0) == @groups[..at].sum(done => done.bytes_on(drive, @shape))
+    }
+
     for slot, piece in group.pieces {
+      invariant every drive: DriveName {
+        (usage.get(drive) else 0)
+          == @groups[..at].sum(done => done.bytes_on(drive, @shape))
+            + group.bytes_before(slot, drive, @shape)
+      }
+
       usage.get_or_insert(piece.drive, 0) += group.size_of(slot, @shape)
     }
   }
