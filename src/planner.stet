@@ -6,12 +6,30 @@ import ./shape { Shape }
 // The free bytes on each drive that may be used.
 pub type Rooms = Map<DriveName, Int>
 
+// How much a drive may be given. One that isn't listed may be given nothing.
+pub spec fn room_of(rooms: Rooms, drive: DriveName) -> Int { max(rooms.get(drive) else 0, 0) }
+
 // Lays out a whole video, or returns none if it doesn't fit.
 //
 // Each group is as wide as it can be, since it spends one piece on parity whatever its width. So
 // the large drives go on in narrower groups once the small ones are full, and all that's given up
 // is about the size of the largest drive.
 pub fn plan(shape: Shape, take rooms: Rooms) -> Layout? {
+  // **No drive is given more than its room.**
+  claim if result is some(planned) {
+    planned.shape == shape
+      and every drive: DriveName { planned.bytes_on(drive) <= room_of(old rooms, drive) }
+  }
+
+  // It always finds a layout if two drives each have room for the whole video.
+  claim every a: DriveName {
+    every b: DriveName {
+      if a != b and room_of(old rooms, a) >= shape.size and room_of(old rooms, b) >= shape.size {
+        result is not none
+      }
+    }
+  }
+
   var groups = List<Group>(), next: Size = 0
   while next < shape.piece_count() {
     invariant if groups.is_empty() {
@@ -20,12 +38,21 @@ pub fn plan(shape: Shape, take rooms: Rooms) -> Layout? {
       groups[0].first == 0 and groups[groups.size - 1].end() == next
     }
 
+    invariant every drive: DriveName {
+      groups.sum(group => group.bytes_on(drive, shape)) + room_of(rooms, drive)
+        == room_of(old rooms, drive)
+    }
+
+    invariant every drive: DriveName {
+      room_of(old rooms, drive) - room_of(rooms, drive) <= min(next * shape.piece_size, shape.size)
+    }
+
     var drives = roomiest_first(rooms, shape.size_of(next))
     drives.truncate(shape.piece_count() - next + 1)
     if drives.size < 2 { return none }
 
     group = Group(next, drives)
-    for slot, drive in drives { rooms[drive] -= group.size_of(slot, shape) }
+    take_room(edit rooms, group, shape)
     next = group.end()
     groups.push(group)
   }
@@ -33,15 +60,52 @@ pub fn plan(shape: Shape, take rooms: Rooms) -> Layout? {
   Layout(shape, groups)
 }
 
+fn take_room(edit rooms: Rooms, group: Group, shape: Shape) {
+  proved require every piece in group.pieces {
+    room_of(rooms, piece.drive) >= shape.exact_size_of(group.first)
+  }
+
+  claim every drive: DriveName {
+    room_of(rooms, drive) == room_of(old rooms, drive) - group.bytes_on(drive, shape)
+      and group.bytes_on(drive, shape) <= shape.exact_size_of(group.first)
+  }
+
+  for slot, piece in group.pieces {
+    invariant every drive: DriveName {
+      room_of(rooms, drive) == room_of(old rooms, drive) - group.bytes_before(slot, drive, shape)
+        and group.bytes_before(slot, drive, shape) <= shape.exact_size_of(group.first)
+    }
+
+    invariant every later in slot..group.pieces.size {
+      group.bytes_before(slot, group.pieces[later].drive, shape) == 0
+    }
+
+    rooms[piece.drive] -= group.size_of(slot, shape)
+  }
+}
+
 // Finds a new place for each piece that isn't usable, and leaves the rest where they are. Returns
 // none if a group has lost two pieces, or if no drive outside the group has room.
 pub fn patch(layout: Layout, working: Set<DriveName>, take rooms: Rooms) -> Layout? {
+  // **No drive gains more than its room.**
+  claim if result is some(patched) {
+    patched.shape == layout.shape and every drive: DriveName {
+      patched.bytes_on(drive) - layout.bytes_on(drive) <= room_of(old rooms, drive)
+    }
+  }
+
   var groups = List<Group>()
   for at, group in layout.groups {
     invariant groups.size == at
     invariant every done in 0..at {
       groups[done].first == layout.groups[done].first
         and groups[done].end() == layout.groups[done].end()
+    }
+
+    invariant every drive: DriveName {
+      groups.sum(done => done.bytes_on(drive, layout.shape)) + room_of(rooms, drive)
+        <= layout.groups[..at].sum(done => done.bytes_on(drive, layout.shape))
+          + room_of(old rooms, drive)
     }
 
     groups.push(try patch_group(group, layout.shape, working, edit rooms))
@@ -53,6 +117,13 @@ pub fn patch(layout: Layout, working: Set<DriveName>, take rooms: Rooms) -> Layo
 fn patch_group(group: Group, shape: Shape, working: Set<DriveName>, edit rooms: Rooms) -> Group? {
   claim if result is some(patched) {
     patched.first == group.first and patched.end() == group.end()
+  }
+
+  claim if result is some(patched) {
+    every drive: DriveName {
+      patched.bytes_on(drive, shape) + room_of(rooms, drive)
+        <= group.bytes_on(drive, shape) + room_of(old rooms, drive)
+    }
   }
 
   slot = group.pieces.find_where(piece => not piece.is_usable(working)) else return group
@@ -69,13 +140,47 @@ fn patch_group(group: Group, shape: Shape, working: Set<DriveName>, edit rooms: 
 
   var patched = copy group
   patched.replace(slot, drive)
+  prove every other: DriveName {
+    patched.bytes_on(other, shape)
+      == group.bytes_on(other, shape) + bytes_gained(group, patched, slot, other, shape)
+  } by {
+    moving_one_piece(group, patched, slot, group.pieces.size, other, shape)
+  }
+
   patched
+}
+
+spec fn bytes_gained(was: Group, now: Group, slot: Int, drive: DriveName, shape: Shape) -> Int {
+  size = was.exact_size_of(slot, shape)
+  (if now.pieces.get(slot)?.drive == drive { size } else { 0 })
+    - (if was.pieces.get(slot)?.drive == drive { size } else { 0 })
+}
+
+proof fn moving_one_piece(
+  was: Group,
+  now: Group,
+  moved: Size,
+  slots: Int,
+  drive: DriveName,
+  shape: Shape,
+) {
+  require now.first == was.first, now.pieces.size == was.pieces.size
+  require every slot in 0..was.pieces.size { slot == moved or now.pieces[slot] == was.pieces[slot] }
+  claim now.bytes_before(slots, drive, shape)
+    == was.bytes_before(slots, drive, shape)
+      + if moved < slots { bytes_gained(was, now, moved, drive, shape) } else { 0 }
+
+  if slots > 0 { moving_one_piece(was, now, moved, slots - 1, drive, shape) }
 }
 
 // The drives that have room for a piece of this size.
 fn roomiest_first(rooms: Rooms, size: Size) -> List<DriveName> {
   claim every at in 0..result.size {
     every earlier in 0..at { result[earlier] != result[at] }
+  }
+
+  claim every drive: DriveName {
+    result.has(drive) == (rooms.get(drive) is some(room) and room >= size)
   }
 
   rooms.keys().filter(drive => rooms[drive] >= size).sorted_by(drive => -rooms[drive])
