@@ -203,6 +203,12 @@ pub fn Catalog.working_drives(self) -> Set<DriveName> {
 }
 
 pub fn Catalog.rooms(self) -> Rooms {
+  claim every name, room in result {
+    @drives.row(name) is some(drive)
+      and drive.status is :working
+      and room == drive.capacity - drive.used
+  }
+
   var rooms = Rooms()
   for (name, drive) in @drives.all().to_list() {
     if drive.status is :working { rooms[name] = drive.capacity - drive.used }

@@ -24,3 +24,25 @@ pub spec fn right_bytes(content: [List<u8>], group: Group, slot: Int) -> [u8] {
     content.get(group.first + slot) else []
   }
 }
+
+// A file with the right bytes has the size that its drive is charged for, and that a read expects.
+pub proof fn right_bytes_have_their_size(
+  video: Video,
+  content: [List<u8>],
+  group: Group,
+  slot: Size,
+) {
+  require is_content_of(video, content), slot < group.pieces.size, group.end() <= content.size
+  claim right_bytes(content, group, slot).size == group.exact_size_of(slot, video.layout.shape)
+
+  parity_is_as_long_as_the_first(video, content, group.first, group.end())
+}
+
+proof fn parity_is_as_long_as_the_first(video: Video, content: [List<u8>], first: Int, end: Int) {
+  require is_content_of(video, content), 0 <= first < end <= content.size
+  claim parity.parity_of(content, first, end).size == content[first].size
+
+  if end > first + 1 {
+    parity_is_as_long_as_the_first(video, content, first, end - 1)
+  }
+}

@@ -52,6 +52,8 @@ pub spec fn Group.exact_size_of(self, slot: Int, shape: Shape) -> Int {
 
 // The bytes that the first `slots` of this group take up on a drive.
 pub spec fn Group.bytes_before(self, slots: Int, drive: DriveName, shape: Shape) -> Int {
+  claim result >= 0
+
   if slots <= 0 { return 0 }
   is_there = @pieces.get(slots - 1)?.drive == drive
   @bytes_before(slots - 1, drive, shape)

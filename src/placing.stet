@@ -5,7 +5,7 @@ import ./contents { fits, right_bytes }
 import ./drives { DriveFault }
 import ./inbox
 import ./layout { Group }
-import ./names { VideoId }
+import ./names { DriveName, VideoId }
 import ./parity
 import ./planner { Rooms }
 import ./reading
@@ -14,6 +14,13 @@ import ./video { Video }
 
 // Moves a complete upload to the drives. If there's no room, it stays in the inbox.
 pub fn store_upload(home: Path, id: VideoId, upload: Upload) {
+  // Nothing is written unless the whole layout fits in the room that the catalog had.
+  claim before write_layout(_, _, video, _) {
+    last catalog.Catalog.rooms returned rooms and every drive: DriveName {
+      video.layout.bytes_on(drive) <= planner.room_of(rooms, drive)
+    }
+  }
+
   // The checksums that are stored are the ones that were checked against the id.
   claim before adopt(_, adopted, video) {
     adopted == id
@@ -44,6 +51,18 @@ pub fn store_upload(home: Path, id: VideoId, upload: Upload) {
 // Makes a degraded video protected again, if there's room. With a spare drive, only the lost pieces
 // are written. Without one, the video is laid out afresh, in groups that are narrow enough.
 pub fn rebuild(home: Path, id: VideoId) {
+  // Nothing is written unless what each drive gains fits in the room that the catalog had.
+  claim before write_layout(_, _, rebuilt, _) {
+    last catalog.Catalog.video(_, id) returned stored
+      and last catalog.Catalog.rooms returned rooms
+      and rebuilt.checksums == stored.checksums
+      and rebuilt.layout.shape == stored.layout.shape
+      and every drive: DriveName {
+        rebuilt.layout.bytes_on(drive) - stored.layout.bytes_on(drive)
+          <= planner.room_of(rooms, drive)
+      }
+  }
+
   video = database.state().video(id)
   avoiding_faults(rooms => {
     working = database.state().working_drives()
@@ -62,7 +81,12 @@ pub fn rebuild(home: Path, id: VideoId) {
 // Runs `attempt`, and again without any drive that lets it down.
 fn avoiding_faults<E>(attempt: fn(Rooms) fails E | DriveFault) {
   var rooms = database.state().rooms()
+  spec at_first = rooms
   loop {
+    invariant every drive: DriveName {
+      planner.room_of(rooms, drive) <= planner.room_of(at_first, drive)
+    }
+
     attempt(rooms) catch DriveFault(fault) {
       Log.line("{fault}")
       if rooms.swap_remove(fault.drive) is none { fail fault }
