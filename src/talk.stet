@@ -9,6 +9,7 @@ import ./advice { Safe }
 import ./catalog { Summary, database }
 import ./drives
 import ./inbox
+import ./names { VideoId }
 import ./protocol { DriveCommand, Request }
 import ./reading
 import ./refusal { Refusal }
@@ -76,6 +77,8 @@ fn sign_in(edit connection: Connection, tokens: config.Tokens) -> Text? {
 }
 
 fn respond(edit connection: Connection, settings: Settings, phone: Str, request: Request) {
+  claim before manage_drives(_, _) { phone == admin }
+
   home = settings.home
   match request {
     :begin(id, size, title) => {
@@ -90,11 +93,7 @@ fn respond(edit connection: Connection, settings: Settings, phone: Str, request:
       piece = connection.read_exact(size)
       connection.send("OK {inbox.receive(home, id, index, piece)}\n")
     }
-    :get(id, index) => {
-      piece = reading.download(home, id, index)
-      connection.send("OK {piece.size}\n")
-      connection.send(piece)
-    }
+    :get(id, index) => send_piece(edit connection, home, id, index)
     :space(wanted) => advise(edit connection, home, phone, wanted)
     :erased(id) => {
       catalog.change((state, _) => state.forget_original(phone, id))
@@ -127,8 +126,25 @@ fn respond(edit connection: Connection, settings: Settings, phone: Str, request:
   }
 }
 
+fn send_piece(edit connection: Connection, home: Path, id: VideoId, index: Size) {
+  // What's sent is the piece that was checked.
+  claim before Connection.send(_, bytes) {
+    last reading.download(home, id, index) returned piece
+      and bytes == if Connection.send called { piece } else { "OK {piece.size}\n" }
+  }
+
+  piece = reading.download(home, id, index)
+  connection.send("OK {piece.size}\n")
+  connection.send(piece)
+}
+
 // Names videos that are safe to delete, until they add up to the bytes that the phone wants.
 fn advise(edit connection: Connection, home: Path, phone: Str, wanted: Size) {
+  // A row is sent for the video that has just been confirmed, before the next is read.
+  claim before send_safe(_, safe) {
+    last advice.confirm(_, candidate) returned some(_) and candidate == safe.original
+  }
+
   var freed = 0
   for candidate in advice.candidates(phone) {
     if freed >= wanted { break }
@@ -141,6 +157,11 @@ fn advise(edit connection: Connection, home: Path, phone: Str, wanted: Size) {
 }
 
 fn send_safe(edit connection: Connection, safe: Safe) {
+  claim before Connection.send(_, row) { row.starts_with("SAFE {safe.original.id} ") }
+  claim if succeeds {
+    Connection.send called and after Connection.send(_, _) returned _ { Connection.flush called }
+  }
+
   connection.send("SAFE {safe.original.id} {safe.original.size} {safe.original.title}\n")
   connection.flush()  // The advice would go stale while the next video was being read.
 }
