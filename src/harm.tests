@@ -86,6 +86,26 @@ test "whatever fails during a rebuild, the video is kept and gets its protection
   })
 }
 
+test "whatever fails as an old drive comes back and is tidied, the video stays protected" {
+  set_time_limit(120s)
+  with_drives([100, 90, 80], () => {
+    upload("ann", video)
+    _ = ask("admin", "FAIL b")
+    wait(1s)
+    expect not files_on("b", video).is_empty()
+    simulate(() => {
+      _ = ask("admin", "REVIVE b")
+      wait(1s)
+    })
+
+    power_loss()
+    expect outlasts_any_drive(abc, video)
+    start([])
+    wait(61s)
+    expect is_safe("ann", video) and download("bo", video) == video
+  })
+}
+
 // ## Races
 
 test "downloads are right while a video is being regrouped" {
@@ -100,6 +120,27 @@ test "downloads are right while a video is being regrouped" {
         }),
       )
     })
+  })
+}
+
+test "uploads, a rebuild and a new drive at once leave every video protected" {
+  set_time_limit(120s)
+  with_drives([100, 90, 80], () => {
+    upload("ann", video)
+    simulate(only: [], () => {
+      _ = tasks.all(
+        () => upload("ann", "bathtime"),
+        () => upload("bo", "birthday cake"),
+        () => ask("admin/1", "FAIL b"),
+        () => ask("admin/2", "ADD d 70"),
+      )
+    })
+
+    wait(61s)
+    expect is_safe("ann", video) and is_safe("ann", "bathtime") and is_safe("bo", "birthday cake")
+    for clip in [video, "bathtime", "birthday cake"] {
+      expect outlasts_any_drive(["a", "c", "d"], clip)
+    }
   })
 }
 

@@ -1,7 +1,8 @@
 // Connections, and the commands for drives.
 import tasks
 import server/scenarios {
-  checkpoint, close, power_loss, read_file, send_sigterm, set_disk_fault, start, write_bytes,
+  checkpoint, close, count_writes_containing, power_loss, read_file, send_sigterm, set_disk_fault,
+  start, write_bytes,
 }
 import ./scene { ask, token, with_server }
 
@@ -78,5 +79,18 @@ test "only the admin may change the drives" {
     expect ask("admin", "ADD attic 9") == "OK"
     expect ask("ann", each("ADD laptop 9", "FAIL attic", "REVIVE attic")) == "ERR denied"
     expect ask("ann", "DRIVES") == "DRIVE attic working 9 0\nOK"
+  })
+}
+
+test "a token is never logged, saved or sent back" {
+  with_server(() => {
+    since = checkpoint()
+    secret = token("admin")
+    expect ask("admin", "ADD attic 9") == "OK"
+    for at, line in ["HELLO {secret}x", "hello {secret}", "HELLO {secret}\nHELLO {secret}"] {
+      expect not write_bytes("stranger/{at}", "{line}\n", 1s).bytes().contains(secret)
+    }
+
+    expect since.places_reached(secret) == [] and count_writes_containing(secret) == 0
   })
 }
