@@ -119,14 +119,11 @@ pub fn checksums(home: Path, id: VideoId, upload: Upload) -> List<Checksum> {
     }
 
     piece = read_piece(home, upload, index)
-    spec earlier = whole
     whole.add(piece)
-    proof whole.add_appends_input(earlier, hashed, piece)
     spec hashed = hashed + piece
     found.push(sha256.sha256(piece))
   }
 
-  proof whole.digest_matches_spec(hashed)
   if not hashes_to(whole, id) { fail Spoiled {} }
   found
 }

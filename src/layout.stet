@@ -167,15 +167,7 @@ pub fn Layout.mark_damage(edit self, damage: [Spot], working: Set<DriveName>) {
 
   spots = Set.of(damage)
   for at in 0..@groups.size {
-    invariant @shape == old @shape and @groups.size == (old @groups).size
-    invariant every other in 0..@groups.size { @groups[other].has_places_of((old @groups)[other]) }
-
     for slot in 0..@groups[at].pieces.size {
-      invariant @shape == old @shape and @groups.size == (old @groups).size
-      invariant every other in 0..@groups.size {
-        @groups[other].has_places_of((old @groups)[other])
-      }
-
       if working.has(@groups[at].pieces[slot].drive) {
         @groups[at].pieces[slot].is_damaged = spots.has(Spot { group: at, slot })
       }

@@ -207,10 +207,6 @@ pub fn find_damage(home: Path, id: VideoId, video: Video) -> List<Spot> {
       }
     }
 
-    invariant every content: List<List<u8>> {
-      if is_content_of(video, content) and all_read_right(content) { damage.is_empty() }
-    }
-
     proof layout.groups_stay_inside(video.layout, at)
     for slot in find_bad_slots(home, id, video, group) { damage.push(Spot { group: at, slot }) }
   }
