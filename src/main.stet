@@ -39,6 +39,11 @@ claim never uses catalog.Catalog.record_piece except [inbox.receive_alone]
 claim never uses catalog.Catalog.restart_upload except [inbox.receive_alone, placing.store_upload]
 claim never uses inbox.discard except [placing.store_upload]
 
+// Nor is there a way round the test for the admin.
+claim never uses talk.manage_drives except [talk.respond]
+claim never uses catalog.Catalog.add_drive except [talk.manage_drives]
+claim never uses catalog.Catalog.set_drive_status except [talk.manage_drives, checks.probe_drives]
+
 data Options is cli.Cli {
   listen: net.Address,  // where phones connect
   data: cli.File?,  // the folder for the catalog and the drives (data by default)
