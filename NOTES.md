@@ -16,7 +16,7 @@
    the drive is back and the video reads back whole.
 4. What I download is exactly what was uploaded, even with one drive missing.
 5. An upload that's cut off goes on from the last piece that the server confirmed.
-6. A video that has been stored is never dropped.
+6. A video that has been stored is never dropped or altered.
 7. No drive is given more than it can hold.
 
 ## Other rules
@@ -35,7 +35,8 @@
 - A video is rebuilt whole or not at all. Without a spare drive it's laid out afresh, which takes room
   for both layouts for a while. Rebuilds go before uploads.
 - A failed drive's `used` falls as its videos are rebuilt, and at 0 nothing needs it.
-- A `lost` video can be uploaded again, and its other groups can still be downloaded.
+- A `lost` video can be uploaded again, in pieces of the size that it had, and its other groups can
+  still be downloaded.
 - Every video is read back each 30 days, and after a drive comes back. A bad piece is rebuilt.
 - Files that a crash or a rebuild leaves behind don't count toward a drive's capacity. They're removed
   the next time that the server stores, rebuilds or patrols their video and finds it whole.
