@@ -74,21 +74,55 @@ test "nothing is written where a drive used to be, even before a probe notices" 
   })
 }
 
+// Makes one drive's folder lead to another's, as a mount in the wrong place does.
+fn misplace(drive: Str, leads_to: Path) {
+  main_host().run_function(() => {
+    {
+      io.remove_tree("data/drives/{drive}")
+      file_details.make_symlink(leads_to, "data/drives/{drive}")
+    } catch e {
+      panic("{e}")
+    }
+  })
+}
+
 test "nothing is removed through a folder that leads to some other drive" {
   with_drives([100, 100, 1], () => {
     upload("ann", "bath")  // on a and b
-    main_host().run_function(() => {
-      {
-        io.remove_tree("data/drives/c")
-        file_details.make_symlink("b", "data/drives/c")
-      } catch e {
-        panic("{e}")
-      }
-    })
+    misplace("c", leads_to: "b")
 
     // That starts a patrol, before any probe has looked at c.
     expect ask("admin", "REVIVE a") == "OK"
     wait(1s)
     expect files_on("b", "bath").size == 1 and is_safe("ann", "bath")
+  })
+}
+
+test "a folder that leads to some other drive can't be added or revived" {
+  with_drives([100, 100, 1], () => {
+    upload("ann", "bath")  // on a and b
+    (drive, request) = each(("c", "REVIVE c"), ("new", "ADD new 100"))
+    misplace(drive, leads_to: "b")
+    reply = ask("admin", request)
+    wait(6s)
+    expect files_on("b", "bath").size == 1 and is_safe("ann", "bath")
+    expect reply == "ERR other_drive"
+  })
+}
+
+test "a drive whose label is gone or garbled can be revived" {
+  with_drives([100, 100], () => {
+    upload("ann", "bath")
+    label = "data/drives/b/label.txt"
+    if each(true, false) {
+      remove_file(label)
+    } else {
+      write_file(label, "?".repeat(each(0, 1, 99)))
+    }
+
+    wait(6s)
+    expect ask("admin", "REVIVE b") == "OK"
+    wait(6s)
+    expect is_safe("ann", "bath")
   })
 }
