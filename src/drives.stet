@@ -19,6 +19,19 @@ pub DriveFault is Shown {
 
 // Makes a drive's folder and label. Whatever is already in the folder stays there.
 pub fn prepare(home: Path, drive: DriveName) {
+  // **Another drive's label is never replaced,** and nor is one that might be.
+  claim before io.save(path, _, _) {
+    io.read(path) called
+      and (every io.read(_, _) failed e { e.reason is :missing | :too_large })
+      and every io.read(_, _) returned label {
+        every other: DriveName {
+          if label == other.bytes { other == drive }
+        }
+      }
+  }
+
+  claim never uses files except [files.read, io.make_folders, io.save]
+
   io.make_folders("{home}/drives/{drive}")
   io.save("{home}/drives/{drive}/label.txt", drive)
 }
