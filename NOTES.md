@@ -31,7 +31,8 @@
   video has sent `ERASED`.
 - A video can't be downloaded until it's on the drives.
 - A drive is `missing` within about 5 seconds of its label becoming unreadable, and `working` again
-  when that's back. `REVIVE` writes a new label.
+  when that's back. `ADD` and `REVIVE` write a new label, unless the folder has one that names another
+  drive or gives a read error. To use that folder anyway, remove its label.txt by hand.
 - A video is rebuilt whole or not at all. Without a spare drive it's laid out afresh, which takes room
   for both layouts for a while. Rebuilds go before uploads.
 - A failed drive's `used` falls as its videos are rebuilt, and at 0 nothing needs it.

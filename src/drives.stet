@@ -6,9 +6,11 @@ import ./contents { right_bytes }
 import ./files
 import ./layout { Group, Layout }
 import ./names { DriveName, VideoId }
+import ./refusal { Refusal }
 import ./shape { Shape }
 
 const read_patience = 100ms  // It's short, since parity can stand in for the piece.
+const max_label_size = 255   // No folder's name is longer.
 
 // A drive didn't take a piece, or didn't give it back.
 pub data DriveFault { drive: DriveName, cause: Text }
@@ -32,14 +34,23 @@ pub fn prepare(home: Path, drive: DriveName) {
 
   claim never uses files except [files.read, io.make_folders, io.save]
 
+  path = label_path(home, drive)
+  label = io.read(path, max_bytes: max_label_size) catch e {
+    if e.reason is :missing | :too_large { List<u8>() } else { fail e }
+  }
+
+  if drive_named_in(label) is some(named) and named != drive { fail Refusal.other_drive }
   io.make_folders("{home}/drives/{drive}")
-  io.save("{home}/drives/{drive}/label.txt", drive)
+  io.save(path, drive)
 }
+
+fn drive_named_in(label: [u8]) -> DriveName? { DriveName.of(try label.utf8()) }
+
+fn label_path(home: Path, drive: DriveName) -> Path { "{home}/drives/{drive}/label.txt" }
 
 // Without its label, the folder has been moved or wiped, or leads to some other drive.
 pub fn has_label(home: Path, drive: DriveName) -> Bool {
-  label = files.read_exactly("{home}/drives/{drive}/label.txt", drive.size, read_patience)
-    else return false
+  label = files.read_exactly(label_path(home, drive), drive.size, read_patience) else return false
   label == drive.bytes
 }
 

@@ -117,7 +117,7 @@ test "a drive whose label is gone or garbled can be revived" {
     if each(true, false) {
       remove_file(label)
     } else {
-      write_file(label, "?".repeat(each(0, 1, 99)))
+      write_file(label, "?".repeat(each(0, 1, 999)))
     }
 
     wait(6s)
