@@ -1,7 +1,7 @@
 // Drives that fail and come back.
 import file_details
 import io
-import server/scenarios { main_host, remove_file, wait, write_file }
+import server/scenarios { main_host, remove_file, set_disk_fault, wait, write_file }
 import ./scene { ask, begin, download, files_on, is_safe, put, stage, upload, with_drives }
 
 with scenarios
@@ -54,6 +54,20 @@ test "a drive that disappears is noticed, and so is its return" {
 
     write_file(label, "b")
     wait(6s)
+    expect is_safe("ann", "bath")
+  })
+}
+
+test "a drive that hangs is taken for missing, until it answers again" {
+  with_drives([24, 24], () => {
+    upload("ann", "bath")
+    set_disk_fault(:stalled("data/drives/a"))
+    wait(40s)
+    expect download("bo", "bath") == "bath" and not is_safe("ann", "bath")
+    expect ask("ann", "DRIVES") == "DRIVE a missing 24 4\nDRIVE b working 24 4\nOK"
+
+    set_disk_fault(:ok)
+    wait(70s)
     expect is_safe("ann", "bath")
   })
 }
