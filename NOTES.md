@@ -33,6 +33,9 @@
 - A drive is `missing` within about 5 seconds of its label becoming unreadable, and `working` again
   when that's back. `ADD` and `REVIVE` write a new label, unless the folder has one that names another
   drive or gives a read error. To use that folder anyway, remove its label.txt by hand.
+- A file on a drive counts as unreadable, or unwritable, if it hangs for 30 seconds. A label that hangs
+  delays the other probes by that long, and is tried again after 1, 2, 4… minutes, or on `REVIVE`.
+  A drive whose label answers stays `working` even if its pieces hang, so `FAIL` it.
 - A video is rebuilt whole or not at all. Without a spare drive it's laid out afresh, which takes room
   for both layouts for a while. Rebuilds go before uploads.
 - A failed drive's `used` falls as its videos are rebuilt, and at 0 nothing needs it.

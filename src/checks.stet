@@ -1,23 +1,22 @@
 // Finds the failures that nobody has reported.
 import ./catalog { database }
 import ./drives
-import ./names { VideoId }
+import ./names { DriveName, VideoId }
 import ./reading
 
-// Notes which drives have gone, and which have come back.
-pub fn probe_drives(home: Path) {
-  for (name, drive) in database.state().drives.all().to_list() {
-    if drive.status is :failed { continue }
-    has_label = drives.has_label(home, name)
-    if drive.status.after_probe(has_label) == drive.status { continue }
+// Notes whether a drive has gone, or has come back.
+pub fn probe_drive(home: Path, name: DriveName) {
+  status = database.state().drive(name).status
+  if status is :failed { return }
+  has_label = drives.has_label(home, name)
+  if status.after_probe(has_label) == status { return }
 
-    Log.line("drive {name} is {drive.status.after_probe(has_label).name}")
+  Log.line("drive {name} is {status.after_probe(has_label).name}")
 
-    // Read the status again, since the admin may have failed the drive in the meantime.
-    catalog.change(
-      (state, _) => state.set_drive_status(name, state.drive(name).status.after_probe(has_label))
-    )
-  }
+  // Read the status again, since the admin may have failed the drive in the meantime.
+  catalog.change(
+    (state, _) => state.set_drive_status(name, state.drive(name).status.after_probe(has_label))
+  )
 }
 
 // Reads a whole video, and records which of its pieces need rebuilding.
@@ -44,7 +43,9 @@ pub fn check_video(home: Path, id: VideoId) {
     drives.remove_strays(home, id, video.layout)
   } else {
     Log.line("{id} has {damage.size.with_noun("piece", "pieces")} that can't be read")
-    probe_drives(home)  // so that a drive that has only been unplugged isn't taken for damage
+
+    // A drive that has only been unplugged mustn't be taken for damage.
+    for drive in database.state().working_drives() { probe_drive(home, drive) }
   }
 
   catalog.change((state, _) => state.record_check(id, damage))

@@ -35,13 +35,15 @@ pub fn prepare(home: Path, drive: DriveName) {
   claim never uses files except [files.read, io.make_folders, io.save]
 
   path = label_path(home, drive)
-  label = io.read(path, max_bytes: max_label_size) catch e {
+  label = files.unless_hung(path, () => io.read(path, max_bytes: max_label_size)) catch e {
     if e.reason is :missing | :too_large { List<u8>() } else { fail e }
   }
 
   if drive_named_in(label) is some(named) and named != drive { fail Refusal.other_drive }
-  io.make_folders("{home}/drives/{drive}")
-  io.save(path, drive)
+  files.unless_hung(path, () => {
+    io.make_folders("{home}/drives/{drive}")
+    io.save(path, drive)
+  })
 }
 
 fn drive_named_in(label: [u8]) -> DriveName? { DriveName.of(try label.utf8()) }
@@ -50,8 +52,24 @@ fn label_path(home: Path, drive: DriveName) -> Path { "{home}/drives/{drive}/lab
 
 // Without its label, the folder has been moved or wiped, or leads to some other drive.
 pub fn has_label(home: Path, drive: DriveName) -> Bool {
-  label = files.read_exactly(label_path(home, drive), drive.size, read_patience) else return false
+  label = read_file(label_path(home, drive), drive.size) else return false
   label == drive.bytes
+}
+
+// A file that hangs is one that can't be read.
+fn read_file(path: Path, size: Size) -> List<u8>? {
+  claim before files.read_exactly(from, expected, _) { from == path and expected == size }
+  claim if succeeds {
+    files.read_exactly returned result
+      or (result is none and files.unless_hung<List<u8>?> failed io.Error { reason: :busy, .. })
+  }
+
+  files.unless_hung(
+    path,
+    () => files.read_exactly(path, size, read_patience),
+  ) catch io.Error { reason: :busy, .. } {
+    none
+  }
 }
 
 // A name says which bytes of the video a piece is made from. So when a new layout uses an old name,
@@ -87,6 +105,8 @@ pub proof fn a_name_fixes_the_bytes(
   int_reads_back(b.end() - 1, 5)
 }
 
+fn folder_of(home: Path, drive: DriveName, id: VideoId) -> Path { "{home}/drives/{drive}/{id}" }
+
 fn path_of(home: Path, drive: DriveName, id: VideoId, name: Str) -> Path {
   "{home}/drives/{drive}/{id}/{name}"
 }
@@ -94,25 +114,21 @@ fn path_of(home: Path, drive: DriveName, id: VideoId, name: Str) -> Path {
 // Returns none if the piece can't be read. Its bytes haven't been checked.
 pub fn read(home: Path, id: VideoId, shape: Shape, group: Group, slot: Size) -> List<u8>? {
   // A drive that isn't working is never read.
-  claim before files.read_exactly(path, _, _) {
+  claim before read_file(path, _) {
     path == path_of(home, group.pieces[slot].drive, id, file_name(group, slot))
       and last catalog.Catalog.is_working(_, group.pieces[slot].drive) returned true
   }
 
   claim if succeeds {
     (result is none and catalog.Catalog.is_working(_, group.pieces[slot].drive) returned false)
-      or any files.read_exactly(_, size, _) returned found {
+      or any read_file(_, size) returned found {
         size == group.size_of(slot, shape) and found == result
       }
   }
 
   drive = group.pieces[slot].drive
   if not database.state().is_working(drive) { return none }
-  files.read_exactly(
-    path_of(home, drive, id, file_name(group, slot)),
-    group.size_of(slot, shape),
-    read_patience,
-  )
+  read_file(path_of(home, drive, id, file_name(group, slot)), group.size_of(slot, shape))
 }
 
 // The piece is on disk when this returns.
@@ -132,10 +148,11 @@ pub fn write(home: Path, id: VideoId, group: Group, slot: Size, bytes: [u8]) {
     fail DriveFault { drive, cause: "it isn't working" }
   }
 
-  {
-    io.make_folders("{home}/drives/{drive}/{id}")
-    io.save(path_of(home, drive, id, file_name(group, slot)), bytes)
-  } catch e {
+  path = path_of(home, drive, id, file_name(group, slot))
+  files.unless_hung(path, () => {
+    io.make_folders(folder_of(home, drive, id))
+    io.save(path, bytes)
+  }) catch e {
     if e.reason is :canceled { fail e }
     fail DriveFault { drive, cause: "{e}" }
   }
@@ -176,7 +193,11 @@ fn files_in_use(layout: Layout) -> Set<(DriveName, Text)> {
 }
 
 fn remove_others(home: Path, drive: DriveName, id: VideoId, in_use: Set<(DriveName, Text)>) {
-  names = io.list_names("{home}/drives/{drive}/{id}") catch io.Error { reason: :missing, .. } {
+  folder = folder_of(home, drive, id)
+  names = files.unless_hung(
+    folder,
+    () => io.list_names(folder),
+  ) catch io.Error { reason: :missing, .. } {
     return
   }
 
@@ -194,12 +215,14 @@ fn remove_file(home: Path, drive: DriveName, id: VideoId, name: Str) {
   claim never uses files except [io.remove]
   claim before io.remove(path, _) { path == path_of(home, drive, id, name) }
 
-  io.remove(path_of(home, drive, id, name))
+  file = path_of(home, drive, id, name)
+  files.unless_hung(file, () => io.remove(file))
 }
 
 // `io.remove` refuses a folder that has anything in it.
 fn remove_empty_folder(home: Path, drive: DriveName, id: VideoId) {
   claim never uses files except [io.remove]
 
-  io.remove("{home}/drives/{drive}/{id}")
+  folder = folder_of(home, drive, id)
+  files.unless_hung(folder, () => io.remove(folder))
 }

@@ -1,8 +1,20 @@
 // Reading from a disk that may be failing.
+import cores
 import io
 import tasks
 
 const retries = 4
+pub const hang_limit = 30s  // An old drive can take 20 s to spin up.
+
+// Makes calls on the files at `path`, on a disk that may stop answering. Other tasks run meanwhile.
+// It fails with `:busy` if the disk hangs, though the call that hung may still take effect.
+pub fn unless_hung<R: Owned>(path: Path, calls: concurrent fn() -> R fails io.Error) -> R {
+  tasks.limit_waits(hang_limit, () => cores.without_blocking(calls)) catch cores.Interrupted(_) {
+    if tasks.is_canceled() { fail io.error(path, :canceled) }
+    Log.line("gave up waiting for {path}")
+    fail io.error(path, :busy)
+  }
+}
 
 // Returns none unless the file can be read and has exactly this size. An error that may pass gets
 // more tries, spread over `patience`. It fails only for a reason that says nothing about the file,

@@ -3,8 +3,9 @@
 import tasks
 import ./catalog { database }
 import ./checks
+import ./files
 import ./inbox
-import ./names { VideoId }
+import ./names { DriveName, VideoId }
 import ./placing
 
 const probe_interval = 5s
@@ -14,14 +15,33 @@ const retry_interval = 1m  // how long until work that failed is tried again
 type Rechecks = Map<VideoId, Recheck>
 type Recheck { due: MonotonicTime, delay: Duration = retry_interval }
 
+fn Recheck.after(self, now: MonotonicTime) -> Recheck {
+  Recheck { due: now + @delay, delay: @delay * 2 }
+}
+
 // The probes have a task of their own, since one video can keep the other busy for minutes.
 pub fn run(home: Path) {
   _ = tasks.all(() => keep_probing(home), () => keep_working(home))
 }
 
 fn keep_probing(home: Path) {
+  // Each probe that hangs keeps a thread until the drive answers, so they mustn't pile up.
+  var hung = Map<DriveName, Recheck>()
   loop {
-    attempt("probe the drives", () => checks.probe_drives(home))
+    for drive in database.state().drives.all().keys() {
+      began = Clock.monotonic()
+      next = hung.get(drive) else Recheck { due: began }
+      if began < next.due and not database.state().is_working(drive) { continue }
+
+      attempt("probe drive {drive}", () => checks.probe_drive(home, drive))
+      now = Clock.monotonic()
+      if now - began >= files.hang_limit {
+        hung[drive] = next.after(now)
+      } else {
+        hung.swap_remove(drive)
+      }
+    }
+
     if tasks.sleep(probe_interval) is not :woke { return }
   }
 }
@@ -92,7 +112,7 @@ fn recheck(home: Path, id: VideoId, edit rechecks: Rechecks) {
   now = Clock.monotonic()
   next = rechecks.get(id) else Recheck { due: now }
   if now < next.due { return }
-  rechecks[id] = Recheck { due: now + next.delay, delay: next.delay * 2 }
+  rechecks[id] = next.after(now)
   attempt("check {id}", () => checks.check_video(home, id))
 }
 
