@@ -1,7 +1,8 @@
 // What a phone is told when it asks for space.
-import server/scenarios { remove_file }
+import server/scenarios { remove_file, set_disk_fault, write_bytes }
 import ./scene {
-  ask, begin, download, files_on, id_of, is_safe, put, rot, stage, upload, with_drives,
+  ask, begin, download, files_on, id_of, is_safe, on_drive, put, remove_folder, rot, stage, token,
+  upload, with_drives,
 }
 
 with scenarios
@@ -82,5 +83,18 @@ test "a video isn't safe if any one of its pieces has gone bad unnoticed" {
     path = paths[each(0..5)]
     if each(true, false) { rot(path) } else { remove_file(path) }
     expect not is_safe("ann", "first steps")
+  })
+}
+
+test "a video isn't safe if a drive is lost after its own pieces were read, but before the rest" {
+  with_drives([8, 8, 4], () => {
+    upload("ann", "first steps")  // Only the first group has a piece on c.
+    set_disk_fault(:stalled(on_drive("a", "first steps", "00002.data")))
+    expect write_bytes("ann", "HELLO {token("ann")}\n", 1s).bytes() == "OK ann\n"
+    expect write_bytes("ann", "SPACE 1\n", 200ms).bytes() == ""
+
+    if each(true, false) { expect ask("admin", "FAIL c") == "OK" } else { remove_folder("c") }
+    set_disk_fault(:ok)
+    expect write_bytes("ann", "", 1s).bytes().utf8_lossy() == "OK 0\n"
   })
 }

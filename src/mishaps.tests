@@ -3,8 +3,8 @@ import io
 import server/scenarios { main_host, power_loss, read_file_bytes, remove_file, start, wait }
 import ./judge { outlasts_any_drive }
 import ./scene {
-  ask, begin, download, files_on, files_under, footage, id_of, is_safe, piece_count, put, rot,
-  stage, with_drives,
+  ask, begin, download, files_on, files_under, footage, id_of, is_safe, piece_count, put,
+  remove_folder, rot, stage, with_drives,
 }
 
 with scenarios
@@ -94,9 +94,7 @@ fn Family.take_step(edit self, step: Step) {
       @failed.add(@drive(pick))
     }
     :revive(pick) => @revive(@drive(pick))
-    :remove_folder(pick) => main_host().run_function(() => {
-      io.remove_tree("data/drives/{@drive(pick)}") catch e { panic("{e}") }
-    })
+    :remove_folder(pick) => remove_folder(@drive(pick))
     :unplug(pick) => main_host().run_function(() => {
       move_folder(@drive(pick)) catch e { panic("{e}") }
     })

@@ -1,5 +1,6 @@
 // Helpers for the tests that run the real main on a simulated network, disk and clock.
 import codec
+import io
 import random
 import sha256
 import server/scenarios { close, main_host, read_file_bytes, wait, write_bytes, write_file }
@@ -114,6 +115,11 @@ pub fn rot(path: Str) {
   var bytes = read_file_bytes(path) else panic("there's no {path}")
   bytes[0] ^= 1
   write_file(path, bytes)
+}
+
+// Removes a drive's whole folder, behind the server's back.
+pub fn remove_folder(drive: Str) {
+  main_host().run_function(() => io.remove_tree("data/drives/{drive}") catch e { panic("{e}") })
 }
 
 // Whether the phone is told that it can erase the video.
