@@ -2,6 +2,7 @@
 // enough: each video is read back from the drives just before it's named.
 import ./catalog { database }
 import ./contents { is_content_of }
+import ./drives
 import ./names { Title, VideoId }
 import ./reading
 
@@ -36,6 +37,15 @@ pub fn confirm(home: Path, candidate: Candidate) -> Safe? {
   // That word was given after the reading, and not just before it.
   claim if succeeds and result is not none {
     after reading.find_damage(_, _, _) returned _ { catalog.Catalog.protects returned true }
+  }
+
+  // The catalog lags behind the drives, so each of the video's was also seen after the reading.
+  claim if succeeds and result is not none {
+    after reading.find_damage(_, _, video) returned _ {
+      every group in video.layout.groups {
+        every piece in group.pieces { drives.has_label(home, piece.drive) returned true }
+      }
+    }
   }
 
   // So each piece that the catalog names was on its drive, with the bytes that it should have.

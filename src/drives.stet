@@ -52,6 +52,10 @@ fn label_path(home: Path, drive: DriveName) -> Path { "{home}/drives/{drive}/lab
 
 // Without its label, the folder has been moved or wiped, or leads to some other drive.
 pub fn has_label(home: Path, drive: DriveName) -> Bool {
+  claim if succeeds and result {
+    any io.read(path, _) returned label { path == label_path(home, drive) and label == drive.bytes }
+  }
+
   label = read_file(label_path(home, drive), drive.size) else return false
   label == drive.bytes
 }
