@@ -42,9 +42,7 @@ pub fn confirm(home: Path, candidate: Candidate) -> Safe? {
   // The catalog lags behind the drives, so each of the video's was also seen after the reading.
   claim if succeeds and result is not none {
     after reading.find_damage(_, _, video) returned _ {
-      every group in video.layout.groups {
-        every piece in group.pieces { drives.has_label(home, piece.drive) returned true }
-      }
+      drives.all_have_labels(home, video.layout) returned true
     }
   }
 
@@ -64,6 +62,7 @@ pub fn confirm(home: Path, candidate: Candidate) -> Safe? {
   // Nothing else holds the advice back.
   claim if succeeds and result is none {
     catalog.Catalog.protects returned false
+      or drives.all_have_labels returned false
       or any reading.find_damage(_, _, _) returned damage { not damage.is_empty() }
   }
 
@@ -75,6 +74,7 @@ pub fn confirm(home: Path, candidate: Candidate) -> Safe? {
   }
 
   // A drive may have failed while that was being read.
+  if not drives.all_have_labels(home, video.layout) { return none }
   if not database.state().protects(candidate.id, video.layout) { return none }
   Safe { original: candidate }
 }

@@ -60,6 +60,24 @@ pub fn has_label(home: Path, drive: DriveName) -> Bool {
   label == drive.bytes
 }
 
+pub fn all_have_labels(home: Path, layout: Layout) -> Bool {
+  claim if succeeds and not result { has_label returned false }
+  claim if succeeds and result {
+    every group in layout.groups {
+      every piece in group.pieces { has_label(home, piece.drive) returned true }
+    }
+  }
+
+  in_use = layout.drives().keys()
+  for at, drive in in_use {
+    invariant every seen in in_use[..at] { has_label(home, seen) returned true }
+
+    if not has_label(home, drive) { return false }
+  }
+
+  true
+}
+
 // A file that hangs is one that can't be read.
 fn read_file(path: Path, size: Size) -> List<u8>? {
   claim before files.read_exactly(from, expected, _) { from == path and expected == size }

@@ -151,6 +151,14 @@ pub fn Layout.find_group(self, index: Size) -> Size {
   at
 }
 
+pub fn Layout.drives(self) -> Set<DriveName> {
+  claim every group in @groups {
+    every piece in group.pieces { result.has(piece.drive) }
+  }
+
+  Set.of(@groups.flat_map(group => group.pieces.map(piece => piece.drive)))
+}
+
 pub fn Layout.has_damage(self) -> Bool {
   @groups.any(group => group.pieces.any(piece => piece.is_damaged))
 }
