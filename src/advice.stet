@@ -1,5 +1,6 @@
 // Decides which originals a phone can erase. That can't be undone, so the catalog's word isn't
 // enough: each video is read back from the drives just before it's named.
+import server/saved_state
 import ./catalog { database }
 import ./contents { is_content_of }
 import ./drives
@@ -34,9 +35,13 @@ pub fn confirm(home: Path, candidate: Candidate) -> Safe? {
     }
   }
 
-  // That word was given after the reading, and not just before it.
+  // That word came from the catalog as it was after the reading, and not from an earlier snapshot.
   claim if succeeds and result is not none {
-    after reading.find_damage(_, _, _) returned _ { catalog.Catalog.protects returned true }
+    after reading.find_damage(_, id, video) returned _ {
+      any saved_state.Database<catalog.Catalog>.state(_) returned state {
+        state.protects(id, video.layout)
+      }
+    }
   }
 
   // The catalog lags behind the drives, so each of the video's was also seen after the reading.
