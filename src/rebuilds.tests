@@ -1,6 +1,8 @@
 // How a video gets its protection back after a drive fails.
 import server/scenarios { wait }
-import ./scene { ask, begin, download, files_on, is_safe, stage, upload, with_drives }
+import ./scene {
+  ask, begin, download, files_on, is_safe, on_drive, rot, stage, upload, with_drives,
+}
 
 with scenarios
 
@@ -49,5 +51,23 @@ test "a lost video can be uploaded again, by a phone that still has it" {
     expect begin("ann", video) == "OK 0 6 4"
     upload("ann", video)
     expect is_safe("ann", video) and download("bo", video) == video
+  })
+}
+
+// Leaves "first steps" with one group on a, d and c, and the other on a and e.
+fn with_mixed_layout(scene: fn()) {
+  with_drives([100, 90, 4], () => {
+    upload("ann", "first steps")
+    for drive in ["d", "e"] { expect ask("admin", "ADD {drive} 8") == "OK" }
+    fail_drive("b")
+    scene()
+  })
+}
+
+test "a video is rebuilt though its only spare drive has a bad piece of another group" {
+  with_mixed_layout(() => {
+    rot(on_drive("e", "first steps", "00002-00002.parity"))
+    fail_drive("c")
+    expect is_safe("ann", "first steps")
   })
 }
