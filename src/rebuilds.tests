@@ -1,5 +1,5 @@
 // How a video gets its protection back after a drive fails.
-import server/scenarios { wait }
+import server/scenarios { day, move_clock, wait }
 import ./scene {
   ask, begin, download, files_on, is_safe, on_drive, rot, stage, upload, with_drives,
 }
@@ -69,5 +69,21 @@ test "a video is rebuilt though its only spare drive has a bad piece of another 
     rot(on_drive("e", "first steps", "00002-00002.parity"))
     fail_drive("c")
     expect is_safe("ann", "first steps")
+  })
+}
+
+test "whichever piece has rotted and whichever drive fails, no rebuild waits for the patrol" {
+  set_time_limit(120s)
+  drives: List<Text> = ["a", "c", "d", "e"]
+  with_mixed_layout(() => {
+    paths = drives.flat_map(drive => files_on(drive, "first steps"))
+    expect paths.size == 5
+    rot(paths[each(0..5)])
+    fail_drive(drives[each(0..4)])
+    was_protected = stage("first steps") == "protected"
+
+    move_clock(day * 30)
+    wait(62s)
+    expect (stage("first steps") == "protected") == was_protected
   })
 }
