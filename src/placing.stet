@@ -22,7 +22,7 @@ pub fn store_upload(home: Path, id: VideoId, upload: Upload) {
   }
 
   // The checksums that are stored are the ones that were checked against the id.
-  claim before adopt(_, adopted, video) {
+  claim before adopt(_, adopted, video, _) {
     adopted == id
       and last inbox.checksums(home, id, upload) returned found
       and found == video.checksums
@@ -40,7 +40,7 @@ pub fn store_upload(home: Path, id: VideoId, upload: Upload) {
     layout = planner.plan(upload.shape, copy rooms) else return
     video = Video { title: upload.title, checksums: inbox.checksums(home, id, upload), layout }
     write_layout(home, id, video, :inbox(upload))
-    adopt(home, id, video)
+    adopt(home, id, video, :inbox(upload))
     inbox.discard(home, upload)
   }) catch inbox.Spoiled(_) {
     Log.line("the inbox lost part of {id}, so its upload starts over")
@@ -73,7 +73,7 @@ pub fn rebuild(home: Path, id: VideoId) {
       else return
     rebuilt = Video { ..video, layout }
     write_layout(home, id, rebuilt, :drives(video))
-    adopt(home, id, rebuilt)
+    adopt(home, id, rebuilt, :drives(video))
     Log.line("rebuilt {id}")
   })
 }
@@ -219,8 +219,15 @@ fn fetch(home: Path, id: VideoId, video: Video, source: Source, index: Size) -> 
 
 // ## Saving
 
+// A piece that the plan left in place is bad. That's no reason to stop writing to its drive.
+pub data OldDamage {}
+
+pub OldDamage is Shown {
+  fn text(self) -> LogLine { "it has more damage than was known" }
+}
+
 // Saves a layout whose pieces have been written, if they all read back right.
-fn adopt(home: Path, id: VideoId, video: Video) {
+fn adopt(home: Path, id: VideoId, video: Video, source: Source) {
   claim before catalog.change<()>(_) {
     last reading.find_damage(home, id, video) returned damage and damage.is_empty()
   }
@@ -237,8 +244,9 @@ fn adopt(home: Path, id: VideoId, video: Video) {
   }
 
   if reading.find_damage(home, id, video).first() is some(spot) {
-    drive = video.layout.groups[spot.group].pieces[spot.slot].drive
-    fail DriveFault { drive, cause: "a piece didn't read back" }
+    group = video.layout.groups[spot.group]
+    if not group.slots_unlike(source.group_at(spot.group)).has(spot.slot) { fail OldDamage {} }
+    fail DriveFault { drive: group.pieces[spot.slot].drive, cause: "a piece didn't read back" }
   }
 
   catalog.change((state, _) => state.put_video(id, video))
