@@ -26,6 +26,9 @@
 - A group has one video's pieces, on as many drives as have room. A video of one piece is kept twice.
 - `BEGIN` is refused with `full` if the open uploads would exceed the working drives' free room, less
   the roomiest one's. An upload that's accepted and then doesn't fit stays `waiting` until it does.
+- `PUT` is refused with `down` if it would leave under 64 MiB on the server's own disk, so that what's
+  in the inbox can still be stored. If something else fills that disk, small changes such as `FAIL` and
+  `ERASED` go on for a while.
 - An upload starts over if its pieces don't hash to its id, or if the inbox loses one.
 - An unfinished upload is dropped after 30 days without a piece, or once every phone that had the
   video has sent `ERASED`.

@@ -153,11 +153,16 @@ fn may_drop(upload: Upload, id: VideoId, after: Catalog, now: Moment) -> Bool {
 pub const database = saved_state.Database<Catalog>.new()
 
 // Makes an edit, and returns once it's on disk. If `apply` fails, nothing is saved. Its second
-// argument is the time.
+// argument is the time. On a full disk, a small edit may use the store's reserve, unless it's
+// taking in an upload.
 pub fn change<T: Copy + Owned>(
   apply: pure fn(edit Catalog, Moment) -> T fails Refusal uses nothing,
+  is_intake: Bool = false,
 ) -> T {
-  database.change(rules.no_caller(), (catalog, tx) => apply(edit catalog, tx.now))
+  database.change(rules.no_caller(), (catalog, tx) => {
+    if not is_intake { tx.allow_when_full() }
+    apply(edit catalog, tx.now)
+  })
 }
 
 // ## Drives

@@ -2,6 +2,7 @@
 import codec
 import io
 import sha256 { Sha256 }
+import unix { FileInfo }
 import server/slots
 import ./catalog { Upload, database }
 import ./files
@@ -9,7 +10,8 @@ import ./names { VideoId }
 import ./refusal { Refusal }
 import ./video { Checksum }
 
-const read_patience = 1m  // It's long, since giving up costs the phone its whole upload.
+const read_patience = 1m       // It's long, since giving up costs the phone its whole upload.
+const catalog_room = 64 << 20  // the bytes that uploads leave free on the server's own disk
 
 // What's in the inbox is no longer what the phone sent.
 pub data Spoiled {}
@@ -63,10 +65,21 @@ fn receive_alone(home: Path, id: VideoId, index: Size, piece: [u8]) -> Size {
     fail Refusal.mismatch
   }
 
+  leave_room_for_catalog(home, piece.size)
   io.make_folders("{home}/inbox/{upload.ticket}")
   io.save(path_of(home, upload.ticket, index), piece)
-  catalog.change((state, now) => state.record_piece(id, upload.ticket, index, hash, now))
+  catalog.change(
+    (state, now) => state.record_piece(id, upload.ticket, index, hash, now),
+    is_intake: true,
+  )
   index + 1
+}
+
+// A video leaves the inbox only once the catalog has saved it, so a full inbox would stay full. Not
+// every disk says how much is free.
+fn leave_room_for_catalog(home: Path, size: Size) {
+  :ok(space) = FileInfo.disk_space(home) else return
+  if space.total > 0 and space.available < size + catalog_room { fail io.error(home, :full) }
 }
 
 pub fn read_piece(home: Path, upload: Upload, index: Size) -> List<u8> {

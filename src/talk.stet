@@ -83,7 +83,8 @@ fn respond(edit connection: Connection, settings: Settings, phone: Str, request:
   match request {
     :begin(id, size, title) => {
       progress = catalog.change(
-        (state, now) => state.offer(phone, id, title, size, settings.piece_size, now)
+        (state, now) => state.offer(phone, id, title, size, settings.piece_size, now),
+        is_intake: true,
       )
       connection.send(
         "OK {progress.next} {progress.shape.piece_count()} {progress.shape.piece_size}\n"
