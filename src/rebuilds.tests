@@ -1,7 +1,7 @@
 // How a video gets its protection back after a drive fails.
-import server/scenarios { day, move_clock, wait }
+import server/scenarios { day, move_clock, set_disk_fault, wait }
 import ./scene {
-  ask, begin, download, files_on, is_safe, on_drive, rot, stage, upload, with_drives,
+  ask, begin, download, files_on, id_of, is_safe, on_drive, put, rot, stage, upload, with_drives,
 }
 
 with scenarios
@@ -85,5 +85,23 @@ test "whichever piece has rotted and whichever drive fails, no rebuild waits for
     move_clock(day * 30)
     wait(62s)
     expect (stage("first steps") == "protected") == was_protected
+  })
+}
+
+test "a new drive goes to a rebuild first, even if the keeper is busy with uploads" {
+  expect id_of("bath") < id_of("cake day")  // That's the order in which they're stored.
+  with_drives([100, 16], () => {
+    upload("ann", "bathtime")
+    expect ask("admin", "ADD c 4") == "OK"
+    for clip in ["bath", "cake day"] { _ = begin("bo", clip) }
+    fail_drive("b")
+    upload("bo", "cake day")
+
+    set_disk_fault(:stalled("data/drives/c"))
+    expect put("bo", "bath", 0) == "OK 1"
+    expect ask("admin", "ADD new 8") == "OK"
+    set_disk_fault(:ok)
+    wait(2s)
+    expect stage("bathtime") == "protected" and stage("cake day") == "waiting"
   })
 }
