@@ -1,5 +1,5 @@
 // How a video gets its protection back after a drive fails.
-import server/scenarios { day, move_clock, set_disk_fault, wait }
+import server/scenarios { day, move_clock, remove_file, set_disk_fault, wait, write_file }
 import ./scene {
   ask, begin, download, files_on, id_of, is_safe, on_drive, put, rot, stage, upload, with_drives,
 }
@@ -88,18 +88,32 @@ test "whichever piece has rotted and whichever drive fails, no rebuild waits for
   })
 }
 
-test "a new drive goes to a rebuild first, even if the keeper is busy with uploads" {
+type Arrival = added | revived | plugged_in
+
+test "new room goes to a rebuild first, even if the keeper is busy with uploads" {
+  arrival = each(Arrival.all)
   expect id_of("bath") < id_of("cake day")  // That's the order in which they're stored.
   with_drives([100, 16], () => {
     upload("ann", "bathtime")
     expect ask("admin", "ADD c 4") == "OK"
     for clip in ["bath", "cake day"] { _ = begin("bo", clip) }
+    if arrival is not :added { expect ask("admin", "ADD new 8") == "OK" }
+    if arrival is :revived { fail_drive("new") }
+    if arrival is :plugged_in { remove_file("data/drives/new/label.txt") }
+    wait(6s)
     fail_drive("b")
     upload("bo", "cake day")
 
-    set_disk_fault(:stalled("data/drives/c"))
+    write_file(on_drive("a", "bath", "00000.data"), "left by a crash")
+    set_disk_fault(:stalled("data/drives/a/{id_of("bath")}"))
     expect put("bo", "bath", 0) == "OK 1"
-    expect ask("admin", "ADD new 8") == "OK"
+    match arrival {
+      :added => expect ask("admin", "ADD new 8") == "OK"
+      :revived => expect ask("admin", "REVIVE new") == "OK"
+      :plugged_in => write_file("data/drives/new/label.txt", "new")
+    }
+
+    wait(6s)
     set_disk_fault(:ok)
     wait(2s)
     expect stage("bathtime") == "protected" and stage("cake day") == "waiting"
