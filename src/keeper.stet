@@ -69,6 +69,7 @@ fn keep_working(home: Path) {
 
 // Rebuilds come before uploads, since a degraded video may be the only copy.
 fn do_round(home: Path, edit rechecks: Rechecks) {
+  working = database.state().working_drives()
   for id in database.state().suspects.all().keys() {
     attempt("check {id}", () => checks.check_video(home, id))
   }
@@ -84,6 +85,9 @@ fn do_round(home: Path, edit rechecks: Rechecks) {
 
   for (id, upload) in database.state().uploads.all().to_list() {
     if not upload.is_complete() { continue }
+
+    // If a drive has come or gone, the next round starts at once, and its rebuilds get the room.
+    if database.state().working_drives() != working { break }
     attempt("store {id}", () => placing.store_upload(home, id, upload))
   }
 
