@@ -1,7 +1,8 @@
 // How a video gets its protection back after a drive fails.
 import server/scenarios { day, move_clock, remove_file, set_disk_fault, wait, write_file }
 import ./scene {
-  ask, begin, download, files_on, id_of, is_safe, on_drive, put, rot, stage, upload, with_drives,
+  ask, begin, download, files_on, id_of, is_safe, on_drive, put, remove_folder, rot, stage, upload,
+  with_drives,
 }
 
 with scenarios
@@ -51,6 +52,40 @@ test "a lost video can be uploaded again, by a phone that still has it" {
     expect begin("ann", video) == "OK 0 6 4"
     upload("ann", video)
     expect is_safe("ann", video) and download("bo", video) == video
+  })
+}
+
+test "a lost video that comes back no longer holds room for its second upload" {
+  with_drives([24, 24], () => {
+    upload("ann", video)
+    for drive in ["a", "b"] { fail_drive(drive) }
+    for drive in ["c", "d"] { expect ask("admin", "ADD {drive} 24") == "OK" }
+    expect begin("ann", video) == "OK 0 6 4" and put("ann", video, 0) == "OK 1"
+
+    for request in ["FAIL c", "FAIL d", "REVIVE a", "REVIVE b", "REVIVE c", "REVIVE d"] {
+      expect ask("admin", request) == "OK"
+    }
+
+    wait(1s)
+    expect stage(video) == "protected" and begin("bo", "bath") == "OK 0 1 4"
+    expect put("ann", video, 1) == "OK 6"
+  })
+}
+
+test "a second upload is kept if the lost video's drives come back empty" {
+  with_drives([24, 24], () => {
+    upload("ann", video)
+    for drive in ["a", "b"] { fail_drive(drive) }
+    for drive in ["c", "d"] { expect ask("admin", "ADD {drive} 24") == "OK" }
+    expect begin("ann", video) == "OK 0 6 4" and put("ann", video, 0) == "OK 1"
+
+    for drive in ["a", "b"] {
+      remove_folder(drive)
+      expect ask("admin", "REVIVE {drive}") == "OK"
+    }
+
+    wait(1s)
+    expect begin("ann", video) == "OK 1 6 4"
   })
 }
 
