@@ -466,6 +466,13 @@ pub fn Catalog.suspect(edit self, id: VideoId) {
 
 // Records what the keeper found when it read a whole video.
 pub fn Catalog.record_check(edit self, id: VideoId, damage: [Spot]) {
+  // A video that reads back whole has no upload. One that doesn't may need its second upload.
+  claim if succeeds and damage.is_empty() {
+    @uploads.row(id) is none and @uploads.differs_only_at(old @uploads, id)
+  } else {
+    identical(@uploads, old @uploads)
+  }
+
   @suspects.remove(id)
   video = @video(id)
   var layout = copy video.layout

@@ -35,6 +35,7 @@ claim never uses files except [
 claim never uses drives.write except [placing.write_layout]
 claim never uses drives.remove_strays except [placing.adopt, checks.check_video]
 claim never uses catalog.Catalog.put_video except [placing.adopt]
+claim never uses catalog.Catalog.record_check except [checks.check_video]
 claim never uses catalog.Catalog.record_piece except [inbox.receive_alone]
 claim never uses catalog.Catalog.restart_upload except [inbox.receive_alone, placing.store_upload]
 claim never uses inbox.discard except [placing.store_upload]
