@@ -43,7 +43,7 @@
   for both layouts for a while. Rebuilds go before uploads.
 - A failed drive's `used` falls as its videos are rebuilt, and at 0 nothing needs it.
 - A `lost` video can be uploaded again, in pieces of the size that it had, and its other groups can
-  still be downloaded.
+  still be downloaded. That upload is dropped if the video is rebuilt or reads back whole first.
 - Every video is read back each 30 days, and after a drive comes back. A bad piece is rebuilt.
 - Files that a crash or a rebuild leaves behind don't count toward a drive's capacity. They're removed
   the next time that the server stores, rebuilds or patrols their video and finds it whole.

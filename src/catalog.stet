@@ -475,6 +475,8 @@ pub fn Catalog.record_check(edit self, id: VideoId, damage: [Spot]) {
 
   @suspects.remove(id)
   video = @video(id)
+  if damage.is_empty() { @uploads.remove(id) }
+
   var layout = copy video.layout
   layout.mark_damage(damage, @working_drives())
   if layout != video.layout {
