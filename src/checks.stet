@@ -6,6 +6,11 @@ import ./reading
 
 // Notes whether a drive has gone, or has come back.
 pub fn probe_drive(home: Path, name: DriveName) {
+  // **A probe never undoes the admin's FAIL,** even one that comes while it waits for the drive.
+  claim before catalog.Catalog.set_drive_status(state, drive, saved) {
+    if state.drives.row(drive)?.status == :failed { saved is :failed }
+  }
+
   status = database.state().drive(name).status
   if status is :failed { return }
   has_label = drives.has_label(home, name)
