@@ -4,6 +4,15 @@
 - **Is the server's own disk one of the drives that may be lost?** We assume not. It holds the
   catalog, which says where each piece is, and the uploads that aren't on the drives yet. Without the
   catalog the pieces stay on the drives, but the server can't import them again.
+- **Should leftover files count toward a drive's capacity?** They don't, so rule 7 holds only for the
+  catalog's pieces. After a rebuild that found its video lost partway, a drive of 40 bytes was seen to
+  hold 76. Removing them at once could remove a piece's last copy, and counting them could block rebuilds.
+- **Should a repair reuse the video's own room?** Regrouping a video, or uploading a lost one again,
+  needs room for a whole second layout. So on nearly full drives it stays `degraded`, or gets `full`,
+  though the result would fit. Reusing the room means changing a video a group at a time.
+- **Can the phones be trusted with `BEGIN`?** We assume so. One that gives a wrong or huge size blocks
+  that id, or all the room, until it sends `ERASED` or 30 days pass. The alternative is a quota, or a
+  command for the admin that drops an upload.
 - **Who may see a video?** We assume that one server serves one family, and that every phone in it
   may download every video.
 - **Should anyone be able to delete a video from the server?** The spec doesn't say so, and nobody can.
@@ -17,7 +26,7 @@
 4. What I download is exactly what was uploaded, even with one drive missing.
 5. An upload that's cut off goes on from the last piece that the server confirmed.
 6. A video that has been stored is never dropped or altered.
-7. No drive is given more than it can hold.
+7. No drive is given more than it can hold. Leftover files can break this, as asked above.
 
 ## Other rules
 - `SPACE` names only videos that this phone has sent a `BEGIN` for and not `ERASED`, largest first.
@@ -51,3 +60,4 @@
 - A video has from 1 byte to 16,384 pieces, which is 64 GiB, and a title of up to 255 bytes. There
   can be 10,000 open uploads, and 100 drives, failed ones included. A drive's name has up to 32
   lower-case letters, digits and hyphens.
+- A title with a control character, or a mark that sets the direction of text, is refused as `bad`.
