@@ -1,5 +1,7 @@
 // Judges a video from the files on the drives, by code that shares nothing with the server's.
-import server/scenarios { read_file_bytes }
+import system { Disks }
+import tasks
+import server/scenarios { main_host, read_file_bytes }
 import ./scene { files_on, piece_count, piece_of }
 
 // A file whose bytes are right. It's one piece of the video, or the parity of a run of them.
@@ -50,4 +52,31 @@ pub fn outlasts_any_drive(drives: [Text], content: Str) -> Bool {
   files = intact_files(drives, content)
   not drives.is_empty()
     and drives.all(lost => are_enough(files.filter(file => file.drive != lost), content))
+}
+
+// The total size of the pieces in a drive's folder.
+pub fn holds(drive: Str) -> Int {
+  folder = "data/drives/{drive}/"
+  main_host().edit_disk(disk => {
+    var total = 0
+    for path, bytes in disk.files {
+      is_piece = path.ends_with(".data") or path.ends_with(".parity")
+      if is_piece and path.starts_with(folder) and not path.contains("/.") { total += bytes.size }
+    }
+
+    total
+  })
+}
+
+// Runs `scene`, and fails if drive a, b, c or so on ever holds more than its capacity. Saving or
+// removing a file takes longer than this sleeps, so no moment is missed.
+pub fn never_overfilled(capacities: [Int], scene: concurrent fn()) {
+  tasks.cancel_when(scene, () => {
+    var seen = 0
+    while tasks.sleep(1ms) is :woke {
+      if Disks.change_count() == seen { continue }
+      seen = Disks.change_count()
+      for at, capacity in capacities { expect holds("{Char(u8('a' + at))}") <= capacity }
+    }
+  })
 }
