@@ -7,17 +7,20 @@ import ./scene { files_on, piece_count, piece_of }
 // A file whose bytes are right. It's one piece of the video, or the parity of a run of them.
 type Intact { drive: Text, first: Int, last: Int, is_parity: Bool }
 
-fn judge_file(drive: Str, content: Str, path: Str) -> Intact? {
-  (numbers, kind) = (try path.cut_last('/').1).cut('.')
-  (from, to) = numbers.cut('-')
-  (first, last) = (try from.to_int(), try (to else from).to_int())
-
+pub fn xor_of(content: Str, first: Int, last: Int) -> List<u8> {
   var xor = List.filled(piece_of(content, first).size, u8(0))
   for index in first..=last {
     for at, byte in piece_of(content, index).bytes { xor[at] ^= byte }
   }
 
-  if read_file_bytes(path) != xor { return none }
+  xor
+}
+
+fn judge_file(drive: Str, content: Str, path: Str) -> Intact? {
+  (numbers, kind) = (try path.cut_last('/').1).cut('.')
+  (from, to) = numbers.cut('-')
+  (first, last) = (try from.to_int(), try (to else from).to_int())
+  if read_file_bytes(path) != xor_of(content, first, last) { return none }
   Intact { drive, first, last, is_parity: kind == "parity" }
 }
 

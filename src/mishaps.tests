@@ -1,7 +1,7 @@
 // Takes the server through drawn mishaps, in any order, and looks for harm after each one.
 import io
 import server/scenarios { main_host, power_loss, read_file_bytes, remove_file, start, wait }
-import ./judge { outlasts_any_drive }
+import ./judge { never_overfilled, outlasts_any_drive }
 import ./scene {
   ask, begin, download, files_on, files_under, footage, id_of, is_safe, piece_count, put,
   remove_folder, rot, stage, with_drives,
@@ -164,7 +164,8 @@ fn Family.recover(edit self) {
 }
 
 fn go_through(rooms: [Int], steps: [Step]) {
-  with_drives(rooms, () => {
+  added = steps.filter_map(step => if step is :add_drive(room) { room.bytes() } else { none })
+  with_drives(rooms, () => never_overfilled(rooms + added, () => {
     var family = Family { drives: List.filled_by(rooms.size, at => "{Char(u8('a' + at))}") }
     for step in steps {
       family.take_step(step)
@@ -172,7 +173,7 @@ fn go_through(rooms: [Int], steps: [Step]) {
     }
 
     family.recover()
-  })
+  }))
 }
 
 test "what's called safe outlasts any drive, and no download is wrong" (

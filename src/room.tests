@@ -1,9 +1,10 @@
 // Leftover files take up room, and may be all that's left of a piece.
 import tasks
-import server/scenarios { kill, remove_file, start, wait }
-import ./judge { holds, never_overfilled }
+import server/scenarios { kill, read_file, remove_file, start, wait, write_file }
+import ./judge { holds, never_overfilled, xor_of }
 import ./scene {
-  ask, begin, download, exchange, id_of, on_drive, piece_of, put, stage, upload, with_drives,
+  ask, begin, download, exchange, id_of, on_drive, piece_count, piece_of, put, rot, stage, upload,
+  with_drives,
 }
 
 with scenarios
@@ -24,7 +25,7 @@ fn manage(requests: [Str]) {
 }
 
 fn send_pieces(video: Str) {
-  for index in 0..10 { expect put("ann", video, index) == "OK {index + 1}" }
+  for index in 0..piece_count(video) { expect put("ann", video, index) == "OK {index + 1}" }
   wait(2s)
 }
 
@@ -90,5 +91,71 @@ test "a video that a crash left half stored still fits on drives of just its siz
     start([])
     wait(2s)
     expect stage(v) == "protected" and holds("a") == 40 and holds("b") == 40
+  })
+}
+
+// ## Drawn cases
+
+type Index = Int where 0 <= it <= 9
+
+// Nobody knows of the rot until the server looks.
+test "a drive that comes back keeps the last copies, and gives up the rest of its room" (
+  rotten: [(Index, Bool); 3],
+  last_of_upload: Index,
+) {
+  set_time_limit(120s)
+  clip = w[..4 * (last_of_upload + 1)]
+  with_small_drives(() => {
+    upload("ann", v)
+    manage(["FAIL a", "ADD c 40", "ADD d 40", "ADD e 40"])
+    _ = begin("ann", clip)
+    manage(["FAIL e"])
+    send_pieces(clip)
+
+    gone = Map.of_pairs(rotten)
+    for index, is_parity_gone in gone {
+      rot(on_drive("c", v, "0000{index}.data"))
+      if is_parity_gone { rot(on_drive("b", v, "0000{index}-0000{index}.parity")) }
+    }
+
+    manage(["REVIVE a"])
+    kept: List<Index> = if gone.values().has(true) { gone.keys() } else { [] }
+    for index in kept {
+      expect read_file(on_drive("a", v, "0000{index}.data")) == piece_of(v, index)
+    }
+
+    expect stage(clip) == if clip.size + 4 * kept.size <= 40 { "protected" } else { "waiting" }
+  })
+}
+
+type Job = store | rebuild | upload_again
+
+// A file that some other layout of a video, or a crash, could have left.
+type Leftover = data(Index) | parity(Index, Index) | scrap(Index)
+
+fn Leftover.plant(self, drive: Str, video: Str) {
+  match self {
+    :data(index) => write_file(on_drive(drive, video, "0000{index}.data"), piece_of(video, index))
+    :parity(one, other) => {
+      (first, last) = (min(one, other), max(one, other))
+      path = on_drive(drive, video, "0000{first}-0000{last}.parity")
+      write_file(path, xor_of(video, first, last))
+    }
+    :scrap(index) => write_file(on_drive(drive, video, "0000{index}.data"), "?".repeat(index))
+  }
+}
+
+test "a video's own leftovers never stand in its way" (job: Job, planted: [(Leftover, Bool); 4]) {
+  set_time_limit(120s)
+  with_small_drives(() => {
+    if job is not :store { upload("ann", v) }
+    manage(["FAIL a", "FAIL b", "ADD c 40"])
+    if job is not :rebuild { manage(["ADD d 40"]) }
+    for (file, is_on_c) in planted {
+      file.plant(if is_on_c or job is :rebuild { "c" } else { "d" }, v)
+    }
+
+    if job is :rebuild { manage(["REVIVE b"]) } else { upload("ann", v) }
+    expect stage(v) == "protected" and download("ann", v) == v and holds("c") == 40
   })
 }
