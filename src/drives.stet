@@ -8,6 +8,7 @@ import ./layout { Group, Layout }
 import ./names { DriveName, VideoId }
 import ./refusal { Refusal }
 import ./shape { Shape }
+import ./tallies { Tallies }
 
 const read_patience = 100ms  // It's short, since parity can stand in for the piece.
 const max_label_size = 255   // No folder's name is longer.
@@ -96,7 +97,7 @@ fn read_file(path: Path, size: Size) -> List<u8>? {
 
 // A name says which bytes of the video a piece is made from. So when a new layout uses an old name,
 // it writes the same bytes there, and the old layout is good until the new one has been saved.
-fn file_name(group: Group, slot: Size) -> Text {
+pub fn file_name(group: Group, slot: Size) -> Text {
   if slot == group.parity_slot() {
     "{group.first.zero_pad(5)}-{(group.end() - 1).zero_pad(5)}.parity"
   } else {
@@ -171,12 +172,53 @@ pub fn write(home: Path, id: VideoId, group: Group, slot: Size, bytes: [u8]) {
   }
 
   path = path_of(home, drive, id, file_name(group, slot))
+  Tallies.forget(drive, id)
   files.unless_hung(path, () => {
     io.make_folders(folder_of(home, drive, id))
     io.save(path, bytes)
   }) catch e {
     if e.reason is :canceled { fail e }
     fail DriveFault { drive, cause: "{e}" }
+  }
+}
+
+// ## Measuring
+
+// Some of a video's files on one drive, by name.
+pub type Sizes = Map<Text, Int>
+
+// Every file that a video has on a drive, whether or not the catalog knows of it.
+pub fn sizes(home: Path, drive: DriveName, id: VideoId) -> Sizes {
+  found = list(drive, folder_of(home, drive, id)).filter(entry => entry.stat.kind is not :folder)
+  Map.of(found, entry => (entry.name, entry.stat.size))
+}
+
+// The bytes in each video's folder on a drive.
+pub fn holdings(home: Path, drive: DriveName) -> Map<VideoId, Int> {
+  var held = Map<VideoId, Int>()
+  for entry in list(drive, "{home}/drives/{drive}") {
+    id = VideoId.of(entry.name) else continue
+    held[id] = Tallies.recall(drive, id, entry.stat) else tally(home, drive, id, entry.stat)
+  }
+
+  // A drive that has been unplugged looks empty.
+  if not has_label(home, drive) { fail DriveFault { drive, cause: "it isn't working" } }
+  held
+}
+
+fn tally(home: Path, drive: DriveName, id: VideoId, folder: io.Stat) -> Int {
+  bytes = sizes(home, drive, id).values().sum()
+  if bytes > 0 { Tallies.note(drive, id, folder, bytes) }  // It may only have looked empty.
+  bytes
+}
+
+fn list(drive: DriveName, folder: Path) -> List<io.Entry> {
+  files.unless_hung(folder, () => io.list(folder)) catch e {
+    match e.reason {
+      :missing | :not_folder => []
+      :canceled => fail e
+      else => fail DriveFault { drive, cause: "{e}" }
+    }
   }
 }
 
@@ -238,6 +280,7 @@ fn remove_file(home: Path, drive: DriveName, id: VideoId, name: Str) {
   claim before io.remove(path, _) { path == path_of(home, drive, id, name) }
 
   file = path_of(home, drive, id, name)
+  Tallies.forget(drive, id)
   files.unless_hung(file, () => io.remove(file))
 }
 

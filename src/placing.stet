@@ -4,12 +4,13 @@ import ./catalog { Upload, database }
 import ./contents { fits, right_bytes }
 import ./drives { DriveFault }
 import ./inbox
-import ./layout { Group }
+import ./layout { Group, Layout }
 import ./names { DriveName, VideoId }
 import ./parity
 import ./planner { Rooms }
 import ./reading
 import ./refusal { Refusal }
+import ./room { Crowded, Writes }
 import ./video { Video }
 
 // Moves a complete upload to the drives. If there's no room, it stays in the inbox.
@@ -38,6 +39,7 @@ pub fn store_upload(home: Path, id: VideoId, upload: Upload) {
 
   avoiding_faults(rooms => {
     layout = planner.plan(upload.shape, copy rooms) else return
+    room.make(home, id, writes_for(layout, :inbox(upload)), rooms)
     video = Video { title: upload.title, checksums: inbox.checksums(home, id, upload), layout }
     write_layout(home, id, video, :inbox(upload))
     adopt(home, id, video, :inbox(upload))
@@ -71,6 +73,7 @@ pub fn rebuild(home: Path, id: VideoId) {
     layout = planner.patch(video.layout, working, copy rooms)
       else planner.plan(video.layout.shape, copy rooms)
       else return
+    room.make(home, id, writes_for(layout, :drives(video)), rooms)
     rebuilt = Video { ..video, layout }
     write_layout(home, id, rebuilt, :drives(video))
     adopt(home, id, rebuilt, :drives(video))
@@ -78,8 +81,8 @@ pub fn rebuild(home: Path, id: VideoId) {
   })
 }
 
-// Runs `attempt`, and again without any drive that lets it down.
-fn avoiding_faults<E>(attempt: fn(Rooms) fails E | DriveFault) {
+// Runs `attempt`, and again without any drive that lets it down, or any room that isn't there.
+fn avoiding_faults<E>(attempt: fn(Rooms) fails E | DriveFault | Crowded) {
   var rooms = database.state().rooms()
   spec at_first = rooms
   loop {
@@ -87,9 +90,19 @@ fn avoiding_faults<E>(attempt: fn(Rooms) fails E | DriveFault) {
       planner.room_of(rooms, drive) <= planner.room_of(at_first, drive)
     }
 
-    attempt(rooms) catch DriveFault(fault) {
-      Log.line("{fault}")
-      if rooms.swap_remove(fault.drive) is none { fail fault }
+    attempt(rooms) catch e {
+      match e {
+        DriveFault(fault) => {
+          Log.line("{fault}")
+          if rooms.swap_remove(fault.drive) is none { fail fault }
+        }
+        Crowded(crowded) => {
+          Log.line("leftovers on drive {crowded.drive} leave it {crowded.room} bytes of room")
+          rooms[crowded.drive] = min(rooms[crowded.drive], crowded.room)
+        }
+        else => fail e
+      }
+
       continue
     }
 
@@ -112,6 +125,19 @@ fn Source.group_at(self, at: Size) -> Group? {
     :inbox(_) => none
     :drives(stored) => stored.layout.groups.get(at)
   }
+}
+
+// The files of a layout that aren't in place already.
+fn writes_for(layout: Layout, source: Source) -> Writes {
+  var writes = Writes()
+  for at, group in layout.groups {
+    for slot in group.slots_unlike(source.group_at(at)) {
+      edit files = writes.get_or_insert(group.pieces[slot].drive, Map())
+      files[drives.file_name(group, slot)] = group.size_of(slot, layout.shape)
+    }
+  }
+
+  writes
 }
 
 // Whether no piece that was fetched had the right checksum but the wrong bytes. That would take a

@@ -3,8 +3,8 @@ import tasks
 import server/scenarios { kill, read_file, remove_file, start, wait, write_file }
 import ./judge { holds, never_overfilled, xor_of }
 import ./scene {
-  ask, begin, download, exchange, id_of, on_drive, piece_count, piece_of, put, rot, stage, upload,
-  with_drives,
+  ask, begin, download, exchange, files_on, id_of, on_drive, piece_count, piece_of, put, rot, stage,
+  upload, with_drives,
 }
 
 with scenarios
@@ -91,6 +91,20 @@ test "a video that a crash left half stored still fits on drives of just its siz
     start([])
     wait(2s)
     expect stage(v) == "protected" and holds("a") == 40 and holds("b") == 40
+  })
+}
+
+test "pieces count toward a drive's capacity whoever put them there, and the upload goes round them" {
+  with_small_drives(() => {
+    for clip in ["bath", "cake"] { upload("ann", clip) }
+    write_file(on_drive("a", v, "00000.data"), "she ")
+    upload("ann", "park")
+    for index in 1..6 { Leftover.data(index).plant("a", v) }
+
+    upload("ann", "bathtime")
+    expect stage("bathtime") == "waiting"
+    manage(["ADD c 4"])
+    expect stage("bathtime") == "protected" and files_on("a", v).size == 6
   })
 }
 
