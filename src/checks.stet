@@ -1,6 +1,7 @@
 // Finds the failures that nobody has reported.
 import ./catalog { database }
 import ./drives
+import ./layout { Spot }
 import ./names { DriveName, VideoId }
 import ./reading
 
@@ -24,8 +25,9 @@ pub fn probe_drive(home: Path, name: DriveName) {
   )
 }
 
-// Reads a whole video, and records which of its pieces need rebuilding.
-pub fn check_video(home: Path, id: VideoId) {
+// Reads a whole video, and records which of its pieces need rebuilding. Returns all that it
+// couldn't read.
+pub fn check_video(home: Path, id: VideoId) -> List<Spot> {
   // Files are removed only after a clean reading of the layout that the catalog has.
   claim before drives.remove_strays(tidied_home, tidied, layout) {
     tidied_home == home
@@ -54,6 +56,7 @@ pub fn check_video(home: Path, id: VideoId) {
   }
 
   catalog.change((state, _) => state.record_check(id, damage))
+  damage
 }
 
 // Checks the patrol's next video. Returns false if no patrol is due or under way.
@@ -63,7 +66,7 @@ pub fn patrol_step(home: Path) -> Bool {
   }
 
   id = database.state().patrol_next else return false
-  check_video(home, id)
+  _ = check_video(home, id)
   catalog.change((state, _) => state.patrol_past(id))
   true
 }

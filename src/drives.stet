@@ -13,7 +13,7 @@ import ./tallies { Tallies }
 const read_patience = 100ms  // It's short, since parity can stand in for the piece.
 const max_label_size = 255   // No folder's name is longer.
 
-// A drive didn't take a piece, or didn't give it back.
+// A drive didn't take a piece, give it back, list it or remove it.
 pub data DriveFault { drive: DriveName, cause: Text }
 
 pub DriveFault is Shown {
@@ -103,6 +103,15 @@ pub fn file_name(group: Group, slot: Size) -> Text {
   } else {
     "{(group.first + slot).zero_pad(5)}.data"
   }
+}
+
+// Reads a file's name back, as the first of the pieces that it's made from and the one after its
+// last. Returns none if it isn't the name of a file of a video with `count` pieces.
+pub fn pieces_in(name: Str, count: Size) -> (Int, Int)? {
+  (numbers, _) = name.cut('.')
+  (from, to) = numbers.cut('-')
+  (first, last) = (try from.to_int(), try (to else from).to_int())
+  if 0 <= first <= last < count { (first, last + 1) } else { none }
 }
 
 // **One name always stands for the same bytes,** in any two layouts of a video.
@@ -229,21 +238,22 @@ fn list(drive: DriveName, folder: Path) -> List<io.Entry> {
 pub fn remove_strays(home: Path, id: VideoId, layout: Layout) {
   // **It spares every file in use,** and every other video's.
   claim never uses files except [files.read, remove_file, remove_empty_folder]
-  claim before remove_file(_, drive, of_video, name) {
+  claim before remove_file(_, drive, of_video, name, _) {
     of_video == id and every group in layout.groups {
       every slot, piece in group.pieces { piece.drive != drive or file_name(group, slot) != name }
     }
   }
 
-  claim before remove_file(_, drive, _, _) { last has_label(home, drive) returned true }
-
   in_use = files_in_use(layout)
+  held_by = layout.drives().keys()
   for drive in database.state().working_drives() {
-    remove_others(home, drive, id, in_use) catch e { Log.line("couldn't tidy drive {drive}: {e}") }
+    remove_others(home, drive, id, in_use, held_by) catch e {
+      Log.line("couldn't tidy drive {drive}: {e}")
+    }
   }
 }
 
-fn files_in_use(layout: Layout) -> Set<(DriveName, Text)> {
+pub fn files_in_use(layout: Layout) -> Set<(DriveName, Text)> {
   claim every group in layout.groups {
     every slot, piece in group.pieces { result.has((piece.drive, file_name(group, slot))) }
   }
@@ -256,7 +266,13 @@ fn files_in_use(layout: Layout) -> Set<(DriveName, Text)> {
   in_use
 }
 
-fn remove_others(home: Path, drive: DriveName, id: VideoId, in_use: Set<(DriveName, Text)>) {
+fn remove_others(
+  home: Path,
+  drive: DriveName,
+  id: VideoId,
+  in_use: Set<(DriveName, Text)>,
+  held_by: [DriveName],
+) {
   folder = folder_of(home, drive, id)
   names = files.unless_hung(
     folder,
@@ -269,19 +285,38 @@ fn remove_others(home: Path, drive: DriveName, id: VideoId, in_use: Set<(DriveNa
   if not has_label(home, drive) { return }
 
   for name in names {
-    if not in_use.has((drive, name)) { remove_file(home, drive, id, name) }
+    if not in_use.has((drive, name)) { remove_file(home, drive, id, name, held_by) }
   }
 
   if not names.any(name => in_use.has((drive, name))) { remove_empty_folder(home, drive, id) }
 }
 
-fn remove_file(home: Path, drive: DriveName, id: VideoId, name: Str) {
-  claim never uses files except [io.remove]
+// A drive has gone since a video was read, so its leftovers may be needed after all.
+pub data Gone { drive: DriveName }
+
+pub Gone is Shown {
+  fn text(self) -> LogLine { "drive {@drive} has gone" }
+}
+
+fn check_present(home: Path, drive: DriveName) {
+  if not (database.state().is_working(drive) and has_label(home, drive)) { fail Gone { drive } }
+}
+
+// Removes a leftover, so long as the drives that its video is `held_by` are all still there.
+pub fn remove_file(home: Path, drive: DriveName, id: VideoId, name: Str, held_by: [DriveName]) {
+  claim never uses files except [files.read, io.remove]
   claim before io.remove(path, _) { path == path_of(home, drive, id, name) }
+  claim before io.remove(_, _) { last has_label(home, drive) returned true }
+
+  for holder in held_by { check_present(home, holder) }
+  check_present(home, drive)
 
   file = path_of(home, drive, id, name)
   Tallies.forget(drive, id)
-  files.unless_hung(file, () => io.remove(file))
+  files.unless_hung(file, () => io.remove(file)) catch e {
+    if e.reason is :canceled { fail e }
+    fail DriveFault { drive, cause: "{e}" }
+  }
 }
 
 // `io.remove` refuses a folder that has anything in it.

@@ -141,6 +141,12 @@ pub fn checksums(home: Path, id: VideoId, upload: Upload) -> List<Checksum> {
   found
 }
 
+// Call this only for an upload that's `Spoiled`.
+pub fn start_over(id: VideoId, upload: Upload) {
+  Log.line("the inbox lost part of {id}, so its upload starts over")
+  catalog.change((state, now) => state.restart_upload(id, upload.ticket, now))
+}
+
 pub fn discard(home: Path, upload: Upload) { io.remove_tree("{home}/inbox/{upload.ticket}") }
 
 // Removes the pieces of uploads that have been stored, dropped or started over.

@@ -71,7 +71,7 @@ fn keep_working(home: Path) {
 fn do_round(home: Path, edit rechecks: Rechecks) {
   working = database.state().working_drives()
   for id in database.state().suspects.all().keys() {
-    attempt("check {id}", () => checks.check_video(home, id))
+    attempt("check {id}", () => { _ = checks.check_video(home, id) })
   }
 
   for id in database.state().videos.all().keys() {
@@ -104,7 +104,7 @@ fn do_round(home: Path, edit rechecks: Rechecks) {
 fn rebuild(home: Path, id: VideoId) {
   placing.rebuild(home, id) catch e {
     // There may be more damage than the plan knew of.
-    checks.check_video(home, id)
+    _ = checks.check_video(home, id)
     fail e
   }
 }
@@ -117,7 +117,7 @@ fn recheck(home: Path, id: VideoId, edit rechecks: Rechecks) {
   next = rechecks.get(id) else Recheck { due: now }
   if now < next.due { return }
   rechecks[id] = next.after(now)
-  attempt("check {id}", () => checks.check_video(home, id))
+  attempt("check {id}", () => { _ = checks.check_video(home, id) })
 }
 
 // One job's failure, or even its panic, doesn't hold up the others or take downloads down.

@@ -254,6 +254,20 @@ pub fn Layout.health(self, working: Set<DriveName>) -> Health {
   if @groups.any(group => group.losses(working) >= 2) { :lost } else { :degraded }
 }
 
+// Whether each data piece can be had from the working drives. Parity counts unless the video is
+// lost, since no rebuild will then turn it back into a piece.
+pub fn Layout.pieces_at_hand(self, working: Set<DriveName>) -> List<Bool> {
+  is_lost = @health(working) is :lost
+  var at_hand = List<Bool>()
+  for group in @groups {
+    for slot in 0..group.parity_slot() {
+      at_hand.push(not is_lost or group.pieces[slot].is_usable(working))
+    }
+  }
+
+  at_hand
+}
+
 pub fn Group.losses(self, working: Set<DriveName>) -> Int {
   @pieces.count(piece => not piece.is_usable(working))
 }

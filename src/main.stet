@@ -14,6 +14,7 @@ import ./checks
 import ./drives
 import ./inbox
 import ./keeper
+import ./leftovers
 import ./placing
 import ./shape { PieceSize, max_piece_size }
 import ./talk
@@ -27,6 +28,7 @@ claim never uses files except [
   drives.prepare,
   drives.write,
   drives.remove_strays,
+  drives.remove_file,
   inbox.receive,
   inbox.discard,
   inbox.sweep,
@@ -34,10 +36,17 @@ claim never uses files except [
 
 claim never uses drives.write except [placing.write_layout]
 claim never uses drives.remove_strays except [placing.adopt, checks.check_video]
+claim never uses drives.remove_file except [drives.remove_strays, leftovers.clear]
 claim never uses catalog.Catalog.put_video except [placing.adopt]
 claim never uses catalog.Catalog.record_check except [checks.check_video]
 claim never uses catalog.Catalog.record_piece except [inbox.receive_alone]
-claim never uses catalog.Catalog.restart_upload except [inbox.receive_alone, placing.store_upload]
+
+claim never uses catalog.Catalog.restart_upload except [
+  inbox.receive_alone,
+  placing.store_upload,
+  leftovers.take_stock,
+]
+
 claim never uses inbox.discard except [placing.store_upload]
 
 // Nor is there a way round the test for the admin.

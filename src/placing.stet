@@ -45,8 +45,7 @@ pub fn store_upload(home: Path, id: VideoId, upload: Upload) {
     adopt(home, id, video, :inbox(upload))
     inbox.discard(home, upload)
   }) catch inbox.Spoiled(_) {
-    Log.line("the inbox lost part of {id}, so its upload starts over")
-    catalog.change((state, now) => state.restart_upload(id, upload.ticket, now))
+    inbox.start_over(id, upload)
   }
 }
 
@@ -65,8 +64,8 @@ pub fn rebuild(home: Path, id: VideoId) {
       }
   }
 
-  video = database.state().video(id)
   avoiding_faults(rooms => {
+    video = database.state().video(id)
     working = database.state().working_drives()
     if video.layout.health(working) is not :degraded { return }
 

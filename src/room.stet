@@ -2,6 +2,7 @@
 // have leftovers from a rebuild, a crash or the time before it failed.
 import ./catalog { database }
 import ./drives { DriveFault, Sizes }
+import ./leftovers
 import ./names { DriveName, VideoId }
 import ./planner { Rooms }
 
@@ -11,14 +12,56 @@ pub type Writes = Map<DriveName, Sizes>
 // A drive has less room than a plan counted on.
 pub data Crowded { drive: DriveName, room: Int }
 
-// Fails unless all of these files of a video fit beside what the drives really hold.
+// Sees that all of these files of a video fit beside what the drives really hold, or else fails.
 pub fn make(home: Path, id: VideoId, writes: Writes, planned: Rooms) {
-  for drive, files in writes {
-    if shortfall(home, drive, id, files) == 0 { continue }
-    room = free_bytes(home, drive)
-    if room < planned[drive] { fail Crowded { drive, room } }
-    fail DriveFault { drive, cause: "it has no room for the pieces that it has lost" }
+  working = database.state().working_drives()
+  for drive, files in writes { make_on(home, drive, id, files, planned[drive], working) }
+}
+
+fn make_on(
+  home: Path,
+  drive: DriveName,
+  id: VideoId,
+  files: Sizes,
+  planned: Int,
+  working: Set<DriveName>,
+) {
+  var is_stuck = false
+  loop {
+    excess = shortfall(home, drive, id, files)
+    if excess == 0 { return }
+
+    spare = spare_bytes(home, drive, id)
+    room = free_bytes(home, drive) + spare.values().sum()
+    if room < planned { fail Crowded { drive, room } }
+
+    // A plan sets no room aside for a missing piece that's put back in its place.
+    if is_stuck { fail DriveFault { drive, cause: "leftovers have filled it" } }
+
+    var freed = 0
+    for owner in spare.keys() {
+      if freed >= excess { break }
+      before = drives.sizes(home, drive, owner).values().sum()
+      leftovers.clear(home, drive, owner, if owner == id { files } else { Map() }, working)
+      freed += before - drives.sizes(home, drive, owner).values().sum()
+    }
+
+    is_stuck = freed <= 0
   }
+}
+
+// How much each video seems able to give up on a drive, for the sake of video `id`.
+fn spare_bytes(home: Path, drive: DriveName, id: VideoId) -> Map<VideoId, Int> {
+  var spare = Map<VideoId, Int>()
+  for owner, held in drives.holdings(home, drive) {
+    // No other video can have the room that the catalog has given to this one.
+    used =
+      database.state().videos.read(owner, video => video.layout.usage().get(drive) else 0) else 0
+    if owner != id and held <= used { continue }
+    spare[owner] = leftovers.seeming_spare(home, drive, owner).values().sum()
+  }
+
+  spare
 }
 
 // How many bytes have to go before a drive can take these files.

@@ -1,7 +1,7 @@
 // Leftover files take up room, and may be all that's left of a piece.
 import tasks
-import server/scenarios { kill, read_file, remove_file, start, wait, write_file }
-import ./judge { holds, never_overfilled, xor_of }
+import server/scenarios { kill, read_file, remove_file, set_disk_fault, start, wait, write_file }
+import ./judge { holds, never_overfilled, outlasts_any_drive, xor_of }
 import ./scene {
   ask, begin, download, exchange, files_on, id_of, on_drive, piece_count, piece_of, put, rot, stage,
   upload, with_drives,
@@ -108,6 +108,115 @@ test "pieces count toward a drive's capacity whoever put them there, and the upl
   })
 }
 
+// Leaves v on b and c, with an old copy on a, which has failed. Once a is back, `clip` can go on a
+// and d.
+fn wait_for_drive_a(clip: Str) {
+  upload("ann", v)
+  manage(["FAIL a", "ADD c 40", "ADD d 40", "ADD e 40"])
+  _ = begin("ann", clip)
+  manage(["FAIL e"])
+  send_pieces(clip)
+}
+
+test "leftovers are kept if their video's drives go while it's being read" {
+  is_for_room = each(true, false)  // or else the patrol is tidying
+  with_small_drives(() => {
+    wait_for_drive_a(w)
+    if not is_for_room { manage(["REVIVE e"]) }
+    set_disk_fault(:stalled(on_drive("b", v, "00009-00009.parity")))
+    manage(["REVIVE a"])
+    is_announced = each(true, false)
+    for drive in ["b", "c"] {
+      if is_announced {
+        manage(["FAIL {drive}"])
+      } else {
+        remove_file("data/drives/{drive}/label.txt")
+      }
+    }
+
+    set_disk_fault(:ok)
+    wait(6s)
+    expect stage(v) == "lost" and files_on("a", v).size == 10
+  })
+}
+
+test "the leftovers of a degraded video make way, once it has been read" {
+  with_small_drives(() => {
+    upload("ann", v)
+    manage(["FAIL a", "ADD c 40", "ADD d 8", "ADD e 8"])
+    _ = begin("ann", "bathtime")
+    manage(["FAIL e", "FAIL {each("b", "c")}"])
+    send_pieces("bathtime")
+
+    // These leave too little room to rebuild v on a and d.
+    for index in 0..3 {
+      remove_file(on_drive("a", v, "0000{index}.data"))
+      Leftover.data(index).plant("a", w)
+    }
+
+    manage(["REVIVE a"])
+    expect stage("bathtime") == "protected" and stage(v) == "degraded" and download("ann", v) == v
+  })
+}
+
+test "a waiting upload's leftovers make way only if the inbox still has all of it" {
+  is_spoiled = each(true, false)
+  with_small_drives(() => {
+    manage(["ADD c 40"])
+    for clip in [v, "bath"] { _ = begin("ann", clip) }
+    manage(["FAIL b", "FAIL c", "ADD d 4"])
+    send_pieces(v)
+    for index in 0..10 { Leftover.data(index).plant("a", v) }
+    if is_spoiled { rot("data/inbox/1/3") }
+
+    send_pieces("bath")
+    expect (stage(v), stage("bath"), files_on("a", v).size)
+      == if is_spoiled { ("uploading", "waiting", 10) } else { ("waiting", "protected", 0) }
+  })
+}
+
+test "a missing piece is rebuilt elsewhere if a last copy has taken its room" {
+  with_small_drives(() => {
+    upload("ann", v)
+    remove_file(on_drive("a", v, "00003.data"))
+    Leftover.data(0).plant("a", w)
+    expect download("ann", v) == v and stage(v) == "degraded"
+    manage(["ADD c 4"])
+    expect stage(v) == "protected" and files_on("a", w).size == 1
+  })
+}
+
+test "a rotten piece is mended on a drive that's over its capacity already" {
+  with_drives([4, 4], () => {
+    upload("ann", "bath")
+    Leftover.data(0).plant("a", w)
+    rot(on_drive("a", "bath", "00000.data"))
+    expect download("ann", "bath") == "bath"
+    wait(1s)
+    expect read_file(on_drive("a", "bath", "00000.data")) == "bath"
+  })
+}
+
+test "whatever fails while room is being made, both videos end up protected" {
+  set_time_limit(120s)
+  with_drives([8, 8], () => never_overfilled([8; 4], () => {
+    upload("ann", "bathtime")
+    for drive in ["c", "d"] { _ = ask("admin", "ADD {drive} 8") }
+    _ = begin("ann", "cake day")
+    _ = ask("admin", "FAIL a")
+    upload("ann", "cake day")
+    simulate(() => {
+      _ = ask("admin", "REVIVE a")
+      wait(1s)
+    })
+
+    manage(["REVIVE a"])
+    for clip in ["bathtime", "cake day"] {
+      expect stage(clip) == "protected" and outlasts_any_drive(["a", "b", "c", "d"], clip)
+    }
+  }))
+}
+
 // ## Drawn cases
 
 type Index = Int where 0 <= it <= 9
@@ -120,12 +229,7 @@ test "a drive that comes back keeps the last copies, and gives up the rest of it
   set_time_limit(120s)
   clip = w[..4 * (last_of_upload + 1)]
   with_small_drives(() => {
-    upload("ann", v)
-    manage(["FAIL a", "ADD c 40", "ADD d 40", "ADD e 40"])
-    _ = begin("ann", clip)
-    manage(["FAIL e"])
-    send_pieces(clip)
-
+    wait_for_drive_a(clip)
     gone = Map.of_pairs(rotten)
     for index, is_parity_gone in gone {
       rot(on_drive("c", v, "0000{index}.data"))

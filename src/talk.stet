@@ -33,6 +33,7 @@ pub fn handle_connection(edit connection: Connection, settings: Settings) {
   // Only the keeper writes pieces, removes them or changes a layout.
   claim never uses drives.write
   claim never uses drives.remove_strays
+  claim never uses drives.remove_file
   claim never uses catalog.Catalog.put_video
 
   phone = sign_in(edit connection, settings.tokens) else return
