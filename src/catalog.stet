@@ -180,6 +180,8 @@ pub fn Catalog.add_drive(edit self, name: DriveName, capacity: Capacity) {
 
 pub fn Catalog.drive(self, name: DriveName) -> Drive { @drives.get(name) else fail Refusal.missing }
 
+pub fn Catalog.capacity(self, name: DriveName) -> Capacity { @drive(name).capacity }
+
 pub fn Catalog.set_drive_status(edit self, name: DriveName, status: DriveStatus) {
   @drives.put(name, Drive { ..@drive(name), status })
 
@@ -474,7 +476,7 @@ pub fn Catalog.record_check(edit self, id: VideoId, damage: [Spot]) {
   }
 
   @suspects.remove(id)
-  video = @video(id)
+  video = @videos.get(id) else panic("a stored video is never dropped")
   if damage.is_empty() { @uploads.remove(id) }
 
   var layout = copy video.layout

@@ -44,6 +44,8 @@ pub fn check_video(home: Path, id: VideoId) -> List<Spot> {
       and any reading.find_damage(_, read, _) returned damage { read == id and damage == recorded }
   }
 
+  claim if succeeds { reading.find_damage(home, id, _) returned result }
+
   video = database.state().video(id)
   damage = reading.find_damage(home, id, video)
   if damage.is_empty() {

@@ -114,6 +114,17 @@ pub fn pieces_in(name: Str, count: Size) -> (Int, Int)? {
   if 0 <= first <= last < count { (first, last + 1) } else { none }
 }
 
+test "a file's name says which pieces it's made from" {
+  first: Size = each(0, 9, 16_381)
+  group = Group(first, ["a", "b", "c", "d"])
+  for slot in 0..3 {
+    expect pieces_in(file_name(group, slot), first + 3) == (first + slot, first + slot + 1)
+  }
+
+  expect pieces_in(file_name(group, 3), first + 3) == (first, first + 3)
+  expect pieces_in(each(".00000.data", "notes", "00002-00001.parity", "00003.data"), 3) is none
+}
+
 // **One name always stands for the same bytes,** in any two layouts of a video.
 pub proof fn a_name_fixes_the_bytes(
   shape: Shape,
@@ -307,6 +318,11 @@ pub fn remove_file(home: Path, drive: DriveName, id: VideoId, name: Str, held_by
   claim never uses files except [files.read, io.remove]
   claim before io.remove(path, _) { path == path_of(home, drive, id, name) }
   claim before io.remove(_, _) { last has_label(home, drive) returned true }
+  claim before io.remove(_, _) {
+    every holder in held_by {
+      has_label(home, holder) returned true and catalog.Catalog.is_working(_, holder) returned true
+    }
+  }
 
   for holder in held_by { check_present(home, holder) }
   check_present(home, drive)

@@ -173,6 +173,12 @@ pub fn Layout.mark_damage(edit self, damage: [Spot], working: Set<DriveName>) {
     same_layout_same_bytes(self, old self, @groups.size, drive)
   }
 
+  claim every at, group in @groups {
+    every slot, piece in group.pieces {
+      if working.has(piece.drive) { piece.is_damaged == damage.has(Spot { group: at, slot }) }
+    }
+  }
+
   spots = Set.of(damage)
   for at in 0..@groups.size {
     for slot in 0..@groups[at].pieces.size {
@@ -257,12 +263,30 @@ pub fn Layout.health(self, working: Set<DriveName>) -> Health {
 // Whether each data piece can be had from the working drives. Parity counts unless the video is
 // lost, since no rebuild will then turn it back into a piece.
 pub fn Layout.pieces_at_hand(self, working: Set<DriveName>) -> List<Bool> {
+  claim result.size == @shape.piece_count()
+  claim every group in @groups {
+    every slot in 0..group.pieces.size - 1 {
+      if result.get(group.first + slot) == true and not group.pieces[slot].is_usable(working) {
+        every other in 0..group.pieces.size {
+          other == slot or group.pieces[other].is_usable(working)
+        }
+      }
+    }
+  }
+
   is_lost = @health(working) is :lost
   var at_hand = List<Bool>()
-  for group in @groups {
-    for slot in 0..group.parity_slot() {
-      at_hand.push(not is_lost or group.pieces[slot].is_usable(working))
+  for at, group in @groups {
+    invariant at_hand.size == if at == 0 { 0 } else { @groups[at - 1].end() }
+    invariant every done in @groups[..at] {
+      done.end() <= at_hand.size and every slot in 0..done.pieces.size - 1 {
+        at_hand[done.first + slot] == (not is_lost or done.pieces[slot].is_usable(working))
+      }
     }
+
+    at_hand += group.pieces[..group.parity_slot()].map(
+      piece => not is_lost or piece.is_usable(working)
+    )
   }
 
   at_hand

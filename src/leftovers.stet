@@ -1,9 +1,11 @@
 // Decides which of a video's leftovers can go when their room is needed. One can if every piece
 // that it's made from is at hand without it. Any other may be a last copy.
+import server/saved_state
 import ./catalog { Upload, database }
 import ./checks
 import ./drives { Sizes }
 import ./inbox
+import ./layout { Group, Layout, Spot }
 import ./names { DriveName, VideoId }
 
 // What there is of a video, apart from its leftovers.
@@ -14,6 +16,11 @@ data Stock {
 
 // A file that isn't named as a piece, such as half of a save, could be made from any of them.
 fn Stock.can_spare(self, name: Str) -> Bool {
+  claim result == every index, is_at_hand in @at_hand {
+    is_at_hand
+      or (drives.pieces_in(name, @at_hand.size) is some((from, to)) and not (from <= index < to))
+  }
+
   (first, end) = drives.pieces_in(name, @at_hand.size) else (0, @at_hand.size)
   not @at_hand[first..end].has(false)
 }
@@ -21,6 +28,18 @@ fn Stock.can_spare(self, name: Str) -> Bool {
 // The leftovers that can go if the catalog is right. This reads no piece, so a job that has to wait
 // can ask every minute.
 pub fn seeming_spare(home: Path, drive: DriveName, id: VideoId) -> Sizes {
+  // None of them is a file that the catalog names.
+  claim if succeeds and not result.is_empty() {
+    last saved_state.Database<catalog.Catalog>.state(_) returned state
+      and if state.videos.row(id) is some(video) {
+        every group in video.layout.groups {
+          every slot, piece in group.pieces {
+            piece.drive != drive or not result.has(drives.file_name(group, slot))
+          }
+        }
+      }
+  }
+
   stock = expected_stock(id) else return Map()
   var found = drives.sizes(home, drive, id)
   in_use = database.state().videos.read(id, video => drives.files_in_use(video.layout)) else Set()
@@ -32,11 +51,32 @@ pub fn seeming_spare(home: Path, drive: DriveName, id: VideoId) -> Sizes {
 // that are about to be `reused`. It fails if one of the video's `working` drives has gone
 // meanwhile.
 pub fn clear(home: Path, drive: DriveName, id: VideoId, reused: Sizes, working: Set<DriveName>) {
+  // **Making room never removes what may be a last copy.**
+  claim before remove_spare(_, from, of_video, chosen, trusted) {
+    from == drive
+      and of_video == id
+      and last take_stock(home, id, _) returned some(stock)
+      and trusted == stock
+      and last seeming_spare(home, drive, id) returned spare
+      and every name, _ in chosen { spare.has(name) }
+  }
+
   var unwanted = seeming_spare(home, drive, id)
   unwanted.retain((name, size) => not (reused.get(name) is some(new_size) and new_size >= size))
   if unwanted.is_empty() { return }
 
   stock = take_stock(home, id, working) else return
+  remove_spare(home, drive, id, unwanted, stock)
+}
+
+fn remove_spare(home: Path, drive: DriveName, id: VideoId, unwanted: Sizes, stock: Stock) {
+  claim before drives.remove_file(_, from, of_video, name, held_by) {
+    from == drive
+      and of_video == id
+      and unwanted.has(name)
+      and stock.can_spare(name)
+      and held_by == stock.held_by
+  }
 
   // A video that reads back whole has just been tidied.
   for name in drives.sizes(home, drive, id).keys() {
@@ -53,8 +93,38 @@ fn expected_stock(id: VideoId) -> Stock? {
   database.state().videos.read(id, video => Stock { at_hand: video.layout.pieces_at_hand(working) })
 }
 
+// Whether each piece that's said to be at hand was read, or else all the rest of its group was.
+spec fn Stock.is_borne_out(self, layout: Layout, damage: [Spot]) -> Bool {
+  every at, group in layout.groups {
+    every slot in 0..group.pieces.size - 1 {
+      if @at_hand.get(group.first + slot) == true and not @has_read(group, at, slot, damage) {
+        every other in 0..group.pieces.size { other == slot or @has_read(group, at, other, damage) }
+      }
+    }
+  }
+}
+
+spec fn Stock.has_read(self, group: Group, at: Size, slot: Size, damage: [Spot]) -> Bool {
+  group.pieces.get(slot) is some(piece)
+    and @held_by.has(piece.drive)
+    and not damage.has(Spot { group: at, slot })
+}
+
 // What this finds wrong goes in the catalog, so that it isn't expected again.
 fn take_stock(home: Path, id: VideoId, working: Set<DriveName>) -> Stock? {
+  // It goes by a reading, of the whole upload or else of the drives.
+  claim if succeeds and result is some(stock) {
+    inbox.checksums(home, id, _) returned _ or any checks.check_video(_, checked) returned damage {
+      checked == id and any catalog.Catalog.video(_, asked) returned video {
+        asked == id and stock.is_borne_out(video.layout, damage)
+      }
+    }
+  }
+
+  claim before inbox.start_over(restarted, _) {
+    inbox.checksums(_, restarted, _) failed inbox.Spoiled
+  }
+
   if complete_upload(id) is some(upload) {
     _ = inbox.checksums(home, id, upload) catch inbox.Spoiled(_) {
       inbox.start_over(id, upload)
@@ -64,12 +134,35 @@ fn take_stock(home: Path, id: VideoId, working: Set<DriveName>) -> Stock? {
     return in_inbox(upload)
   }
 
-  var layout = copy database.state().video(id).layout
-  layout.mark_damage(checks.check_video(home, id), working)
-  Stock {
-    at_hand: layout.pieces_at_hand(working),
-    held_by: layout.drives().intersection(working).keys(),
+  video = database.state().video(id)
+  on_drives(video.layout, checks.check_video(home, id), working)
+}
+
+fn on_drives(layout: Layout, damage: [Spot], working: Set<DriveName>) -> Stock {
+  claim result.is_borne_out(layout, damage)
+
+  var as_read = copy layout
+  as_read.mark_damage(damage, working)
+  stock = Stock {
+    at_hand: as_read.pieces_at_hand(working),
+    held_by: layout.drives().keys().filter(drive => working.has(drive)),
   }
+
+  prove every group in layout.groups {
+    every piece in group.pieces { stock.held_by.has(piece.drive) == working.has(piece.drive) }
+  }
+
+  prove every at, group in layout.groups {
+    every slot, piece in group.pieces { as_read.groups[at].pieces[slot].drive == piece.drive }
+  }
+
+  prove every at, group in layout.groups {
+    every slot in 0..group.pieces.size {
+      as_read.groups[at].pieces[slot].is_usable(working) == stock.has_read(group, at, slot, damage)
+    }
+  }
+
+  stock
 }
 
 fn complete_upload(id: VideoId) -> Upload? {

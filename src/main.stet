@@ -36,7 +36,8 @@ claim never uses files except [
 
 claim never uses drives.write except [placing.write_layout]
 claim never uses drives.remove_strays except [placing.adopt, checks.check_video]
-claim never uses drives.remove_file except [drives.remove_strays, leftovers.clear]
+claim never uses drives.remove_file except [drives.remove_strays, leftovers.remove_spare]
+claim never uses leftovers.remove_spare except [leftovers.clear]
 claim never uses catalog.Catalog.put_video except [placing.adopt]
 claim never uses catalog.Catalog.record_check except [checks.check_video]
 claim never uses catalog.Catalog.record_piece except [inbox.receive_alone]

@@ -10,7 +10,8 @@ import ./parity
 import ./planner { Rooms }
 import ./reading
 import ./refusal { Refusal }
-import ./room { Crowded, Writes }
+import ./room { Crowded, Write }
+import ./shape { Shape }
 import ./video { Video }
 
 // Moves a complete upload to the drives. If there's no room, it stays in the inbox.
@@ -20,6 +21,11 @@ pub fn store_upload(home: Path, id: VideoId, upload: Upload) {
     last catalog.Catalog.rooms returned rooms and every drive: DriveName {
       video.layout.bytes_on(drive) <= planner.room_of(rooms, drive)
     }
+  }
+
+  // It also fits beside what the drives really hold.
+  claim before write_layout(_, _, planned, source) {
+    has_made_room(home, id, planned.layout, source)
   }
 
   // The checksums that are stored are the ones that were checked against the id.
@@ -32,9 +38,10 @@ pub fn store_upload(home: Path, id: VideoId, upload: Upload) {
   // The inbox keeps the pieces until the drives have them.
   claim before inbox.discard(_, discarded) { discarded == upload and adopt returned _ }
 
-  // The upload starts over only if the inbox has lost part of it.
+  // An upload starts over only if the inbox has lost part of it.
   claim before catalog.Catalog.restart_upload(_, restarted, _, _) {
-    restarted == id and (inbox.checksums failed inbox.Spoiled or fetch failed inbox.Spoiled)
+    inbox.checksums(_, restarted, _) failed inbox.Spoiled
+      or (restarted == id and fetch failed inbox.Spoiled)
   }
 
   avoiding_faults(rooms => {
@@ -53,8 +60,9 @@ pub fn store_upload(home: Path, id: VideoId, upload: Upload) {
 // are written. Without one, the video is laid out afresh, in groups that are narrow enough.
 pub fn rebuild(home: Path, id: VideoId) {
   // Nothing is written unless what each drive gains fits in the room that the catalog had.
-  claim before write_layout(_, _, rebuilt, _) {
-    last catalog.Catalog.video(_, id) returned stored
+  claim before write_layout(_, _, rebuilt, source) {
+    source is :drives(stored)
+      and catalog.Catalog.video(_, id) returned stored
       and last catalog.Catalog.rooms returned rooms
       and rebuilt.checksums == stored.checksums
       and rebuilt.layout.shape == stored.layout.shape
@@ -62,6 +70,11 @@ pub fn rebuild(home: Path, id: VideoId) {
         rebuilt.layout.bytes_on(drive) - stored.layout.bytes_on(drive)
           <= planner.room_of(rooms, drive)
       }
+  }
+
+  // It also fits beside what the drives really hold.
+  claim before write_layout(_, _, planned, source) {
+    has_made_room(home, id, planned.layout, source)
   }
 
   avoiding_faults(rooms => {
@@ -126,13 +139,47 @@ fn Source.group_at(self, at: Size) -> Group? {
   }
 }
 
-// The files of a layout that aren't in place already.
-fn writes_for(layout: Layout, source: Source) -> Writes {
-  var writes = Writes()
+spec fn has_made_room(home: Path, id: VideoId, layout: Layout, source: Source) -> Bool {
+  last room.make(home, id, writes, _) returned _
+    and lists_groups(writes, layout, source, layout.groups.size)
+}
+
+// Whether `writes` has every file of a layout's first `count` groups that isn't in place already.
+spec fn lists_groups(writes: [Write], layout: Layout, source: Source, count: Int) -> Bool {
+  every at, group in layout.groups {
+    every slot in 0..group.pieces.size {
+      at >= count
+        or group.shares_slot_with(source.group_at(at), slot)
+        or lists(writes, layout.shape, group, slot)
+    }
+  }
+}
+
+spec fn lists(writes: [Write], shape: Shape, group: Group, slot: Size) -> Bool {
+  any file in writes {
+    group.pieces.get(slot)?.drive == file.drive
+      and file.name == drives.file_name(group, slot)
+      and file.size == group.exact_size_of(slot, shape)
+  }
+}
+
+fn writes_for(layout: Layout, source: Source) -> List<Write> {
+  claim lists_groups(result, layout, source, layout.groups.size)
+
+  var writes = List<Write>()
   for at, group in layout.groups {
-    for slot in group.slots_unlike(source.group_at(at)) {
-      edit files = writes.get_or_insert(group.pieces[slot].drive, Map())
-      files[drives.file_name(group, slot)] = group.size_of(slot, layout.shape)
+    invariant lists_groups(writes, layout, source, at)
+
+    needed = group.slots_unlike(source.group_at(at))
+    for done, slot in needed {
+      invariant lists_groups(writes, layout, source, at)
+      invariant every earlier in needed[..done] { lists(writes, layout.shape, group, earlier) }
+
+      writes.push(Write {
+        drive: group.pieces[slot].drive,
+        name: drives.file_name(group, slot),
+        size: group.size_of(slot, layout.shape),
+      })
     }
   }
 

@@ -6,26 +6,70 @@ import ./leftovers
 import ./names { DriveName, VideoId }
 import ./planner { Rooms }
 
-// The files that a job is going to write on each drive.
-pub type Writes = Map<DriveName, Sizes>
+// A file that a job is going to write.
+pub data Write { drive: DriveName, name: Text, size: Size }
 
 // A drive has less room than a plan counted on.
 pub data Crowded { drive: DriveName, room: Int }
 
+// Whether a drive was measured, and either had room for these files or wouldn't grow by them.
+spec fn was_seen_to_fit(home: Path, drive: DriveName, id: VideoId, files: [Write]) -> Bool {
+  any drives.sizes(in_home, measured, of_video) returned present {
+    in_home == home
+      and measured == drive
+      and of_video == id
+      and (exact_growth(present, files) == 0
+        or was_seen_with_room(drive, exact_growth(present, files)))
+  }
+}
+
+spec fn was_seen_with_room(drive: DriveName, bytes: Int) -> Bool {
+  any drives.holdings(_, measured) returned held {
+    measured == drive and any catalog.Catalog.capacity(_, asked) returned capacity {
+      asked == drive and held.values().sum() + bytes <= capacity
+    }
+  }
+}
+
+// Each file ends up, at most, as the larger of what's there and what's written.
+spec fn exact_growth(present: Sizes, files: [Write]) -> Int {
+  files.sum(file => max(file.size, present.get(file.name) else 0) - (present.get(file.name) else 0))
+}
+
 // Sees that all of these files of a video fit beside what the drives really hold, or else fails.
-pub fn make(home: Path, id: VideoId, writes: Writes, planned: Rooms) {
+pub fn make(home: Path, id: VideoId, writes: [Write], planned: Rooms) {
+  // **No drive is given more than it can hold,** counting every piece in its folder.
+  claim if succeeds {
+    every file in writes {
+      was_seen_to_fit(home, file.drive, id, bound_for(writes, file.drive))
+    }
+  }
+
   working = database.state().working_drives()
-  for drive, files in writes { make_on(home, drive, id, files, planned[drive], working) }
+  targets = Set.of(writes.map(file => file.drive)).keys()
+  for at, drive in targets {
+    invariant every done in targets[..at] {
+      was_seen_to_fit(home, done, id, bound_for(writes, done))
+    }
+
+    make_on(home, drive, id, bound_for(writes, drive), planned[drive], working)
+  }
+}
+
+fn bound_for(writes: [Write], drive: DriveName) -> List<Write> {
+  writes.filter(file => file.drive == drive)
 }
 
 fn make_on(
   home: Path,
   drive: DriveName,
   id: VideoId,
-  files: Sizes,
+  files: [Write],
   planned: Int,
   working: Set<DriveName>,
 ) {
+  claim if succeeds { was_seen_to_fit(home, drive, id, files) }
+
   var is_stuck = false
   loop {
     excess = shortfall(home, drive, id, files)
@@ -42,7 +86,13 @@ fn make_on(
     for owner in spare.keys() {
       if freed >= excess { break }
       before = drives.sizes(home, drive, owner).values().sum()
-      leftovers.clear(home, drive, owner, if owner == id { files } else { Map() }, working)
+      reused: Sizes = if owner == id {
+        Map.of(files, file => (file.name, Int(file.size)))
+      } else {
+        Map()
+      }
+
+      leftovers.clear(home, drive, owner, reused, working)
       freed += before - drives.sizes(home, drive, owner).values().sum()
     }
 
@@ -65,7 +115,7 @@ fn spare_bytes(home: Path, drive: DriveName, id: VideoId) -> Map<VideoId, Int> {
 }
 
 // How many bytes have to go before a drive can take these files.
-fn shortfall(home: Path, drive: DriveName, id: VideoId, files: Sizes) -> Int {
+fn shortfall(home: Path, drive: DriveName, id: VideoId, files: [Write]) -> Int {
   needed = growth(drives.sizes(home, drive, id), files)
   if needed == 0 { return 0 }
   max(needed - free_bytes(home, drive), 0)
@@ -73,10 +123,10 @@ fn shortfall(home: Path, drive: DriveName, id: VideoId, files: Sizes) -> Int {
 
 // The most that a folder can grow by as these files are written, in any order. A file that replaces
 // another takes that one's room.
-fn growth(present: Sizes, files: Sizes) -> Int {
-  files.keys().sum(name => max(files[name] - (present.get(name) else 0), 0))
+fn growth(present: Sizes, files: [Write]) -> Int {
+  files.sum(file => max(file.size - (present.get(file.name) else 0), 0))
 }
 
 fn free_bytes(home: Path, drive: DriveName) -> Int {
-  database.state().drive(drive).capacity - drives.holdings(home, drive).values().sum()
+  database.state().capacity(drive) - drives.holdings(home, drive).values().sum()
 }
