@@ -209,6 +209,7 @@ pub type Sizes = Map<Text, Int>
 
 // Every file that a video has on a drive, whether or not the catalog knows of it.
 pub fn sizes(home: Path, drive: DriveName, id: VideoId) -> Sizes {
+  Tallies.forget(drive, id)  // A file can be cut short with no change to its folder's time.
   found = list(drive, folder_of(home, drive, id)).filter(entry => entry.stat.kind is not :folder)
   Map.of(found, entry => (entry.name, entry.stat.size))
 }

@@ -197,6 +197,16 @@ test "a rotten piece is mended on a drive that's over its capacity already" {
   })
 }
 
+test "a piece that changes its size on a full drive is mended" {
+  with_drives([8, 8], () => {
+    for clip in ["bath", "cake"] { upload("ann", clip) }
+    write_file(on_drive("a", "bath", "00000.data"), each("", "ba", "bathtime"))
+    expect download("ann", "bath") == "bath"
+    wait(1s)
+    expect read_file(on_drive("a", "bath", "00000.data")) == "bath"
+  })
+}
+
 test "whatever fails while room is being made, both videos end up protected" {
   set_time_limit(120s)
   with_drives([8, 8], () => never_overfilled([8; 4], () => {
