@@ -3,7 +3,7 @@ import tasks
 import server/scenarios { kill, read_file, remove_file, set_disk_fault, start, wait, write_file }
 import ./judge { holds, never_overfilled, outlasts_any_drive, xor_of }
 import ./scene {
-  ask, begin, download, exchange, files_on, id_of, on_drive, piece_count, piece_of, put, rot, stage,
+  ask, begin, download, exchange, files_on, id_of, manage, on_drive, piece_count, piece_of, put, rot, stage,
   upload, with_drives,
 }
 
@@ -15,13 +15,6 @@ const w = "and then she sat down in her banana cake"
 // Starts with drives a and b. They hold 40 bytes each, as do any that are added.
 fn with_small_drives(scene: concurrent fn()) {
   with_drives([40, 40], () => never_overfilled([40; 6], scene))
-}
-
-fn manage(requests: [Str]) {
-  for request in requests {
-    expect ask("admin", request) == "OK"
-    wait(2s)
-  }
 }
 
 fn send_pieces(video: Str) {

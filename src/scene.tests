@@ -42,6 +42,14 @@ pub fn ask(connection: Str, request: Str) -> Text {
   exchange(connection, "{request}\n").utf8_lossy().trim_end()
 }
 
+// Sends the admin's requests, and gives the keeper time to act on each.
+pub fn manage(requests: [Str]) {
+  for request in requests {
+    expect ask("admin", request) == "OK"
+    wait(2s)
+  }
+}
+
 pub fn id_of(video: Str) -> Text { codec.hex(sha256.sha256(video)) }
 
 pub fn begin(phone: Str, video: Str, title: Str = "clip.mov") -> Text {
