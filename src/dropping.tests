@@ -1,6 +1,9 @@
 // The admin's DROP, which ends an upload that no phone is going to finish.
-import server/scenarios { power_loss, start }
-import ./scene { ask, begin, download, id_of, is_safe, manage, put, stage, upload, with_drives }
+import tasks
+import server/scenarios { power_loss, start, wait }
+import ./scene {
+  ask, begin, download, files_under, id_of, is_safe, manage, put, stage, upload, with_drives,
+}
 
 with scenarios
 
@@ -48,5 +51,88 @@ test "dropping a lost video's second upload leaves the video" {
 
     manage(["REVIVE a", "REVIVE b"])
     expect is_safe("ann", video) and download("ann", video) == video
+  })
+}
+
+type Point =
+  | unknown
+  | begun
+  | half_sent
+  | waiting
+  | protected
+  | degraded
+  | lost
+  | half_resent
+  | resent
+
+// Takes "bathtime" that far, on drives a and b.
+fn Point.reach(self) {
+  clip = "bathtime"
+  if self is :protected | :degraded | :lost | :half_resent | :resent { upload("ann", clip) }
+  if self is :lost | :half_resent | :resent { manage(["FAIL a", "FAIL b", "ADD c 99", "ADD d 99"]) }
+  if self is :begun | :half_sent | :waiting | :half_resent | :resent { _ = begin("ann", clip) }
+  if self is :half_sent | :half_resent { expect put("ann", clip, 0) == "OK 1" }
+  if self is :waiting | :degraded { manage(["FAIL b"]) }
+  if self is :resent { manage(["FAIL d"]) }
+  if self is :waiting | :resent { upload("ann", clip) }
+}
+
+fn on_the_drives() -> (Text, List<Text>) { (ask("ann", "DRIVES"), files_under("data/drives")) }
+
+test "at every stage and from anyone, DROP ends one unfinished upload or changes nothing" {
+  (point, who) = (each(Point.all), each("admin", "ann"))
+  with_drives([99, 99], () => {
+    expect begin("bo", "cake day") == "OK 0 2 4" and put("bo", "cake day", 0) == "OK 1"
+    point.reach()
+    (listed, inbox, stored) = (ask("ann", "LIST"), files_under("data/inbox"), on_the_drives())
+
+    reply = drop(who, "bathtime")
+    expect reply == match point {
+      _ if who != "admin" => "ERR denied"
+      :unknown => "ERR missing"
+      :begun | :half_sent | :half_resent => "OK"
+      else => "ERR complete"
+    }
+
+    wait(1s)
+    expect files_under("data/inbox") == if reply == "OK" { ["data/inbox/1/0"] } else { inbox }
+    power_loss()
+    start([])
+    expect on_the_drives() == stored and begin("bo", "cake day") == "OK 1 2 4"
+    if reply == "OK" {
+      expect stage("bathtime") == if point is :half_resent { "lost" } else { "missing" }
+    } else {
+      expect ask("ann", "LIST") == listed
+    }
+  })
+}
+
+test "of a DROP and a last piece that come together, just one succeeds" {
+  set_time_limit(120s)
+  lead = each(-2ms, 0ms, 1ms, 3ms, 10ms)  // how long the piece comes before the DROP
+  with_drives([99, 99], () => {
+    Point.half_sent.reach()
+    replies = simulate(
+      only: [],
+      () => tasks.all(
+        () => {
+          _ = tasks.sleep(10ms)
+          put("ann", "bathtime", 1)
+        },
+        () => {
+          _ = tasks.sleep(10ms + lead)
+          drop("admin", "bathtime")
+        },
+      ),
+    )
+
+    wait(1s)
+    if replies.0 == "OK 2" {
+      expect replies.1 == "ERR complete" and download("bo", "bathtime") == "bathtime"
+    } else {
+      expect replies == ("ERR missing", "OK") and stage("bathtime") == "missing"
+    }
+
+    expect files_under("data/inbox") == []
   })
 }
