@@ -64,6 +64,7 @@ pub type Catalog {
   patrol_began: Moment? = none,               // none if a patrol is owed
   pub readonly patrol_next: VideoId? = none,  // none between patrols
   last_ticket: Int = 0,
+  last_dropped: Int? = none,  // the ticket that the admin dropped last, which `rules` has to see
 }
 
 pub Catalog is store.Tables
@@ -104,7 +105,9 @@ pub Catalog is saved_state.Stored {
         (some(was), some(upload)) =>
           follows(was, upload) or (has_reached_the_end(was) and is_fresh(upload, before, after))
         (none, some(upload)) => is_fresh(upload, before, after)
-        (some(was), none) => after.videos.has(id) or may_drop(was, id, after, tx.now)
+        (some(was), none) => after.videos.has(id)
+          or may_drop(was, id, after, tx.now)
+          or is_dropped_by_admin(was, after)
         (none, none) => true
       },
     )
@@ -148,6 +151,10 @@ fn is_fresh(upload: Upload, before: Catalog, after: Catalog) -> Bool {
 fn may_drop(upload: Upload, id: VideoId, after: Catalog, now: Moment) -> Bool {
   upload.received != upload.shape.piece_count()
     and (now - upload.touched >= 720h or after.originals.count_by(it => it.video, id) == 0)
+}
+
+fn is_dropped_by_admin(upload: Upload, after: Catalog) -> Bool {
+  upload.received != upload.shape.piece_count() and after.last_dropped == upload.ticket
 }
 
 pub const database = saved_state.Database<Catalog>.new()
@@ -368,6 +375,32 @@ pub fn Catalog.drop_abandoned(edit self, now: Moment) {
   for (id, upload) in @uploads.all().to_list() {
     if upload.is_abandoned(now) { @uploads.remove(id) }
   }
+}
+
+// Ends an unfinished upload, at the admin's word.
+pub fn Catalog.drop_upload(edit self, id: VideoId) {
+  // **It never harms a stored video, or an upload that has its last piece.**
+  claim succeeds
+    == ((old @uploads).row(id) is some(was) and was.received != was.shape.piece_count())
+  claim if succeeds {
+    @uploads.row(id) is none and @uploads.differs_only_at(old @uploads, id)
+  } else {
+    identical(self, old self)
+  }
+
+  claim identical(self, Catalog {
+    ..old self,
+    uploads: @uploads,
+    last_dropped: @last_dropped,
+    wakeups: @wakeups,
+  })
+
+  upload = @uploads.get(id)
+    else fail if @videos.has(id) { Refusal.complete } else { Refusal.missing }
+  if upload.is_complete() { fail Refusal.complete }
+  @uploads.remove(id)
+  @last_dropped = upload.ticket
+  @wakeups += 1
 }
 
 // ## Videos

@@ -94,3 +94,13 @@ test "only an unfinished upload is dropped, after thirty days or once no phone h
   is_fair = not is_finished and (is_erased or idle == 24h * 30)
   expect broken == if is_fair { none } else { keeps_pieces }
 }
+
+test "the admin's word lets just one upload go, and only if it's unfinished" {
+  (is_finished, ticket) = (each(true, false), each(1, 2))
+  broken = broken_rule(with_upload(if is_finished { 4 } else { 3 }), state => {
+    state.last_dropped = ticket
+    state.uploads.remove(sending)
+  })
+
+  expect broken == if ticket == 1 and not is_finished { none } else { keeps_pieces }
+}

@@ -27,7 +27,7 @@ test "every way to empty the inbox works when it has filled the disk" {
   with_drives([100, 100], () => {
     _ = begin("ann", "bathtime")
     _ = put("ann", "bathtime", 0)
-    way = each("stored", "erased", "abandoned")
+    way = each("stored", "erased", "dropped", "abandoned")
     if way == "stored" {
       _ = begin("bo", "hi")
       _ = ask("admin", "FAIL b")
@@ -39,6 +39,7 @@ test "every way to empty the inbox works when it has filled the disk" {
     match way {
       "stored" => expect ask("admin", each("REVIVE b", "ADD c 100")) == "OK"
       "erased" => expect ask("ann", "ERASED {id_of("bathtime")}") == "OK"
+      "dropped" => expect ask("admin", "DROP {id_of("bathtime")}") == "OK"
       else => move_clock(day * 30)
     }
 

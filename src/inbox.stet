@@ -24,8 +24,17 @@ fn hashes_to(hash: Sha256, id: VideoId) -> Bool { codec.hex(hash.digest()) == id
 // again does nothing, so a phone can repeat one whose reply it missed.
 pub fn receive(home: Path, id: VideoId, index: Size, piece: [u8]) -> Size {
   // Two connections take turns, or one could overwrite a piece that the other had just counted.
-  slots.run_when_free(id, () => 1, 30s, () => receive_alone(home, id, index, piece))
-    else fail Refusal.busy
+  in_turn(id, () => receive_alone(home, id, index, piece))
+}
+
+// Ends an unfinished upload. It waits for a piece that's being saved, or the sweep could take that
+// piece's folder, and its phone would be told that a disk had failed.
+pub fn drop(id: VideoId) {
+  in_turn(id, () => catalog.change((state, _) => state.drop_upload(id)))
+}
+
+fn in_turn<R, E>(id: VideoId, work: fn() -> R fails E) -> R {
+  slots.run_when_free(id, () => 1, 30s, work) else fail Refusal.busy
 }
 
 fn receive_alone(home: Path, id: VideoId, index: Size, piece: [u8]) -> Size {

@@ -51,9 +51,10 @@ claim never uses catalog.Catalog.restart_upload except [
 claim never uses inbox.discard except [placing.store_upload]
 
 // Nor is there a way round the test for the admin.
-claim never uses talk.manage_drives except [talk.respond]
-claim never uses catalog.Catalog.add_drive except [talk.manage_drives]
-claim never uses catalog.Catalog.set_drive_status except [talk.manage_drives, checks.probe_drive]
+claim never uses talk.manage except [talk.respond]
+claim never uses catalog.Catalog.drop_upload except [talk.manage]
+claim never uses catalog.Catalog.add_drive except [talk.manage]
+claim never uses catalog.Catalog.set_drive_status except [talk.manage, checks.probe_drive]
 
 data Options is cli.Cli {
   listen: net.Address,  // where phones connect

@@ -11,9 +11,13 @@ pub type Request =
   | status(VideoId)
   | list_videos
   | list_drives
-  | manage(DriveCommand)  // Only the admin may send these.
+  | manage(AdminCommand)  // Only the admin may send these.
 
-pub type DriveCommand = add(DriveName, Capacity) | mark_failed(DriveName) | revive(DriveName)
+pub type AdminCommand =
+  | add(DriveName, Capacity)
+  | mark_failed(DriveName)
+  | revive(DriveName)
+  | drop(VideoId)
 
 // Returns the token in a connection's first line.
 pub fn parse_hello(line: [u8]) -> Str? { (try line.utf8()).strip_prefix("HELLO ") }
@@ -39,6 +43,7 @@ pub fn parse(line: [u8]) -> Request? {
     }
     ["FAIL", name] => :manage(:mark_failed(try DriveName.of(name)))
     ["REVIVE", name] => :manage(:revive(try DriveName.of(name)))
+    ["DROP", id] => :manage(:drop(try VideoId.of(id)))
     else => none
   }
 }

@@ -13,6 +13,7 @@ test "a line with a bad argument isn't a request" {
     "BEGIN {id} 99999999999999999999 a.mov",
     "PUT ../{id} 0 4",
     "PUT {id} -1 4",
+    "DROP ../{id}",
     "PUT {id} 0 4194305",
   )
   expect parse(line) is none

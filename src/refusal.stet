@@ -1,6 +1,6 @@
 // Why a request was refused. The client gets "ERR" and the case's name.
 pub type Refusal =
-  | denied       // Only the admin may change the drives.
+  | denied       // Only the admin may change the drives, or drop an upload.
   | exists       // A drive already has that name.
   | other_drive  // The drive's folder has another drive's label.
   | too_many     // The server has as many drives, or unfinished uploads, as it takes.
@@ -10,6 +10,7 @@ pub type Refusal =
   | size         // The video or the piece isn't the size that was given before.
   | order        // An earlier piece hasn't arrived.
   | mismatch     // The pieces don't hash to the video's id, so the upload has started over.
+  | complete     // The video isn't still uploading, so it can't be dropped.
   | not_yet      // The video isn't on the drives yet.
   | lost         // The piece can't be read or rebuilt.
   | busy         // Something else is changing the upload. Ask where it stands, and go on.

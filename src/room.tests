@@ -3,8 +3,8 @@ import tasks
 import server/scenarios { kill, read_file, remove_file, set_disk_fault, start, wait, write_file }
 import ./judge { holds, never_overfilled, outlasts_any_drive, xor_of }
 import ./scene {
-  ask, begin, download, exchange, files_on, id_of, manage, on_drive, piece_count, piece_of, put, rot, stage,
-  upload, with_drives,
+  ask, begin, download, exchange, files_on, id_of, manage, on_drive, piece_count, piece_of, put,
+  rot, stage, upload, with_drives,
 }
 
 with scenarios

@@ -10,13 +10,13 @@ import ./catalog { Summary, database }
 import ./drives
 import ./inbox
 import ./names { VideoId }
-import ./protocol { DriveCommand, Request }
+import ./protocol { AdminCommand, Request }
 import ./reading
 import ./refusal { Refusal }
 import ./shape { PieceSize, max_piece_size }
 
 const max_line_size = 1024
-const admin = "admin"  // the name in TOKENS that may change the drives
+const admin = "admin"  // the name in TOKENS that may change the drives and drop uploads
 
 pub const options: listener.Options = listener.Options {
   shutdown_timeout: 4s,
@@ -78,7 +78,7 @@ fn sign_in(edit connection: Connection, tokens: config.Tokens) -> Text? {
 }
 
 fn respond(edit connection: Connection, settings: Settings, phone: Str, request: Request) {
-  claim before manage_drives(_, _) { phone == admin }
+  claim before manage(_, _) { phone == admin }
 
   home = settings.home
   match request {
@@ -115,7 +115,7 @@ fn respond(edit connection: Connection, settings: Settings, phone: Str, request:
     }
     :manage(command) => {
       if phone != admin { fail Refusal.denied }
-      manage_drives(home, command)
+      manage(home, command)
       connection.send("OK\n")
     }
     :list_drives => {
@@ -178,7 +178,7 @@ fn describe(summary: Summary) -> Text {
   "{stage} {summary.shape.size} {summary.shape.piece_count()} {summary.title}"
 }
 
-fn manage_drives(home: Path, command: DriveCommand) {
+fn manage(home: Path, command: AdminCommand) {
   match command {
     :add(name, capacity) => {
       database.state().check_new_drive(name)
@@ -191,6 +191,7 @@ fn manage_drives(home: Path, command: DriveCommand) {
       drives.prepare(home, name)
       catalog.change((state, _) => state.set_drive_status(name, :working))
     }
+    :drop(id) => inbox.drop(id)
   }
 }
 
