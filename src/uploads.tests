@@ -3,7 +3,7 @@ import tasks
 import server/scenarios {
   close, day, move_clock, power_loss, read_file, set_disk_fault, start, wait, write_bytes,
 }
-import ./scene { ask, begin, id_of, put, put_as, stage, token, with_drives }
+import ./scene { ask, begin, id_of, put, put_as, stage, token, upload, with_drives }
 
 with scenarios
 
@@ -98,5 +98,19 @@ test "an upload is dropped after thirty days without a piece, unless it has them
     wait(2m)
     expect stage(video) == "missing" and read_file("data/inbox/1/0") is none
     expect stage("bath") == "waiting"
+  })
+}
+
+test "a title is kept without the marks that set its direction" {
+  with_drives([100, 100], () => {
+    expect begin("ann", video, "צעדים\u{200F} 1.mov") == "OK 0 3 4"
+    upload("ann", video, "צעדים\u{200F} 1.mov")
+    expect ask("ann", "STATUS {id_of(video)}") == "OK protected 11 3 צעדים 1.mov"
+    expect ask("ann", "LIST") == "VIDEO {id_of(video)} protected 11 3 צעדים 1.mov\nOK"
+    expect ask("ann", "SPACE 1") == "SAFE {id_of(video)} 11 צעדים 1.mov\nOK 11"
+
+    refused: List<Text> = ["\u{200E}", "bath\ttime", "a".repeat(253) + "\u{200E}"]
+    for title in refused { expect begin("ann", "bath", title) == "ERR bad" }
+    expect begin("ann", "bath", "a".repeat(252) + "\u{200E}") == "OK 0 1 4"
   })
 }
