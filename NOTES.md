@@ -60,4 +60,6 @@
 - A video has from 1 byte to 16,384 pieces, which is 64 GiB, and a title of up to 255 bytes. There
   can be 10,000 open uploads, and 100 drives, failed ones included. A drive's name has up to 32
   lower-case letters, digits and hyphens.
-- A title with a control character, or a mark that sets the direction of text, is refused as `bad`.
+- The marks that set the direction of text (U+061C, U+200E, U+200F, U+202A to U+202E and U+2066 to
+  U+2069) are taken out of a title, though they count toward its 255 bytes. A title with nothing else,
+  or with a control character or a line or paragraph separator, is refused as `bad`.

@@ -10,6 +10,8 @@ pub type Capacity = Int where 1 <= it <= 1 << 50
 // The SHA-256 of the video's bytes, in lower-case hex.
 pub type VideoId = Text where it.size == 64 and it.bytes.all(byte => byte is '0'..='9' | 'a'..='f')
 
+pub const max_title_size = 255
+
 // What a phone calls a video. It's shown to people, and never used in a path.
 pub type Title = Text
-  where 1 <= it.size <= 255 and not it.char_list().any(char => char.is_unsafe_to_print())
+  where 1 <= it.size <= max_title_size and not it.char_list().any(char => char.is_unsafe_to_print())

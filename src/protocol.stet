@@ -1,5 +1,5 @@
 // Reads a request's line.
-import ./names { Capacity, DriveName, Title, VideoId }
+import ./names { Capacity, DriveName, Title, VideoId, max_title_size }
 import ./shape { PieceSize }
 
 pub type Request =
@@ -27,7 +27,7 @@ pub fn parse(line: [u8]) -> Request? {
   match text.split(' ').list() {
     ["BEGIN", id, size, _, ..] => {
       title = try text.strip_prefix("BEGIN {id} {size} ")  // It may have spaces.
-      :begin(try VideoId.of(id), try positive(size), try Title.of(title))
+      :begin(try VideoId.of(id), try positive(size), try parse_title(title))
     }
     ["PUT", id, index, size] => {
       :put(try VideoId.of(id), try number(index), try PieceSize.of(try number(size)))
@@ -46,6 +46,23 @@ pub fn parse(line: [u8]) -> Request? {
     ["DROP", id] => :manage(:drop(try VideoId.of(id)))
     else => none
   }
+}
+
+// The limit on a title's size is on what was sent.
+fn parse_title(sent: Str) -> Title? {
+  if sent.size > max_title_size { return none }
+
+  var title = ""
+  for char in sent.chars {
+    if not sets_direction(char) { title.push_char(char) }
+  }
+
+  Title.of(title)
+}
+
+// Phones put these invisible marks in names that run from right to left.
+fn sets_direction(char: Char) -> Bool {
+  Int(char) is 0x061C | 0x200E | 0x200F | 0x202A..=0x202E | 0x2066..=0x2069
 }
 
 fn number(word: Str) -> Size? { Size.of(try word.parse_digits(10)) }
