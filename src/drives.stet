@@ -8,7 +8,7 @@ import ./layout { Group, Layout }
 import ./names { DriveName, VideoId }
 import ./refusal { Refusal }
 import ./shape { Shape }
-import ./tallies { Tallies }
+import ./tallies { Stamp, Tallies }
 
 const read_patience = 100ms  // It's short, since parity can stand in for the piece.
 const max_label_size = 255   // No folder's name is longer.
@@ -216,21 +216,24 @@ pub fn sizes(home: Path, drive: DriveName, id: VideoId) -> Sizes {
 
 // The bytes in each video's folder on a drive.
 pub fn holdings(home: Path, drive: DriveName) -> Map<VideoId, Int> {
-  var held = Map<VideoId, Int>()
-  for entry in list(drive, "{home}/drives/{drive}") {
-    id = VideoId.of(entry.name) else continue
-    held[id] = Tallies.recall(drive, id, entry.stat) else tally(home, drive, id, entry.stat)
+  now = Stamp { time: Clock.monotonic(), wakeups: database.state().wakeups }
+  if not Tallies.is_listed(drive, now) {
+    Tallies.note_listing(drive, video_folders(home, drive), now)
   }
+
+  for id in Tallies.uncounted(drive) {
+    Tallies.note(drive, id, sizes(home, drive, id).values().sum())
+  }
+
+  Tallies.totals(drive)
+}
+
+fn video_folders(home: Path, drive: DriveName) -> Map<VideoId, io.Stat> {
+  entries = list(drive, "{home}/drives/{drive}")
 
   // A drive that has been unplugged looks empty.
   if not has_label(home, drive) { fail DriveFault { drive, cause: "it isn't working" } }
-  held
-}
-
-fn tally(home: Path, drive: DriveName, id: VideoId, folder: io.Stat) -> Int {
-  bytes = sizes(home, drive, id).values().sum()
-  if bytes > 0 { Tallies.note(drive, id, folder, bytes) }  // It may only have looked empty.
-  bytes
+  Map.of_pairs(entries.filter_map(entry => (try VideoId.of(entry.name), entry.stat)))
 }
 
 fn list(drive: DriveName, folder: Path) -> List<io.Entry> {

@@ -101,6 +101,23 @@ test "pieces count toward a drive's capacity whoever put them there, and the upl
   })
 }
 
+test "uploads that are stored one after another each count the ones before" {
+  clips: List<Text> = ["bath", "cake", "park"]
+  with_small_drives(() => {
+    for clip in clips { _ = begin("ann", clip) }
+    manage(["FAIL a"])
+    for clip in clips { send_pieces(clip) }
+    for index in 0..8 { Leftover.data(index).plant("a", v) }
+    manage(["REVIVE a"])
+    expect clips.count(clip => stage(clip) == "protected") == 2
+
+    // The admin knows that this one isn't needed.
+    remove_file(on_drive("a", v, "00000.data"))
+    wait(61s)
+    expect clips.all(clip => stage(clip) == "protected")
+  })
+}
+
 // Leaves v on b and c, with an old copy on a, which has failed. Once a is back, `clip` can go on a
 // and d.
 fn wait_for_drive_a(clip: Str) {
