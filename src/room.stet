@@ -85,19 +85,24 @@ fn make_on(
     var freed = 0
     for owner in spare.keys() {
       if freed >= excess { break }
-      before = drives.sizes(home, drive, owner).values().sum()
-      reused: Sizes = if owner == id {
-        Map.of(files, file => (file.name, Int(file.size)))
-      } else {
-        Map()
-      }
-
-      leftovers.clear(home, drive, owner, reused, working)
-      freed += before - drives.sizes(home, drive, owner).values().sum()
+      freed += clear(home, drive, owner, if owner == id { files } else { [] }, working)
     }
 
     is_stuck = freed <= 0
   }
+}
+
+// Removes a video's spare leftovers, and returns how many bytes that freed.
+fn clear(
+  home: Path,
+  drive: DriveName,
+  id: VideoId,
+  reused: [Write],
+  working: Set<DriveName>,
+) -> Int {
+  before = drives.sizes(home, drive, id).values().sum()
+  leftovers.clear(home, drive, id, Map.of(reused, file => (file.name, Int(file.size))), working)
+  before - drives.sizes(home, drive, id).values().sum()
 }
 
 // How much each video seems able to give up on a drive, for the sake of video `id`.
