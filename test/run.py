@@ -4,7 +4,7 @@
 PROGRAM and PORT come from the test runner. The arguments, both optional, are the size of the large
 video and of a piece, in bytes.
 """
-import concurrent.futures, glob, hashlib, os, random, shutil, socket, subprocess, sys, time
+import concurrent.futures, contextlib, glob, hashlib, os, random, shutil, socket, subprocess, sys, time
 
 PORT = int(os.environ["PORT"])
 SIZE = int(sys.argv[1]) if len(sys.argv) > 1 else (100 << 20) + 12345
@@ -81,6 +81,44 @@ def done(step, clock=[time.monotonic()]):
     clock[0] = time.monotonic()
 
 
+def holds(drive):
+    total = 0
+    for path in glob.glob(f"data/drives/{drive}/*/*"):
+        with contextlib.suppress(FileNotFoundError):
+            total += os.path.getsize(path)
+    return total
+
+
+def make_room():
+    """A drive comes back full of leftovers, and an upload is waiting for it."""
+
+    def manage(*requests):
+        for request in requests:
+            Phone("admin").expect(request, "OK")
+
+    old, new = Video("Bathtime.mov", SIZE), Video("Cake.mov", SIZE)
+    manage(*(f"FAIL {row.split()[1]}" for row in Phone("bo").ask("DRIVES")[:-1]))
+    manage(f"ADD a {SIZE}", f"ADD b {SIZE}")
+    Phone("ann").upload(new, 0, new.count - 1)
+    manage(f"DROP {new.id}")
+    Phone("ann").upload(old, 0, old.count)
+    Phone("ann").wait_for("protected", old)
+    done("dropped an upload, and gave its room to another")
+
+    manage(f"ADD c {SIZE}", f"ADD d {SIZE}")
+    Phone("ann").upload(new, 0, 0)
+    manage("FAIL a")
+    Phone("ann").wait_for("protected", old)
+    Phone("ann").upload(new, 0, new.count)
+    manage("REVIVE a")
+    ann, deadline = Phone("ann"), time.monotonic() + 300
+    while ann.ask(f"STATUS {new.id}")[0].split()[1] != "protected":
+        assert holds("a") <= SIZE and time.monotonic() < deadline
+        time.sleep(0.01)
+    assert f"DRIVE a working {SIZE} {holds('a')}" in ann.ask("DRIVES")
+    done("cleared a drive that came back, for a waiting upload")
+
+
 def main():
     video = Video("First steps.mov", SIZE)
     admin = Phone("admin")
@@ -136,9 +174,10 @@ def main():
 
     for row in Phone("bo").ask("DRIVES")[:-1]:
         _, name, status, capacity, used = row.split()
-        on_disk = sum(os.path.getsize(path) for path in glob.glob(f"data/drives/{name}/*/*"))
+        on_disk = holds(name)
         assert on_disk == int(used) <= int(capacity), f"{row}, with {on_disk} bytes in its folder"
 
+    make_room()
     server.terminate()
     assert server.wait(10) == 0, "the server didn't stop cleanly"
 
