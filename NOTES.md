@@ -4,18 +4,10 @@
 - **Is the server's own disk one of the drives that may be lost?** We assume not. It holds the
   catalog, which says where each piece is, and the uploads that aren't on the drives yet. Without the
   catalog the pieces stay on the drives, but the server can't import them again.
-- **Should leftover files count toward a drive's capacity?** They don't, so rule 7 holds only for the
-  catalog's pieces. After a rebuild that found its video lost partway, a drive of 40 bytes was seen to
-  hold 76. Removing them at once could remove a piece's last copy, and counting them could block rebuilds.
-- **Should a repair reuse the video's own room?** Regrouping a video, or uploading a lost one again,
-  needs room for a whole second layout. So on nearly full drives it stays `degraded`, or gets `full`,
-  though the result would fit. Reusing the room means changing a video a group at a time.
-- **Can the phones be trusted with `BEGIN`?** We assume so. One that gives a wrong or huge size blocks
-  that id, or all the room, until it sends `ERASED` or 30 days pass. The alternative is a quota, or a
-  command for the admin that drops an upload.
-- **Who may see a video?** We assume that one server serves one family, and that every phone in it
-  may download every video.
-- **Should anyone be able to delete a video from the server?** The spec doesn't say so, and nobody can.
+- **May the server remove the files of a video that's neither stored nor waiting?** We assume not,
+  since they may be all that's left after the catalog is lost or put back from a backup. They also
+  come from an upload that was half stored, spoiled in the inbox and was never finished. They take up
+  room until someone removes them by hand.
 
 ## What must always hold
 1. My phone is told that a video is safe to delete only when the server could still give it back
@@ -26,7 +18,10 @@
 4. What I download is exactly what was uploaded, even with one drive missing.
 5. An upload that's cut off goes on from the last piece that the server confirmed.
 6. A video that has been stored is never dropped or altered.
-7. No drive is given more than it can hold. Leftover files can break this, as asked above.
+7. No drive is given more than it can hold, counting every piece that's really in its folder.
+8. Making room never destroys what may be the last copy of a piece.
+9. `DROP` never harms a stored video, or an upload whose last piece has been confirmed, even if that
+   piece arrives at the same moment.
 
 ## Other rules
 - `SPACE` names only videos that this phone has sent a `BEGIN` for and not `ERASED`, largest first.
@@ -39,9 +34,10 @@
   in the inbox can still be stored. If something else fills that disk, small changes such as `FAIL` and
   `ERASED` go on for a while.
 - An upload starts over if its pieces don't hash to its id, or if the inbox loses one.
-- An unfinished upload is dropped after 30 days without a piece, or once every phone that had the
-  video has sent `ERASED`.
-- A video can't be downloaded until it's on the drives.
+- An unfinished upload is dropped after 30 days without a piece, by the admin's `DROP`, or once every
+  phone that had the video has sent `ERASED`. The first two leave it on the phones' lists, so `SPACE`
+  names it to them if it's stored later.
+- A video can't be downloaded until it's on the drives. Then every phone may, and nobody can delete it.
 - A drive is `missing` within about 5 seconds of its label becoming unreadable, and `working` again
   when that's back. `ADD` and `REVIVE` write a new label, unless the folder has one that names another
   drive or gives a read error. To use that folder anyway, remove its label.txt by hand.
@@ -49,13 +45,20 @@
   delays the other probes by that long, and is tried again after 1, 2, 4… minutes, or on `REVIVE`.
   A drive whose label answers stays `working` even if its pieces hang, so `FAIL` it.
 - A video is rebuilt whole or not at all. Without a spare drive it's laid out afresh, which takes room
-  for both layouts for a while. Rebuilds go before uploads.
+  for both layouts for a while, as uploading a lost video again does. Rebuilds go before uploads.
 - A failed drive's `used` falls as its videos are rebuilt, and at 0 nothing needs it.
 - A `lost` video can be uploaded again, in pieces of the size that it had, and its other groups can
   still be downloaded. That upload is dropped if the video is rebuilt or reads back whole first.
+  Once it's dropped, for any reason, `PUT` answers as for any stored video, so send `BEGIN` again.
 - Every video is read back each 30 days, and after a drive comes back. A bad piece is rebuilt.
-- Files that a crash or a rebuild leaves behind don't count toward a drive's capacity. They're removed
-  the next time that the server stores, rebuilds or patrols their video and finds it whole.
+- Leftovers, from a crash, a rebuild or a drive's return, count toward the drive's capacity until
+  they're removed, though not toward `used` or `full`. An upload or a rebuild that doesn't fit beside
+  those that have to stay goes elsewhere or waits, and the log names the drive.
+- A video's leftovers are removed whenever the server stores, rebuilds or patrols it and finds it whole.
+  If a job needs the room, a leftover also goes once all that it's made from has just been read
+  elsewhere: from a complete upload in the inbox, or from the video's own pieces. Parity counts for
+  that, unless the video is `lost`. Leftovers are never used for a download or a rebuild.
+- A drive whose folders can't be listed is given no new piece.
   Nothing is written to a drive, or removed from it, unless its folder has that drive's label.
 - A video has from 1 byte to 16,384 pieces, which is 64 GiB, and a title of up to 255 bytes. There
   can be 10,000 open uploads, and 100 drives, failed ones included. A drive's name has up to 32
