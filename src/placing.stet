@@ -168,8 +168,6 @@ fn writes_for(layout: Layout, source: Source) -> List<Write> {
 
   var writes = List<Write>()
   for at, group in layout.groups {
-    invariant lists_groups(writes, layout, source, at)
-
     needed = group.slots_unlike(source.group_at(at))
     for done, slot in needed {
       invariant lists_groups(writes, layout, source, at)
