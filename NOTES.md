@@ -1,17 +1,17 @@
 # Notes
 
 ## Open questions
-- **Is the server's own disk one of the drives that may be lost?** We assume not. It holds the
-  catalog, which says where each piece is, and the uploads that aren't on the drives yet. Without the
-  catalog the pieces stay on the drives, but the server can't import them again.
-- **May the server remove the files of a video that's neither stored nor waiting?** We assume not,
-  since they may be all that's left after the catalog is lost or put back from a backup. They also
-  come from an upload that was half stored, spoiled in the inbox and was never finished. They take up
-  room until someone removes them by hand.
+- **Should a newer record win if that would make a stored video unreadable?** We assume not, by rule
+  11. If the catalog's layout can give a piece that the record's can't, going by which files are
+  there, `RECOVER` leaves the video where the catalog has it, and gives it no row.
+- **Which is newer, of two layouts that were made with no knowledge of each other?** A layout is
+  numbered above every other that the catalog or a drive knows of, whatever the clock says. But if the
+  catalog was lost, and every drive with the earlier record was unplugged or failed as the video was
+  stored again, nothing links the two. Only then does the clock decide.
 
 ## What must always hold
 1. My phone is told that a video is safe to delete only when the server could still give it back
-   after losing any one drive.
+   exactly, from the drives alone, after losing its own disk and any one drive together.
 2. No two pieces of a parity group share a drive.
 3. Once a drive has failed, no video that has a piece on it is called safe until it's rebuilt, or
    the drive is back and the video reads back whole.
@@ -22,6 +22,13 @@
 8. Making room never destroys what may be the last copy of a piece.
 9. `DROP` never harms a stored video, or an upload whose last piece has been confirmed, even if that
    piece arrives at the same moment.
+10. A crash partway through a rebuild never leaves a video that was called safe unrecoverable from
+    the drives that are still good.
+11. Recovering never harms a stored video or an open upload, and never destroys what may be a piece's
+    last copy.
+12. An older record never wins over a newer one, or over a newer catalog. No damaged or outdated
+    record leads to a wrong byte in a download, or a wrong `SAFE` row.
+13. The server never removes the pieces of a video that's neither stored nor waiting.
 
 ## Other rules
 - `SPACE` names only videos that this phone has sent a `BEGIN` for and not `ERASED`, largest first.
@@ -66,3 +73,17 @@
 - The marks that set the direction of text (U+061C, U+200E, U+200F, U+202A to U+202E and U+2066 to
   U+2069) are taken out of a title, though they count toward its 255 bytes. A title with nothing else,
   or with a control character or a line or paragraph separator, is refused as `bad`.
+- Every drive has a record of its capacity, and one of each video that has a piece on it. `SPACE` names
+  a video only if all of those are right. The server writes any that's missing, damaged or outdated, at
+  the latest once `SPACE` or a patrol meets it, and unasked for videos from before there were records.
+  A drive that won't take a record is left out of a new layout.
+- If a drive has a newer record of a video than the catalog, as after a backup is put back, the video
+  isn't called safe and none of its leftovers go, until `RECOVER` or a rebuild. The log says so.
+- `RECOVER` waits for the video that the server is working on. It skips a drive that can't be listed,
+  or the rest of one that hangs, and the log names it.
+- A drive's capacity comes from its own record, or else from the newest video's that names it. With
+  neither, the drive doesn't come back, and can be added.
+- To `RECOVER`, an upload that's `waiting` is open too. Pieces with no good record get no row if their
+  video has an open upload.
+- A stored video's piece size changes only if `RECOVER` finds that the catalog's copy can't be read
+  whole, and that a later upload in other pieces can.
