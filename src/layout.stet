@@ -1,5 +1,5 @@
 // Where a video's pieces are, and whether that's enough to lose a drive.
-import server/store
+import bytes { Bytes }
 import ./names { DriveName }
 import ./shape { Shape }
 
@@ -23,7 +23,7 @@ pub type Group { pub readonly first: Size, pub readonly pieces: List<Piece> }
     every earlier in 0..slot { @pieces[earlier].drive != @pieces[slot].drive }
   }
 
-pub Group is store.Row
+pub Group is Bytes
 
 pub fn Group.new(first: Size, drives: [DriveName]) -> Group {
   proved require drives.size >= 2
@@ -116,7 +116,7 @@ pub type Layout { pub readonly shape: Shape, pub readonly groups: List<Group> }
   claim every at in 1..@groups.size { @groups[at].first == @groups[at - 1].end() }
   claim @groups[@groups.size - 1].end() == @shape.piece_count()
 
-pub Layout is store.Row
+pub Layout is Bytes
 
 pub fn Layout.new(shape: Shape, take groups: List<Group>) -> Layout {
   proved require groups.size >= 1 and groups[0].first == 0

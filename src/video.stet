@@ -6,7 +6,9 @@ import ./names { Title }
 pub type Checksum = [u8; 32]
 
 // There's a checksum for each data piece. Parity needs none, since it's checked against the data.
-pub data Video { title: Title, checksums: List<Checksum>, layout: Layout }
+// Of two layouts of a video, the later has the higher `edition`. That's 0 for a video that was
+// stored before there were records, until it has them.
+pub data Video { title: Title, checksums: List<Checksum>, layout: Layout, edition: Int = 0 }
   where checksums.size == layout.shape.piece_count()
 
 pub fn Video.has_piece(self, index: Size, bytes: [u8]) -> Bool {
