@@ -1,8 +1,8 @@
 // What a phone is told when it asks for space.
 import server/scenarios { remove_file, set_disk_fault, write_bytes }
 import ./scene {
-  ask, begin, download, files_on, id_of, is_safe, on_drive, put, remove_folder, rot, stage, token,
-  upload, with_drives,
+  ask, begin, download, files_on, id_of, is_safe, manage, on_drive, put, remove_folder, rot, stage,
+  token, upload, with_drives,
 }
 
 with scenarios
@@ -58,7 +58,7 @@ test "a video isn't safe while it's uploading or waiting for room" {
 
     // Its only copy is in the inbox now, so that has to be kept.
     _ = ask("ann", "ERASED {id_of("bath")}")
-    _ = ask("admin", "REVIVE b")
+    manage(["REVIVE b"])
     expect download("ann", "bath") == "bath"
   })
 }

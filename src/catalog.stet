@@ -53,11 +53,16 @@ pub OriginalIndexes is store.Indexes<OriginalKey, Original> {
 // A video in which a request found a bad piece, and which the keeper has yet to check.
 pub data Suspect {}
 
+// A record that the drives may have, of a layout that the catalog hasn't taken. The video's own
+// records have to be given a higher edition.
+pub data Rival { edition: Int }
+
 pub type Catalog {
   pub readonly drives: store.Table<DriveName, Drive> = store.Table(max_rows: max_drives),
   pub readonly uploads: store.Table<VideoId, Upload> = store.Table(max_rows: max_uploads),
   pub readonly videos: store.Table<VideoId, Video> = store.Table(),
   pub readonly suspects: store.Table<VideoId, Suspect> = store.Table(),
+  pub readonly rivals: store.Table<VideoId, Rival> = store.Table(),
   pub readonly originals: store.Table<OriginalKey, Original, store.InMemory, OriginalIndexes> =
     store.Table(),
   pub readonly wakeups: Int = 0,              // goes up whenever the keeper has something new to do
@@ -206,6 +211,10 @@ pub fn Catalog.is_working(self, name: DriveName) -> Bool {
   claim result == (@drives.row(name) is some(drive) and drive.status is :working)
 
   @drives.get(name)?.status == :working
+}
+
+pub fn Catalog.is_out_of_use(self, name: DriveName) -> Bool {
+  @drives.has(name) and not @is_working(name)
 }
 
 pub fn Catalog.working_drives(self) -> Set<DriveName> {
@@ -471,6 +480,7 @@ pub fn Catalog.put_video(edit self, id: VideoId, video: Video) {
   @charge(video.layout, 1)
   @videos.put(id, video)
   @uploads.remove(id)
+  @rivals.remove(id)
 }
 
 fn Catalog.charge(edit self, layout: Layout, sign: Int) {
@@ -490,6 +500,22 @@ fn Catalog.charge(edit self, layout: Layout, sign: Int) {
     drive = @drives.get(name) else panic("a drive is never removed")
     @drives.put(name, Drive { ..drive, used: drive.used + sign * bytes })
   }
+}
+
+// ## Editions
+
+// The highest edition of a video that this catalog knows of.
+pub fn Catalog.last_edition(self, id: VideoId) -> Int {
+  max(@videos.read(id, video => video.edition) else 0, @rivals.get(id)?.edition else 0)
+}
+
+// Numbers a new layout, which is a rival until it's saved. `seen` is the highest edition on the
+// drives. The clock only matters against a record that neither the catalog nor those drives know
+// of.
+pub fn Catalog.issue_edition(edit self, id: VideoId, seen: Int, now: Moment) -> Int {
+  edition = max(max(@last_edition(id), seen) + 1, now.ms())
+  @rivals.put(id, Rival { edition })
+  edition
 }
 
 // ## Damage

@@ -1,11 +1,12 @@
 // The files on the simulated drives. Each drive is a folder under drives/, which holds a label with
-// the drive's name, and a folder of pieces for each video.
+// the drive's name, a folder of records, and a folder of pieces for each video.
 import io
 import ./catalog { database }
 import ./contents { right_bytes }
 import ./files
 import ./layout { Group, Layout }
 import ./names { DriveName, VideoId }
+import ./record
 import ./refusal { Refusal }
 import ./shape { Shape }
 import ./tallies { Stamp, Tallies }
@@ -187,19 +188,59 @@ pub fn write(home: Path, id: VideoId, group: Group, slot: Size, bytes: [u8]) {
   claim if succeeds { io.save returned _ }
 
   drive = group.pieces[slot].drive
+  check_writable(home, drive)
+  Tallies.forget(drive, id)
+  save(drive, folder_of(home, drive, id), path_of(home, drive, id, file_name(group, slot)), bytes)
+}
+
+fn check_writable(home: Path, drive: DriveName) {
   if not (database.state().is_working(drive) and has_label(home, drive)) {
     fail DriveFault { drive, cause: "it isn't working" }
   }
+}
 
-  path = path_of(home, drive, id, file_name(group, slot))
-  Tallies.forget(drive, id)
+fn save(drive: DriveName, folder: Path, path: Path, bytes: [u8]) {
   files.unless_hung(path, () => {
-    io.make_folders(folder_of(home, drive, id))
+    io.make_folders(folder)
     io.save(path, bytes)
   }) catch e {
     if e.reason is :canceled { fail e }
     fail DriveFault { drive, cause: "{e}" }
   }
+}
+
+// ## Records
+
+// The folders that may be read, which are those of working drives and those that the catalog
+// doesn't know. They needn't have labels.
+pub fn in_sight(home: Path) -> List<DriveName> {
+  folders = io.list_names("{home}/drives") catch io.Error { reason: :missing, .. } { return [] }
+  state = database.state()
+  folders.filter_map(name => DriveName.of(name)).filter(drive => not state.is_out_of_use(drive))
+}
+
+fn records_folder(home: Path, drive: DriveName) -> Path { "{home}/drives/{drive}/records" }
+
+fn record_path(home: Path, drive: DriveName, name: Str) -> Path {
+  "{home}/drives/{drive}/records/{name}"
+}
+
+// Returns none if the record can't be read. Its bytes haven't been checked.
+pub fn read_record(home: Path, drive: DriveName, name: Str) -> List<u8>? {
+  if database.state().is_out_of_use(drive) { return none }
+  path = record_path(home, drive, name)
+  files.unless_hung(
+    path,
+    () => files.read_at_most(path, record.max_size, read_patience),
+  ) catch io.Error { reason: :busy, .. } {
+    none
+  }
+}
+
+// The record is on disk when this returns.
+pub fn write_record(home: Path, drive: DriveName, name: Str, file: [u8]) {
+  check_writable(home, drive)
+  save(drive, records_folder(home, drive), record_path(home, drive, name), file)
 }
 
 // ## Measuring

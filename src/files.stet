@@ -16,9 +16,7 @@ pub fn unless_hung<R: Owned>(path: Path, calls: concurrent fn() -> R fails io.Er
   }
 }
 
-// Returns none unless the file can be read and has exactly this size. An error that may pass gets
-// more tries, spread over `patience`. It fails only for a reason that says nothing about the file,
-// so that a shutdown isn't taken for damage.
+// Like `read_at_most`, but the file has to have exactly this size.
 pub fn read_exactly(path: Path, size: Size, patience: Duration) -> List<u8>? {
   claim before io.read(from, max_bytes) { from == path and max_bytes >= size }
   claim if succeeds {
@@ -28,20 +26,26 @@ pub fn read_exactly(path: Path, size: Size, patience: Duration) -> List<u8>? {
     }
   }
 
+  bytes = try read_at_most(path, size, patience)
+  if bytes.size == size { bytes } else { none }
+}
+
+// Returns none if the file can't be read, or is larger than this. An error that may pass gets more
+// tries, spread over `patience`. It fails only for a reason that says nothing about the file, so
+// that a shutdown isn't taken for damage.
+pub fn read_at_most(path: Path, size: Size, patience: Duration) -> List<u8>? {
   // A read doesn't let other tasks run, and callers go through whole videos.
   if not tasks.yield_now() { fail io.error(path, :canceled) }
 
   for retry in 0..=retries {
     if retry > 0 and tasks.sleep(patience / retries) is not :woke { fail io.error(path, :canceled) }
-    bytes = io.read(path, max_bytes: size) catch e {
+    return io.read(path, max_bytes: size) catch e {
       match e.reason {
         :canceled | :too_many => fail e
         :missing | :not_folder | :too_large => return none
         else => continue
       }
     }
-
-    return if bytes.size == size { bytes } else { none }
   }
 
   none

@@ -189,6 +189,13 @@ pub fn Layout.mark_damage(edit self, damage: [Spot], working: Set<DriveName>) {
   }
 }
 
+// The same places, with no piece marked as damaged.
+pub fn Layout.unmarked(self) -> Layout {
+  var unmarked = copy self
+  unmarked.mark_damage([], @drives())
+  unmarked
+}
+
 // The sum of this layout's pieces on a drive, parity included.
 pub spec fn Layout.bytes_on(self, drive: DriveName) -> Int {
   @groups.sum(group => group.bytes_on(drive, @shape))

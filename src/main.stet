@@ -27,6 +27,7 @@ claim never uses files except [
   saved_state.Store,
   drives.prepare,
   drives.write,
+  drives.write_record,
   drives.remove_strays,
   drives.remove_file,
   inbox.receive,

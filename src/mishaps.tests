@@ -157,7 +157,8 @@ fn Family.recover(edit self) {
 
   for row in ask("ann", "DRIVES").lines().filter(line => line != "OK") {
     [_, name, status, capacity, used] = row.words().list() else panic("that's no drive: {row}")
-    pieces = files_under("data/drives/{name}").filter(path => not path.ends_with("label.txt"))
+    pieces = files_under("data/drives/{name}")
+      .filter(path => not path.ends_with("label.txt") and not path.contains("/records/"))
     on_disk = pieces.sum(path => read_file_bytes(path)?.size else 0)
     expect status == "working" and used == "{on_disk}" and on_disk <= (capacity.to_int() else 0)
   }

@@ -9,6 +9,7 @@ import ./names { DriveName, VideoId }
 import ./parity
 import ./planner { Rooms }
 import ./reading
+import ./recording
 import ./refusal { Refusal }
 import ./room { Crowded, Write }
 import ./shape { Shape }
@@ -302,7 +303,21 @@ fn adopt(home: Path, id: VideoId, video: Video, source: Source) {
     last reading.find_damage(home, id, video) returned damage and damage.is_empty()
   }
 
-  claim before catalog.Catalog.put_video(_, saved_id, saved) { saved_id == id and saved == video }
+  // **A record never names a piece that isn't there yet,** and the layout is saved only once it has
+  // its records.
+  claim before recording.publish(_, recorded_id, recorded) {
+    recorded_id == id
+      and recorded == video
+      and last reading.find_damage(home, id, video) returned damage
+      and damage.is_empty()
+  }
+
+  claim before catalog.Catalog.put_video(_, saved_id, saved) {
+    saved_id == id
+      and saved == Video { ..video, edition: saved.edition }
+      and last recording.publish(home, id, video) returned edition
+      and edition == saved.edition
+  }
 
   // The old pieces stay until the new layout is on disk.
   claim before drives.remove_strays(_, tidied, layout) {
@@ -319,6 +334,7 @@ fn adopt(home: Path, id: VideoId, video: Video, source: Source) {
     fail DriveFault { drive: group.pieces[spot.slot].drive, cause: "a piece didn't read back" }
   }
 
-  catalog.change((state, _) => state.put_video(id, video))
+  edition = recording.publish(home, id, video)
+  catalog.change((state, _) => state.put_video(id, Video { ..video, edition }))
   drives.remove_strays(home, id, video.layout)
 }

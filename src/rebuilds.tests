@@ -22,6 +22,7 @@ test "the advice is suspended until a new drive has taken the failed one's place
     expect not is_safe("ann", video)
 
     expect ask("admin", "ADD new 12") == "OK"
+    wait(1s)
     expect is_safe("ann", video)
     fail_drive("b")
     expect download("ann", video) == video

@@ -111,6 +111,11 @@ pub fn files_on(drive: Str, video: Str) -> List<Text> {
   files_under("data/drives/{drive}/{id_of(video)}")
 }
 
+// Every file on a drive that's neither its label nor in a video's folder.
+pub fn records_on(drive: Str) -> List<Text> { files_under("data/drives/{drive}/records") }
+
+pub fn record_of(drive: Str, video: Str) -> Text { "data/drives/{drive}/records/{id_of(video)}" }
+
 // A video of any size, made of random letters.
 pub fn footage(size: Int, seed: Int = 0) -> Text {
   var rng = random.new(seed), text = ""

@@ -12,6 +12,7 @@ import ./inbox
 import ./names { VideoId }
 import ./protocol { AdminCommand, Request }
 import ./reading
+import ./recording
 import ./refusal { Refusal }
 import ./shape { PieceSize, max_piece_size }
 
@@ -184,6 +185,7 @@ fn manage(home: Path, command: AdminCommand) {
       database.state().check_new_drive(name)
       drives.prepare(home, name)
       catalog.change((state, _) => state.add_drive(name, capacity))
+      recording.mend_drive(home, name)  // The keeper may be busy for minutes.
     }
     :mark_failed(name) => catalog.change((state, _) => state.set_drive_status(name, :failed))
     :revive(name) => {

@@ -1,4 +1,5 @@
 // A video that's on the drives.
+import bytes { Bytes }
 import sha256
 import ./layout { Layout }
 import ./names { Title }
@@ -10,6 +11,8 @@ pub type Checksum = [u8; 32]
 // stored before there were records, until it has them.
 pub data Video { title: Title, checksums: List<Checksum>, layout: Layout, edition: Int = 0 }
   where checksums.size == layout.shape.piece_count()
+
+pub Video is Bytes  // All of it goes in its record.
 
 pub fn Video.has_piece(self, index: Size, bytes: [u8]) -> Bool {
   sha256.sha256(bytes) == @checksums[index]
