@@ -6,6 +6,7 @@ import ./contents { is_content_of }
 import ./drives
 import ./names { Title, VideoId }
 import ./reading
+import ./recording
 
 pub data Candidate { id: VideoId, size: Size, title: Title }
 
@@ -68,12 +69,14 @@ pub fn confirm(home: Path, candidate: Candidate) -> Safe? {
   claim if succeeds and result is none {
     catalog.Catalog.protects returned false
       or drives.all_have_labels returned false
+      or recording.are_right returned false
       or any reading.find_damage(_, _, _) returned damage { not damage.is_empty() }
   }
 
   video = database.state().video(candidate.id)
   if not database.state().protects(candidate.id, video.layout) { return none }
-  if not reading.find_damage(home, candidate.id, video).is_empty() {
+  if not reading.find_damage(home, candidate.id, video).is_empty()
+      or not recording.are_right(home, candidate.id, video) {
     reading.report_damage(candidate.id)
     return none
   }

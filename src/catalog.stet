@@ -50,7 +50,7 @@ pub OriginalIndexes is store.Indexes<OriginalKey, Original> {
   fn add_keys(edit self, key: OriginalKey, _original: Original) { @video.add(key.1) }
 }
 
-// A video in which a request found a bad piece, and which the keeper has yet to check.
+// A video in which a request found a bad piece or record, and which the keeper has yet to check.
 pub data Suspect {}
 
 // A record that the drives may have, of a layout that the catalog hasn't taken. The video's own
@@ -516,6 +516,13 @@ pub fn Catalog.issue_edition(edit self, id: VideoId, seen: Int, now: Moment) -> 
   edition = max(max(@last_edition(id), seen) + 1, now.ms())
   @rivals.put(id, Rival { edition })
   edition
+}
+
+// Notes that a stored video's records have been given this edition.
+pub fn Catalog.set_edition(edit self, id: VideoId, edition: Int) {
+  video = @videos.get(id) else panic("a stored video is never dropped")
+  @videos.put(id, Video { ..video, edition })
+  @rivals.remove(id)
 }
 
 // ## Damage

@@ -4,6 +4,7 @@ import ./drives
 import ./layout { Spot }
 import ./names { DriveName, VideoId }
 import ./reading
+import ./recording
 
 // Notes whether a drive has gone, or has come back.
 pub fn probe_drive(home: Path, name: DriveName) {
@@ -25,8 +26,8 @@ pub fn probe_drive(home: Path, name: DriveName) {
   )
 }
 
-// Reads a whole video, and records which of its pieces need rebuilding. Returns all that it
-// couldn't read.
+// Reads a whole video, notes which of its pieces need rebuilding, and mends its records. Returns
+// all that it couldn't read.
 pub fn check_video(home: Path, id: VideoId) -> List<Spot> {
   // Files are removed only after a clean reading of the layout that the catalog has.
   claim before drives.remove_strays(tidied_home, tidied, layout) {
@@ -48,9 +49,7 @@ pub fn check_video(home: Path, id: VideoId) -> List<Spot> {
 
   video = database.state().video(id)
   damage = reading.find_damage(home, id, video)
-  if damage.is_empty() {
-    drives.remove_strays(home, id, video.layout)
-  } else {
+  if not damage.is_empty() {
     Log.line("{id} has {damage.size.with_noun("piece", "pieces")} that can't be read")
 
     // A drive that has only been unplugged mustn't be taken for damage.
@@ -58,6 +57,8 @@ pub fn check_video(home: Path, id: VideoId) -> List<Spot> {
   }
 
   catalog.change((state, _) => state.record_check(id, damage))
+  is_recorded = recording.mend_video(home, id)
+  if is_recorded and damage.is_empty() { drives.remove_strays(home, id, video.layout) }
   damage
 }
 

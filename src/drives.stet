@@ -290,10 +290,16 @@ fn list(drive: DriveName, folder: Path) -> List<io.Entry> {
 // ## Tidying
 
 // Removes a video's files that aren't part of its layout, as a rebuild or a crash leaves behind.
-// Call it only when the whole layout has just read back right.
+// Call it only when the whole layout has just read back right, and has its records.
 pub fn remove_strays(home: Path, id: VideoId, layout: Layout) {
   // **It spares every file in use,** and every other video's.
-  claim never uses files except [files.read, remove_file, remove_empty_folder]
+  claim never uses files except [files.read, remove_file, remove_empty_folder, remove_record]
+  claim before remove_record(_, drive, of_video) {
+    of_video == id and every group in layout.groups {
+      every piece in group.pieces { piece.drive != drive }
+    }
+  }
+
   claim before remove_file(_, drive, of_video, name, _) {
     of_video == id and every group in layout.groups {
       every slot, piece in group.pieces { piece.drive != drive or file_name(group, slot) != name }
@@ -303,7 +309,10 @@ pub fn remove_strays(home: Path, id: VideoId, layout: Layout) {
   in_use = files_in_use(layout)
   held_by = layout.drives().keys()
   for drive in database.state().working_drives() {
-    remove_others(home, drive, id, in_use, held_by) catch e {
+    {
+      remove_others(home, drive, id, in_use, held_by)
+      if not held_by.has(drive) { remove_record(home, drive, id) }
+    } catch e {
       Log.line("couldn't tidy drive {drive}: {e}")
     }
   }
@@ -386,4 +395,16 @@ fn remove_empty_folder(home: Path, drive: DriveName, id: VideoId) {
 
   folder = folder_of(home, drive, id)
   files.unless_hung(folder, () => io.remove(folder))
+}
+
+fn remove_record(home: Path, drive: DriveName, id: VideoId) {
+  claim never uses files except [files.read, io.remove]
+  claim before io.remove(path, _) {
+    path == record_path(home, drive, id) and last has_label(home, drive) returned true
+  }
+
+  file = record_path(home, drive, id)
+  if not files.unless_hung(file, () => io.exists(file)) { return }  // That saves a sync.
+  check_present(home, drive)
+  files.unless_hung(file, () => io.remove(file))
 }

@@ -39,6 +39,7 @@ test "an upload waits in the inbox until there are two drives for it" {
     expect begin("ann", video) == "ERR full"
 
     _ = ask("admin", "ADD c 4")
+    wait(1s)
     expect stage("bath") == "protected"
   })
 }

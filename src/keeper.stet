@@ -7,6 +7,7 @@ import ./files
 import ./inbox
 import ./names { DriveName, VideoId }
 import ./placing
+import ./recording
 
 const probe_interval = 5s
 const retry_interval = 1m  // how long until work that failed is tried again
@@ -70,6 +71,10 @@ fn keep_working(home: Path) {
 // Rebuilds come before uploads, since a degraded video may be the only copy.
 fn do_round(home: Path, edit rechecks: Rechecks) {
   working = database.state().working_drives()
+  for drive in working {
+    attempt("record drive {drive}", () => recording.mend_drive(home, drive))
+  }
+
   for id in database.state().suspects.all().keys() {
     attempt("check {id}", () => { _ = checks.check_video(home, id) })
   }

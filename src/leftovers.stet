@@ -7,6 +7,7 @@ import ./drives { Sizes }
 import ./inbox
 import ./layout { Group, Layout, Spot }
 import ./names { DriveName, VideoId }
+import ./recording
 
 // What there is of a video, apart from its leftovers.
 data Stock {
@@ -135,7 +136,9 @@ fn take_stock(home: Path, id: VideoId, working: Set<DriveName>) -> Stock? {
   }
 
   video = database.state().video(id)
-  on_drives(video.layout, checks.check_video(home, id), working)
+  damage = checks.check_video(home, id)
+  if not recording.mend_video(home, id) { return none }
+  on_drives(video.layout, damage, working)
 }
 
 fn on_drives(layout: Layout, damage: [Spot], working: Set<DriveName>) -> Stock {

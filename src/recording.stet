@@ -23,9 +23,7 @@ fn drive_record(drive: DriveName) -> DriveRecord {
 pub fn mend_drive(home: Path, drive: DriveName) {
   wanted = drive_record(drive)
   if read_drive(home, drive) == wanted { return }
-  drives.write_record(home, drive, drive_file, wanted.encode()) catch drives.DriveFault(fault) {
-    Log.line("couldn't write a record: {fault}")
-  }
+  _ = try_to_write(home, drive, drive_file, wanted.encode())
 }
 
 // ## Videos
@@ -54,4 +52,68 @@ pub fn publish(home: Path, id: VideoId, video: Video) -> Int {
   file = video_record(id, Video { ..video, edition }).encode()
   for drive in video.layout.drives() { drives.write_record(home, drive, id, file) }
   edition
+}
+
+// The edition that a stored video's records need, to win over any others. Returns none if they
+// mustn't: the catalog is behind the drives, or a rival may be all that's left of the video.
+fn edition_due(home: Path, id: VideoId, video: Video) -> Int? {
+  known = database.state().last_edition(id)
+  has_rival = known > video.edition
+  if has_rival and database.state().health(id) == :lost { return none }
+
+  var due = if has_rival or known == 0 { known + 1 } else { known }
+  for drive in drives.in_sight(home) {
+    found = read_video(home, drive, id) else continue
+    if found.video.edition <= known or not drives.has_label(home, drive) { continue }
+    if not found.video.is_like(video) { return none }
+    due = max(due, found.video.edition)
+  }
+
+  due
+}
+
+// Whether RECOVER would find the video as it is, with no catalog and without any one drive.
+pub fn are_right(home: Path, id: VideoId, video: Video) -> Bool {
+  if edition_due(home, id, video) != video.edition { return false }
+
+  wanted = video_record(id, video)
+  for drive in video.layout.drives().keys() {
+    if read_video(home, drive, id) != wanted { return false }
+    if read_drive(home, drive) != drive_record(drive) { return false }
+  }
+
+  true
+}
+
+// Writes a stored video's record on each of its working drives that hasn't the right one. Unless
+// this returns true, some other record may be the one that wins, so the video's leftovers must
+// stay.
+pub fn mend_video(home: Path, id: VideoId) -> Bool {
+  video = database.state().video(id)
+  edition = edition_due(home, id, video) else {
+    Log.line("the drives may know more of {id} than the catalog does, so send RECOVER")
+    return false
+  }
+
+  wanted = video_record(id, Video { ..video, edition })
+  var is_mended = true
+  for drive in video.layout.drives().keys() {
+    if not database.state().is_working(drive) or read_video(home, drive, id) == wanted { continue }
+    if not try_to_write(home, drive, id, wanted.encode()) { is_mended = false }
+  }
+
+  if is_mended and edition != video.edition {
+    catalog.change((state, _) => state.set_edition(id, edition))
+  }
+
+  is_mended
+}
+
+fn try_to_write(home: Path, drive: DriveName, name: Str, file: [u8]) -> Bool {
+  drives.write_record(home, drive, name, file) catch drives.DriveFault(fault) {
+    Log.line("couldn't write a record: {fault}")
+    return false
+  }
+
+  true
 }

@@ -1,6 +1,8 @@
 // The server writes its records, and keeps them right.
-import server/scenarios { power_loss, write_file }
-import ./scene { ask, is_safe, record_of, records_on, upload, with_drives }
+import server/scenarios {
+  day, move_clock, power_loss, read_file_bytes, remove_file, wait, write_file,
+}
+import ./scene { ask, is_safe, manage, record_of, records_on, rot, upload, with_drives }
 
 with scenarios
 
@@ -22,5 +24,55 @@ test "a drive that won't take a record is left out" {
     write_file("{record_of("b", clip)}/x", "a folder where the file should go")
     upload("ann", clip)
     expect is_safe("ann", clip) and ask("ann", "DRIVES").contains("DRIVE b working 100 0\n")
+  })
+}
+
+fn contents(path: Str) -> List<u8> { read_file_bytes(path) else panic("there's no {path}") }
+
+type Harm = removed | changed | cut_short | swapped | outdated
+
+test "a bad record holds back the advice, until SPACE or a patrol has it written again" {
+  (harm, is_of_drive, is_asked) = (each(Harm.all), each(true, false), each(true, false))
+  with_drives([100, 100], () => {
+    for video in [clip, "bath"] { upload("ann", video) }
+    earlier = contents(record_of("b", clip))
+    manage(["FAIL a", "ADD c 100"])
+
+    path: Text = if is_of_drive { "data/drives/b/records/drive" } else { record_of("b", clip) }
+    other: Text = if is_of_drive { "data/drives/c/records/drive" } else { record_of("b", "bath") }
+    good = contents(path)
+    match harm {
+      :removed => remove_file(path)
+      :changed => rot(path)
+      :cut_short => write_file(path, good[..good.size / 2])
+      :swapped => write_file(path, contents(other))
+      :outdated => write_file(path, earlier)
+    }
+
+    if is_asked { expect not is_safe("ann", clip) } else { move_clock(day * 30) }
+    wait(if is_asked { 1s } else { 62s })
+    expect contents(path) == good and is_safe("ann", clip)
+  })
+}
+
+test "a video isn't safe while one of its records can't be written" {
+  with_drives([100, 100], () => {
+    upload("ann", clip)
+    remove_file(record_of("b", clip))
+    write_file("{record_of("b", clip)}/x", "a folder where the file should go")
+    for _ in 0..2 {
+      expect not is_safe("ann", clip)
+      wait(2s)
+    }
+  })
+}
+
+test "an old record goes with its leftovers" {
+  with_drives([100, 100], () => {
+    upload("ann", clip)
+    manage(["FAIL a", "ADD c 100"])
+    expect records_on("a").has(record_of("a", clip))
+    manage(["REVIVE a"])
+    expect records_on("a") == ["data/drives/a/records/drive"]
   })
 }

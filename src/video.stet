@@ -17,3 +17,10 @@ pub Video is Bytes  // All of it goes in its record.
 pub fn Video.has_piece(self, index: Size, bytes: [u8]) -> Bool {
   sha256.sha256(bytes) == @checksums[index]
 }
+
+// Whether the two differ only in their editions, and in which pieces are marked as damaged.
+pub fn Video.is_like(self, other: Video) -> Bool {
+  @title == other.title
+    and @checksums == other.checksums
+    and @layout.unmarked() == other.layout.unmarked()
+}
