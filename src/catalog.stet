@@ -504,6 +504,10 @@ fn Catalog.charge(edit self, layout: Layout, sign: Int) {
 
 // ## Editions
 
+pub fn Catalog.never_recorded(self) -> List<VideoId> {
+  @videos.all().keys().filter(id => @videos.read(id, video => video.edition) == 0)
+}
+
 // The highest edition of a video that this catalog knows of.
 pub fn Catalog.last_edition(self, id: VideoId) -> Int {
   max(@videos.read(id, video => video.edition) else 0, @rivals.get(id)?.edition else 0)

@@ -52,6 +52,7 @@ fn keep_working(home: Path) {
   while tasks.may_wait() {
     seen = database.state().wakeups
     do_round(home, edit rechecks)
+    record_old_videos(home, seen)
 
     // The patrol gets the time until there's other work.
     next_round = Clock.monotonic() + retry_interval
@@ -104,6 +105,15 @@ fn do_round(home: Path, edit rechecks: Rechecks) {
   }
 
   attempt("sweep the inbox", () => inbox.sweep(home))
+}
+
+// Gives their records to videos from before there were any, until there's other work. That can't be
+// left to the patrol, which may be a month away and take days.
+fn record_old_videos(home: Path, wakeups: Int) {
+  for id in database.state().never_recorded() {
+    if database.state().wakeups != wakeups { return }
+    attempt("record {id}", () => { _ = recording.mend_video(home, id) })
+  }
 }
 
 fn rebuild(home: Path, id: VideoId) {

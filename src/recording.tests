@@ -1,8 +1,13 @@
 // The server writes its records, and keeps them right.
+import io
+import server/saved_state
 import server/scenarios {
-  day, move_clock, power_loss, read_file_bytes, remove_file, wait, write_file,
+  day, kill, main_host, move_clock, power_loss, read_file_bytes, remove_file, start, wait,
+  write_file,
 }
-import ./scene { ask, is_safe, manage, record_of, records_on, rot, upload, with_drives }
+import ./scene {
+  ask, begin, id_of, is_safe, manage, record_of, records_on, rot, upload, with_drives,
+}
 
 with scenarios
 
@@ -74,5 +79,37 @@ test "an old record goes with its leftovers" {
     expect records_on("a").has(record_of("a", clip))
     manage(["REVIVE a"])
     expect records_on("a") == ["data/drives/a/records/drive"]
+  })
+}
+
+// Stops the server, and leaves what a build from before there were records would have, had it
+// stored this one video on drives a and b.
+pub fn go_back_to_before_records(video: Str) {
+  kill()
+  id = VideoId(id_of(video))
+  found = VideoRecord.decode(contents(record_of("a", video)), id) else panic("it's damaged")
+  for path in records_on("a") + records_on("b") { remove_file(path) }
+  main_host().run_function(() => make_old_catalog(found) catch e { panic("{e}") })
+}
+
+fn make_old_catalog(found: VideoRecord) {
+  io.remove_tree("data/catalog")
+  with saved_state.Store = database.open_in("data/catalog") {
+    catalog.change((state, now) => {
+      for drive, capacity in found.capacities { state.add_drive(drive, capacity) }
+      state.begin_patrol(now)
+      state.put_video(found.id, Video { ..found.video, edition: 0 })
+    })
+  }
+}
+
+test "videos from before there were records get theirs with no request" {
+  with_drives([40, 40], () => {
+    upload("ann", clip)
+    go_back_to_before_records(clip)
+    start([])
+    wait(1s)
+    expect records_on("a").size == 2 and records_on("b").size == 2
+    expect begin("ann", clip) == "OK 3 3 4" and is_safe("ann", clip)
   })
 }
