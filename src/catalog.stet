@@ -529,6 +529,33 @@ pub fn Catalog.set_edition(edit self, id: VideoId, edition: Int) {
   @rivals.remove(id)
 }
 
+// ## Recovery
+
+// Adds those of these drives that the catalog lacks.
+pub fn Catalog.recover_drives(edit self, found: Map<DriveName, Drive>) {
+  for name, drive in found {
+    if @drives.has(name) { continue }
+    @check_new_drive(name)
+    @drives.insert(name, Drive { capacity: drive.capacity, status: drive.status })
+    @owe_patrol()
+  }
+}
+
+// Takes a video as its record has it. Returns false, and changes nothing, if it has an open upload.
+pub fn Catalog.recover_video(edit self, id: VideoId, video: Video) -> Bool {
+  if @uploads.has(id) { return false }
+
+  for name, bytes in video.layout.usage() {
+    drive = @drives.get(name) else panic("a video's drives are recovered first")
+    @drives.put(name, Drive { ..drive, capacity: max(drive.capacity, drive.used + bytes) })
+  }
+
+  @charge(video.layout, 1)
+  @videos.put(id, video)
+  @owe_patrol()
+  true
+}
+
 // ## Damage
 
 pub fn Catalog.suspect(edit self, id: VideoId) {
@@ -567,6 +594,11 @@ pub fn Catalog.is_patrol_due(self, now: Moment) -> Bool {
 
   // If the clock was wrong at the last one, waiting for it to catch up could take years.
   now < began or now - began >= patrol_interval
+}
+
+fn Catalog.owe_patrol(edit self) {
+  @patrol_began = none
+  @wakeups += 1
 }
 
 pub fn Catalog.begin_patrol(edit self, now: Moment) {

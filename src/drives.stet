@@ -106,6 +106,9 @@ pub fn file_name(group: Group, slot: Size) -> Text {
   }
 }
 
+// Half of a save is a hidden file.
+pub fn is_piece(name: Str) -> Bool { name.cut('.').1 is some("data" | "parity") }
+
 // Reads a file's name back, as the first of the pieces that it's made from and the one after its
 // last. Returns none if it isn't the name of a file of a video with `count` pieces.
 pub fn pieces_in(name: Str, count: Size) -> (Int, Int)? {
@@ -225,6 +228,10 @@ fn record_path(home: Path, drive: DriveName, name: Str) -> Path {
   "{home}/drives/{drive}/records/{name}"
 }
 
+pub fn recorded_videos(home: Path, drive: DriveName) -> List<VideoId> {
+  list(drive, records_folder(home, drive)).filter_map(entry => VideoId.of(entry.name))
+}
+
 // Returns none if the record can't be read. Its bytes haven't been checked.
 pub fn read_record(home: Path, drive: DriveName, name: Str) -> List<u8>? {
   if database.state().is_out_of_use(drive) { return none }
@@ -269,7 +276,7 @@ pub fn holdings(home: Path, drive: DriveName) -> Map<VideoId, Int> {
   Tallies.totals(drive)
 }
 
-fn video_folders(home: Path, drive: DriveName) -> Map<VideoId, io.Stat> {
+pub fn video_folders(home: Path, drive: DriveName) -> Map<VideoId, io.Stat> {
   entries = list(drive, "{home}/drives/{drive}")
 
   // A drive that has been unplugged looks empty.

@@ -4,7 +4,7 @@ import server/scenarios {
   write_bytes_until, write_file,
 }
 import ./judge { outlasts_any_drive }
-import ./scene { ask, id_of, is_safe, on_drive, token, upload, with_drives }
+import ./scene { ask, id_of, is_safe, lose_disk, on_drive, record_of, token, upload, with_drives }
 
 with scenarios
 
@@ -73,5 +73,14 @@ test "a shutdown doesn't wait for a hung drive" {
     send_sigterm()
     expect since.exit_codes() == [0] and checkpoint().at - since.at < 5000
     expect not since.was_logged("missing")
+  })
+}
+
+test "RECOVER works round a drive that hangs" {
+  with_drives([8, 8, 4], () => {
+    upload("ann", video)
+    lose_disk(() => {})
+    set_disk_fault(:stalled(each("data/drives/a", "data/drives/a/records", record_of("a", video))))
+    expect ask_patiently("admin", "RECOVER") == "FOUND {id_of(video)}\nOK 1"
   })
 }

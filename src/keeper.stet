@@ -1,6 +1,7 @@
 // The background task that looks after the drives. It works out what to do from the catalog, so
 // after a crash it simply starts again.
 import tasks
+import server/slots
 import ./catalog { database }
 import ./checks
 import ./files
@@ -8,6 +9,7 @@ import ./inbox
 import ./names { DriveName, VideoId }
 import ./placing
 import ./recording
+import ./refusal { Refusal }
 
 const probe_interval = 5s
 const retry_interval = 1m  // how long until work that failed is tried again
@@ -58,7 +60,7 @@ fn keep_working(home: Path) {
     next_round = Clock.monotonic() + retry_interval
     attempt("patrol", () => {
       while database.state().wakeups == seen and Clock.monotonic() < next_round {
-        if not checks.patrol_step(home) { break }
+        if not in_turn(() => checks.patrol_step(home)) { break }
       }
     })
 
@@ -77,14 +79,14 @@ fn do_round(home: Path, edit rechecks: Rechecks) {
   }
 
   for id in database.state().suspects.all().keys() {
-    attempt("check {id}", () => { _ = checks.check_video(home, id) })
+    attempt_in_turn("check {id}", () => { _ = checks.check_video(home, id) })
   }
 
   for id in database.state().videos.all().keys() {
     if not tasks.yield_now() { return }
     match database.state().health(id) else panic("a stored video is never dropped") {
       :protected => rechecks.swap_remove(id)
-      :degraded => attempt("rebuild {id}", () => rebuild(home, id))
+      :degraded => attempt_in_turn("rebuild {id}", () => rebuild(home, id))
       :lost => recheck(home, id, edit rechecks)
     }
   }
@@ -94,7 +96,7 @@ fn do_round(home: Path, edit rechecks: Rechecks) {
 
     // If a drive has come or gone, the next round starts at once, and its rebuilds get the room.
     if database.state().working_drives() != working { break }
-    attempt("store {id}", () => placing.store_upload(home, id, upload))
+    attempt_in_turn("store {id}", () => placing.store_upload(home, id, upload))
   }
 
   if database.state().uploads.all().values().any(upload => upload.is_abandoned(Clock.now())) {
@@ -112,7 +114,7 @@ fn do_round(home: Path, edit rechecks: Rechecks) {
 fn record_old_videos(home: Path, wakeups: Int) {
   for id in database.state().never_recorded() {
     if database.state().wakeups != wakeups { return }
-    attempt("record {id}", () => { _ = recording.mend_video(home, id) })
+    attempt_in_turn("record {id}", () => { _ = recording.mend_video(home, id) })
   }
 }
 
@@ -132,7 +134,7 @@ fn recheck(home: Path, id: VideoId, edit rechecks: Rechecks) {
   next = rechecks.get(id) else Recheck { due: now }
   if now < next.due { return }
   rechecks[id] = next.after(now)
-  attempt("check {id}", () => { _ = checks.check_video(home, id) })
+  attempt_in_turn("check {id}", () => { _ = checks.check_video(home, id) })
 }
 
 // One job's failure, or even its panic, doesn't hold up the others or take downloads down.
@@ -141,4 +143,14 @@ fn attempt<E: Shown + Copy>(what: LogLine, job: concurrent fn() fails E) {
   tasks.isolated(job) catch e {
     if not tasks.is_canceled() { Log.line("couldn't {what}: {e}") }
   }
+}
+
+fn attempt_in_turn<E: Shown + Copy>(what: LogLine, job: concurrent fn() fails E) {
+  attempt(what, () => in_turn(job))
+}
+
+// The keeper's jobs and RECOVER take turns, since each counts on the layouts and the room staying
+// as it found them.
+pub fn in_turn<R, E>(work: fn() -> R fails E) -> R {
+  slots.run_when_free("layouts", () => 1, forever, work) else fail Refusal.busy
 }

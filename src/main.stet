@@ -18,6 +18,7 @@ import ./leftovers
 import ./placing
 import ./shape { PieceSize, max_piece_size }
 import ./talk
+import ./recovery
 
 // There's no way round the functions whose claims protect the videos.
 claim never uses files except [
@@ -54,6 +55,9 @@ claim never uses inbox.discard except [placing.store_upload]
 // Nor is there a way round the test for the admin.
 claim never uses talk.manage except [talk.respond]
 claim never uses catalog.Catalog.drop_upload except [talk.manage]
+claim never uses recovery.recover except [talk.manage]
+claim never uses catalog.Catalog.recover_drives except [recovery.recover]
+claim never uses catalog.Catalog.recover_video except [recovery.recover]
 claim never uses catalog.Catalog.add_drive except [talk.manage]
 claim never uses catalog.Catalog.set_drive_status except [talk.manage, checks.probe_drive]
 

@@ -18,6 +18,7 @@ pub type AdminCommand =
   | mark_failed(DriveName)
   | revive(DriveName)
   | drop(VideoId)
+  | recover
 
 // Returns the token in a connection's first line.
 pub fn parse_hello(line: [u8]) -> Str? { (try line.utf8()).strip_prefix("HELLO ") }
@@ -44,6 +45,7 @@ pub fn parse(line: [u8]) -> Request? {
     ["FAIL", name] => :manage(:mark_failed(try DriveName.of(name)))
     ["REVIVE", name] => :manage(:revive(try DriveName.of(name)))
     ["DROP", id] => :manage(:drop(try VideoId.of(id)))
+    ["RECOVER"] => :manage(:recover)
     else => none
   }
 }

@@ -6,7 +6,8 @@ import server/scenarios {
   write_file,
 }
 import ./scene {
-  ask, begin, id_of, is_safe, manage, record_of, records_on, rot, upload, with_drives,
+  ask, begin, download, id_of, is_safe, lose_disk, manage, record_of, records_on, recover, rot,
+  stage, upload, with_drives,
 }
 
 with scenarios
@@ -84,7 +85,7 @@ test "an old record goes with its leftovers" {
 
 // Stops the server, and leaves what a build from before there were records would have, had it
 // stored this one video on drives a and b.
-pub fn go_back_to_before_records(video: Str) {
+fn go_back_to_before_records(video: Str) {
   kill()
   id = VideoId(id_of(video))
   found = VideoRecord.decode(contents(record_of("a", video)), id) else panic("it's damaged")
@@ -110,6 +111,12 @@ test "videos from before there were records get theirs with no request" {
     start([])
     wait(1s)
     expect records_on("a").size == 2 and records_on("b").size == 2
+    if each(true, false) {
+      lose_disk(() => {})
+      expect recover() == ["FOUND {id_of(clip)}", "OK 1"]
+    }
+
+    expect stage(clip) == "protected" and download("bo", clip) == clip
     expect begin("ann", clip) == "OK 3 3 4" and is_safe("ann", clip)
   })
 }

@@ -1,6 +1,6 @@
 // Why a request was refused. The client gets "ERR" and the case's name.
 pub type Refusal =
-  | denied       // Only the admin may change the drives, or drop an upload.
+  | denied       // Only the admin may change the drives, drop an upload or recover.
   | exists       // A drive already has that name.
   | other_drive  // The drive's folder has another drive's label.
   | too_many     // The server has as many drives, or unfinished uploads, as it takes.

@@ -3,7 +3,9 @@ import codec
 import io
 import random
 import sha256
-import server/scenarios { close, main_host, read_file_bytes, wait, write_bytes, write_file }
+import server/scenarios {
+  close, kill, main_host, read_file_bytes, start, wait, write_bytes, write_file,
+}
 import ./main
 
 // Pieces are tiny here, so that a short text can stand for a long video.
@@ -131,8 +133,31 @@ pub fn rot(path: Str) {
 }
 
 // Removes a drive's whole folder, behind the server's back.
-pub fn remove_folder(drive: Str) {
-  main_host().run_function(() => io.remove_tree("data/drives/{drive}") catch e { panic("{e}") })
+pub fn remove_folder(drive: Str) { remove_tree("data/drives/{drive}") }
+
+pub fn remove_tree(folder: Path) {
+  main_host().run_function(() => io.remove_tree(folder) catch e { panic("{e}") })
+}
+
+// Kills the server, and starts it with nothing but its drives, once `meanwhile` has run.
+pub fn lose_disk(meanwhile: fn(), new_piece_size: Int = piece_size) {
+  kill()
+  remove_tree("data/catalog")
+  remove_tree("data/inbox")
+  meanwhile()
+  start(["--listen", "127.0.0.1:8090", "--piece-size", "{new_piece_size}"])
+}
+
+// Returns the lines of the reply to RECOVER, once the keeper has had time to act.
+pub fn recover() -> List<Text> {
+  reply = ask("admin", "RECOVER")
+  wait(3s)
+  reply.lines().map(line => copy line)
+}
+
+// Each drive's row, without its first word.
+pub fn drive_rows() -> List<Text> {
+  ask("ann", "DRIVES").lines().filter_map(line => copy (try line.strip_prefix("DRIVE ")))
 }
 
 // Whether the phone is told that it can erase the video.

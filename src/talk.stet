@@ -13,11 +13,12 @@ import ./names { VideoId }
 import ./protocol { AdminCommand, Request }
 import ./reading
 import ./recording
+import ./recovery
 import ./refusal { Refusal }
 import ./shape { PieceSize, max_piece_size }
 
 const max_line_size = 1024
-const admin = "admin"  // the name in TOKENS that may change the drives and drop uploads
+const admin = "admin"  // the name in TOKENS that may send an `AdminCommand`
 
 pub const options: listener.Options = listener.Options {
   shutdown_timeout: 4s,
@@ -31,7 +32,7 @@ pub const options: listener.Options = listener.Options {
 pub data Settings { home: Path, piece_size: PieceSize, tokens: config.Tokens }
 
 pub fn handle_connection(edit connection: Connection, settings: Settings) {
-  // Only the keeper writes pieces, removes them or changes a layout.
+  // Only the keeper writes pieces, removes them or makes a new layout.
   claim never uses drives.write
   claim never uses drives.remove_strays
   claim never uses drives.remove_file
@@ -116,8 +117,7 @@ fn respond(edit connection: Connection, settings: Settings, phone: Str, request:
     }
     :manage(command) => {
       if phone != admin { fail Refusal.denied }
-      manage(home, command)
-      connection.send("OK\n")
+      connection.send(manage(home, command))
     }
     :list_drives => {
       for (name, drive) in database.state().drives.all().to_list() {
@@ -179,7 +179,8 @@ fn describe(summary: Summary) -> Text {
   "{stage} {summary.shape.size} {summary.shape.piece_count()} {summary.title}"
 }
 
-fn manage(home: Path, command: AdminCommand) {
+// Returns the reply.
+fn manage(home: Path, command: AdminCommand) -> Text {
   match command {
     :add(name, capacity) => {
       database.state().check_new_drive(name)
@@ -194,7 +195,20 @@ fn manage(home: Path, command: AdminCommand) {
       catalog.change((state, _) => state.set_drive_status(name, :working))
     }
     :drop(id) => inbox.drop(id)
+    :recover => return describe_recovery(recovery.recover(home))
   }
+
+  "OK\n"
+}
+
+fn describe_recovery(report: recovery.Report) -> Text {
+  rows = report.keys().sorted().map(id => match report[id] {
+    :found => "FOUND {id}\n"
+    :uploading => "LEFT {id} uploading\n"
+    :unknown => "LEFT {id} unknown\n"
+  })
+
+  "{rows.join("")}OK {report.count((_, outcome) => outcome is :found)}\n"
 }
 
 pub fn send_goodbye(socket: net.Conn, reason: listener.EndReason) {

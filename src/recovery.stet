@@ -1,0 +1,92 @@
+// The admin's RECOVER, which brings the catalog up to date from the records on the drives.
+import ./catalog { Drive, database }
+import ./checks
+import ./keeper
+import ./names { DriveName, VideoId }
+import ./search { Findings }
+
+// A change to the catalog has to be small, and each takes a sync. So videos go in batches, which
+// are weighed in pieces.
+const batch_weight = 65_536
+const video_weight = 30
+
+pub type Outcome =
+  | found
+  | uploading  // It was left, since it has an open upload.
+  | unknown    // It was left, since it has no good record.
+
+pub type Report = Map<VideoId, Outcome>
+
+pub fn recover(home: Path) -> Report { keeper.in_turn(() => recover_alone(home)) }
+
+fn recover_alone(home: Path) -> Report {
+  // A drive may have been plugged in just now.
+  for drive in database.state().drives.all().keys() { checks.probe_drive(home, drive) }
+
+  findings = search.look(home)
+  var report = Report(), wanted = List<VideoId>()
+  for id in findings.unrecorded {
+    if database.state().progress(id) is none { report[id] = :unknown }
+  }
+
+  for id in findings.newest.keys() {
+    if database.state().videos.has(id) { continue }
+    if database.state().uploads.has(id) { report[id] = :uploading } else { wanted.push(id) }
+  }
+
+  // This is the first change, so if there are too many drives, nothing has changed.
+  returning = drives_for(findings, wanted)
+  catalog.change((state, _) => state.recover_drives(returning))
+
+  for batch in batches(findings, wanted) {
+    taken = catalog.change((state, _) => take_batch(edit state, findings, batch))
+    for id in batch {
+      report[id] = if taken.has(id) { :found } else { :uploading }
+    }
+  }
+
+  report
+}
+
+// The drives that are there, and those that these videos need.
+fn drives_for(findings: Findings, wanted: [VideoId]) -> Map<DriveName, Drive> {
+  var names = copy findings.present
+  for id in wanted { names.extend(findings.newest[id].capacities.keys()) }
+
+  Map.of_pairs(
+    names.keys().filter_map(
+      name => (
+        name,
+        Drive {
+          capacity: try findings.capacity(name),
+          status: if findings.present.has(name) { :working } else { :missing },
+        },
+      )
+    )
+  )
+}
+
+fn batches(findings: Findings, ids: [VideoId]) -> List<List<VideoId>> {
+  var all = List<List<VideoId>>(), room = 0
+  for id in ids {
+    if room <= 0 {
+      all.push([])
+      room = batch_weight
+    }
+
+    all[all.size - 1].push(id)
+    room -= video_weight + findings.newest[id].video.checksums.size
+  }
+
+  all
+}
+
+// Returns the videos that it took. A phone may have begun to upload one since they were chosen.
+fn take_batch(edit state: catalog.Catalog, findings: Findings, batch: [VideoId]) -> Set<VideoId> {
+  var taken = Set<VideoId>()
+  for id in batch {
+    if state.recover_video(id, findings.newest[id].video) { taken.add(id) }
+  }
+
+  taken
+}

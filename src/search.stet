@@ -1,0 +1,76 @@
+// Looks through the drives for RECOVER. It changes nothing, and reads no piece.
+import ./drives { DriveFault }
+import ./files
+import ./names { Capacity, DriveName, VideoId }
+import ./record { VideoRecord }
+import ./recording
+
+pub type Findings {
+  pub readonly present: Set<DriveName>,  // the drives that have their labels, and haven't failed
+  pub readonly unrecorded: Set<VideoId> = Set(),  // These have pieces, and no good record.
+
+  // Together they're as large as a catalog. Being frozen, they aren't held to a connection's
+  // memory.
+  pub readonly newest: Map<VideoId, Frozen<VideoRecord>> = Map(),
+  own_capacities: Map<DriveName, Capacity> = Map(),
+  mentions: Map<DriveName, Mention> = Map(),
+}
+
+// What the newest video's record that names a drive says of it.
+type Mention { edition: Int, capacity: Capacity }
+
+pub fn Findings.capacity(self, drive: DriveName) -> Capacity? {
+  @own_capacities.get(drive) else @mentions.get(drive)?.capacity
+}
+
+pub fn look(home: Path) -> Findings {
+  present = drives.in_sight(home).filter(drive => drives.has_label(home, drive))
+  var findings = Findings { present: Set.of(present) }
+  var searched = List<DriveName>()
+  for drive in present {
+    findings.read_records(home, drive) catch DriveFault(fault) {
+      Log.line("couldn't look for records: {fault}")
+      continue
+    }
+
+    searched.push(drive)
+  }
+
+  for drive in searched {
+    findings.find_unrecorded(home, drive) catch DriveFault(fault) {
+      Log.line("couldn't look for pieces: {fault}")
+    }
+  }
+
+  findings
+}
+
+fn Findings.read_records(edit self, home: Path, drive: DriveName) {
+  if recording.read_drive(home, drive) is some(own) { @own_capacities[drive] = own.capacity }
+
+  for id in drives.recorded_videos(home, drive) {
+    began = Clock.monotonic()
+    if recording.read_video(home, drive, id) is some(found) { @add(found) }
+    if Clock.monotonic() - began >= files.hang_limit {
+      fail DriveFault { drive, cause: "it hangs" }
+    }
+  }
+}
+
+fn Findings.add(edit self, take found: VideoRecord) {
+  edition = found.video.edition
+  for drive, capacity in found.capacities {
+    if @mentions.get(drive) is some(other) and other.edition >= edition { continue }
+    @mentions[drive] = Mention { edition, capacity }
+  }
+
+  if @newest.get(found.id) is some(other) and other.video.edition >= edition { return }
+  @newest.put(copy found.id, Frozen.of(found))
+}
+
+fn Findings.find_unrecorded(edit self, home: Path, drive: DriveName) {
+  for id in drives.video_folders(home, drive).keys() {
+    if @newest.has(id) or @unrecorded.has(id) { continue }
+    if drives.sizes(home, drive, id).any((name, _) => drives.is_piece(name)) { @unrecorded.add(id) }
+  }
+}
