@@ -469,6 +469,15 @@ pub fn Catalog.all_ids(self) -> List<VideoId> {
 
 // Records a video whose pieces have all been read back from the drives.
 pub fn Catalog.put_video(edit self, id: VideoId, video: Video) {
+  @release(id, video)
+  @charge(video.layout, 1)
+  @videos.put(id, video)
+  @uploads.remove(id)
+  @rivals.remove(id)
+}
+
+// Frees the room of the layout that `video` is about to replace.
+fn Catalog.release(edit self, id: VideoId, video: Video) {
   if @videos.get(id) is some(replaced) {
     if replaced.checksums != video.checksums or replaced.layout.shape != video.layout.shape {
       panic("one id always stands for the same pieces")
@@ -476,11 +485,6 @@ pub fn Catalog.put_video(edit self, id: VideoId, video: Video) {
 
     @charge(replaced.layout, -1)
   }
-
-  @charge(video.layout, 1)
-  @videos.put(id, video)
-  @uploads.remove(id)
-  @rivals.remove(id)
 }
 
 fn Catalog.charge(edit self, layout: Layout, sign: Int) {
@@ -545,6 +549,7 @@ pub fn Catalog.recover_drives(edit self, found: Map<DriveName, Drive>) {
 pub fn Catalog.recover_video(edit self, id: VideoId, video: Video) -> Bool {
   if @uploads.has(id) { return false }
 
+  @release(id, video)
   for name, bytes in video.layout.usage() {
     drive = @drives.get(name) else panic("a video's drives are recovered first")
     @drives.put(name, Drive { ..drive, capacity: max(drive.capacity, drive.used + bytes) })
@@ -554,6 +559,22 @@ pub fn Catalog.recover_video(edit self, id: VideoId, video: Video) -> Bool {
   @videos.put(id, video)
   @owe_patrol()
   true
+}
+
+// One video may have been put on a drive before another was moved off it, so its capacity may have
+// been raised for nothing.
+pub fn Catalog.put_back_capacities(edit self, earlier: Map<DriveName, Drive>) {
+  for name, was in earlier {
+    drive = @drives.get(name) else panic("a drive is never removed")
+    @drives.put(name, Drive { ..drive, capacity: max(was.capacity, drive.used) })
+  }
+}
+
+// Keeps a stored video where it is, against a record of this edition. The keeper reads the video,
+// and then gives it records that win.
+pub fn Catalog.overrule(edit self, id: VideoId, edition: Int) {
+  @rivals.put(id, Rival { edition: max(@last_edition(id), edition) })
+  @suspect(id)
 }
 
 // ## Damage

@@ -1,4 +1,5 @@
 // The admin's RECOVER, which brings the catalog up to date from the records on the drives.
+import tasks
 import ./catalog { Drive, database }
 import ./checks
 import ./keeper
@@ -24,28 +25,58 @@ fn recover_alone(home: Path) -> Report {
   for drive in database.state().drives.all().keys() { checks.probe_drive(home, drive) }
 
   findings = search.look(home)
-  var report = Report(), wanted = List<VideoId>()
+  var report = Report()
   for id in findings.unrecorded {
     if database.state().progress(id) is none { report[id] = :unknown }
   }
 
-  for id in findings.newest.keys() {
-    if database.state().videos.has(id) { continue }
+  news = compare(home, findings)
+  var wanted = List<VideoId>()
+  for id in news.moved + news.added {
     if database.state().uploads.has(id) { report[id] = :uploading } else { wanted.push(id) }
   }
 
   // This is the first change, so if there are too many drives, nothing has changed.
   returning = drives_for(findings, wanted)
-  catalog.change((state, _) => state.recover_drives(returning))
+  earlier = catalog.change((state, _) => {
+    state.recover_drives(returning)
+    for id in news.overruled { state.overrule(id, findings.newest[id].video.edition) }
+    state.drives.all().to_map()
+  })
 
   for batch in batches(findings, wanted) {
-    taken = catalog.change((state, _) => take_batch(edit state, findings, batch))
+    taken = catalog.change((state, _) => {
+      ids = take_batch(edit state, findings, batch)
+      state.put_back_capacities(earlier)
+      ids
+    })
+
     for id in batch {
       report[id] = if taken.has(id) { :found } else { :uploading }
     }
   }
 
   report
+}
+
+// The videos whose newest records differ from the catalog.
+type News { moved: List<VideoId> = [], added: List<VideoId> = [], overruled: List<VideoId> = [] }
+
+fn compare(home: Path, findings: Findings) -> News {
+  var news = News {}
+  for id, found in findings.newest {
+    if not tasks.yield_now() { fail NoAnswer {} }
+    match database.state().videos.get(id) {
+      none => news.added.push(id)
+      some(stored) => if findings.shows_a_move(home, found.value, stored) {
+        news.moved.push(id)
+      } else if found.video.edition > stored.edition {
+        news.overruled.push(id)
+      }
+    }
+  }
+
+  news
 }
 
 // The drives that are there, and those that these videos need.

@@ -1,9 +1,12 @@
 // Looks through the drives for RECOVER. It changes nothing, and reads no piece.
 import ./drives { DriveFault }
 import ./files
+import ./layout { Spot }
 import ./names { Capacity, DriveName, VideoId }
 import ./record { VideoRecord }
 import ./recording
+import ./verdict { Account }
+import ./video { Video }
 
 pub type Findings {
   pub readonly present: Set<DriveName>,  // the drives that have their labels, and haven't failed
@@ -50,22 +53,57 @@ fn Findings.read_records(edit self, home: Path, drive: DriveName) {
 
   for id in drives.recorded_videos(home, drive) {
     began = Clock.monotonic()
-    if recording.read_video(home, drive, id) is some(found) { @add(found) }
+    if recording.read_video(home, drive, id) is some(found) { @add(home, found) }
     if Clock.monotonic() - began >= files.hang_limit {
       fail DriveFault { drive, cause: "it hangs" }
     }
   }
 }
 
-fn Findings.add(edit self, take found: VideoRecord) {
+fn Findings.add(edit self, home: Path, take found: VideoRecord) {
   edition = found.video.edition
   for drive, capacity in found.capacities {
     if @mentions.get(drive) is some(other) and other.edition >= edition { continue }
     @mentions[drive] = Mention { edition, capacity }
   }
 
-  if @newest.get(found.id) is some(other) and other.video.edition >= edition { return }
+  if @newest.get(found.id) is some(other) and not @prefers(home, found, other.video) { return }
   @newest.put(copy found.id, Frozen.of(found))
+}
+
+fn Findings.prefers(self, home: Path, found: VideoRecord, other: Video) -> Bool {
+  if found.video.edition != other.edition { return found.video.edition > other.edition }
+  @shows_a_move(home, found, other)
+}
+
+// Whether a record has its video somewhere else than `stored` does, and should be followed.
+pub fn Findings.shows_a_move(self, home: Path, found: VideoRecord, stored: Video) -> Bool {
+  if found.video.edition < stored.edition or found.video.is_like(stored) { return false }
+  @account(home, found.id, found.video).replaces(@account(home, found.id, stored))
+}
+
+// It goes by which files are there, and their sizes.
+fn Findings.account(self, home: Path, id: VideoId, video: Video) -> Account {
+  var held = Map<DriveName, drives.Sizes>()
+  for drive in video.layout.drives().intersection(@present) {
+    held[drive] = drives.sizes(home, drive, id) catch DriveFault(fault) {
+      Log.line("couldn't look for pieces: {fault}")
+      continue
+    }
+  }
+
+  var layout = copy video.layout, absent = List<Spot>()
+  for at, group in video.layout.groups {
+    for slot, piece in group.pieces {
+      size = held.get(piece.drive)?.get(drives.file_name(group, slot))
+      if piece.is_damaged or size != group.size_of(slot, layout.shape) {
+        absent.push(Spot { group: at, slot })
+      }
+    }
+  }
+
+  layout.mark_damage(absent, @present)
+  Account { edition: video.edition, readable: layout.readable_pieces(@present) }
 }
 
 fn Findings.find_unrecorded(edit self, home: Path, drive: DriveName) {

@@ -1,0 +1,165 @@
+// RECOVER, when the catalog and the drives' records disagree.
+import server/scenarios { day, move_clock, read_file_bytes, send_sigterm, start, wait, write_file }
+import ./lost_disk { found, v, w }
+import ./scene {
+  ask, begin, download, drive_rows, files_on, files_under, id_of, is_safe, lose_disk, manage, put,
+  recover, remove_folder, remove_tree, rot, stage, upload, with_drives,
+}
+
+with scenarios
+
+type Backup = List<(Text, List<u8>)>
+
+fn copy_of(folder: Str) -> Backup {
+  files_under(folder).map(path => (copy path, read_file_bytes(path) else panic("it was listed")))
+}
+
+fn put_back(backup: Backup) {
+  for (path, file) in backup { write_file(path, file) }
+}
+
+fn back_up() -> Backup {
+  send_sigterm()
+  backup = copy_of("data/catalog")
+  start([])
+  backup
+}
+
+test "with an old catalog, a video that has moved is found where it is now" {
+  with_drives([40, 40], () => {
+    upload("ann", v)
+    backup = back_up()
+    move_clock(each(0h, -9000h))
+    manage(["FAIL a", "ADD c 100", "FAIL b", "ADD d 100"])
+    upload("ann", w)
+    lose_disk(() => {
+      for drive in ["a", "b"] { remove_folder(drive) }
+      put_back(backup)
+    })
+
+    wait(1s)
+    expect stage(v) == "lost" and ask("ann", "STATUS {id_of(w)}") == "ERR missing"
+    expect recover() == [found(v), found(w), "OK 2"]
+    for video in [v, w] {
+      expect stage(video) == "protected" and download("bo", video) == video
+    }
+
+    expect drive_rows()
+      == ["a missing 40 0", "b missing 40 0", "c working 100 80", "d working 100 80"]
+  })
+}
+
+test "until RECOVER, an old catalog gives no advice on a video that has moved, and spares its files" {
+  with_drives([50, 50, 40, 4], () => {
+    upload("ann", "bath")
+    backup = back_up()
+    manage(["FAIL a"])
+    lose_disk(() => put_back(backup))
+
+    before = copy_of("data/drives")
+    expect not is_safe("ann", "bath")
+    move_clock(day * 30)
+    wait(62s)
+    expect copy_of("data/drives") == before and not is_safe("ann", "bath")
+
+    expect recover() == [found("bath"), "OK 1"] and is_safe("ann", "bath")
+    expect files_on("a", "bath") == [] and files_on("c", "bath").size == 1
+  })
+}
+
+test "an old catalog doesn't make room by removing a video's newest layout" {
+  with_drives([4, 4, 4], () => {
+    upload("ann", "bath")
+    backup = back_up()
+    manage(["FAIL a"])
+    lose_disk(() => put_back(backup))
+
+    manage(["ADD d 4"])
+    upload("ann", "cake")
+    expect stage("cake") == "waiting" and files_on("c", "bath").size == 1
+    expect recover() == [found("bath"), "OK 1"] and stage("cake") == "protected"
+  })
+}
+
+test "a video that was mended in place since the backup hasn't moved" {
+  with_drives([40, 40], () => {
+    upload("ann", v)
+    backup = back_up()
+    rot(files_on("a", v)[0])
+    expect download("ann", v) == v
+    lose_disk(() => put_back(backup))
+
+    if each(true, false) { expect recover() == ["OK 0"] } else { _ = is_safe("ann", v) }
+    wait(1s)
+    expect is_safe("ann", v)
+  })
+}
+
+test "a capacity isn't raised for room that another video has left" {
+  (first, second) = each((v, w), (w, v))
+  with_drives([40, 40], () => {
+    upload("ann", first)
+    manage(["ADD c 40", "ADD d 40"])
+    upload("ann", second)
+    backup = back_up()
+    manage(["FAIL a", "ADD e 40", "REVIVE a", "FAIL c"])
+    lose_disk(() => put_back(backup))
+
+    expect recover() == [found(v), found(w), "OK 2"]
+    expect drive_rows().all(row => row.contains(" working 40 "))
+  })
+}
+
+test "a moved video is left while it has an open upload" {
+  with_drives([40, 40], () => {
+    upload("ann", v)
+    backup = back_up()
+    manage(["FAIL a", "ADD c 100", "FAIL b", "ADD d 100"])
+    lose_disk(() => put_back(backup))
+    manage(["FAIL a", "FAIL b", "ADD c 100", "ADD d 100"])
+
+    expect begin("ann", v) == "OK 0 10 4" and put("ann", v, 0) == "OK 1"
+    expect recover() == ["LEFT {id_of(v)} uploading", "OK 0"] and begin("ann", v) == "OK 1 10 4"
+    manage(["DROP {id_of(v)}"])
+    expect recover() == [found(v), "OK 1"] and download("bo", v) == v
+  })
+}
+
+test "a newer record isn't followed to where the video can't be read" {
+  with_drives([20, 20, 20], () => {
+    upload("ann", v)
+    backup = back_up()
+    manage(["FAIL a", "ADD d 20", "FAIL b", "ADD e 20"])
+    lose_disk(() => {
+      for drive in ["d", "e"] { remove_folder(drive) }
+      put_back(backup)
+    })
+
+    expect recover() == ["OK 0"] and is_safe("ann", v) and drive_rows().size == 3
+    lose_disk(() => remove_folder(each("a", "c")))
+    expect recover() == [found(v), "OK 1"] and download("bo", v) == v
+  })
+}
+
+test "a record from before a lost catalog doesn't win over a later upload" {
+  is_unplugged = each(true, false)  // or else the clock has gone back
+  with_drives([40, 40], () => {
+    upload("ann", v, "old.mov")
+    manage(["FAIL a", "ADD c 40"])
+    shelf = copy_of("data/drives")
+    lose_disk(() => if is_unplugged { remove_tree("data/drives") })
+    if not is_unplugged { move_clock(-9000h) }
+    manage(["ADD d 40", "ADD e 40"])
+    upload("ann", v, "new.mov")
+
+    put_back(shelf)
+    is_lost_again = each(true, false)
+    if is_lost_again {
+      lose_disk(() => {})
+    }
+
+    expect recover().last() == if is_lost_again { "OK 1" } else { "OK 0" }
+    expect ask("ann", "STATUS {id_of(v)}") == "OK protected 40 10 new.mov"
+    expect drive_rows()[2..] == ["c working 40 0", "d working 40 40", "e working 40 40"]
+  })
+}
