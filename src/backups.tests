@@ -3,7 +3,7 @@ import server/scenarios { day, move_clock, read_file_bytes, send_sigterm, start,
 import ./lost_disk { found, v, w }
 import ./scene {
   ask, begin, download, drive_rows, files_on, files_under, id_of, is_safe, lose_disk, manage, put,
-  recover, remove_folder, remove_tree, rot, stage, upload, with_drives,
+  put_as, recover, remove_folder, remove_tree, rot, stage, upload, with_drives,
 }
 
 with scenarios
@@ -161,5 +161,38 @@ test "a record from before a lost catalog doesn't win over a later upload" {
     expect recover().last() == if is_lost_again { "OK 1" } else { "OK 0" }
     expect ask("ann", "STATUS {id_of(v)}") == "OK protected 40 10 new.mov"
     expect drive_rows()[2..] == ["c working 40 0", "d working 40 40", "e working 40 40"]
+  })
+}
+
+fn upload_in_sevens(video: Str) {
+  expect begin("ann", video) == "OK 0 6 7"
+  for index in 0..6 {
+    expect put_as("ann", video, index, video[7 * index..min(7 * index + 7, 40)]) == "OK {index + 1}"
+  }
+
+  wait(2s)
+}
+
+test "a video that was uploaded again in other pieces is taken only if the backup's copy is gone" {
+  is_written_over = each(true, false)
+  with_drives([40, 40], () => {
+    upload("ann", v)
+    backup = back_up()
+    lose_disk(() => {}, new_piece_size: 7)
+    for drive in if is_written_over { ["a", "b"] } else { ["c", "d"] } {
+      manage(["ADD {drive} 40"])
+    }
+
+    upload_in_sevens(v)
+
+    lose_disk(() => put_back(backup))
+    if is_written_over {
+      expect not is_safe("ann", v) and download("ann", v) == "ERR lost"
+      expect recover() == [found(v), "OK 1"] and begin("ann", v) == "OK 6 6 7"
+    } else {
+      expect recover() == ["OK 0"] and download("ann", v) == v
+    }
+
+    expect is_safe("ann", v)
   })
 }

@@ -70,6 +70,7 @@ pub type Catalog {
   pub readonly patrol_next: VideoId? = none,  // none between patrols
   last_ticket: Int = 0,
   last_dropped: Int? = none,  // the ticket that the admin dropped last, which `rules` has to see
+  recuts: Int = 0,            // how often RECOVER has changed a video's piece size, likewise
 }
 
 pub Catalog is store.Tables
@@ -80,12 +81,14 @@ pub Catalog is saved_state.Stored {
     kept = tx.keeps_rule("a stored video is never dropped", none_dropped)
     proved require kept
 
-    // Its layout may change, but it's always the same bytes, cut the same way.
+    // Its layout may change, but it's always the same bytes. Only RECOVER may find them cut
+    // another way.
     none_altered = after.videos.all_changes(
       before.videos,
       (_, earlier, later) => match (earlier, later) {
-        (some(was), some(video)) =>
-          was.checksums == video.checksums and was.layout.shape == video.layout.shape
+        (some(was), some(video)) => (was.checksums == video.checksums
+            and was.layout.shape == video.layout.shape)
+          or (after.recuts > before.recuts and was.layout.shape.size == video.layout.shape.size)
         else => true
       },
     )
@@ -469,15 +472,6 @@ pub fn Catalog.all_ids(self) -> List<VideoId> {
 
 // Records a video whose pieces have all been read back from the drives.
 pub fn Catalog.put_video(edit self, id: VideoId, video: Video) {
-  @release(id, video)
-  @charge(video.layout, 1)
-  @videos.put(id, video)
-  @uploads.remove(id)
-  @rivals.remove(id)
-}
-
-// Frees the room of the layout that `video` is about to replace.
-fn Catalog.release(edit self, id: VideoId, video: Video) {
   if @videos.get(id) is some(replaced) {
     if replaced.checksums != video.checksums or replaced.layout.shape != video.layout.shape {
       panic("one id always stands for the same pieces")
@@ -485,6 +479,11 @@ fn Catalog.release(edit self, id: VideoId, video: Video) {
 
     @charge(replaced.layout, -1)
   }
+
+  @charge(video.layout, 1)
+  @videos.put(id, video)
+  @uploads.remove(id)
+  @rivals.remove(id)
 }
 
 fn Catalog.charge(edit self, layout: Layout, sign: Int) {
@@ -549,7 +548,16 @@ pub fn Catalog.recover_drives(edit self, found: Map<DriveName, Drive>) {
 pub fn Catalog.recover_video(edit self, id: VideoId, video: Video) -> Bool {
   if @uploads.has(id) { return false }
 
-  @release(id, video)
+  if @videos.get(id) is some(replaced) {
+    (was, now) = (replaced.layout.shape, video.layout.shape)
+    if was.size != now.size or (was == now and replaced.checksums != video.checksums) {
+      panic("one id always stands for the same bytes")
+    }
+
+    if was != now { @recuts += 1 }
+    @charge(replaced.layout, -1)
+  }
+
   for name, bytes in video.layout.usage() {
     drive = @drives.get(name) else panic("a video's drives are recovered first")
     @drives.put(name, Drive { ..drive, capacity: max(drive.capacity, drive.used + bytes) })

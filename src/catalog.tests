@@ -104,3 +104,12 @@ test "the admin's word lets just one upload go, and only if it's unfinished" {
 
   expect broken == if ticket == 1 and not is_finished { none } else { keeps_pieces }
 }
+
+test "not even RECOVER may change a stored video's size" {
+  broken = broken_rule(sample(), state => {
+    state.recuts += 1
+    state.videos.put(stored, video_on(["a", "b", "c"], size: 7))
+  })
+
+  expect broken == "a stored video keeps its size and checksums"
+}

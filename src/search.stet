@@ -103,7 +103,11 @@ fn Findings.account(self, home: Path, id: VideoId, video: Video) -> Account {
   }
 
   layout.mark_damage(absent, @present)
-  Account { edition: video.edition, readable: layout.readable_pieces(@present) }
+  Account {
+    edition: video.edition,
+    shape: layout.shape,
+    readable: layout.readable_pieces(@present),
+  }
 }
 
 fn Findings.find_unrecorded(edit self, home: Path, drive: DriveName) {
