@@ -196,3 +196,17 @@ test "a video that was uploaded again in other pieces is taken only if the backu
     expect is_safe("ann", v)
   })
 }
+
+test "a lost video's leftovers in other pieces aren't taken for those that it still has" {
+  with_drives([40, 40], () => {
+    upload("ann", v)
+    lose_disk(() => {}, new_piece_size: 7)
+    manage(["ADD c 40", "ADD d 40"])
+    upload_in_sevens(v)
+    for drive in ["c", "d"] { rot(files_on(drive, v)[2]) }
+    expect recover() == ["OK 0"] and stage(v) == "lost"
+
+    upload("ann", "bath")
+    expect stage("bath") == "waiting" and files_on("a", v).size == 10
+  })
+}

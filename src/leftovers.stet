@@ -8,21 +8,28 @@ import ./inbox
 import ./layout { Group, Layout, Spot }
 import ./names { DriveName, VideoId }
 import ./recording
+import ./shape { Shape }
 
 // What there is of a video, apart from its leftovers.
 data Stock {
+  shape: Shape,
   at_hand: List<Bool>,            // for each data piece
   held_by: List<DriveName> = [],  // the drives that have them, if the inbox doesn't
 }
 
-// A file that isn't named as a piece, such as half of a save, could be made from any of them.
-fn Stock.can_spare(self, name: Str) -> Bool {
+// Returns none for a file that could be made from any of the pieces, such as half of a save, or one
+// from a lost catalog that had another piece size.
+fn Stock.pieces_in(self, name: Str, size: Int) -> (Int, Int)? {
+  (first, end) = try drives.pieces_in(name, @at_hand.size)
+  if size == @shape.size_of(first) { (first, end) } else { none }
+}
+
+fn Stock.can_spare(self, name: Str, size: Int) -> Bool {
   claim result == every index, is_at_hand in @at_hand {
-    is_at_hand
-      or (drives.pieces_in(name, @at_hand.size) is some((from, to)) and not (from <= index < to))
+    is_at_hand or (@pieces_in(name, size) is some((from, to)) and not (from <= index < to))
   }
 
-  (first, end) = drives.pieces_in(name, @at_hand.size) else (0, @at_hand.size)
+  (first, end) = @pieces_in(name, size) else (0, @at_hand.size)
   not @at_hand[first..end].has(false)
 }
 
@@ -44,7 +51,7 @@ pub fn seeming_spare(home: Path, drive: DriveName, id: VideoId) -> Sizes {
   stock = expected_stock(id) else return Map()
   var found = drives.sizes(home, drive, id)
   in_use = database.state().videos.read(id, video => drives.files_in_use(video.layout)) else Set()
-  found.retain((name, _) => not in_use.has((drive, name)) and stock.can_spare(name))
+  found.retain((name, size) => not in_use.has((drive, name)) and stock.can_spare(name, size))
   found
 }
 
@@ -75,13 +82,13 @@ fn remove_spare(home: Path, drive: DriveName, id: VideoId, unwanted: Sizes, stoc
     from == drive
       and of_video == id
       and unwanted.has(name)
-      and stock.can_spare(name)
+      and stock.can_spare(name, unwanted[name])
       and held_by == stock.held_by
   }
 
   // A video that reads back whole has just been tidied.
   for name in drives.sizes(home, drive, id).keys() {
-    if unwanted.has(name) and stock.can_spare(name) {
+    if unwanted.has(name) and stock.can_spare(name, unwanted[name]) {
       drives.remove_file(home, drive, id, name, stock.held_by)
     }
   }
@@ -91,7 +98,10 @@ fn remove_spare(home: Path, drive: DriveName, id: VideoId, unwanted: Sizes, stoc
 fn expected_stock(id: VideoId) -> Stock? {
   if complete_upload(id) is some(upload) { return in_inbox(upload) }
   working = database.state().working_drives()
-  database.state().videos.read(id, video => Stock { at_hand: video.layout.pieces_at_hand(working) })
+  database.state().videos.read(id, video => Stock {
+    shape: video.layout.shape,
+    at_hand: video.layout.pieces_at_hand(working),
+  })
 }
 
 // Whether each piece that's said to be at hand was read, or else all the rest of its group was.
@@ -147,6 +157,7 @@ fn on_drives(layout: Layout, damage: [Spot], working: Set<DriveName>) -> Stock {
   var as_read = copy layout
   as_read.mark_damage(damage, working)
   stock = Stock {
+    shape: layout.shape,
     at_hand: as_read.pieces_at_hand(working),
     held_by: layout.drives().keys().filter(drive => working.has(drive)),
   }
@@ -174,5 +185,5 @@ fn complete_upload(id: VideoId) -> Upload? {
 }
 
 fn in_inbox(upload: Upload) -> Stock {
-  Stock { at_hand: List.filled(upload.shape.piece_count(), true) }
+  Stock { shape: upload.shape, at_hand: List.filled(upload.shape.piece_count(), true) }
 }
