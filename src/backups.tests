@@ -8,17 +8,17 @@ import ./scene {
 
 with scenarios
 
-type Backup = List<(Text, List<u8>)>
+pub type Backup = List<(Text, List<u8>)>
 
 fn copy_of(folder: Str) -> Backup {
   files_under(folder).map(path => (copy path, read_file_bytes(path) else panic("it was listed")))
 }
 
-fn put_back(backup: Backup) {
+pub fn put_back(backup: Backup) {
   for (path, file) in backup { write_file(path, file) }
 }
 
-fn back_up() -> Backup {
+pub fn back_up() -> Backup {
   send_sigterm()
   backup = copy_of("data/catalog")
   start([])

@@ -1,10 +1,10 @@
 // Looks for the harm that must never happen, through crashes and races.
 import tasks
-import server/scenarios { power_loss, read_file_bytes, remove_file, start, wait }
+import server/scenarios { kill, power_loss, read_file_bytes, remove_file, start, wait, write_file }
 import ./judge { can_rebuild, outlasts_any_drive }
 import ./scene {
-  ask, begin, download, files_on, footage, is_safe, on_drive, piece_count, piece_of, put, rot,
-  upload, with_drives,
+  ask, begin, download, drive_rows, files_on, footage, id_of, is_safe, lose_disk, manage, on_drive,
+  piece_count, piece_of, put, record_of, recover, remove_folder, rot, stage, upload, with_drives,
 }
 
 with scenarios
@@ -106,7 +106,95 @@ test "whatever fails as an old drive comes back and is tidied, the video stays p
   })
 }
 
+test "wherever a rebuild is cut off, the video can be recovered from the good drives" {
+  set_time_limit(120s)
+  (has_spare, is_b_gone, step) = (each(true, false), each(true, false), each(0..=60))
+  with_drives([100, 90, 80], () => {
+    upload("ann", video)
+    if has_spare { manage(["ADD d 70"]) }
+    _ = tasks.all(
+      () => ask("admin", "FAIL b"),
+      () => {
+        _ = tasks.sleep(6ms * step)  // That's less than a save takes.
+        if step == 60 { expect stage(video) == "protected" }
+        lose_disk(() => if is_b_gone { remove_folder("b") })
+      },
+    )
+
+    expect recover() == ["FOUND {id_of(video)}", "OK 1"]
+    expect download("bo", video) == video and stage(video) == "protected"
+  })
+}
+
+test "the record of a rebuild that was given up doesn't win, once the video is called safe" {
+  with_drives([8, 8, 4], () => {
+    upload("ann", video)
+    manage(["ADD d 8"])
+    remove_file("data/drives/a/label.txt")
+    while read_file_bytes(record_of("d", video)) is none { _ = tasks.sleep(2ms) }
+    kill()
+
+    // Now a is back, and d is out of reach.
+    write_file("data/drives/a/label.txt", "a")
+    remove_file("data/drives/d/label.txt")
+    start([])
+    wait(2s)
+    expect is_safe("ann", video) and drive_rows()[3] == "d missing 8 0"
+
+    lose_disk(() => {
+      write_file("data/drives/d/label.txt", "d")
+      for path in files_on("d", video) { remove_file(path) }
+      remove_folder("b")
+    })
+
+    expect recover().last() == "OK 1" and download("bo", video) == video
+  })
+}
+
+test "whatever fails during RECOVER, repeating it finishes the job" {
+  set_time_limit(120s)
+  with_drives([100, 90], () => {
+    upload("ann", "bath")
+    before = (ask("ann", "LIST"), drive_rows())
+    lose_disk(() => {})
+    simulate(() => { _ = ask("admin", "RECOVER") })
+
+    _ = recover()
+    expect (ask("ann", "LIST"), drive_rows()) == before and download("bo", "bath") == "bath"
+    expect recover() == ["OK 0"]
+  })
+}
+
 // ## Races
+
+test "two RECOVERs, a BEGIN and an upload at once find each video once, and harm none" {
+  set_time_limit(120s)
+  lag = each(0ms, 10ms, 20ms, 40ms, 80ms)
+  with_drives([100, 90, 80], () => {
+    for clip in [video, "bath"] { upload("ann", clip) }
+    lose_disk(() => {})
+    manage(["ADD a 100", "ADD b 90"])
+    _ = begin("bo", "cake")
+    (replies, begun, _) = simulate(
+      only: [],
+      () => tasks.all(
+        () => tasks.map_index(2, at => ask("admin/{at}", "RECOVER")).join("\n"),
+        () => {
+          _ = tasks.sleep(lag)
+          begin("ann", video)
+        },
+        () => put("bo", "cake", 0),
+      ),
+    )
+
+    expect replies.count("FOUND {id_of("bath")}") == 1
+    expect (begun, replies.count("FOUND {id_of(video)}")) is ("OK 0 3 4", 0) | ("OK 3 3 4", 1)
+    for clip in [video, "bath", "cake"] {
+      upload("ann", clip)
+      expect is_safe("ann", clip) and outlasts_any_drive(abc, clip)
+    }
+  })
+}
 
 test "downloads are right while a video is being regrouped" {
   with_drives([100, 90, 80], () => {

@@ -1,10 +1,11 @@
 // Takes the server through drawn mishaps, in any order, and looks for harm after each one.
 import io
 import server/scenarios { main_host, power_loss, read_file_bytes, remove_file, start, wait }
+import ./backups { Backup, back_up, put_back }
 import ./judge { never_overfilled, outlasts_any_drive }
 import ./scene {
-  ask, begin, download, files_on, files_under, footage, id_of, is_safe, piece_count, put,
-  remove_folder, rot, stage, with_drives,
+  ask, begin, download, drive_rows, files_on, files_under, footage, id_of, is_safe, lose_disk,
+  piece_count, put, records_on, recover, remove_folder, rot, stage, with_drives,
 }
 
 with scenarios
@@ -41,6 +42,7 @@ type Step =
   | remove_folder(Pick)  // A later `revive` brings the drive back empty.
   | unplug(Pick)         // moves its folder away, or back again
   | spoil(Pick, Clip, file: Pick, is_removed: Bool)
+  | spoil_record(Pick, file: Pick)
   | cut_power
   | rest
 
@@ -102,6 +104,10 @@ fn Family.take_step(edit self, step: Step) {
       paths = files_on(@drive(pick), clip.bytes()).filter(path => not path.contains("/."))
       if paths.is_empty() { return }
       if is_removed { remove_file(paths[file % paths.size]) } else { rot(paths[file % paths.size]) }
+    }
+    :spoil_record(pick, file) => {
+      paths = records_on(@drive(pick)).filter(path => not path.contains("/."))
+      if not paths.is_empty() { rot(paths[file % paths.size]) }
     }
     :cut_power => {
       power_loss()
@@ -189,4 +195,37 @@ test "what's called safe outlasts any drive, and no download is wrong" (
 test "a long video comes through any mishaps" (rooms: [LargeRoom; 3], steps: [Step; 8]) {
   set_time_limit(120s)
   go_through([200] + rooms.map(room => Int(room)), [Step.send(:film), :rest] + steps)
+}
+
+test "what's called safe outlasts the server's disk and any drive, with an old catalog or none" (
+  earlier: [Step; 2],
+  later: [Step; 4],
+  has_backup: Bool,
+  gone: Pick,
+) {
+  set_time_limit(120s)
+  with_drives([60, 50, 40, 12], () => {
+    var family = Family { drives: ["a", "b", "c", "d"] }
+    for step in [Step.send(:long)] + earlier[..] { family.take_step(step) }
+    backup = if has_backup { back_up() } else { Backup() }
+    for step in later[..] + [Step.rest] {
+      family.take_step(step)
+      family.look_for_harm()
+    }
+
+    lose_disk(() => {
+      remove_folder(family.drive(gone))
+      put_back(backup)
+    })
+
+    // README.md says what to do about an old catalog's failed drives and open uploads.
+    for row in drive_rows() {
+      if row.contains(" failed ") { family.revive(row.cut(' ').0) }
+    }
+
+    _ = recover()
+    for clip in family.safe { _ = ask("admin", "DROP {id_of(clip.bytes())}") }
+    _ = recover()
+    for clip in family.safe { expect download("bo", clip.bytes()) == clip.bytes() }
+  })
 }
