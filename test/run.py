@@ -1,5 +1,5 @@
 #!/usr/bin/env python3
-"""Takes the built server through a drive's death, with real sockets, files and sizes.
+"""Takes the built server through a drive's death and its own disk's, with real sockets, files and sizes.
 
 PROGRAM and PORT come from the test runner. The arguments, both optional, are the size of the large
 video and of a piece, in bytes.
@@ -64,6 +64,12 @@ class Phone:
             assert time.monotonic() < deadline, f"{video.title} never became {stage}"
             time.sleep(0.05)
 
+    def wait_for_list(self, rows):
+        deadline = time.monotonic() + 300
+        while self.ask("LIST")[:-1] != rows:
+            assert time.monotonic() < deadline, "LIST never came right"
+            time.sleep(0.2)
+
     def safe_ids(self):
         return [line.split()[1] for line in self.ask(f"SPACE {1 << 50}")[:-1]]
 
@@ -83,7 +89,7 @@ def done(step, clock=[time.monotonic()]):
 
 def holds(drive):
     total = 0
-    for path in glob.glob(f"data/drives/{drive}/*/*"):
+    for path in glob.glob(f"data/drives/{drive}/{'?' * 64}/*"):
         with contextlib.suppress(FileNotFoundError):
             total += os.path.getsize(path)
     return total
@@ -117,6 +123,29 @@ def make_room():
         time.sleep(0.01)
     assert f"DRIVE a working {SIZE} {holds('a')}" in ann.ask("DRIVES")
     done("cleared a drive that came back, for a waiting upload")
+
+
+def lose_disk(*drives):
+    server.kill()
+    server.wait()
+    for folder in ["catalog", "inbox", *(f"drives/{drive}" for drive in drives)]:
+        with contextlib.suppress(FileNotFoundError):
+            shutil.rmtree(f"data/{folder}")
+    start_server()
+
+
+def recover(video):
+    """The server's disk dies, and so does one of the large video's drives."""
+    listed = Phone("bo").ask("LIST")[:-1]
+    lose_disk("new")
+    found = [f"FOUND {row.split()[1]}" for row in listed]
+    assert Phone("admin").ask("RECOVER") == found + [f"OK {len(found)}"]
+    done("recovered every video, without the catalog or a drive")
+
+    Phone("bo").download(video)
+    Phone("admin").expect(f"ADD newer {2 * SIZE}", "OK")
+    Phone("bo").wait_for_list(listed)
+    done("downloaded the large one, and rebuilt them")
 
 
 def main():
@@ -177,13 +206,19 @@ def main():
         on_disk = holds(name)
         assert on_disk == int(used) <= int(capacity), f"{row}, with {on_disk} bytes in its folder"
 
+    recover(video)
     make_room()
     server.terminate()
     assert server.wait(10) == 0, "the server didn't stop cleanly"
 
 
-start_server()
-try:
-    main()
-finally:
-    server.kill()
+def with_server(steps):
+    start_server()
+    try:
+        steps()
+    finally:
+        server.kill()
+
+
+if __name__ == "__main__":
+    with_server(main)
