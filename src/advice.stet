@@ -65,6 +65,13 @@ pub fn confirm(home: Path, candidate: Candidate) -> Safe? {
     }
   }
 
+  // **The catalog could be lost too,** since the video's records were then found to be right.
+  claim if succeeds and result is not none {
+    after reading.find_damage(_, id, video) returned _ {
+      recording.are_right(home, id, video) returned true
+    }
+  }
+
   // Nothing else holds the advice back.
   claim if succeeds and result is none {
     catalog.Catalog.protects returned false

@@ -520,6 +520,11 @@ pub fn Catalog.last_edition(self, id: VideoId) -> Int {
 // drives. The clock only matters against a record that neither the catalog nor those drives know
 // of.
 pub fn Catalog.issue_edition(edit self, id: VideoId, seen: Int, now: Moment) -> Int {
+  // **It's later than every edition that's known, whatever the clock says.**
+  claim result > seen
+  claim if @videos.row(id) is some(video) { result > video.edition }
+  claim if (old @rivals).row(id) is some(rival) { result > rival.edition }
+
   edition = max(max(@last_edition(id), seen) + 1, now.ms())
   @rivals.put(id, Rival { edition })
   edition
@@ -544,9 +549,57 @@ pub fn Catalog.recover_drives(edit self, found: Map<DriveName, Drive>) {
   }
 }
 
-// Takes a video as its record has it. Returns false, and changes nothing, if it has an open upload.
-pub fn Catalog.recover_video(edit self, id: VideoId, video: Video) -> Bool {
-  if @uploads.has(id) { return false }
+// Takes these videos as their records have them, but for any that has an open upload, and returns
+// those that it took. `earlier` has the drives as they were before the first batch.
+pub fn Catalog.recover_videos(
+  edit self,
+  batch: [(VideoId, Video)],
+  earlier: Map<DriveName, Drive>,
+) -> Set<VideoId> {
+  // **It touches no upload,** and no video but those that it reports.
+  claim @is_recovered_from(old self)
+  claim every id: VideoId {
+    if result.has(id) { @uploads.row(id) is none } else { @videos.row(id) == (old @videos).row(id) }
+  }
+
+  var taken = Set<VideoId>()
+  for (id, video) in batch {
+    invariant @is_recovered_from(old self)
+    invariant every other: VideoId {
+      if taken.has(other) {
+        @uploads.row(other) is none
+      } else {
+        @videos.row(other) == (old @videos).row(other)
+      }
+    }
+
+    if @uploads.has(id) { continue }
+    @recover_video(id, video)
+    taken.add(id)
+  }
+
+  @put_back_capacities(earlier)
+  @owe_patrol()
+  taken
+}
+
+spec fn Catalog.is_recovered_from(self, before: Catalog) -> Bool {
+  identical(@uploads, before.uploads)
+    and @last_ticket == before.last_ticket
+    and @recuts >= before.recuts
+    and (if before.adds_up() { @adds_up() })
+    and every id: VideoId {
+      if before.videos.row(id) is some(was) {
+        @videos.row(id) is some(video)
+          and video.layout.shape.size == was.layout.shape.size
+          and (@recuts > before.recuts
+            or (video.checksums == was.checksums and video.layout.shape == was.layout.shape))
+      }
+    }
+}
+
+fn Catalog.recover_video(edit self, id: VideoId, video: Video) {
+  claim @is_recovered_from(old self) and @videos.differs_only_at(old @videos, id)
 
   if @videos.get(id) is some(replaced) {
     (was, now) = (replaced.layout.shape, video.layout.shape)
@@ -558,21 +611,38 @@ pub fn Catalog.recover_video(edit self, id: VideoId, video: Video) -> Bool {
     @charge(replaced.layout, -1)
   }
 
-  for name, bytes in video.layout.usage() {
+  @raise_capacities(video.layout)
+  @charge(video.layout, 1)
+  @videos.put(id, video)
+}
+
+// The pieces are on the drives already, so those must be large enough.
+fn Catalog.raise_capacities(edit self, layout: Layout) {
+  claim @differs_only_in_capacities(old self)
+
+  for name, bytes in layout.usage() {
+    invariant @differs_only_in_capacities(old self)
+
     drive = @drives.get(name) else panic("a video's drives are recovered first")
     @drives.put(name, Drive { ..drive, capacity: max(drive.capacity, drive.used + bytes) })
   }
+}
 
-  @charge(video.layout, 1)
-  @videos.put(id, video)
-  @owe_patrol()
-  true
+spec fn Catalog.differs_only_in_capacities(self, before: Catalog) -> Bool {
+  identical(self, Catalog { ..before, drives: @drives }) and every name: DriveName {
+    @used(name) == before.used(name)
+      and @drives.row(name)?.status == before.drives.row(name)?.status
+  }
 }
 
 // One video may have been put on a drive before another was moved off it, so its capacity may have
 // been raised for nothing.
-pub fn Catalog.put_back_capacities(edit self, earlier: Map<DriveName, Drive>) {
+fn Catalog.put_back_capacities(edit self, earlier: Map<DriveName, Drive>) {
+  claim @differs_only_in_capacities(old self)
+
   for name, was in earlier {
+    invariant @differs_only_in_capacities(old self)
+
     drive = @drives.get(name) else panic("a drive is never removed")
     @drives.put(name, Drive { ..drive, capacity: max(was.capacity, drive.used) })
   }

@@ -29,7 +29,8 @@ pub fn probe_drive(home: Path, name: DriveName) {
 // Reads a whole video, notes which of its pieces need rebuilding, and mends its records. Returns
 // all that it couldn't read.
 pub fn check_video(home: Path, id: VideoId) -> List<Spot> {
-  // Files are removed only after a clean reading of the layout that the catalog has.
+  // Files are removed only after a clean reading of the layout that the catalog has, once that has
+  // its records.
   claim before drives.remove_strays(tidied_home, tidied, layout) {
     tidied_home == home
       and tidied == id
@@ -37,6 +38,7 @@ pub fn check_video(home: Path, id: VideoId) -> List<Spot> {
       and stored.layout == layout
       and last reading.find_damage(home, id, stored) returned damage
       and damage.is_empty()
+      and last recording.mend_video(home, id) returned true
   }
 
   // What's recorded is what the reading found.

@@ -246,6 +246,17 @@ pub fn read_record(home: Path, drive: DriveName, name: Str) -> List<u8>? {
 
 // The record is on disk when this returns.
 pub fn write_record(home: Path, drive: DriveName, name: Str, file: [u8]) {
+  claim never uses files except [files.read, io.make_folders, io.save]
+  claim before io.save(path, saved, durable) {
+    path == record_path(home, drive, name)
+      and saved == file
+      and durable
+      and last catalog.Catalog.is_working(_, drive) returned true
+      and last has_label(home, drive) returned true
+  }
+
+  claim if succeeds { io.save returned _ }
+
   check_writable(home, drive)
   save(drive, records_folder(home, drive), record_path(home, drive, name), file)
 }

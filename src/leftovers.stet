@@ -132,6 +132,11 @@ fn take_stock(home: Path, id: VideoId, working: Set<DriveName>) -> Stock? {
     }
   }
 
+  // The drives only count once the video's records lead to the pieces that were read.
+  claim if succeeds and result is not none {
+    inbox.checksums(home, id, _) returned _ or last recording.mend_video(home, id) returned true
+  }
+
   claim before inbox.start_over(restarted, _) {
     inbox.checksums(_, restarted, _) failed inbox.Spoiled
   }

@@ -19,6 +19,7 @@ import ./placing
 import ./shape { PieceSize, max_piece_size }
 import ./talk
 import ./recovery
+import ./recording
 
 // There's no way round the functions whose claims protect the videos.
 claim never uses files except [
@@ -37,6 +38,7 @@ claim never uses files except [
 ]
 
 claim never uses drives.write except [placing.write_layout]
+claim never uses recording.publish except [placing.adopt]
 claim never uses drives.remove_strays except [placing.adopt, checks.check_video]
 claim never uses drives.remove_file except [drives.remove_strays, leftovers.remove_spare]
 claim never uses leftovers.remove_spare except [leftovers.clear]
@@ -57,7 +59,7 @@ claim never uses talk.manage except [talk.respond]
 claim never uses catalog.Catalog.drop_upload except [talk.manage]
 claim never uses recovery.recover except [talk.manage]
 claim never uses catalog.Catalog.recover_drives except [recovery.recover]
-claim never uses catalog.Catalog.recover_video except [recovery.recover]
+claim never uses catalog.Catalog.recover_videos except [recovery.recover]
 claim never uses catalog.Catalog.add_drive except [talk.manage]
 claim never uses catalog.Catalog.set_drive_status except [talk.manage, checks.probe_drive]
 

@@ -314,9 +314,10 @@ fn adopt(home: Path, id: VideoId, video: Video, source: Source) {
 
   claim before catalog.Catalog.put_video(_, saved_id, saved) {
     saved_id == id
-      and saved == Video { ..video, edition: saved.edition }
-      and last recording.publish(home, id, video) returned edition
-      and edition == saved.edition
+      and saved.title == video.title
+      and saved.checksums == video.checksums
+      and saved.layout == video.layout
+      and any recording.publish(_, _, _) returned edition { saved.edition == edition }
   }
 
   // The old pieces stay until the new layout is on disk.

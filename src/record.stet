@@ -25,14 +25,22 @@ pub fn VideoRecord.encode(self) -> List<u8> { seal(bytes.encode(self)) }
 
 // Returns none if the file is damaged, cut short or another drive's.
 pub fn DriveRecord.decode(file: [u8], name: DriveName) -> DriveRecord? {
+  claim if result is some(found) { is_sealed(file) and found.name == name }
+
   found = try bytes.try_decode<DriveRecord>(try unseal(file))
   if found.name == name { found } else { none }
 }
 
 // Returns none if the file is damaged, cut short or another video's.
 pub fn VideoRecord.decode(file: [u8], id: VideoId) -> VideoRecord? {
+  claim if result is some(found) { is_sealed(file) and found.id == id }
+
   found = try bytes.try_decode<VideoRecord>(try unseal(file))
   if found.id == id { found } else { none }
+}
+
+spec fn is_sealed(file: [u8]) -> Bool {
+  file.size >= 32 and sha256.sha256_of(file[..file.size - 32]) == file[file.size - 32..]
 }
 
 fn seal(body: [u8]) -> List<u8> { concat([body, sha256.sha256(body)]) }

@@ -44,13 +44,25 @@ fn video_record(id: VideoId, video: Video) -> VideoRecord {
 
 // Records a new layout on each of its drives, and returns its edition.
 pub fn publish(home: Path, id: VideoId, video: Video) -> Int {
+  claim if succeeds {
+    every group in video.layout.groups {
+      every piece in group.pieces { drives.write_record(home, piece.drive, id, _) returned _ }
+    }
+  }
+
   // The catalog may be new, or from a backup, so the drives can know of later editions than it
   // does.
   seen = drives.in_sight(home).filter_map(drive => read_video(home, drive, id)?.video.edition)
   edition = catalog.change((state, now) => state.issue_edition(id, seen.max() else 0, now))
 
   file = video_record(id, Video { ..video, edition }).encode()
-  for drive in video.layout.drives() { drives.write_record(home, drive, id, file) }
+  holders = video.layout.drives().keys()
+  for at, drive in holders {
+    invariant every done in holders[..at] { drives.write_record(home, done, id, _) returned _ }
+
+    drives.write_record(home, drive, id, file)
+  }
+
   edition
 }
 
@@ -72,12 +84,37 @@ fn edition_due(home: Path, id: VideoId, video: Video) -> Int? {
   due
 }
 
+spec fn describes(recorded: Video, video: Video) -> Bool {
+  recorded.title == video.title
+    and recorded.edition == video.edition
+    and recorded.checksums == video.checksums
+    and recorded.layout.shape == video.layout.shape
+    and recorded.layout.groups.size == video.layout.groups.size
+    and every at, group in video.layout.groups { recorded.layout.groups[at].has_places_of(group) }
+}
+
+spec fn was_seen_recorded(home: Path, drive: DriveName, id: VideoId, video: Video) -> Bool {
+  any read_video(in_home, on_drive, of_video) returned some(found) {
+    in_home == home and on_drive == drive and of_video == id and describes(found.video, video)
+  }
+}
+
 // Whether RECOVER would find the video as it is, with no catalog and without any one drive.
 pub fn are_right(home: Path, id: VideoId, video: Video) -> Bool {
+  // **Every drive that has a piece has the whole record,** and a group is on two drives at least.
+  claim if succeeds and result {
+    every group in video.layout.groups {
+      every piece in group.pieces { was_seen_recorded(home, piece.drive, id, video) }
+    }
+  }
+
   if edition_due(home, id, video) != video.edition { return false }
 
   wanted = video_record(id, video)
-  for drive in video.layout.drives().keys() {
+  holders = video.layout.drives().keys()
+  for at, drive in holders {
+    invariant every seen in holders[..at] { was_seen_recorded(home, seen, id, video) }
+
     if read_video(home, drive, id) != wanted { return false }
     if read_drive(home, drive) != drive_record(drive) { return false }
   }
@@ -89,7 +126,7 @@ pub fn are_right(home: Path, id: VideoId, video: Video) -> Bool {
 // this returns true, some other record may be the one that wins, so the video's leftovers must
 // stay.
 pub fn mend_video(home: Path, id: VideoId) -> Bool {
-  video = database.state().video(id)
+  video = database.state().videos.get(id) else panic("a stored video is never dropped")
   edition = edition_due(home, id, video) else {
     Log.line("the drives may know more of {id} than the catalog does, so send RECOVER")
     return false

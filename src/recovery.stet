@@ -1,5 +1,6 @@
 // The admin's RECOVER, which brings the catalog up to date from the records on the drives.
 import tasks
+import server/saved_state
 import ./catalog { Drive, database }
 import ./checks
 import ./keeper
@@ -18,7 +19,12 @@ pub type Outcome =
 
 pub type Report = Map<VideoId, Outcome>
 
-pub fn recover(home: Path) -> Report { keeper.in_turn(() => recover_alone(home)) }
+pub fn recover(home: Path) -> Report {
+  // **It writes and removes nothing, on the drives or in the inbox.**
+  claim never uses files except [files.read, saved_state.Store]
+
+  keeper.in_turn(() => recover_alone(home))
+}
 
 fn recover_alone(home: Path) -> Report {
   // A drive may have been plugged in just now.
@@ -45,12 +51,10 @@ fn recover_alone(home: Path) -> Report {
   })
 
   for batch in batches(findings, wanted) {
-    taken = catalog.change((state, _) => {
-      ids = take_batch(edit state, findings, batch)
-      state.put_back_capacities(earlier)
-      ids
-    })
+    videos = batch.map(id => (copy id, copy findings.newest[id].video))
+    taken = catalog.change((state, _) => state.recover_videos(videos, earlier))
 
+    // A phone may have begun to upload one since they were chosen.
     for id in batch {
       report[id] = if taken.has(id) { :found } else { :uploading }
     }
@@ -110,14 +114,4 @@ fn batches(findings: Findings, ids: [VideoId]) -> List<List<VideoId>> {
   }
 
   all
-}
-
-// Returns the videos that it took. A phone may have begun to upload one since they were chosen.
-fn take_batch(edit state: catalog.Catalog, findings: Findings, batch: [VideoId]) -> Set<VideoId> {
-  var taken = Set<VideoId>()
-  for id in batch {
-    if state.recover_video(id, findings.newest[id].video) { taken.add(id) }
-  }
-
-  taken
 }

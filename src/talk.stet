@@ -37,6 +37,7 @@ pub fn handle_connection(edit connection: Connection, settings: Settings) {
   claim never uses drives.remove_strays
   claim never uses drives.remove_file
   claim never uses catalog.Catalog.put_video
+  claim never uses recording.mend_video
 
   phone = sign_in(edit connection, settings.tokens) else return
   loop {
