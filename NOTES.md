@@ -77,8 +77,8 @@
   a video only if all of those are right. The server writes any that's missing, damaged or outdated, at
   the latest once `SPACE` or a patrol meets it, and unasked for videos from before there were records.
   A drive that won't take a record is left out of a new layout.
-- If a drive has a newer record of a video than the catalog, as after a backup is put back, the video
-  isn't called safe and none of its leftovers go, until `RECOVER` or a rebuild. The log says so.
+- If a drive has a record of a newer layout than the catalog's, as after a backup is put back, the
+  video isn't called safe and its leftovers stay, until `RECOVER` or a rebuild. The log says so.
 - `RECOVER` waits for the video that the server is working on. It skips a drive that can't be listed,
   or the rest of one that hangs, and the log names it.
 - A drive's capacity comes from its own record, or else from the newest video's that names it. With
@@ -87,3 +87,5 @@
   video has an open upload.
 - A stored video's piece size changes only if `RECOVER` finds that the catalog's copy can't be read
   whole, and that a later upload in other pieces can.
+- A folder under `drives/` that hasn't been added is still read for newer records, so one that hangs
+  slows the server down until it's moved away.
