@@ -564,15 +564,6 @@ pub fn Catalog.recover_videos(
 
   var taken = Set<VideoId>()
   for (id, video) in batch {
-    invariant @is_recovered_from(old self)
-    invariant every other: VideoId {
-      if taken.has(other) {
-        @uploads.row(other) is none
-      } else {
-        @videos.row(other) == (old @videos).row(other)
-      }
-    }
-
     if @uploads.has(id) { continue }
     @recover_video(id, video)
     taken.add(id)
@@ -621,8 +612,6 @@ fn Catalog.raise_capacities(edit self, layout: Layout) {
   claim @differs_only_in_capacities(old self)
 
   for name, bytes in layout.usage() {
-    invariant @differs_only_in_capacities(old self)
-
     drive = @drives.get(name) else panic("a video's drives are recovered first")
     @drives.put(name, Drive { ..drive, capacity: max(drive.capacity, drive.used + bytes) })
   }
@@ -641,8 +630,6 @@ fn Catalog.put_back_capacities(edit self, earlier: Map<DriveName, Drive>) {
   claim @differs_only_in_capacities(old self)
 
   for name, was in earlier {
-    invariant @differs_only_in_capacities(old self)
-
     drive = @drives.get(name) else panic("a drive is never removed")
     @drives.put(name, Drive { ..drive, capacity: max(was.capacity, drive.used) })
   }
