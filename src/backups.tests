@@ -49,7 +49,7 @@ test "with an old catalog, a video that has moved is found where it is now" {
   })
 }
 
-test "until RECOVER, an old catalog gives no advice on a video that has moved, and spares its files" {
+test "until RECOVER, an old catalog gives no advice on a moved video, and spares its files" {
   with_drives([50, 50, 40, 4], () => {
     upload("ann", "bath")
     backup = back_up()

@@ -1,7 +1,7 @@
 // The admin's RECOVER, which brings the catalog up to date from the records on the drives.
 import tasks
 import server/saved_state
-import ./catalog { Drive, database }
+import ./catalog { Drive, DriveStatus, database }
 import ./checks
 import ./keeper
 import ./names { DriveName, VideoId }
@@ -36,6 +36,7 @@ fn recover_alone(home: Path) -> Report {
     if database.state().progress(id) is none { report[id] = :unknown }
   }
 
+  // The moves go first, since they free room that the other videos may be using.
   news = compare(home, findings)
   var wanted = List<VideoId>()
   for id in news.moved + news.added {
@@ -88,17 +89,14 @@ fn drives_for(findings: Findings, wanted: [VideoId]) -> Map<DriveName, Drive> {
   var names = copy findings.present
   for id in wanted { names.extend(findings.newest[id].capacities.keys()) }
 
-  Map.of_pairs(
-    names.keys().filter_map(
-      name => (
-        name,
-        Drive {
-          capacity: try findings.capacity(name),
-          status: if findings.present.has(name) { :working } else { :missing },
-        },
-      )
-    )
-  )
+  var found = Map<DriveName, Drive>()
+  for name in names {
+    capacity = findings.capacity(name) else continue
+    status: DriveStatus = if findings.present.has(name) { :working } else { :missing }
+    found[name] = Drive { capacity, status }
+  }
+
+  found
 }
 
 fn batches(findings: Findings, ids: [VideoId]) -> List<List<VideoId>> {
