@@ -84,7 +84,8 @@
 - A drive's capacity comes from its own record, or else from the newest video's that names it. With
   neither, the drive doesn't come back, and can be added.
 - To `RECOVER`, an upload that's `waiting` is open too. Pieces with no good record get no row if their
-  video has an open upload.
+  video has an open upload. A backup's `waiting` upload whose inbox has gone starts over, even if
+  there's no room to store it, so that it can be dropped.
 - A stored video's piece size changes only if `RECOVER` finds that the catalog's copy can't be read
   whole, and that a later upload in other pieces can.
 - A folder under `drives/` that hasn't been added is still read for newer records, so one that hangs

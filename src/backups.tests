@@ -210,3 +210,22 @@ test "a lost video's leftovers in other pieces aren't taken for those that it st
     expect stage("bath") == "waiting" and files_on("a", v).size == 10
   })
 }
+
+test "a backup's waiting upload went with the inbox, so it can be dropped even with no room" {
+  with_drives([40, 40], () => {
+    _ = begin("ann", v)
+    manage(["FAIL b"])
+    upload("ann", v)
+    backup = back_up()
+    manage(["ADD c 40"])
+    expect is_safe("ann", v)
+    lose_disk(() => {
+      remove_folder("a")
+      put_back(backup)
+    })
+
+    expect recover() == ["LEFT {id_of(v)} uploading", "OK 0"] and stage(v) == "uploading"
+    manage(["DROP {id_of(v)}"])
+    expect recover() == [found(v), "OK 1"] and download("bo", v) == v
+  })
+}

@@ -150,6 +150,8 @@ pub fn checksums(home: Path, id: VideoId, upload: Upload) -> List<Checksum> {
   found
 }
 
+pub fn has_folder(home: Path, upload: Upload) -> Bool { io.exists("{home}/inbox/{upload.ticket}") }
+
 // Call this only for an upload that's `Spoiled`.
 pub fn start_over(id: VideoId, upload: Upload) {
   Log.line("the inbox lost part of {id}, so its upload starts over")

@@ -46,6 +46,10 @@ pub fn store_upload(home: Path, id: VideoId, upload: Upload) {
   }
 
   avoiding_faults(rooms => {
+    // A catalog from a backup can list an upload that went with the disk. If that waited for room,
+    // it would keep RECOVER from its video.
+    if not inbox.has_folder(home, upload) { _ = inbox.checksums(home, id, upload) }
+
     layout = planner.plan(upload.shape, copy rooms) else return
     room.make(home, id, writes_for(layout, :inbox(upload)), rooms)
     video = Video { title: upload.title, checksums: inbox.checksums(home, id, upload), layout }
