@@ -206,7 +206,11 @@ test "what's called safe outlasts the server's disk and any drive, with an old c
   set_time_limit(120s)
   with_drives([60, 50, 40, 12], () => {
     var family = Family { drives: ["a", "b", "c", "d"] }
-    for step in [Step.send(:long)] + earlier[..] { family.take_step(step) }
+    for step in [Step.send(:long)] + earlier[..] {
+      family.take_step(step)
+      family.look_for_harm()
+    }
+
     backup = if has_backup { back_up() } else { Backup() }
     for step in later[..] + [Step.rest] {
       family.take_step(step)
