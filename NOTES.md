@@ -1,13 +1,9 @@
 # Notes
 
 ## Open questions
-- **Should a newer record win if that would make a stored video unreadable?** We assume not, by rule
-  11. If the catalog's layout can give a piece that the record's can't, going by which files are
-  there, `RECOVER` leaves the video where the catalog has it, and gives it no row.
-- **Which is newer, of two layouts that were made with no knowledge of each other?** A layout is
-  numbered above every other that the catalog or a drive knows of, whatever the clock says. But if the
-  catalog was lost, and every drive with the earlier record was unplugged or failed as the video was
-  stored again, nothing links the two. Only then does the clock decide.
+- **What should `MOVE` say of a video that's on `to`, but can't be removed from `from` or put back?**
+  That happens if `from` is read-only, or fails just then. Neither `MOVED` nor `LEFT` would be true. So
+  we give it no row, try the rest, and end with `ERR down` in place of `OK`. The video stays on `to`.
 
 ## What must always hold
 1. My phone is told that a video is safe to delete only when the server could still give it back
@@ -29,6 +25,9 @@
 12. An older record never wins over a newer one, or over a newer catalog. No damaged or outdated
     record leads to a wrong byte in a download, or a wrong `SAFE` row.
 13. The server never removes the pieces of a video that's neither stored nor waiting.
+14. A video downloads exactly at every moment of a move.
+15. A crash partway through a move harms no video, even if the server's disk is lost with it. Sending
+    `MOVE` again, after `RECOVER` if need be, finishes the job.
 
 ## Other rules
 - `SPACE` names only videos that this phone has sent a `BEGIN` for and not `ERASED`, largest first.
@@ -59,10 +58,10 @@
   Once it's dropped, for any reason, `PUT` answers as for any stored video, so send `BEGIN` again.
 - Every video is read back each 30 days, and after a drive comes back. A bad piece is rebuilt.
 - Leftovers, from a crash, a rebuild or a drive's return, count toward the drive's capacity until
-  they're removed, though not toward `used` or `full`. An upload or a rebuild that doesn't fit beside
-  those that have to stay goes elsewhere or waits, and the log names the drive.
-- A video's leftovers are removed whenever the server stores, rebuilds or patrols it and finds it whole.
-  If a job needs the room, a leftover also goes once all that it's made from has just been read
+  they're removed, though not toward `used` or `ERR full`. An upload or a rebuild that doesn't fit
+  beside those that have to stay goes elsewhere or waits, and the log names the drive.
+- A video's leftovers are removed whenever the server stores, rebuilds, moves or patrols it and finds
+  it whole. If a job needs the room, a leftover also goes once all that it's made from has just been read
   elsewhere: from a complete upload in the inbox, or from the video's own pieces. Parity counts for
   that, unless the video is `lost`. Leftovers are never used for a download or a rebuild.
 - A drive whose folders can't be listed is given no new piece.
@@ -79,6 +78,12 @@
   A drive that won't take a record is left out of a new layout.
 - If a drive has a record of a newer layout than the catalog's, as after a backup is put back, the
   video isn't called safe and its leftovers stay, until `RECOVER` or a rebuild. The log says so.
+- A newer record doesn't win if that would cost a stored video a piece. If the catalog's layout can
+  give a piece that the record's can't, going by which files are there, `RECOVER` leaves the video
+  where the catalog has it, and gives it no row.
+- A layout is numbered above every other that the catalog or a drive knows of, whatever the clock says.
+  The clock decides which of two is newer only if nothing links them: the catalog was lost, and every
+  drive with the earlier record was unplugged or failed as the video was stored again.
 - `RECOVER` waits for the video that the server is working on. It skips a drive that can't be listed,
   or the rest of one that hangs, and the log names it.
 - A drive's capacity comes from its own record, or else from the newest video's that names it. With
@@ -90,3 +95,9 @@
   whole, and that a later upload in other pieces can.
 - A folder under `drives/` that hasn't been added is still read for newer records, so one that hangs
   slows the server down until it's moved away.
+- `MOVE` takes the videos that the catalog has on `from` as it begins. Rebuilds, uploads and other
+  `MOVE`s get their turns between videos, and a video that they take off a working `from` gets no row.
+  `SPACE` may leave out the video that's being moved.
+- `MOVE` also removes `from`'s leftovers of each protected video that reads back whole. They get no row.
+- If a move is cut off while its records are being written, the server puts them right unasked. A video
+  that's `LEFT` because one of its drives won't take a record isn't called safe until that drive does.
