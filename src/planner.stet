@@ -1,6 +1,7 @@
 // Chooses drives for a video's pieces.
 import ./layout { Group, Layout }
 import ./names { DriveName }
+import ./obstacle { Obstacle }
 import ./shape { Shape }
 
 // The free bytes on each drive that may be used.
@@ -171,6 +172,33 @@ proof fn moving_one_piece(
       + if moved < slots { bytes_gained(was, now, moved, drive, shape) } else { 0 }
 
   if slots > 0 { moving_one_piece(was, now, moved, slots - 1, drive, shape) }
+}
+
+// Puts all of one drive's pieces on another, which has this much room.
+pub fn move(layout: Layout, from: DriveName, to: DriveName, room: Int) -> Layout {
+  if (layout.usage().get(from) else 0) > room { fail Obstacle.full }
+
+  var groups = List<Group>()
+  for at, group in layout.groups {
+    invariant groups.size == at
+    invariant every done in 0..at {
+      groups[done].first == layout.groups[done].first
+        and groups[done].end() == layout.groups[done].end()
+    }
+
+    groups.push(move_piece(group, from, to))
+  }
+
+  Layout(layout.shape, groups)
+}
+
+fn move_piece(group: Group, from: DriveName, to: DriveName) -> Group {
+  slot = group.pieces.find_where(piece => piece.drive == from) else return group
+  if group.has_other_piece_on(to, slot) { fail Obstacle.same_group }
+
+  var moved = copy group
+  moved.replace(slot, to)
+  moved
 }
 
 // The drives that have room for a piece of this size.

@@ -89,3 +89,15 @@ test "a patched video is protected, within the room" (
     expect used - (before.usage().get(drive) else 0) <= rooms[drive]
   }
 }
+
+test "a move takes one drive's pieces, and needs just their room" {
+  expect drawn(move(sample(), "d0", "new", 8)) == ["new d1 d2", "new d1"]
+  expect drawn(move(sample(), "d2", "new", 4)) == ["d0 d1 new", "d0 d1"]
+  expect move(sample(), "d0", each("new", "d1"), 7) fails :full
+}
+
+test "a drive that has pieces of a video can take only those of its other groups" {
+  layout = Layout(sample().shape, [Group(0, ["a", "b", "c"]), Group(2, ["d", "b"])])
+  expect drawn(move(layout, "a", "d", 4)) == ["d b c", "d b"]
+  expect move(layout, "b", each("a", "d"), 99) fails :same_group
+}
