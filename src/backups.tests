@@ -10,7 +10,7 @@ with scenarios
 
 pub type Backup = List<(Text, List<u8>)>
 
-fn copy_of(folder: Str) -> Backup {
+pub fn copy_of(folder: Str) -> Backup {
   files_under(folder).map(path => (copy path, read_file_bytes(path) else panic("it was listed")))
 }
 

@@ -180,6 +180,8 @@ pub fn change<T: Copy + Owned>(
   })
 }
 
+pub fn Catalog.wake_keeper(edit self) { @wakeups += 1 }
+
 // ## Drives
 
 pub fn Catalog.check_new_drive(self, name: DriveName) {
@@ -196,6 +198,8 @@ pub fn Catalog.add_drive(edit self, name: DriveName, capacity: Capacity) {
 pub fn Catalog.drive(self, name: DriveName) -> Drive { @drives.get(name) else fail Refusal.missing }
 
 pub fn Catalog.capacity(self, name: DriveName) -> Capacity { @drive(name).capacity }
+
+pub fn Catalog.room(self, name: DriveName) -> Int { @capacity(name) - @drive(name).used }
 
 pub fn Catalog.set_drive_status(edit self, name: DriveName, status: DriveStatus) {
   @drives.put(name, Drive { ..@drive(name), status })
@@ -463,6 +467,17 @@ pub fn Catalog.summary(self, id: VideoId) -> Summary? {
     shape: video.layout.shape,
     title: video.title,
   })
+}
+
+// Whether STATUS calls a video protected.
+pub fn Catalog.is_protected(self, id: VideoId) -> Bool {
+  @summary(id)?.stage == Stage.stored(:protected)
+}
+
+pub fn Catalog.videos_on(self, drive: DriveName) -> List<VideoId> {
+  @videos.all()
+    .keys()
+    .filter(id => @videos.read(id, video => video.layout.drives().has(drive)) == true)
 }
 
 // The videos that are stored, and then the ones that aren't yet.

@@ -149,8 +149,8 @@ fn attempt_in_turn<E: Shown + Copy>(what: LogLine, job: concurrent fn() fails E)
   attempt(what, () => in_turn(job))
 }
 
-// The keeper's jobs and RECOVER take turns, since each counts on the layouts and the room staying
-// as it found them.
+// The keeper's jobs, MOVE and RECOVER take turns, since each counts on the layouts and the room
+// staying as it found them.
 pub fn in_turn<R, E>(work: fn() -> R fails E) -> R {
   slots.run_when_free("layouts", () => 1, forever, work) else fail Refusal.busy
 }

@@ -13,7 +13,7 @@ fn counting_from(first: Int) -> Text { List.filled_by(40, at => u8(first + at)).
 
 // Their ids are in this order.
 pub const v = counting_from(0)
-const x = "abc"
+pub const x = "abc"
 pub const w = counting_from(76)  // Scenes' videos are text, so no byte is over 127.
 
 pub fn found(video: Str) -> Text { "FOUND {id_of(video)}" }

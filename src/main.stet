@@ -15,6 +15,7 @@ import ./drives
 import ./inbox
 import ./keeper
 import ./leftovers
+import ./moving
 import ./placing
 import ./shape { PieceSize, max_piece_size }
 import ./talk
@@ -57,6 +58,7 @@ claim never uses inbox.discard except [placing.store_upload]
 // Nor is there a way round the test for the admin.
 claim never uses talk.manage except [talk.respond]
 claim never uses catalog.Catalog.drop_upload except [talk.manage]
+claim never uses moving.Move.take_video except [talk.manage]
 claim never uses recovery.recover except [talk.manage]
 claim never uses catalog.Catalog.recover_drives except [recovery.recover]
 claim never uses catalog.Catalog.recover_videos except [recovery.recover]

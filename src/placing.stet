@@ -1,5 +1,5 @@
-// Writes videos to the drives. Only the keeper calls this, so nothing else takes the room that a
-// plan has counted on.
+// Writes videos to the drives. Its callers take turns, so nothing else takes the room that a plan
+// has counted on.
 import ./catalog { Upload, database }
 import ./contents { fits, right_bytes }
 import ./drives { DriveFault }
@@ -98,6 +98,17 @@ pub fn rebuild(home: Path, id: VideoId) {
   })
 }
 
+// Gives a stored video a layout that has the same groups, with some pieces on other drives.
+pub fn relocate(home: Path, id: VideoId, video: Video, layout: Layout) {
+  var gains = layout.usage()
+  for drive, bytes in video.layout.usage() { gains.get_or_insert(drive, 0) -= bytes }
+  room.make(home, id, writes_for(layout, :drives(video)), gains)
+
+  moved = Video { ..video, layout }
+  write_layout(home, id, moved, :drives(video))
+  adopt(home, id, moved, :drives(video))
+}
+
 // Runs `attempt`, and again without any drive that lets it down, or any room that isn't there.
 fn avoiding_faults<E>(attempt: fn(Rooms) fails E | DriveFault | Crowded) {
   var rooms = database.state().rooms()
@@ -114,7 +125,7 @@ fn avoiding_faults<E>(attempt: fn(Rooms) fails E | DriveFault | Crowded) {
           if rooms.swap_remove(fault.drive) is none { fail fault }
         }
         Crowded(crowded) => {
-          Log.line("leftovers on drive {crowded.drive} leave it {crowded.room} bytes of room")
+          Log.line("{crowded}")
           rooms[crowded.drive] = min(rooms[crowded.drive], crowded.room)
         }
         else => fail e

@@ -17,6 +17,7 @@ pub type AdminCommand =
   | add(DriveName, Capacity)
   | mark_failed(DriveName)
   | revive(DriveName)
+  | move(from: DriveName, to: DriveName)
   | drop(VideoId)
   | recover
 
@@ -44,6 +45,7 @@ pub fn parse(line: [u8]) -> Request? {
     }
     ["FAIL", name] => :manage(:mark_failed(try DriveName.of(name)))
     ["REVIVE", name] => :manage(:revive(try DriveName.of(name)))
+    ["MOVE", from, to] => :manage(:move(try DriveName.of(from), try DriveName.of(to)))
     ["DROP", id] => :manage(:drop(try VideoId.of(id)))
     ["RECOVER"] => :manage(:recover)
     else => none

@@ -14,6 +14,8 @@ test "a line with a bad argument isn't a request" {
     "PUT ../{id} 0 4",
     "PUT {id} -1 4",
     "DROP ../{id}",
+    "MOVE a ../b",
+    "MOVE a b c",
     "PUT {id} 0 4194305",
   )
   expect parse(line) is none

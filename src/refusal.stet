@@ -5,6 +5,8 @@ pub type Refusal =
   | other_drive  // The drive's folder has another drive's label.
   | too_many     // The server has as many drives, or unfinished uploads, as it takes.
   | missing      // There's no such drive, video or piece.
+  | same         // A drive can't be moved to itself.
+  | not_working  // The drive is failed or missing.
   | too_large    // The video would have too many pieces.
   | full         // The drives haven't room to protect the video.
   | size         // The video or the piece isn't the size that was given before.

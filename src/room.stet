@@ -12,6 +12,10 @@ pub data Write { drive: DriveName, name: Text, size: Size }
 // A drive has less room than a plan counted on.
 pub data Crowded { drive: DriveName, room: Int }
 
+pub Crowded is Shown {
+  fn text(self) -> LogLine { "leftovers on drive {@drive} leave it {@room} bytes of room" }
+}
+
 // Whether a drive was measured, and either had room for these files or wouldn't grow by them.
 spec fn was_seen_to_fit(home: Path, drive: DriveName, id: VideoId, files: [Write]) -> Bool {
   any drives.sizes(in_home, measured, of_video) returned present {

@@ -4,7 +4,7 @@ import io
 import random
 import sha256
 import server/scenarios {
-  close, kill, main_host, read_file_bytes, start, wait, write_bytes, write_file,
+  close, kill, main_host, read_file_bytes, start, wait, write_bytes, write_bytes_until, write_file,
 }
 import ./main
 
@@ -153,6 +153,18 @@ pub fn recover() -> List<Text> {
   reply = ask("admin", "RECOVER")
   wait(3s)
   reply.lines().map(line => copy line)
+}
+
+// Returns the lines of the reply to MOVE, the moment that it's complete.
+pub fn move(from: Str, to: Str, connection: Str = "admin/mover") -> List<Text> {
+  request = "HELLO {token("admin")}\nMOVE {from} {to}\n"
+  reply = write_bytes_until(connection, request, 5m, sent => is_answered(sent.bytes()))
+  close(connection)
+  reply.bytes().utf8_lossy().trim_prefix("OK admin\n").lines().map(line => copy line)
+}
+
+fn is_answered(sent: [u8]) -> Bool {
+  sent.ends_with("\n") and (sent.contains("\nOK ") or sent.contains("ERR "))
 }
 
 // Each drive's row, without its first word.

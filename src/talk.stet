@@ -9,6 +9,7 @@ import ./advice { Safe }
 import ./catalog { Summary, database }
 import ./drives
 import ./inbox
+import ./moving { Move }
 import ./names { VideoId }
 import ./protocol { AdminCommand, Request }
 import ./reading
@@ -32,12 +33,12 @@ pub const options: listener.Options = listener.Options {
 pub data Settings { home: Path, piece_size: PieceSize, tokens: config.Tokens }
 
 pub fn handle_connection(edit connection: Connection, settings: Settings) {
-  // Only the keeper writes pieces, removes them or makes a new layout.
-  claim never uses drives.write
-  claim never uses drives.remove_strays
-  claim never uses drives.remove_file
-  claim never uses catalog.Catalog.put_video
-  claim never uses recording.mend_video
+  // No request but MOVE writes pieces, removes them or makes a new layout.
+  claim never uses drives.write except [Move.take_video]
+  claim never uses drives.remove_strays except [Move.take_video]
+  claim never uses drives.remove_file except [Move.take_video]
+  claim never uses catalog.Catalog.put_video except [Move.take_video]
+  claim never uses recording.mend_video except [Move.take_video]
 
   phone = sign_in(edit connection, settings.tokens) else return
   loop {
@@ -81,7 +82,7 @@ fn sign_in(edit connection: Connection, tokens: config.Tokens) -> Text? {
 }
 
 fn respond(edit connection: Connection, settings: Settings, phone: Str, request: Request) {
-  claim before manage(_, _) { phone == admin }
+  claim before manage(_, _, _) { phone == admin }
 
   home = settings.home
   match request {
@@ -118,7 +119,7 @@ fn respond(edit connection: Connection, settings: Settings, phone: Str, request:
     }
     :manage(command) => {
       if phone != admin { fail Refusal.denied }
-      connection.send(manage(home, command))
+      manage(edit connection, home, command)
     }
     :list_drives => {
       for (name, drive) in database.state().drives.all().to_list() {
@@ -180,8 +181,7 @@ fn describe(summary: Summary) -> Text {
   "{stage} {summary.shape.size} {summary.shape.piece_count()} {summary.title}"
 }
 
-// Returns the reply.
-fn manage(home: Path, command: AdminCommand) -> Text {
+fn manage(edit connection: Connection, home: Path, command: AdminCommand) {
   match command {
     :add(name, capacity) => {
       database.state().check_new_drive(name)
@@ -195,11 +195,30 @@ fn manage(home: Path, command: AdminCommand) -> Text {
       drives.prepare(home, name)
       catalog.change((state, _) => state.set_drive_status(name, :working))
     }
+    :move(from, to) => return move_videos(edit connection, Move { home, from, to })
     :drop(id) => inbox.drop(id)
-    :recover => return describe_recovery(recovery.recover(home))
+    :recover => return connection.send(describe_recovery(recovery.recover(home)))
   }
 
-  "OK\n"
+  connection.send("OK\n")
+}
+
+fn move_videos(edit connection: Connection, move: Move) {
+  var count = 0
+  for id in move.begin() {
+    connection.flush()  // A video can take minutes.
+    match move.take_video(id) {
+      :moved => {
+        connection.send("MOVED {id}\n")
+        count += 1
+      }
+      :left(why) => connection.send("LEFT {id} {why.name}\n")
+      :elsewhere => {}
+    }
+  }
+
+  moving.finish()
+  connection.send("OK {count}\n")
 }
 
 fn describe_recovery(report: recovery.Report) -> Text {

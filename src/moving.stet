@@ -1,0 +1,99 @@
+// The admin's MOVE, which empties one drive onto another.
+import ./catalog { database }
+import ./checks
+import ./drives { DriveFault }
+import ./keeper
+import ./layout { Layout }
+import ./names { DriveName, VideoId }
+import ./obstacle { Obstacle }
+import ./placing { OldDamage }
+import ./planner
+import ./reading
+import ./recording
+import ./refusal { Refusal }
+import ./room { Crowded }
+import ./video { Video }
+
+pub data Move { home: Path, from: DriveName, to: DriveName }
+
+pub type Outcome =
+  | moved
+  | left(Obstacle)
+  | elsewhere  // Another job took the video off the drive first.
+
+// Returns the videos to move, in order of id.
+pub fn Move.begin(self) -> List<VideoId> {
+  for drive in [@from, @to] { _ = database.state().drive(drive) }
+  if @from == @to { fail Refusal.same }
+  if not @has_its_drives() { fail Refusal.not_working }
+
+  // The drives are measured afresh for a new job.
+  catalog.change((state, _) => state.wake_keeper())
+  database.state().videos_on(@from)
+}
+
+// A rebuild or an upload may be waiting for the room that has been freed.
+pub fn finish() { catalog.change((state, _) => state.wake_keeper()) }
+
+// The catalog can be a few seconds behind a drive that has been unplugged.
+fn Move.has_its_drives(self) -> Bool {
+  [@from, @to].all(drive => database.state().is_working(drive) and drives.has_label(@home, drive))
+}
+
+// Each video has its own turn, since a whole drive can take hours and a rebuild mustn't wait.
+pub fn Move.take_video(self, id: VideoId) -> Outcome {
+  keeper.in_turn(() => @take_alone(id)) catch Obstacle(why) { :left(why) }
+}
+
+fn Move.take_alone(self, id: VideoId) -> Outcome {
+  video = database.state().video(id)
+  if not video.layout.drives().has(@from) {
+    return if database.state().is_working(@from) { :elsewhere } else { :left(:not_working) }
+  }
+
+  @check_ready(id)
+  layout = planner.move(video.layout, @from, @to, database.state().room(@to))
+  @carry(id, video, layout) catch Obstacle(why) {
+    // This notes any damage, puts the records back and removes what was copied.
+    _ = checks.check_video(@home, id)
+    @check_ready(id)
+    fail why
+  }
+
+  :moved
+}
+
+fn Move.check_ready(self, id: VideoId) {
+  if not database.state().is_protected(id) { fail Obstacle.unprotected }
+  if not @has_its_drives() { fail Obstacle.not_working }
+}
+
+fn Move.carry(self, id: VideoId, video: Video, layout: Layout) {
+  // These come before any write, since neither would let the copies be removed again. A bad piece
+  // on the old drive is no obstacle, since it's made afresh from its group.
+  for spot in reading.find_damage(@home, id, video) {
+    if video.layout.groups[spot.group].pieces[spot.slot].drive != @from {
+      fail Obstacle.unprotected
+    }
+  }
+
+  if not recording.mend_video(@home, id) { fail Obstacle.unrecorded }
+  relocate(@home, id, video, layout)
+}
+
+fn relocate(home: Path, id: VideoId, video: Video, layout: Layout) {
+  placing.relocate(home, id, video, layout) catch e {
+    match e {
+      Crowded(crowded) => {
+        Log.line("{crowded}")
+        fail Obstacle.full
+      }
+      DriveFault(fault) => {
+        Log.line("couldn't move {id}: {fault}")
+        fail Obstacle.fault
+      }
+      OldDamage(_) | Refusal(:lost) => fail Obstacle.unprotected
+      else => fail e
+    }
+  }
+}
