@@ -196,7 +196,7 @@ pub fn write(home: Path, id: VideoId, group: Group, slot: Size, bytes: [u8]) {
   save(drive, folder_of(home, drive, id), path_of(home, drive, id, file_name(group, slot)), bytes)
 }
 
-fn check_writable(home: Path, drive: DriveName) {
+pub fn check_writable(home: Path, drive: DriveName) {
   if not (database.state().is_working(drive) and has_label(home, drive)) {
     fail DriveFault { drive, cause: "it isn't working" }
   }
@@ -334,6 +334,19 @@ pub fn remove_strays(home: Path, id: VideoId, layout: Layout) {
       Log.line("couldn't tidy drive {drive}: {e}")
     }
   }
+}
+
+// Removes the files on `from` that a video's new layout has on `to`, and fails unless they've all
+// gone. Unlike tidying, it needs no third drive, since each has a copy that has just read back
+// right.
+pub fn remove_moved(home: Path, id: VideoId, layout: Layout, from: DriveName, to: DriveName) {
+  in_use = files_in_use(layout)
+  check_present(home, from)
+  for name in sizes(home, from, id).keys() {
+    if in_use.has((to, name)) { remove_file(home, from, id, name, [to]) }
+  }
+
+  check_present(home, from)  // A drive that has been unplugged looks empty.
 }
 
 pub fn files_in_use(layout: Layout) -> Set<(DriveName, Text)> {

@@ -41,7 +41,14 @@ claim never uses files except [
 claim never uses drives.write except [placing.write_layout]
 claim never uses recording.publish except [placing.adopt]
 claim never uses drives.remove_strays except [placing.adopt, checks.check_video]
-claim never uses drives.remove_file except [drives.remove_strays, leftovers.remove_spare]
+
+claim never uses drives.remove_file except [
+  drives.remove_strays,
+  drives.remove_moved,
+  leftovers.remove_spare,
+]
+
+claim never uses drives.remove_moved except [moving.Move.carry]
 claim never uses leftovers.remove_spare except [leftovers.clear]
 claim never uses catalog.Catalog.put_video except [placing.adopt]
 claim never uses catalog.Catalog.record_check except [checks.check_video]

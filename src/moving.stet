@@ -19,6 +19,7 @@ pub data Move { home: Path, from: DriveName, to: DriveName }
 pub type Outcome =
   | moved
   | left(Obstacle)
+  | stuck      // It's on the new drive, and could be neither removed from the old one nor put back.
   | elsewhere  // Another job took the video off the drive first.
 
 // Returns the videos to move, in order of id.
@@ -59,8 +60,6 @@ fn Move.take_alone(self, id: VideoId) -> Outcome {
     @check_ready(id)
     fail why
   }
-
-  :moved
 }
 
 fn Move.check_ready(self, id: VideoId) {
@@ -68,7 +67,7 @@ fn Move.check_ready(self, id: VideoId) {
   if not @has_its_drives() { fail Obstacle.not_working }
 }
 
-fn Move.carry(self, id: VideoId, video: Video, layout: Layout) {
+fn Move.carry(self, id: VideoId, video: Video, layout: Layout) -> Outcome {
   // These come before any write, since neither would let the copies be removed again. A bad piece
   // on the old drive is no obstacle, since it's made afresh from its group.
   for spot in reading.find_damage(@home, id, video) {
@@ -78,11 +77,29 @@ fn Move.carry(self, id: VideoId, video: Video, layout: Layout) {
   }
 
   if not recording.mend_video(@home, id) { fail Obstacle.unrecorded }
-  relocate(@home, id, video, layout)
+  relocate(@home, id, video, layout, [@from, @to])
+
+  // The old pieces have usually been tidied away by now, but a fault there is only logged.
+  drives.remove_moved(@home, id, layout, @from, @to) catch e {
+    Log.line("couldn't remove {id} from drive {@from}: {e}")
+    if @put_back(id, video.layout) { fail Obstacle.fault }
+    return :stuck
+  }
+
+  :moved
 }
 
-fn relocate(home: Path, id: VideoId, video: Video, layout: Layout) {
-  placing.relocate(home, id, video, layout) catch e {
+fn Move.put_back(self, id: VideoId, layout: Layout) -> Bool {
+  if not database.state().is_working(@from) { return false }
+  relocate(@home, id, database.state().video(id), layout, [@from]) catch Obstacle(_) {
+    return false
+  }
+
+  true
+}
+
+fn relocate(home: Path, id: VideoId, video: Video, layout: Layout, needed: [DriveName]) {
+  placing.relocate(home, id, video, layout, needed) catch e {
     match e {
       Crowded(crowded) => {
         Log.line("{crowded}")

@@ -30,7 +30,7 @@ pub fn store_upload(home: Path, id: VideoId, upload: Upload) {
   }
 
   // The checksums that are stored are the ones that were checked against the id.
-  claim before adopt(_, adopted, video, _) {
+  claim before adopt(_, adopted, video, _, _) {
     adopted == id
       and last inbox.checksums(home, id, upload) returned found
       and found == video.checksums
@@ -99,14 +99,14 @@ pub fn rebuild(home: Path, id: VideoId) {
 }
 
 // Gives a stored video a layout that has the same groups, with some pieces on other drives.
-pub fn relocate(home: Path, id: VideoId, video: Video, layout: Layout) {
+pub fn relocate(home: Path, id: VideoId, video: Video, layout: Layout, needed: [DriveName]) {
   var gains = layout.usage()
   for drive, bytes in video.layout.usage() { gains.get_or_insert(drive, 0) -= bytes }
   room.make(home, id, writes_for(layout, :drives(video)), gains)
 
   moved = Video { ..video, layout }
   write_layout(home, id, moved, :drives(video))
-  adopt(home, id, moved, :drives(video))
+  adopt(home, id, moved, :drives(video), needed)
 }
 
 // Runs `attempt`, and again without any drive that lets it down, or any room that isn't there.
@@ -312,8 +312,9 @@ pub OldDamage is Shown {
   fn text(self) -> LogLine { "it has more damage than was known" }
 }
 
-// Saves a layout whose pieces have been written, if they all read back right.
-fn adopt(home: Path, id: VideoId, video: Video, source: Source) {
+// Saves a layout whose pieces have been written, if they all read back right and the `needed`
+// drives are still there.
+fn adopt(home: Path, id: VideoId, video: Video, source: Source, needed: [DriveName] = []) {
   claim before catalog.change<()>(_) {
     last reading.find_damage(home, id, video) returned damage and damage.is_empty()
   }
@@ -351,6 +352,7 @@ fn adopt(home: Path, id: VideoId, video: Video, source: Source) {
   }
 
   edition = recording.publish(home, id, video)
+  for drive in needed { drives.check_writable(home, drive) }
   catalog.change((state, _) => state.put_video(id, Video { ..video, edition }))
   drives.remove_strays(home, id, video.layout)
 }
