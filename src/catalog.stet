@@ -531,6 +531,11 @@ pub fn Catalog.last_edition(self, id: VideoId) -> Int {
   max(@videos.read(id, video => video.edition) else 0, @rivals.get(id)?.edition else 0)
 }
 
+pub fn Catalog.has_rival(self, id: VideoId) -> Bool {
+  rival = @rivals.get(id) else return false
+  @videos.read(id, video => video.edition < rival.edition) == true
+}
+
 // Numbers a new layout, which is a rival until it's saved. `seen` is the highest edition on the
 // drives. The clock only matters against a record that neither the catalog nor those drives know
 // of.

@@ -14,7 +14,7 @@ import ./refusal { Refusal }
 const probe_interval = 5s
 const retry_interval = 1m  // how long until work that failed is tried again
 
-// When to look again at each video that seems to be lost to damage.
+// When to look again at each video that seems to be lost to damage, or whose records have a rival.
 type Rechecks = Map<VideoId, Recheck>
 type Recheck { due: MonotonicTime, delay: Duration = retry_interval }
 
@@ -85,9 +85,13 @@ fn do_round(home: Path, edit rechecks: Rechecks) {
   for id in database.state().videos.all().keys() {
     if not tasks.yield_now() { return }
     match database.state().health(id) else panic("a stored video is never dropped") {
+      // A move that was cut off may have left records that name a drive which looks unused.
+      :protected if database.state().has_rival(id) => recheck(home, id, edit rechecks)
       :protected => rechecks.swap_remove(id)
       :degraded => attempt_in_turn("rebuild {id}", () => rebuild(home, id))
-      :lost => recheck(home, id, edit rechecks)
+
+      // The read errors that made a video look lost may pass.
+      :lost => if has_damage(id) { recheck(home, id, edit rechecks) }
     }
   }
 
@@ -126,10 +130,12 @@ fn rebuild(home: Path, id: VideoId) {
   }
 }
 
-// The read errors that made a video look lost may pass. So it's read again, less and less often.
-fn recheck(home: Path, id: VideoId, edit rechecks: Rechecks) {
-  if database.state().videos.read(id, video => video.layout.has_damage()) != true { return }
+fn has_damage(id: VideoId) -> Bool {
+  database.state().videos.read(id, video => video.layout.has_damage()) == true
+}
 
+// Checks a video again, less and less often.
+fn recheck(home: Path, id: VideoId, edit rechecks: Rechecks) {
   now = Clock.monotonic()
   next = rechecks.get(id) else Recheck { due: now }
   if now < next.due { return }

@@ -65,6 +65,7 @@ claim never uses inbox.discard except [placing.store_upload]
 // Nor is there a way round the test for the admin.
 claim never uses talk.manage except [talk.respond]
 claim never uses catalog.Catalog.drop_upload except [talk.manage]
+claim never uses moving.Move.begin except [talk.manage]
 claim never uses moving.Move.take_video except [talk.manage]
 claim never uses recovery.recover except [talk.manage]
 claim never uses catalog.Catalog.recover_drives except [recovery.recover]

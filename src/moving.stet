@@ -30,7 +30,22 @@ pub fn Move.begin(self) -> List<VideoId> {
 
   // The drives are measured afresh for a new job.
   catalog.change((state, _) => state.wake_keeper())
-  database.state().videos_on(@from)
+  ids = database.state().videos_on(@from)
+  @tidy(Set.of(ids))
+  ids
+}
+
+// An earlier MOVE may have been cut off before it had removed a moved video's old pieces.
+fn Move.tidy(self, to_move: Set<VideoId>) {
+  folders = drives.video_folders(@home, @from) catch DriveFault(fault) {
+    Log.line("couldn't look for leftovers: {fault}")
+    return
+  }
+
+  for id in folders.keys() {
+    if to_move.has(id) or not database.state().is_protected(id) { continue }
+    _ = keeper.in_turn(() => checks.check_video(@home, id))
+  }
 }
 
 // A rebuild or an upload may be waiting for the room that has been freed.

@@ -1,12 +1,14 @@
 // Looks for harm from MOVE, through faults, races and crashes.
 import tasks
-import server/scenarios { remove_file, set_disk_fault, wait, write_file }
+import server/scenarios {
+  kill, power_loss, read_file_bytes, remove_file, set_disk_fault, start, wait, write_file,
+}
 import ./judge { holds, never_overfilled, outlasts_any_drive }
 import ./lost_disk { v, w, x }
 import ./moving { left, moved }
 import ./scene {
-  ask, download, drive_rows, exchange, files_on, id_of, is_safe, manage, move, on_drive, piece_of,
-  put, begin, upload, with_drives,
+  ask, begin, download, drive_rows, exchange, files_on, id_of, is_safe, lose_disk, manage, move,
+  on_drive, piece_of, put, record_of, recover, remove_folder, upload, with_drives,
 }
 
 with scenarios
@@ -145,4 +147,84 @@ test "an upload is stored between the videos of a MOVE, and they don't get the s
 
     expect reply == [moved(v), moved(x), left(w, "full"), "OK 2"] and is_safe("bo", "bath")
   }))
+}
+
+// ## Crashes
+
+const clip = "first steps"
+
+// Stores the clip on drives a, b and c, and adds a drive d that has just the room for a's pieces.
+fn with_clip(scene: fn()) {
+  with_drives([8, 8, 4], () => {
+    upload("ann", clip)
+    manage(["ADD d 7"])
+    scene()
+  })
+}
+
+fn expect_to_finish() {
+  is_unmoved = drive_rows()[0] == "a working 8 7"
+  expect move("a", "d") == if is_unmoved { [moved(clip), "OK 1"] } else { ["OK 0"] }
+  expect files_on("a", clip) == [] and outlasts_any_drive(["b", "c", "d"], clip)
+  expect drive_rows() == ["a working 8 0", "b working 8 7", "c working 4 4", "d working 7 7"]
+}
+
+type Loss = power | disk | disk_and(drive: Text)
+
+test "wherever a move is cut off, the video is kept, and another MOVE finishes the job" {
+  set_time_limit(120s)
+  loss: Loss = each(:power, :disk, :disk_and("a"), :disk_and("b"), :disk_and("d"))
+  step = each(0..=50)
+  with_clip(() => {
+    _ = tasks.all(
+      () => move("a", "d"),
+      () => {
+        _ = tasks.sleep(5ms * step)  // That's less than a save takes.
+        if step == 50 { expect read_file_bytes(record_of("a", clip)) is none }
+        if loss is :power {
+          power_loss()
+          start([])
+        } else {
+          lose_disk(() => if loss is :disk_and(drive) { remove_folder(drive) })
+          expect ask("admin", "RECOVER") == "FOUND {id_of(clip)}\nOK 1"
+        }
+      },
+    )
+
+    if loss is not :disk_and(_) { expect_to_finish() }
+    expect download("bo", clip) == clip
+  })
+}
+
+test "whatever fails during a move, the video is kept, and another MOVE finishes the job" {
+  set_time_limit(120s)
+  with_clip(() => {
+    simulate(() => { _ = move("a", "d") })
+    expect download("bo", clip) == clip
+    wait(61s)
+    expect_to_finish()
+    expect is_safe("ann", clip)
+  })
+}
+
+test "the records of a move that was cut off are put right unasked, so its new drive isn't needed" {
+  with_clip(() => {
+    before = read_file_bytes(record_of("b", clip))
+    _ = tasks.all(
+      () => move("a", "d"),
+      () => {
+        while read_file_bytes(record_of("b", clip)) == before { _ = tasks.sleep(1ms) }
+        kill()
+      },
+    )
+
+    start([])
+    wait(2s)
+    expect drive_rows()[3] == "d working 7 0"
+    lose_disk(() => {
+      for drive in ["c", "d"] { remove_folder(drive) }
+    })
+
+    expect recover().last() == "OK 1" and download("bo", clip) == clip
+  })
 }

@@ -35,10 +35,10 @@ pub data Settings { home: Path, piece_size: PieceSize, tokens: config.Tokens }
 pub fn handle_connection(edit connection: Connection, settings: Settings) {
   // No request but MOVE writes pieces, removes them or makes a new layout.
   claim never uses drives.write except [Move.take_video]
-  claim never uses drives.remove_strays except [Move.take_video]
-  claim never uses drives.remove_file except [Move.take_video]
+  claim never uses drives.remove_strays except [Move.begin, Move.take_video]
+  claim never uses drives.remove_file except [Move.begin, Move.take_video]
   claim never uses catalog.Catalog.put_video except [Move.take_video]
-  claim never uses recording.mend_video except [Move.take_video]
+  claim never uses recording.mend_video except [Move.begin, Move.take_video]
 
   phone = sign_in(edit connection, settings.tokens) else return
   loop {
