@@ -1,12 +1,12 @@
 #!/usr/bin/env python3
-"""Recovers 5,000 small videos, which has to take under a minute. Run `stet build` first."""
+"""Recovers 5,000 small videos, which has to take under a minute, and moves them. Run `stet build` first."""
 import concurrent.futures, os, pathlib, sys, tempfile, time
 
 TOP = pathlib.Path(__file__).resolve().parent.parent
 os.environ.setdefault("PROGRAM", str(TOP / "tmp/main"))
 os.environ.setdefault("PORT", "7402")
 sys.path.insert(0, str(TOP / "test"))
-from run import Phone, Video, done, lose_disk, with_server
+from run import Phone, Video, done, lose_disk, move, with_server
 
 
 def main():
@@ -36,6 +36,11 @@ def main():
 
     bo.wait_for_list(listed)
     done("rebuilt them")
+
+    Phone("admin").expect(f"ADD d {1 << 30}", "OK")
+    slowest = move("b", "d", [clip.id for clip in clips], lambda: bo.ask("DRIVES"))
+    assert slowest < 1
+    done(f"moved them, and kept no other request waiting over {slowest:.2f} s")
 
 
 with tempfile.TemporaryDirectory() as scratch:

@@ -4,7 +4,7 @@ import server/scenarios { main_host, power_loss, read_file_bytes, remove_file, s
 import ./backups { Backup, back_up, put_back }
 import ./judge { never_overfilled, outlasts_any_drive }
 import ./scene {
-  ask, begin, download, drive_rows, files_on, files_under, footage, id_of, is_safe, lose_disk,
+  ask, begin, download, drive_rows, files_on, files_under, footage, id_of, is_safe, lose_disk, move,
   piece_count, put, records_on, recover, remove_folder, rot, stage, with_drives,
 }
 
@@ -39,6 +39,8 @@ type Step =
   | add_drive(Room)
   | fail_drive(Pick)
   | revive(Pick)
+  | move(from: Pick, to: Pick)
+  | retire(Pick, Room)   // moves it to a new drive
   | remove_folder(Pick)  // A later `revive` brings the drive back empty.
   | unplug(Pick)         // moves its folder away, or back again
   | spoil(Pick, Clip, file: Pick, is_removed: Bool)
@@ -66,6 +68,20 @@ fn Family.add_drive(edit self, capacity: Int) {
 fn Family.revive(edit self, drive: Str) {
   expect ask("admin", "REVIVE {drive}") == "OK"
   @failed.swap_remove(drive)
+}
+
+fn Family.move(self, from: Str, to: Str) {
+  reply = move(from, to)
+  expect reply.last() != "ERR down"
+  for clip in Clip.all {
+    video = clip.bytes()
+    if reply.has("MOVED {id_of(video)}") {
+      expect files_on(from, video) == [] and not files_on(to, video).is_empty()
+    }
+
+    // Moved or left, a video stays safe.
+    if @safe.has(clip) { expect is_safe("ann", video) }
+  }
 }
 
 fn Family.send(edit self, clip: Clip, most: Int) {
@@ -96,6 +112,12 @@ fn Family.take_step(edit self, step: Step) {
       @failed.add(@drive(pick))
     }
     :revive(pick) => @revive(@drive(pick))
+    :move(from, to) => @move(@drive(from), @drive(to))
+    :retire(pick, room) => {
+      from = @drive(pick)
+      @add_drive(room.bytes())
+      @move(from, @drives[@drives.size - 1])
+    }
     :remove_folder(pick) => remove_folder(@drive(pick))
     :unplug(pick) => main_host().run_function(() => {
       move_folder(@drive(pick)) catch e { panic("{e}") }
@@ -171,7 +193,12 @@ fn Family.recover(edit self) {
 }
 
 fn go_through(rooms: [Int], steps: [Step]) {
-  added = steps.filter_map(step => if step is :add_drive(room) { room.bytes() } else { none })
+  added = steps.filter_map(step => if step is :add_drive(room) | :retire(_, room) {
+    room.bytes()
+  } else {
+    none
+  })
+
   with_drives(rooms, () => never_overfilled(rooms + added, () => {
     var family = Family { drives: List.filled_by(rooms.size, at => "{Char(u8('a' + at))}") }
     for step in steps {

@@ -52,11 +52,14 @@ class Phone:
             piece = video.piece(index)
             self.expect(f"PUT {video.id} {index} {len(piece)}", f"OK {index + 1}", piece)
 
+    def get(self, video, index):
+        piece = video.piece(index)
+        self.expect(f"GET {video.id} {index}", f"OK {len(piece)}")
+        assert self.replies.read(len(piece)) == piece, f"piece {index} of {video.title} is wrong"
+
     def download(self, video):
         for index in range(video.count):
-            piece = video.piece(index)
-            self.expect(f"GET {video.id} {index}", f"OK {len(piece)}")
-            assert self.replies.read(len(piece)) == piece, f"piece {index} of {video.title} is wrong"
+            self.get(video, index)
 
     def wait_for(self, stage, video):
         deadline = time.monotonic() + 300
@@ -125,6 +128,31 @@ def make_room():
     done("cleared a drive that came back, for a waiting upload")
 
 
+def move(old, new, ids, meanwhile):
+    """Moves these videos, and returns the longest that `meanwhile` took as that went on."""
+    slowest = 0
+    with concurrent.futures.ThreadPoolExecutor() as pool:
+        reply = pool.submit(Phone("admin").ask, f"MOVE {old} {new}")
+        while not reply.done():
+            began = time.monotonic()
+            meanwhile()
+            slowest = max(slowest, time.monotonic() - began)
+            time.sleep(0.01)
+    assert reply.result() == [f"MOVED {id}" for id in sorted(ids)] + [f"OK {len(ids)}"]
+    assert holds(old) == 0
+    return slowest
+
+
+def retire(video):
+    """An old drive is emptied onto one that has just the room, and then failed."""
+    size, bo = holds("laptop"), Phone("bo")
+    Phone("admin").expect(f"ADD desk {size}", "OK")
+    slowest = move("laptop", "desk", [video.id], lambda: bo.get(video, random.randrange(video.count)))
+    Phone("admin").expect("FAIL laptop", "OK")
+    assert holds("desk") == size and Phone("ann").safe_ids() == [video.id]
+    done(f"retired a drive, and kept no download waiting over {slowest:.2f} s")
+
+
 def lose_disk(*drives):
     server.kill()
     server.wait()
@@ -178,6 +206,7 @@ def main():
     ann.wait_for("protected", video)
     assert ann.safe_ids() == [video.id]
     done("rebuilt it, and called it safe again")
+    retire(video)
 
     # README.md says that the pieces can be joined by hand.
     whole = hashlib.sha256()
