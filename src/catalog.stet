@@ -199,7 +199,11 @@ pub fn Catalog.drive(self, name: DriveName) -> Drive { @drives.get(name) else fa
 
 pub fn Catalog.capacity(self, name: DriveName) -> Capacity { @drive(name).capacity }
 
-pub fn Catalog.room(self, name: DriveName) -> Int { @capacity(name) - @drive(name).used }
+pub fn Catalog.room(self, name: DriveName) -> Int {
+  claim if @drives.row(name) is some(drive) { succeeds and result == drive.capacity - drive.used }
+
+  @capacity(name) - @drive(name).used
+}
 
 pub fn Catalog.set_drive_status(edit self, name: DriveName, status: DriveStatus) {
   @drives.put(name, Drive { ..@drive(name), status })

@@ -340,6 +340,16 @@ pub fn remove_strays(home: Path, id: VideoId, layout: Layout) {
 // gone. Unlike tidying, it needs no third drive, since each has a copy that has just read back
 // right.
 pub fn remove_moved(home: Path, id: VideoId, layout: Layout, from: DriveName, to: DriveName) {
+  // **It spares every file in use.**
+  proved require every group in layout.groups {
+    every piece in group.pieces { piece.drive != from }
+  }
+
+  claim never uses files except [files.read, remove_file]
+  claim before remove_file(_, drive, of_video, _, held_by) {
+    drive == from and of_video == id and held_by.has(to)
+  }
+
   in_use = files_in_use(layout)
   check_present(home, from)
   for name in sizes(home, from, id).keys() {

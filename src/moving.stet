@@ -62,6 +62,19 @@ pub fn Move.take_video(self, id: VideoId) -> Outcome {
 }
 
 fn Move.take_alone(self, id: VideoId) -> Outcome {
+  require @from != @to
+
+  // Only a protected video is moved, with all of its pieces on `from`, into room that the catalog
+  // has.
+  claim before Move.carry(_, carried, video, layout) {
+    carried == id
+      and catalog.Catalog.video(_, id) returned video
+      and last catalog.Catalog.is_protected(_, id) returned true
+      and planner.is_moved(video.layout, layout, @from, @to)
+      and last catalog.Catalog.room(_, @to) returned room
+      and video.layout.bytes_on(@from) <= room
+  }
+
   video = database.state().video(id)
   if not video.layout.drives().has(@from) {
     return if database.state().is_working(@from) { :elsewhere } else { :left(:not_working) }
@@ -83,6 +96,22 @@ fn Move.check_ready(self, id: VideoId) {
 }
 
 fn Move.carry(self, id: VideoId, video: Video, layout: Layout) -> Outcome {
+  proved require every group in layout.groups {
+    every piece in group.pieces { piece.drive != @from }
+  }
+
+  // **The old pieces stay until the new layout has been saved.**
+  claim before drives.remove_moved(_, of_video, saved, from, to) {
+    of_video == id
+      and from == @from
+      and to == @to
+      and last placing.relocate(@home, id, _, saved, _) returned _
+  }
+
+  claim if succeeds and result is :moved {
+    last placing.relocate(@home, id, _, layout, _) returned _ and drives.remove_moved returned _
+  }
+
   // These come before any write, since neither would let the copies be removed again. A bad piece
   // on the old drive is no obstacle, since it's made afresh from its group.
   for spot in reading.find_damage(@home, id, video) {

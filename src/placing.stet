@@ -100,6 +100,18 @@ pub fn rebuild(home: Path, id: VideoId) {
 
 // Gives a stored video a layout that has the same groups, with some pieces on other drives.
 pub fn relocate(home: Path, id: VideoId, video: Video, layout: Layout, needed: [DriveName]) {
+  // Nothing is written unless it fits beside what the drives really hold.
+  claim before write_layout(_, _, planned, source) {
+    has_made_room(home, id, planned.layout, source)
+  }
+
+  claim if succeeds {
+    catalog.change<()>(_) returned _
+      and any catalog.Catalog.put_video(_, saved_id, saved) returned _ {
+        saved_id == id and saved.layout == layout
+      }
+  }
+
   var gains = layout.usage()
   for drive, bytes in video.layout.usage() { gains.get_or_insert(drive, 0) -= bytes }
   room.make(home, id, writes_for(layout, :drives(video)), gains)

@@ -176,6 +176,18 @@ proof fn moving_one_piece(
 
 // Puts all of one drive's pieces on another, which has this much room.
 pub fn move(layout: Layout, from: DriveName, to: DriveName, room: Int) -> Layout {
+  // **All of them move, and no other piece does.**
+  claim if succeeds { is_moved(layout, result, from, to) }
+
+  // It's refused just when they don't fit, or else when a group would have two pieces there.
+  claim if layout.bytes_on(from) > room {
+    fails :full
+  } else if any group in layout.groups { has_both(group, from, to) } {
+    fails :same_group
+  } else {
+    succeeds
+  }
+
   if (layout.usage().get(from) else 0) > room { fail Obstacle.full }
 
   var groups = List<Group>()
@@ -186,13 +198,44 @@ pub fn move(layout: Layout, from: DriveName, to: DriveName, room: Int) -> Layout
         and groups[done].end() == layout.groups[done].end()
     }
 
+    invariant every done in 0..at {
+      is_group_moved(layout.groups[done], groups[done], from, to)
+        and not has_both(layout.groups[done], from, to)
+    }
+
     groups.push(move_piece(group, from, to))
   }
 
   Layout(layout.shape, groups)
 }
 
+pub spec fn is_moved(was: Layout, now: Layout, from: DriveName, to: DriveName) -> Bool {
+  now.shape == was.shape
+    and now.groups.size == was.groups.size
+    and every at, group in was.groups { is_group_moved(group, now.groups[at], from, to) }
+}
+
+spec fn is_group_moved(was: Group, now: Group, from: DriveName, to: DriveName) -> Bool {
+  now.first == was.first
+    and now.pieces.size == was.pieces.size
+    and every slot, piece in was.pieces {
+      now.pieces[slot].drive == if piece.drive == from { to } else { piece.drive }
+    }
+}
+
+spec fn has_both(group: Group, a: DriveName, b: DriveName) -> Bool {
+  a != b
+    and (any piece in group.pieces { piece.drive == a })
+    and any piece in group.pieces { piece.drive == b }
+}
+
 fn move_piece(group: Group, from: DriveName, to: DriveName) -> Group {
+  claim if has_both(group, from, to) {
+    fails :same_group
+  } else {
+    succeeds and is_group_moved(group, result, from, to)
+  }
+
   slot = group.pieces.find_where(piece => piece.drive == from) else return group
   if group.has_other_piece_on(to, slot) { fail Obstacle.same_group }
 
