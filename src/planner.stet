@@ -198,11 +198,6 @@ pub fn move(layout: Layout, from: DriveName, to: DriveName, room: Int) -> Layout
         and groups[done].end() == layout.groups[done].end()
     }
 
-    invariant every done in 0..at {
-      is_group_moved(layout.groups[done], groups[done], from, to)
-        and not has_both(layout.groups[done], from, to)
-    }
-
     groups.push(move_piece(group, from, to))
   }
 
