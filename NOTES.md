@@ -61,9 +61,9 @@
   they're removed, though not toward `used` or `ERR full`. An upload or a rebuild that doesn't fit
   beside those that have to stay goes elsewhere or waits, and the log names the drive.
 - A video's leftovers are removed whenever the server stores, rebuilds, moves or patrols it and finds
-  it whole. If a job needs the room, a leftover also goes once all that it's made from has just been read
-  elsewhere: from a complete upload in the inbox, or from the video's own pieces. Parity counts for
-  that, unless the video is `lost`. Leftovers are never used for a download or a rebuild.
+  it whole. If a job needs the room, a leftover also goes once all that it's made from has just been
+  read elsewhere: from a complete upload in the inbox, or from the video's own pieces. Parity counts
+  for that, unless the video is `lost`. Leftovers are never used for a download or a rebuild.
 - A drive whose folders can't be listed is given no new piece.
   Nothing is written to a drive, or removed from it, unless its folder has that drive's label.
 - A video has from 1 byte to 16,384 pieces, which is 64 GiB, and a title of up to 255 bytes. There
@@ -99,5 +99,6 @@
   `MOVE`s get their turns between videos, and a video that they take off a working `from` gets no row.
   `SPACE` may leave out the video that's being moved.
 - `MOVE` also removes `from`'s leftovers of each protected video that reads back whole. They get no row.
+  What it copied of a video that's `LEFT` is a leftover, which stays if a drive went partway through.
 - If a move is cut off while its records are being written, the server puts them right unasked. A video
   that's `LEFT` because one of its drives won't take a record isn't called safe until that drive does.
