@@ -75,3 +75,74 @@ I saw each of these. README.md or NOTES.md names all but the last.
 - Links from one drive's pieces to another's, which are never followed, and a catalog that's cut short.
 - Titles with emoji, joiners, odd spaces, `../` or 255 bytes, through a `RECOVER`. `MOVE` from a phone,
   with bad arguments, and on a half-closed connection.
+
+## 2027-01-08, a second look, at 4b555c1
+I found three more bugs. None gave a wrong byte in a download. The code hasn't changed since the review
+above, and cases start as they do there. I made calls on files hang or fail with `strace -e inject`.
+
+### Bugs, worst first
+**5. One bad bit in a parity piece can keep a video from ever being rebuilt, if there's a spare drive.**
+- Input: `ADD a 100`, `ADD b 100`, `ADD c 100`, and upload the 5 bytes "hello". a has its first piece, b
+  its short last piece, and c the parity. Flip a bit in the last byte of c's `00000-00001.parity`.
+  `ADD d 1000`, `ADD e 1000`, `FAIL b`.
+- Right: the video becomes `protected`. It downloads whole, and README.md says that a video is rebuilt
+  "as soon as there's room". NOTES.md says that "a bad piece is rebuilt". Without d and e, it is.
+- Seen: it's still `degraded` after 130 s, and after a restart, a patrol and `RECOVER`. Each try logs "it
+  has more damage than was known". `BEGIN` gets `OK 2 2 4`, so it can't be uploaded again, and `MOVE c e`
+  gets `LEFT` with `unprotected`. After `FAIL a` or `FAIL c`, **it's `lost` and `GET` gets `ERR lost`,**
+  though two good drives had room for it.
+- The same happens to a 5 MiB video in 4 MiB pieces, with the bit 3 MiB into the parity. `REVIVE b` mends
+  it, if b is still alive.
+
+**6. A video that's `LEFT` can lose a piece afterward, if the old drive is slow to remove files.**
+- Input: `ADD a 40`, `ADD b 40`, upload V, `ADD c 40`. Have each removal in V's folder on a take effect
+  70 s late, while the drive's other calls work:
+  `strace -f -p PID -P data/drives/a/ID -e trace=unlinkat -e inject=unlinkat:delay_enter=70s`, with the
+  folder's whole path. Send `MOVE a c`.
+- Right: V ends up whole on b and on one of a and c. The ticket says that a `LEFT` video "is as it was",
+  and README.md that a piece which the layout names is never removed.
+- Seen: `LEFT` V `fault` after 60 s. c's copies are gone, and `SPACE 100` names V. Then the server's own
+  removal goes through, and a has no `00000.data`. Two minutes later `STATUS` still says `protected`.
+  After `FAIL b`, **V is `lost`,** with just that one drive failed.
+- This takes an odd fault. A drive whose reads hung as well got `ERR not_working`, and did no harm.
+
+**7. Rebuilding onto a blank drive with the old one's name takes many times as long as onto a spare.**
+- Input: `ADD a 80000`, `ADD b 80000`, and upload 10,000 videos of 8 bytes. `FAIL a`, remove a's folder,
+  as when a new disk is put in its place, and `REVIVE a`.
+- Right: about as long as `FAIL a` and `ADD c 80000` take, since the same files are written.
+- Seen: 16 minutes against 2. With 5,000 videos it's 317 s against 56 s, and with 1,000 it's 41 s against
+  13 s. The machine had other work for some of these runs. Meanwhile `LIST` calls all but one of the
+  videos `protected`, though those that haven't been reached have one copy.
+
+### For the owner to decide
+I saw each of these. They follow from rules in NOTES.md.
+- **Should a drive that's unplugged for a few seconds cost the family its free room for good?** With a, b
+  and c of 100 bytes, upload 12 videos of 8 bytes, so that each drive has 48 `used`. Take c's folder away
+  for 7 s, and put it back. Now a and b have 96 `used`, and c has 0. V would have fitted before, but gets
+  `ERR full`, and still does after `MOVE a c`. Nothing spreads the videos out again.
+- **Should the rest of a `lost` video be kept protected?** Upload V on a and b, spoil piece 0 on both, and
+  send `SPACE`. Nine of its ten pieces download. With two empty spares, `MOVE a c` gets `LEFT` V
+  `unprotected`, and nothing is rebuilt after `FAIL a`. So once b goes too, none of the nine downloads.
+- **Should the admin be able to end a `waiting` upload that can't fit?** `ADD a 100`, `ADD b 100`,
+  `ADD c 20`. Send half of V, `FAIL b`, and send the rest. V stays `waiting`, and another phone gets
+  `ERR full` for X, though a and c are empty. `DROP` gets `ERR complete`, and `ERASED` doesn't help. It can
+  happen with no failure, too: a video of 60 bytes is accepted for drives of 100, 30 and 30, and waits.
+- **Should one new drive be enough to upload a `lost` video again?** `ADD a 40`, `ADD b 40`, upload V,
+  remove its pieces from both, and send `SPACE`. After `ADD c 1000`, `BEGIN` still gets `ERR full`, since
+  V's missing pieces count as `used`. An earlier ticket says that "adding a drive mends that".
+
+### What else I tried, and found right
+- 339 drawn histories of uploads, moves, failed and unplugged drives, kills, lost catalogs, old backups
+  and changes of piece size. What was called safe came back from a copy of the drives, less one, and no
+  drive was overfilled. In 329 more, pieces and records rotted too, and every video could be made safe.
+- 751 runs with errors put into the calls on files, during a `MOVE`, a rebuild, an upload or `RECOVER`.
+  No video was harmed. One got `MOVED` with a piece still on `from`, but there the calls were falsely
+  saying that files didn't exist, so I don't count it.
+- A drive that hangs, under 200 downloads at once, and as a `MOVE`'s `from`, its `to` or a third drive. A
+  `MOVE` that took 11 minutes, with a request behind it. 60 connections uploading 12 videos between them.
+- `RECOVER`, `LIST` and a restart with made-up records of 8 TB and of 27 TB (19 s, and 2 GB of memory).
+  10,000 open uploads. I didn't try a real 64 GiB video, a power failure or a wrong clock.
+- Data from the builds at 00175cb and 25f7e3f, through `MOVE`, a backup and the disk's loss.
+- Other people's files on the drives and in the inbox, with odd names. A pipe or a folder in a piece's
+  place, a request that's cut short, a second server on the same folder, the catalog removed while in
+  use, and README.md's examples.
