@@ -1,5 +1,6 @@
 // Helpers for the tests that run the real main on a simulated network, disk and clock.
 import codec
+import file_details
 import io
 import random
 import sha256
@@ -137,6 +138,20 @@ pub fn remove_folder(drive: Str) { remove_tree("data/drives/{drive}") }
 
 pub fn remove_tree(folder: Path) {
   main_host().run_function(() => io.remove_tree(folder) catch e { panic("{e}") })
+}
+
+// From now on, the drive answers every read, and refuses every write and removal.
+pub fn make_read_only(drive: Str) {
+  top: Path = "data/drives/{drive}"
+  main_host().run_function(() => {
+    {
+      for entry in io.list(top) {
+        if entry.stat.kind is :folder { file_details.chmod("{top}/{entry.name}", 0o555) }
+      }
+
+      file_details.chmod(top, 0o555)
+    } catch e { panic("{e}") }
+  })
 }
 
 // Kills the server, and starts it with nothing but its drives, once `meanwhile` has run.
