@@ -1,9 +1,10 @@
 // A video that downloads whole is rebuilt, whatever else is wrong with its old drives.
-import server/scenarios { write_file }
+import server/scenarios { remove_file, write_file }
+import ./judge { never_overfilled, outlasts_any_drive }
 import ./lost_disk { v }
 import ./scene {
-  ask, download, drive_rows, is_safe, make_read_only, manage, remove_tree, stage, upload,
-  with_drives,
+  ask, download, drive_rows, files_on, footage, is_safe, make_read_only, manage, remove_tree, rot,
+  stage, upload, with_drives,
 }
 
 with scenarios
@@ -35,4 +36,74 @@ test "a video on three drives is rebuilt off a read-only one, even if the spares
     for spare in spares { manage(["ADD {spare}"]) }
     expect ask("admin", "FAIL b") == "OK" and is_safe("ann", v) and download("bo", v) == v
   })
+}
+
+// ## Every kind of flaw
+
+type Pick = Int where 0 <= it <= 59  // chooses one of however many there are
+type ClipSize = Int where 1 <= it <= 18
+type DriveCount = Int where 2 <= it <= 4
+
+type Flaw =
+  | read_only
+  | no_records
+  | rotten(file: Pick)
+  | removed(file: Pick)
+  | blocked(file: Pick)  // A folder has taken the file's place.
+
+fn Flaw.strike(self, drive: Str, video: Str) {
+  paths = files_on(drive, video)
+  if paths.is_empty() { return }
+  match self {
+    :read_only => make_read_only(drive)
+    :no_records => replace_records_with_a_file(drive)
+    :rotten(file) => rot(paths[file % paths.size])
+    :removed(file) => remove_file(paths[file % paths.size])
+    :blocked(file) => {
+      path = paths[file % paths.size]
+      remove_file(path)
+      write_file("{path}/x", "x")
+      remove_file("{path}/x")
+    }
+  }
+}
+
+// The spares come one at a time and have no room over, so what a failed try leaves has to make way.
+fn expect_rebuild(size: Int, drive_count: Int, flaws: [(Flaw, Pick)], failed: Pick) {
+  video = footage(size)
+  capacities = List.filled(drive_count, size)
+  names = List.filled_by(capacities.size + 2, at => "{Char(u8('a' + at))}")
+  with_drives(capacities, () => never_overfilled(capacities + [size, size], () => {
+    upload("ann", video)
+    holders = names.filter(drive => not files_on(drive, video).is_empty())
+
+    // A read-only drive can't be given another flaw.
+    for (flaw, pick) in flaws.sorted_by(((flaw, _)) => flaw is :read_only) {
+      flaw.strike(holders[pick % holders.size], video)
+    }
+
+    gone = holders[failed % holders.size]
+    manage(["FAIL {gone}"])
+    if download("bo", video) != video { return }
+
+    for spare in names[capacities.size..] { manage(["ADD {spare} {size}"]) }
+    expect stage(video) == "protected" and is_safe("ann", video)
+    expect outlasts_any_drive(names.filter(drive => drive != gone), video)
+  }))
+}
+
+test "whichever drive has a flaw and whichever fails, a video that downloads whole is rebuilt" {
+  set_time_limit(120s)
+  flaw: Flaw = each(:read_only, :no_records, :rotten(0), :removed(1), :blocked(0))
+  expect_rebuild(each(5, 11), 3, [(flaw, each(0..3))], each(0..3))
+}
+
+test "whatever mix of flaws its drives have, a video that downloads whole is rebuilt" (
+  size: ClipSize,
+  drive_count: DriveCount,
+  flaws: [(Flaw, Pick); 3],
+  failed: Pick,
+) {
+  set_time_limit(120s)
+  expect_rebuild(size, drive_count, flaws, failed)
 }
