@@ -28,6 +28,8 @@
 14. A video downloads exactly at every moment of a move.
 15. A crash partway through a move harms no video, even if the server's disk is lost with it. Sending
     `MOVE` again, after `RECOVER` if need be, finishes the job.
+16. A video that downloads whole is rebuilt once the drives that can be written have room, whatever
+    else is wrong with its old drives.
 
 ## Other rules
 - `SPACE` names only videos that this phone has sent a `BEGIN` for and not `ERASED`, largest first.
@@ -75,7 +77,7 @@
 - Every drive has a record of its capacity, and one of each video that has a piece on it. `SPACE` names
   a video only if all of those are right. The server writes any that's missing, damaged or outdated, at
   the latest once `SPACE` or a patrol meets it, and unasked for videos from before there were records.
-  A drive that won't take a record is left out of a new layout.
+  A drive that won't take a record is left out of a new layout, so a rebuild moves its pieces too.
 - If a drive has a record of a newer layout than the catalog's, as after a backup is put back, the
   video isn't called safe and its leftovers stay, until `RECOVER` or a rebuild. The log says so.
 - A newer record doesn't win if that would cost a stored video a piece. If the catalog's layout can

@@ -63,7 +63,7 @@ pub fn clear(home: Path, drive: DriveName, id: VideoId, reused: Sizes, working: 
   claim before remove_spare(_, from, of_video, chosen, trusted) {
     from == drive
       and of_video == id
-      and last take_stock(home, id, _) returned some(stock)
+      and last take_stock(home, drive, id, _) returned some(stock)
       and trusted == stock
       and last seeming_spare(home, drive, id) returned spare
       and every name, _ in chosen { spare.has(name) }
@@ -73,7 +73,7 @@ pub fn clear(home: Path, drive: DriveName, id: VideoId, reused: Sizes, working: 
   unwanted.retain((name, size) => not (reused.get(name) is some(new_size) and new_size >= size))
   if unwanted.is_empty() { return }
 
-  stock = take_stock(home, id, working) else return
+  stock = take_stock(home, drive, id, working) else return
   remove_spare(home, drive, id, unwanted, stock)
 }
 
@@ -122,7 +122,7 @@ spec fn Stock.has_read(self, group: Group, at: Size, slot: Size, damage: [Spot])
 }
 
 // What this finds wrong goes in the catalog, so that it isn't expected again.
-fn take_stock(home: Path, id: VideoId, working: Set<DriveName>) -> Stock? {
+fn take_stock(home: Path, drive: DriveName, id: VideoId, working: Set<DriveName>) -> Stock? {
   // It goes by a reading, of the whole upload or else of the drives.
   claim if succeeds and result is some(stock) {
     inbox.checksums(home, id, _) returned _ or any checks.check_video(_, checked) returned damage {
@@ -132,9 +132,12 @@ fn take_stock(home: Path, id: VideoId, working: Set<DriveName>) -> Stock? {
     }
   }
 
-  // The drives only count once the video's records lead to the pieces that were read.
+  // The drives only count once the video's records lead to the pieces that were read, or the one
+  // on the drive that's to be cleared does.
   claim if succeeds and result is not none {
-    inbox.checksums(home, id, _) returned _ or last recording.mend_video(home, id) returned true
+    inbox.checksums(home, id, _) returned _
+      or last recording.mend_video(home, id) returned true
+      or last recording.overrule_on(home, drive, id) returned true
   }
 
   claim before inbox.start_over(restarted, _) {
@@ -152,7 +155,7 @@ fn take_stock(home: Path, id: VideoId, working: Set<DriveName>) -> Stock? {
 
   video = database.state().video(id)
   damage = checks.check_video(home, id)
-  if not recording.mend_video(home, id) { return none }
+  if not (recording.mend_video(home, id) or recording.overrule_on(home, drive, id)) { return none }
   on_drives(video.layout, damage, working)
 }
 

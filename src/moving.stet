@@ -6,7 +6,7 @@ import ./keeper
 import ./layout { Layout }
 import ./names { DriveName, VideoId }
 import ./obstacle { Obstacle }
-import ./placing { OldDamage }
+import ./placing { OldDamage, Unrecorded }
 import ./planner
 import ./reading
 import ./recording
@@ -149,7 +149,7 @@ fn relocate(home: Path, id: VideoId, video: Video, layout: Layout, needed: [Driv
         Log.line("{crowded}")
         fail Obstacle.full
       }
-      DriveFault(fault) => {
+      DriveFault(fault) | Unrecorded { fault } => {
         Log.line("couldn't move {id}: {fault}")
         fail Obstacle.fault
       }

@@ -1,10 +1,11 @@
 // A video that downloads whole is rebuilt, whatever else is wrong with its old drives.
+import tasks
 import server/scenarios { remove_file, write_file }
-import ./judge { never_overfilled, outlasts_any_drive }
-import ./lost_disk { v }
+import ./judge { holds, never_overfilled, outlasts_any_drive }
+import ./lost_disk { found, v }
 import ./scene {
-  ask, download, drive_rows, files_on, footage, is_safe, make_read_only, manage, remove_tree, rot,
-  stage, upload, with_drives,
+  ask, download, drive_rows, files_on, footage, is_safe, lose_disk, make_read_only, manage, recover,
+  remove_folder, remove_tree, rot, stage, upload, with_drives,
 }
 
 with scenarios
@@ -35,6 +36,27 @@ test "a video on three drives is rebuilt off a read-only one, even if the spares
     manage(["FAIL a"])
     for spare in spares { manage(["ADD {spare}"]) }
     expect ask("admin", "FAIL b") == "OK" and is_safe("ann", v) and download("bo", v) == v
+  })
+}
+
+test "wherever such a rebuild is cut off, the drives alone give the video back, and it's rebuilt" {
+  set_time_limit(120s)
+  step = each(0..40)
+  with_drives([8, 8], () => {
+    upload("ann", "bathtime")
+    make_read_only("b")
+    manage(["ADD c 8", "ADD d 8"])
+    _ = tasks.all(
+      () => ask("admin", "FAIL a"),
+      () => {
+        _ = tasks.sleep(10ms * step)
+        if step == 39 { expect holds("c") == 8 and holds("d") == 8 }
+        lose_disk(() => remove_folder("a"))
+      },
+    )
+
+    expect recover() == [found("bathtime"), "OK 1"] and download("bo", "bathtime") == "bathtime"
+    expect stage("bathtime") == "protected"
   })
 }
 

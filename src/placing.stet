@@ -45,13 +45,13 @@ pub fn store_upload(home: Path, id: VideoId, upload: Upload) {
       or (restarted == id and fetch failed inbox.Spoiled)
   }
 
-  avoiding_faults(rooms => {
+  avoiding_faults(means => {
     // A catalog from a backup can list an upload that went with the disk. If that waited for room,
     // it would keep RECOVER from its video.
     if not inbox.has_folder(home, upload) { _ = inbox.checksums(home, id, upload) }
 
-    layout = planner.plan(upload.shape, copy rooms) else return
-    room.make(home, id, writes_for(layout, :inbox(upload)), rooms)
+    layout = planner.plan(upload.shape, copy means.rooms) else return
+    room.make(home, id, writes_for(layout, :inbox(upload)), means.rooms)
     video = Video { title: upload.title, checksums: inbox.checksums(home, id, upload), layout }
     write_layout(home, id, video, :inbox(upload))
     adopt(home, id, video, :inbox(upload))
@@ -61,8 +61,8 @@ pub fn store_upload(home: Path, id: VideoId, upload: Upload) {
   }
 }
 
-// Makes a degraded video protected again, if there's room. With a spare drive, only the lost pieces
-// are written. Without one, the video is laid out afresh, in groups that are narrow enough.
+// Makes a degraded video protected again, if there's room. With spare drives, only the pieces that
+// can't stay are written. Without, the video is laid out afresh, in groups that are narrow enough.
 pub fn rebuild(home: Path, id: VideoId) {
   // Nothing is written unless what each drive gains fits in the room that the catalog had.
   claim before write_layout(_, _, rebuilt, source) {
@@ -82,15 +82,15 @@ pub fn rebuild(home: Path, id: VideoId) {
     has_made_room(home, id, planned.layout, source)
   }
 
-  avoiding_faults(rooms => {
+  avoiding_faults(means => {
     video = database.state().video(id)
     working = database.state().working_drives()
     if video.layout.health(working) is not :degraded { return }
 
-    layout = planner.patch(video.layout, working, copy rooms)
-      else planner.plan(video.layout.shape, copy rooms)
+    layout = planner.patch(video.layout, working.difference(means.barred), copy means.rooms)
+      else planner.plan(video.layout.shape, copy means.rooms)
       else return
-    room.make(home, id, writes_for(layout, :drives(video)), rooms)
+    room.make(home, id, writes_for(layout, :drives(video)), means.rooms)
     rebuilt = Video { ..video, layout }
     write_layout(home, id, rebuilt, :drives(video))
     adopt(home, id, rebuilt, :drives(video))
@@ -121,24 +121,35 @@ pub fn relocate(home: Path, id: VideoId, video: Video, layout: Layout, needed: [
   adopt(home, id, moved, :drives(video), needed)
 }
 
+// What a job can still count on.
+data Means {
+  rooms: Rooms,                    // for new pieces
+  barred: Set<DriveName> = Set(),  // These won't take a record, so they can't keep a piece either.
+}
+
 // Runs `attempt`, and again without any drive that lets it down, or any room that isn't there.
-fn avoiding_faults<E>(attempt: fn(Rooms) fails E | DriveFault | Crowded) {
-  var rooms = database.state().rooms()
-  spec at_first = rooms
+fn avoiding_faults<E>(attempt: fn(Means) fails E | DriveFault | Unrecorded | Crowded) {
+  var means = Means { rooms: database.state().rooms() }
+  spec at_first = means.rooms
   loop {
     invariant every drive: DriveName {
-      planner.room_of(rooms, drive) <= planner.room_of(at_first, drive)
+      planner.room_of(means.rooms, drive) <= planner.room_of(at_first, drive)
     }
 
-    attempt(rooms) catch e {
+    attempt(means) catch e {
       match e {
         DriveFault(fault) => {
           Log.line("{fault}")
-          if rooms.swap_remove(fault.drive) is none { fail fault }
+          if means.rooms.swap_remove(fault.drive) is none { fail fault }
+        }
+        Unrecorded { fault } => {
+          Log.line("{fault}")
+          means.rooms.swap_remove(fault.drive)
+          if not means.barred.add(fault.drive) { fail fault }
         }
         Crowded(crowded) => {
           Log.line("{crowded}")
-          rooms[crowded.drive] = min(rooms[crowded.drive], crowded.room)
+          means.rooms[crowded.drive] = min(means.rooms[crowded.drive], crowded.room)
         }
         else => fail e
       }
@@ -324,6 +335,9 @@ pub OldDamage is Shown {
   fn text(self) -> LogLine { "it has more damage than was known" }
 }
 
+// One of the layout's drives didn't take its record.
+pub data Unrecorded { fault: DriveFault }
+
 // Saves a layout whose pieces have been written, if they all read back right and the `needed`
 // drives are still there.
 fn adopt(home: Path, id: VideoId, video: Video, source: Source, needed: [DriveName] = []) {
@@ -363,7 +377,7 @@ fn adopt(home: Path, id: VideoId, video: Video, source: Source, needed: [DriveNa
     fail DriveFault { drive: group.pieces[spot.slot].drive, cause: "a piece didn't read back" }
   }
 
-  edition = recording.publish(home, id, video)
+  edition = recording.publish(home, id, video) catch DriveFault(fault) { fail Unrecorded { fault } }
   for drive in needed { drives.check_writable(home, drive) }
   catalog.change((state, _) => state.put_video(id, Video { ..video, edition }))
   drives.remove_strays(home, id, video.layout)

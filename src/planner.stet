@@ -85,9 +85,9 @@ fn take_room(edit rooms: Rooms, group: Group, shape: Shape) {
   }
 }
 
-// Finds a new place for each piece that isn't usable, and leaves the rest where they are. Returns
-// none if a group has lost two pieces, or if no drive outside the group has room.
-pub fn patch(layout: Layout, working: Set<DriveName>, take rooms: Rooms) -> Layout? {
+// Finds a new place for each piece that's damaged or isn't on a `sound` drive, and leaves the rest
+// where they are. Returns none if no drive outside a piece's group has room for it.
+pub fn patch(layout: Layout, sound: Set<DriveName>, take rooms: Rooms) -> Layout? {
   // **No drive gains more than its room.**
   claim if result is some(patched) {
     patched.shape == layout.shape and every drive: DriveName {
@@ -109,26 +109,40 @@ pub fn patch(layout: Layout, working: Set<DriveName>, take rooms: Rooms) -> Layo
           + room_of(old rooms, drive)
     }
 
-    groups.push(try patch_group(group, layout.shape, working, edit rooms))
+    groups.push(try patch_group(group, layout.shape, sound, edit rooms))
   }
 
   Layout(layout.shape, groups)
 }
 
-fn patch_group(group: Group, shape: Shape, working: Set<DriveName>, edit rooms: Rooms) -> Group? {
-  claim if result is some(patched) {
-    patched.first == group.first and patched.end() == group.end()
+// Whether a group is still the same run of pieces, and no drive has gained more than it gave up in
+// room.
+spec fn is_paid_for(was: Group, now: Group, shape: Shape, had: Rooms, left: Rooms) -> Bool {
+  now.first == was.first and now.end() == was.end() and every drive: DriveName {
+    now.bytes_on(drive, shape) + room_of(left, drive)
+      <= was.bytes_on(drive, shape) + room_of(had, drive)
+  }
+}
+
+fn patch_group(group: Group, shape: Shape, sound: Set<DriveName>, edit rooms: Rooms) -> Group? {
+  claim if result is some(patched) { is_paid_for(group, patched, shape, old rooms, rooms) }
+
+  var patched = copy group
+  for turn in 0..group.pieces.size {
+    invariant is_paid_for(group, patched, shape, old rooms, rooms)
+
+    // Parity goes first, so that a short last piece doesn't take a place that a longer one needs.
+    slot = if turn == 0 { group.parity_slot() } else { turn - 1 }
+    if group.pieces[slot].is_usable(sound) { continue }
+    patched = try patch_piece(patched, slot, shape, edit rooms)
   }
 
-  claim if result is some(patched) {
-    every drive: DriveName {
-      patched.bytes_on(drive, shape) + room_of(rooms, drive)
-        <= group.bytes_on(drive, shape) + room_of(old rooms, drive)
-    }
-  }
+  patched
+}
 
-  slot = group.pieces.find_where(piece => not piece.is_usable(working)) else return group
-  if group.losses(working) > 1 { return none }
+fn patch_piece(group: Group, slot: Size, shape: Shape, edit rooms: Rooms) -> Group? {
+  require slot < group.pieces.size
+  claim if result is some(patched) { is_paid_for(group, patched, shape, old rooms, rooms) }
 
   // A damaged piece can be written over where it is, which takes no more room.
   var drive = copy group.pieces[slot].drive

@@ -61,10 +61,17 @@ test "a lost piece goes to a drive that has none of its group" {
   expect patched([("d1", 0), ("d2", 0), ("new", 8)]) == ["new d1 d2", "new d1"]
 }
 
-test "there's no patch without a spare drive, without room, or after two losses" {
+test "there's no patch without a spare drive, or without room" {
   expect patched([("d1", 99), ("d2", 99)]) == []
   expect patched([("d1", 0), ("d2", 0), ("new", 7)]) == []
-  expect patched([("d2", 99), ("new", 99), ("newer", 99)]) == []
+  expect patched([("d2", 99), ("new", 99)]) == []
+}
+
+test "two pieces of a group go to two drives, and the short one takes the smaller" {
+  expect patched([("d2", 0), ("new", 9), ("newer", 8)]) == ["new newer d2", "newer new"]
+
+  layout = Layout(Shape { size: 5, piece_size: 4 }, [Group(0, ["a", "b", "c"])])
+  expect drawn(patch(layout, Set.of(["a"]), rooms_of([4, 1]))) == ["a d1 d0"]
 }
 
 test "a patched video is protected, within the room" (

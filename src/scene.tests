@@ -150,7 +150,9 @@ pub fn make_read_only(drive: Str) {
       }
 
       file_details.chmod(top, 0o555)
-    } catch e { panic("{e}") }
+    } catch e {
+      panic("{e}")
+    }
   })
 }
 
