@@ -4,8 +4,8 @@ import server/scenarios { remove_file, write_file }
 import ./judge { holds, never_overfilled, outlasts_any_drive }
 import ./lost_disk { found, v }
 import ./scene {
-  ask, download, drive_rows, files_on, footage, is_safe, lose_disk, make_read_only, manage, recover,
-  remove_folder, remove_tree, rot, stage, upload, with_drives,
+  ask, download, drive_rows, files_on, footage, is_safe, lose_disk, make_read_only, manage,
+  on_drive, recover, remove_folder, remove_tree, rot, stage, upload, with_drives,
 }
 
 with scenarios
@@ -57,6 +57,18 @@ test "wherever such a rebuild is cut off, the drives alone give the video back, 
 
     expect recover() == [found("bathtime"), "OK 1"] and download("bo", "bathtime") == "bathtime"
     expect stage("bathtime") == "protected"
+  })
+}
+
+test "a bad bit in the parity beyond a lost short piece's end doesn't stop the rebuild" {
+  spares: List<Text> = each(["ADD d 1000", "ADD e 1000"], ["ADD d 1"])
+  with_drives([100, 100, 100], () => {
+    upload("ann", "hello")
+    rot(on_drive("c", "hello", "00000-00001.parity"), at: 3)
+    for spare in spares { manage([spare]) }
+    manage(["FAIL b"])
+    expect stage("hello") == "protected" and is_safe("ann", "hello")
+    expect ask("admin", "FAIL {each("a", "c", "d")}") == "OK" and download("bo", "hello") == "hello"
   })
 }
 

@@ -126,10 +126,10 @@ pub fn footage(size: Int, seed: Int = 0) -> Text {
   text
 }
 
-// Changes a bit of a file, behind the server's back.
-pub fn rot(path: Str) {
+// Changes a bit of a file, behind the server's back. `at` counts bytes, and wraps around.
+pub fn rot(path: Str, at: Int = 0) {
   var bytes = read_file_bytes(path) else panic("there's no {path}")
-  bytes[0] ^= 1
+  bytes[at % bytes.size] ^= 1
   write_file(path, bytes)
 }
 
