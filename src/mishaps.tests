@@ -43,7 +43,7 @@ type Step =
   | retire(Pick, Room)   // moves it to a new drive
   | remove_folder(Pick)  // A later `revive` brings the drive back empty.
   | unplug(Pick)         // moves its folder away, or back again
-  | spoil(Pick, Clip, file: Pick, is_removed: Bool)
+  | spoil(Pick, Clip, file: Pick, byte: Pick, is_removed: Bool)
   | spoil_record(Pick, file: Pick)
   | cut_power
   | rest
@@ -122,10 +122,11 @@ fn Family.take_step(edit self, step: Step) {
     :unplug(pick) => main_host().run_function(() => {
       move_folder(@drive(pick)) catch e { panic("{e}") }
     })
-    :spoil(pick, clip, file, is_removed) => {
+    :spoil(pick, clip, file, byte, is_removed) => {
       paths = files_on(@drive(pick), clip.bytes()).filter(path => not path.contains("/."))
       if paths.is_empty() { return }
-      if is_removed { remove_file(paths[file % paths.size]) } else { rot(paths[file % paths.size]) }
+      path = paths[file % paths.size]
+      if is_removed { remove_file(path) } else { rot(path, byte) }
     }
     :spoil_record(pick, file) => {
       paths = records_on(@drive(pick)).filter(path => not path.contains("/."))

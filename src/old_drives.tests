@@ -81,7 +81,7 @@ type DriveCount = Int where 2 <= it <= 4
 type Flaw =
   | read_only
   | no_records
-  | rotten(file: Pick)
+  | rotten(file: Pick, byte: Pick)
   | removed(file: Pick)
   | blocked(file: Pick)  // A folder has taken the file's place.
 
@@ -91,7 +91,7 @@ fn Flaw.strike(self, drive: Str, video: Str) {
   match self {
     :read_only => make_read_only(drive)
     :no_records => replace_records_with_a_file(drive)
-    :rotten(file) => rot(paths[file % paths.size])
+    :rotten(file, byte) => rot(paths[file % paths.size], byte)
     :removed(file) => remove_file(paths[file % paths.size])
     :blocked(file) => {
       path = paths[file % paths.size]
@@ -128,8 +128,14 @@ fn expect_rebuild(size: Int, drive_count: Int, flaws: [(Flaw, Pick)], failed: Pi
 
 test "whichever drive has a flaw and whichever fails, a video that downloads whole is rebuilt" {
   set_time_limit(120s)
-  flaw: Flaw = each(:read_only, :no_records, :rotten(0), :removed(1), :blocked(0))
+  flaw: Flaw = each(:read_only, :no_records, :rotten(0, 0), :removed(1), :blocked(0))
   expect_rebuild(each(5, 11), 3, [(flaw, each(0..3))], each(0..3))
+}
+
+test "whichever byte has rotted and whichever drive fails, a video that downloads whole is rebuilt" {
+  set_time_limit(120s)
+  flaw = Flaw.rotten(0, each(0..4))
+  expect_rebuild(each(5, 7), 3, [(flaw, each(0..3))], each(0..3))
 }
 
 test "whatever mix of flaws its drives have, a video that downloads whole is rebuilt" (
