@@ -6,8 +6,9 @@ import ./catalog { database }
 import ./checks
 import ./files
 import ./inbox
+import ./layout { Spot }
 import ./names { DriveName, VideoId }
-import ./placing
+import ./placing { OldDamage }
 import ./recording
 import ./refusal { Refusal }
 
@@ -123,10 +124,17 @@ fn record_old_videos(home: Path, wakeups: Int) {
 }
 
 fn rebuild(home: Path, id: VideoId) {
-  placing.rebuild(home, id) catch e {
-    // There may be more damage than the plan knew of.
-    _ = checks.check_video(home, id)
-    fail e
+  var spoiled = List<Spot>()
+  loop {
+    return placing.rebuild(home, id, spoiled) catch e {
+      // There may be more damage than the plan knew of.
+      _ = checks.check_video(home, id)
+      OldDamage { spots } = e else fail e
+
+      // A check can miss it. With a short piece gone, it can't see all of that group's parity.
+      spoiled.extend(spots)
+      continue
+    }
   }
 }
 

@@ -159,16 +159,33 @@ pub fn Layout.drives(self) -> Set<DriveName> {
   Set.of(@groups.flat_map(group => group.pieces.map(piece => piece.drive)))
 }
 
+// The pieces that are marked as damaged.
+pub fn Layout.damage(self) -> List<Spot> {
+  var spots = List<Spot>()
+  for at, group in @groups {
+    for slot, piece in group.pieces {
+      if piece.is_damaged { spots.push(Spot { group: at, slot }) }
+    }
+  }
+
+  spots
+}
+
 pub fn Layout.has_damage(self) -> Bool {
   @groups.any(group => group.pieces.any(piece => piece.is_damaged))
+}
+
+pub spec fn Layout.has_places_of(self, other: Layout) -> Bool {
+  @shape == other.shape
+    and @groups.size == other.groups.size
+    and every at in 0..@groups.size { @groups[at].has_places_of(other.groups[at]) }
 }
 
 // Marks which pieces are damaged. One on a drive that isn't working keeps its mark, since being
 // unreadable says nothing about it.
 pub fn Layout.mark_damage(edit self, damage: [Spot], working: Set<DriveName>) {
   // No piece moves.
-  claim @shape == old @shape and @groups.size == (old @groups).size
-  claim every at in 0..@groups.size { @groups[at].has_places_of((old @groups)[at]) }
+  claim @has_places_of(old self)
   claim every drive: DriveName { @bytes_on(drive) == (old self).bytes_on(drive) } by {
     same_layout_same_bytes(self, old self, @groups.size, drive)
   }

@@ -1,6 +1,6 @@
 // A video that downloads whole is rebuilt, whatever else is wrong with its old drives.
 import tasks
-import server/scenarios { remove_file, write_file }
+import server/scenarios { remove_file, wait, write_file }
 import ./judge { holds, never_overfilled, outlasts_any_drive }
 import ./lost_disk { found, v }
 import ./scene {
@@ -69,6 +69,18 @@ test "a bad bit in the parity beyond a lost short piece's end doesn't stop the r
     manage(["FAIL b"])
     expect stage("hello") == "protected" and is_safe("ann", "hello")
     expect ask("admin", "FAIL {each("a", "c", "d")}") == "OK" and download("bo", "hello") == "hello"
+  })
+}
+
+test "a video is rebuilt though that bit was known of, and is on a read-only drive" {
+  with_drives([4, 4, 4], () => {
+    upload("ann", "hello")
+    rot(on_drive("c", "hello", "00000-00001.parity"), at: 3)
+    make_read_only("c")
+    expect not is_safe("ann", "hello")
+    wait(2s)
+    manage(["FAIL b", "ADD d 4", "ADD e 1"])
+    expect is_safe("ann", "hello")
   })
 }
 

@@ -4,7 +4,7 @@ import ./catalog { Upload, database }
 import ./contents { fits, right_bytes }
 import ./drives { DriveFault }
 import ./inbox
-import ./layout { Group, Layout }
+import ./layout { Group, Layout, Spot }
 import ./names { DriveName, VideoId }
 import ./parity
 import ./planner { Rooms }
@@ -63,11 +63,13 @@ pub fn store_upload(home: Path, id: VideoId, upload: Upload) {
 
 // Makes a degraded video protected again, if there's room. With spare drives, only the pieces that
 // can't stay are written. Without, the video is laid out afresh, in groups that are narrow enough.
-pub fn rebuild(home: Path, id: VideoId) {
+// The `spoiled` pieces count as damaged, whatever the catalog says.
+pub fn rebuild(home: Path, id: VideoId, spoiled: [Spot]) {
   // Nothing is written unless what each drive gains fits in the room that the catalog had.
   claim before write_layout(_, _, rebuilt, source) {
-    source is :drives(stored)
-      and catalog.Catalog.video(_, id) returned stored
+    source is :drives(known)
+      and last catalog.Catalog.video(_, id) returned stored
+      and known.layout.has_places_of(stored.layout)
       and last catalog.Catalog.rooms returned rooms
       and rebuilt.checksums == stored.checksums
       and rebuilt.layout.shape == stored.layout.shape
@@ -83,10 +85,13 @@ pub fn rebuild(home: Path, id: VideoId) {
   }
 
   avoiding_faults(means => {
-    video = database.state().video(id)
+    stored = database.state().video(id)
     working = database.state().working_drives()
-    if video.layout.health(working) is not :degraded { return }
+    if stored.layout.health(working) is not :degraded { return }
 
+    var marked = copy stored.layout
+    marked.mark_damage(stored.layout.damage() + spoiled, working)
+    video = Video { ..stored, layout: marked }
     layout = planner.patch(video.layout, working.difference(means.barred), copy means.rooms)
       else planner.plan(video.layout.shape, copy means.rooms)
       else return
@@ -176,6 +181,10 @@ fn Source.group_at(self, at: Size) -> Group? {
     :inbox(_) => none
     :drives(stored) => stored.layout.groups.get(at)
   }
+}
+
+fn Source.needs_writing(self, layout: Layout, spot: Spot) -> Bool {
+  layout.groups[spot.group].slots_unlike(@group_at(spot.group)).has(spot.slot)
 }
 
 spec fn has_made_room(home: Path, id: VideoId, layout: Layout, source: Source) -> Bool {
@@ -328,8 +337,8 @@ fn fetch(home: Path, id: VideoId, video: Video, source: Source, index: Size) -> 
 
 // ## Saving
 
-// A piece that the plan left in place is bad. That's no reason to stop writing to its drive.
-pub data OldDamage {}
+// Pieces that the plan left in place are bad. That's no reason to stop writing to their drives.
+pub data OldDamage { spots: List<Spot> }
 
 pub OldDamage is Shown {
   fn text(self) -> LogLine { "it has more damage than was known" }
@@ -371,10 +380,12 @@ fn adopt(home: Path, id: VideoId, video: Video, source: Source, needed: [DriveNa
     catalog.change<()>(_) returned _ and catalog.Catalog.put_video returned _
   }
 
-  if reading.find_damage(home, id, video).first() is some(spot) {
-    group = video.layout.groups[spot.group]
-    if not group.slots_unlike(source.group_at(spot.group)).has(spot.slot) { fail OldDamage {} }
-    fail DriveFault { drive: group.pieces[spot.slot].drive, cause: "a piece didn't read back" }
+  bad = reading.find_damage(home, id, video)
+  if bad.first() is some(first) {
+    spots = bad.filter(spot => not source.needs_writing(video.layout, spot))
+    if spots.has(first) { fail OldDamage { spots } }
+    drive = video.layout.groups[first.group].pieces[first.slot].drive
+    fail DriveFault { drive, cause: "a piece didn't read back" }
   }
 
   edition = recording.publish(home, id, video) catch DriveFault(fault) { fail Unrecorded { fault } }
