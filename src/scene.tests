@@ -14,10 +14,13 @@ pub const piece_size = 4
 
 pub fn token(who: Str) -> Text { "the-secret-token-of-{who}" }
 
-pub fn with_server(scene: fn()) {
+pub fn server_settings() -> List<Text> {
   tokens = ["admin", "ann", "bo"].map(who => "{who}:{token(who)}").join(",")
-  flags = ["--listen", "127.0.0.1:8090", "--piece-size", "4"]
-  scenarios.run(main.main, settings: flags + ["TOKENS={tokens}"], scene)
+  ["--listen", "127.0.0.1:8090", "--piece-size", "4", "TOKENS={tokens}"]
+}
+
+pub fn with_server(scene: fn()) {
+  scenarios.run(main.main, settings: server_settings().map(setting => setting[..]), scene)
 }
 
 // Starts a server with drives of these sizes, named a, b, c and so on.

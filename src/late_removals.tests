@@ -1,0 +1,91 @@
+// A removal can take effect long after the server has stopped waiting for it.
+import system { At }
+import tasks
+import server/scenarios { read_file, remove_file, wait, write_file }
+import ./lost_disk { v }
+import ./main as server
+import ./scene {
+  ask, download, drive_rows, files_under, id_of, manage, move, server_settings, upload,
+}
+
+with scenarios
+
+// A scene's own faults hold up every call on a file but its removal, so this stands in for them.
+// While there's a file data/slow, removals on the drive that it names are held. Each that nobody
+// waits for is noted under data/abandoned.
+type SlowRemovals {}
+
+SlowRemovals is Fs {
+  forward read, write, list, list_with_stat, stat_path, prefetch, mkdir, mkdir_above, rename
+
+  // A job begins with this. Taking a moment lets `remove` tell a caller's time limit from its own.
+  fn begin(self) -> Fs.begin {
+    _ = tasks.sleep(1us)
+    Fs.begin()
+  }
+
+  fn remove(self, at: At) -> Fs.remove {
+    path = held_path(at) else return Fs.remove(at)
+    if tasks.deadline_left() < 30s {
+      _ = Fs.write("data/abandoned/{id_of(path)}", path)
+      _ = tasks.sleep(forever)
+      return :timed_out
+    }
+
+    tasks.uncanceled(forever, () => {
+      while held_path(at) is not none { _ = tasks.sleep(1s) }
+      Fs.remove(at)
+    })
+  }
+}
+
+fn held_path(at: At) -> Text? {
+  path = match at {
+    :path(whole) | :in_parent(_, whole) => "{whole}"
+    :below(_, _) => return none
+  }
+
+  :ok(drive) = Fs.read(:path("data/slow"), 99) else return none
+  if path.starts_with("data/drives/{drive.utf8_lossy()}/") { path } else { none }
+}
+
+fn main() -> u8 {
+  with Fs = SlowRemovals {} { server.main() }
+}
+
+fn hold_removals(drive: Str) {
+  write_file("data/slow", drive)
+  write_file("data/abandoned/none", "none")
+}
+
+fn let_removals_through() {
+  remove_file("data/slow")
+  for note in files_under("data/abandoned") {
+    remove_file(read_file(note) else panic("it was listed"))
+    remove_file(note)
+  }
+
+  wait(2s)
+}
+
+// Stores v on drives a and b, and adds a drive c. Each has just the room for it.
+fn with_video(scene: fn()) {
+  scenarios.run(main, settings: server_settings().map(setting => setting[..]), () => {
+    manage(["ADD a 40", "ADD b 40"])
+    upload("ann", v)
+    manage(["ADD c 40"])
+    scene()
+  })
+}
+
+test "a video whose old pieces are slow to go is COPIED, and loses nothing when they do" {
+  with_video(() => {
+    hold_removals("a")
+    reply = move("a", "c")
+    rows = drive_rows()
+    let_removals_through()
+    expect ask("admin", "FAIL b") == "OK" and download("bo", v) == v
+    expect reply == ["COPIED {id_of(v)}", "OK 1"]
+    expect rows == ["a working 40 0", "b working 40 40", "c working 40 40"]
+  })
+}
