@@ -2,10 +2,12 @@
 import system { At }
 import tasks
 import server/scenarios { read_file, remove_file, wait, write_file }
+import ./judge { outlasts_any_drive }
 import ./lost_disk { v }
 import ./main as server
 import ./scene {
-  ask, download, drive_rows, files_under, id_of, manage, move, server_settings, upload,
+  ask, download, drive_rows, files_under, id_of, is_safe, manage, move, server_settings, stage,
+  upload,
 }
 
 with scenarios
@@ -88,4 +90,52 @@ test "a video whose old pieces are slow to go is COPIED, and loses nothing when 
     expect reply == ["COPIED {id_of(v)}", "OK 1"]
     expect rows == ["a working 40 0", "b working 40 40", "c working 40 40"]
   })
+}
+
+// ## Any job, while removals are held
+
+type Pick = Int where 0 <= it <= 2
+type Job = move(from: Pick, to: Pick) | fail_drive(Pick) | revive(Pick)
+
+const names: List<Text> = ["a", "b", "c"]
+
+fn Job.run(self) {
+  match self {
+    :move(from, to) => _ = move(names[from], names[to])
+    :fail_drive(pick) => manage(["FAIL {names[pick]}"])
+    :revive(pick) => manage(["REVIVE {names[pick]}"])
+  }
+
+  wait(65s)
+}
+
+fn expect_no_harm(slow: Pick, jobs: [Job]) {
+  with_video(() => {
+    hold_removals(names[slow])
+    for job in jobs { job.run() }
+
+    // The removals take no piece or record that the video is using.
+    (was_whole, was_safe) = (download("bo", v) == v, is_safe("ann", v))
+    let_removals_through()
+    if was_safe { expect is_safe("ann", v) and outlasts_any_drive(names, v) }
+    if was_whole { expect download("bo", v) == v }
+
+    // Once they're over, the drive is as good as any other.
+    wait(61s)
+    if was_whole and drive_rows().count(row => row.contains(" working ")) >= 2 {
+      expect stage(v) == "protected"
+    }
+  })
+}
+
+test "whatever takes a video off a slow drive and whatever would bring it back, it loses nothing" {
+  set_time_limit(120s)
+  away: List<Job> = each([:move(0, 2)], [:fail_drive(0), :revive(0)])
+  back: Job = each(:move(1, 0), :move(2, 0), :fail_drive(1), :fail_drive(2))
+  expect_no_harm(0, away + [back])
+}
+
+test "no run of jobs lets a late removal take a piece that's in use" (slow: Pick, jobs: [Job; 5]) {
+  set_time_limit(120s)
+  expect_no_harm(slow, jobs)
 }
