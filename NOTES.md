@@ -1,9 +1,7 @@
 # Notes
 
 ## Open questions
-- **What should `MOVE` say of a video that's on `to`, but can't be removed from `from` or put back?**
-  That happens if `from` is read-only, or fails just then. Neither `MOVED` nor `LEFT` would be true. So
-  we give it no row, try the rest, and end with `ERR down` in place of `OK`. The video stays on `to`.
+None.
 
 ## What must always hold
 1. My phone is told that a video is safe to delete only when the server could still give it back

@@ -5,6 +5,7 @@ import server/scenarios { read_file, remove_file, wait, write_file }
 import ./judge { outlasts_any_drive }
 import ./lost_disk { v }
 import ./main as server
+import ./moving { copied }
 import ./scene {
   ask, download, drive_rows, files_under, id_of, is_safe, manage, move, server_settings, stage,
   upload,
@@ -87,7 +88,7 @@ test "a video whose old pieces are slow to go is COPIED, and loses nothing when 
     rows = drive_rows()
     let_removals_through()
     expect ask("admin", "FAIL b") == "OK" and download("bo", v) == v
-    expect reply == ["COPIED {id_of(v)}", "OK 1"]
+    expect reply == [copied(v), "OK 1"]
     expect rows == ["a working 40 0", "b working 40 40", "c working 40 40"]
   })
 }

@@ -18,8 +18,8 @@ pub data Move { home: Path, from: DriveName, to: DriveName }
 
 pub type Outcome =
   | moved
+  | copied  // It no longer needs the old drive, which still has some of its pieces.
   | left(Obstacle)
-  | stuck      // It's on the new drive, and could be neither removed from the old one nor put back.
   | elsewhere  // Another job took the video off the drive first.
 
 // Returns the videos to move, in order of id.
@@ -108,9 +108,10 @@ fn Move.carry(self, id: VideoId, video: Video, layout: Layout) -> Outcome {
       and last placing.relocate(@home, id, _, saved, _) returned _
   }
 
-  claim if succeeds and result is :moved {
-    last placing.relocate(@home, id, _, layout, _) returned _ and drives.remove_moved returned _
-  }
+  // **A video that has been saved in its new place stays there,** and only then is it reported.
+  claim placing.relocate.calls.size <= 1
+  claim succeeds == (last placing.relocate(@home, id, _, layout, _) returned _)
+  claim if succeeds and result is :moved { drives.remove_moved returned _ }
 
   // These come before any write, since neither would let the copies be removed again. A bad piece
   // on the old drive is no obstacle, since it's made afresh from its group.
@@ -126,20 +127,10 @@ fn Move.carry(self, id: VideoId, video: Video, layout: Layout) -> Outcome {
   // The old pieces have usually been tidied away by now, but a fault there is only logged.
   drives.remove_moved(@home, id, layout, @from, @to) catch e {
     Log.line("couldn't remove {id} from drive {@from}: {e}")
-    if @put_back(id, video.layout) { fail Obstacle.fault }
-    return :stuck
+    return :copied
   }
 
   :moved
-}
-
-fn Move.put_back(self, id: VideoId, layout: Layout) -> Bool {
-  if not database.state().is_working(@from) { return false }
-  relocate(@home, id, database.state().video(id), layout, [@from]) catch Obstacle(_) {
-    return false
-  }
-
-  true
 }
 
 fn relocate(home: Path, id: VideoId, video: Video, layout: Layout, needed: [DriveName]) {

@@ -4,13 +4,15 @@ import ./backups { back_up, copy_of, put_back }
 import ./judge { holds, outlasts_any_drive }
 import ./lost_disk { found, v, w, x }
 import ./scene {
-  ask, download, drive_rows, files_on, id_of, is_safe, lose_disk, manage, move, on_drive, record_of,
-  records_on, recover, remove_folder, rot, stage, upload, with_drives,
+  ask, download, drive_rows, files_on, id_of, is_safe, lose_disk, make_read_only, manage, move,
+  on_drive, record_of, records_on, recover, remove_folder, rot, stage, upload, with_drives,
 }
 
 with scenarios
 
 pub fn moved(video: Str) -> Text { "MOVED {id_of(video)}" }
+
+pub fn copied(video: Str) -> Text { "COPIED {id_of(video)}" }
 
 pub fn left(video: Str, why: Str) -> Text { "LEFT {id_of(video)} {why}" }
 
@@ -23,6 +25,17 @@ test "a drive that has been emptied can be failed with no loss of protection" {
     expect drive_rows() == ["a working 40 0", "b working 40 40", "c working 100 40"]
     expect move("a", "c") == ["OK 0"]
     expect ask("admin", "FAIL a") == "OK" and is_safe("ann", v)
+  })
+}
+
+test "videos are COPIED off a read-only drive, which can then be failed" {
+  with_drives([100, 100], () => {
+    for video in [v, x] { upload("ann", video) }
+    manage(["ADD c 100"])
+    make_read_only("a")
+    expect move("a", "c") == [copied(v), copied(x), "OK 2"]
+    expect drive_rows() == ["a working 100 0", "b working 100 43", "c working 100 43"]
+    expect ask("admin", "FAIL a") == "OK" and is_safe("ann", v) and is_safe("ann", x)
   })
 }
 

@@ -5,7 +5,7 @@ import server/scenarios {
 }
 import ./judge { holds, never_overfilled, outlasts_any_drive }
 import ./lost_disk { v, w, x }
-import ./moving { left, moved }
+import ./moving { copied, left, moved }
 import ./scene {
   ask, begin, download, drive_rows, exchange, files_on, id_of, is_safe, lose_disk, manage, move,
   on_drive, piece_of, put, record_of, recover, remove_folder, upload, with_drives,
@@ -49,11 +49,25 @@ fn take_out(drive: Str, is_unplugged: Bool) {
 
 // ## Drives that go
 
-test "if the new drive goes, every video is left as it was, even one that has to be put back" {
-  (phase, is_unplugged) = (each(Phase.all), each(true, false))
+test "if the new drive goes before a video is saved there, every video is left as it was" {
+  is_unplugged = each(true, false)
   with_two_videos(() => {
-    expect move_with(phase, () => take_out("c", is_unplugged))
+    expect move_with(:copying, () => take_out("c", is_unplugged))
       == [left(v, "not_working"), left(x, "not_working"), "OK 0"]
+    expect drive_rows()[0] == "a working 43 43"
+    for video in [v, x] {
+      expect outlasts_any_drive(["a", "b"], video) and is_safe("ann", video)
+    }
+  })
+}
+
+test "if the new drive goes afterward, the video is COPIED, and rebuilt on the old one" {
+  is_unplugged = each(true, false)
+  with_two_videos(() => {
+    expect move_with(:removing, () => take_out("c", is_unplugged))
+      == [copied(v), left(x, "not_working"), "OK 1"]
+    expect download("bo", v) == v
+    wait(8s)
     expect drive_rows()[0] == "a working 43 43"
     for video in [v, x] {
       expect outlasts_any_drive(["a", "b"], video) and is_safe("ann", video)
@@ -83,9 +97,10 @@ test "if a third drive goes as the old pieces are removed, they all still go" {
   })
 }
 
-test "a video whose old pieces can't be removed is called neither MOVED nor LEFT" {
+test "a video is COPIED if the old drive goes as its pieces are removed" {
   with_two_videos(() => {
-    expect move_with(:removing, () => take_out("a", true)) == [left(x, "not_working"), "ERR down"]
+    expect move_with(:removing, () => take_out("a", true))
+      == [copied(v), left(x, "not_working"), "OK 1"]
     expect not files_on("a", v).is_empty() and is_safe("ann", v)
   })
 }

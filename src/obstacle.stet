@@ -5,4 +5,4 @@ pub type Obstacle =
   | full         // The new drive hasn't room for the pieces.
   | same_group   // The new drive has another piece of one of their groups.
   | unrecorded   // The video's records aren't right, and can't be put right yet.
-  | fault        // A drive didn't take a file, give it back, list it or remove it.
+  | fault        // A drive didn't take a file, give it back, list it or remove a leftover.

@@ -204,7 +204,7 @@ fn manage(edit connection: Connection, home: Path, command: AdminCommand) {
 }
 
 fn move_videos(edit connection: Connection, move: Move) {
-  var count = 0, is_any_stuck = false
+  var count = 0
   for id in move.begin() {
     connection.flush()  // A video can take minutes.
     match move.take_video(id) {
@@ -212,14 +212,17 @@ fn move_videos(edit connection: Connection, move: Move) {
         connection.send("MOVED {id}\n")
         count += 1
       }
+      :copied => {
+        connection.send("COPIED {id}\n")
+        count += 1
+      }
       :left(why) => connection.send("LEFT {id} {why.name}\n")
-      :stuck => is_any_stuck = true
       :elsewhere => {}
     }
   }
 
   moving.finish()
-  connection.send(if is_any_stuck { "ERR down\n" } else { "OK {count}\n" })
+  connection.send("OK {count}\n")
 }
 
 fn describe_recovery(report: recovery.Report) -> Text {
