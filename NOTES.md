@@ -28,6 +28,8 @@ None.
     `MOVE` again, after `RECOVER` if need be, finishes the job.
 16. A video that downloads whole is rebuilt once the drives that can be written have room, whatever
     else is wrong with its old drives.
+17. Nothing that the server removes, however late that takes effect, is a piece that a stored video
+    then uses.
 
 ## Other rules
 - `SPACE` names only videos that this phone has sent a `BEGIN` for and not `ERASED`, largest first.
@@ -50,6 +52,9 @@ None.
 - A file on a drive counts as unreadable, or unwritable, if it hangs for 30 seconds. A label that hangs
   delays the other probes by that long, and is tried again after 1, 2, 4… minutes, or on `REVIVE`.
   A drive whose label answers stays `working` even if its pieces hang, so `FAIL` it.
+- A removal that hangs is given up on after 30 seconds too, but may still take effect. Until the drive
+  answers it, that file counts as unreadable and unwritable. So a `MOVE` that needs it gets `fault`, and
+  a rebuild goes elsewhere, or is tried again each minute.
 - A video is rebuilt whole or not at all. Without a spare drive it's laid out afresh, which takes room
   for both layouts for a while, as uploading a lost video again does. Rebuilds go before uploads.
 - A failed drive's `used` falls as its videos are rebuilt, and at 0 nothing needs it.

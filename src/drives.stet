@@ -8,6 +8,7 @@ import ./layout { Group, Layout }
 import ./names { DriveName, VideoId }
 import ./record
 import ./refusal { Refusal }
+import ./removals
 import ./shape { Shape }
 import ./tallies { Stamp, Tallies }
 
@@ -80,14 +81,19 @@ pub fn all_have_labels(home: Path, layout: Layout) -> Bool {
   true
 }
 
-// A file that hangs is one that can't be read.
+// A file that hangs, or is still being removed, is one that can't be read.
 fn read_file(path: Path, size: Size) -> List<u8>? {
   claim before files.read_exactly(from, expected, _) { from == path and expected == size }
   claim if succeeds {
     files.read_exactly returned result
+      or (result is none and removals.is_pending(path) returned true)
       or (result is none and files.unless_hung<List<u8>?> failed io.Error { reason: :busy, .. })
   }
 
+  // **So no reading counts on a piece that a late removal may take.**
+  claim before files.read_exactly(_, _, _) { last removals.is_pending(path) returned false }
+
+  if removals.is_pending(path) { return none }
   files.unless_hung(
     path,
     () => files.read_exactly(path, size, read_patience),
@@ -203,6 +209,13 @@ pub fn check_writable(home: Path, drive: DriveName) {
 }
 
 fn save(drive: DriveName, folder: Path, path: Path, bytes: [u8]) {
+  // **A file isn't written while a late removal may take it.**
+  claim before io.save(saved, _, _) { last removals.is_pending(saved) returned false }
+
+  if removals.is_pending(path) {
+    fail DriveFault { drive, cause: "it's still removing a file" }
+  }
+
   files.unless_hung(path, () => {
     io.make_folders(folder)
     io.save(path, bytes)
@@ -236,6 +249,7 @@ pub fn recorded_videos(home: Path, drive: DriveName) -> List<VideoId> {
 pub fn read_record(home: Path, drive: DriveName, name: Str) -> List<u8>? {
   if database.state().is_out_of_use(drive) { return none }
   path = record_path(home, drive, name)
+  if removals.is_pending(path) { return none }
   files.unless_hung(
     path,
     () => files.read_at_most(path, record.max_size, read_patience),
@@ -311,7 +325,7 @@ fn list(drive: DriveName, folder: Path) -> List<io.Entry> {
 // Call it only when the whole layout has just read back right, and has its records.
 pub fn remove_strays(home: Path, id: VideoId, layout: Layout) {
   // **It spares every file in use,** and every other video's.
-  claim never uses files except [files.read, remove_file, remove_empty_folder, remove_record]
+  claim never uses removals.remove except [remove_file, remove_empty_folder, remove_record]
   claim before remove_record(_, drive, of_video) {
     of_video == id and every group in layout.groups {
       every piece in group.pieces { piece.drive != drive }
@@ -345,7 +359,7 @@ pub fn remove_moved(home: Path, id: VideoId, layout: Layout, from: DriveName, to
     every piece in group.pieces { piece.drive != from }
   }
 
-  claim never uses files except [files.read, remove_file]
+  claim never uses removals.remove except [remove_file]
   claim before remove_file(_, drive, of_video, _, held_by) {
     drive == from and of_video == id and held_by.has(to)
   }
@@ -410,10 +424,9 @@ fn check_present(home: Path, drive: DriveName) {
 
 // Removes a leftover, so long as the drives that its video is `held_by` are all still there.
 pub fn remove_file(home: Path, drive: DriveName, id: VideoId, name: Str, held_by: [DriveName]) {
-  claim never uses files except [files.read, io.remove]
-  claim before io.remove(path, _) { path == path_of(home, drive, id, name) }
-  claim before io.remove(_, _) { last has_label(home, drive) returned true }
-  claim before io.remove(_, _) {
+  claim before removals.remove(path) { path == path_of(home, drive, id, name) }
+  claim before removals.remove(_) { last has_label(home, drive) returned true }
+  claim before removals.remove(_) {
     every holder in held_by {
       has_label(home, holder) returned true and catalog.Catalog.is_working(_, holder) returned true
     }
@@ -422,30 +435,25 @@ pub fn remove_file(home: Path, drive: DriveName, id: VideoId, name: Str, held_by
   for holder in held_by { check_present(home, holder) }
   check_present(home, drive)
 
-  file = path_of(home, drive, id, name)
   Tallies.forget(drive, id)
-  files.unless_hung(file, () => io.remove(file)) catch e {
+  removals.remove(path_of(home, drive, id, name)) catch e {
     if e.reason is :canceled { fail e }
     fail DriveFault { drive, cause: "{e}" }
   }
 }
 
-// `io.remove` refuses a folder that has anything in it.
+// A removal refuses a folder that has anything in it.
 fn remove_empty_folder(home: Path, drive: DriveName, id: VideoId) {
-  claim never uses files except [io.remove]
-
-  folder = folder_of(home, drive, id)
-  files.unless_hung(folder, () => io.remove(folder))
+  removals.remove(folder_of(home, drive, id))
 }
 
 fn remove_record(home: Path, drive: DriveName, id: VideoId) {
-  claim never uses files except [files.read, io.remove]
-  claim before io.remove(path, _) {
+  claim before removals.remove(path) {
     path == record_path(home, drive, id) and last has_label(home, drive) returned true
   }
 
   file = record_path(home, drive, id)
   if not files.unless_hung(file, () => io.exists(file)) { return }  // That saves a sync.
   check_present(home, drive)
-  files.unless_hung(file, () => io.remove(file))
+  removals.remove(file)
 }

@@ -10,10 +10,15 @@ pub const hang_limit = 30s  // An old drive can take 20 s to spin up.
 // It fails with `:busy` if the disk hangs, though the call that hung may still take effect.
 pub fn unless_hung<R: Owned>(path: Path, calls: concurrent fn() -> R fails io.Error) -> R {
   tasks.limit_waits(hang_limit, () => cores.without_blocking(calls)) catch cores.Interrupted(_) {
-    if tasks.is_canceled() { fail io.error(path, :canceled) }
-    Log.line("gave up waiting for {path}")
-    fail io.error(path, :busy)
+    fail give_up_on(path)
   }
+}
+
+// The error for a wait that ended before the disk answered.
+pub fn give_up_on(path: Path) -> io.Error {
+  if tasks.is_canceled() { return io.error(path, :canceled) }
+  Log.line("gave up waiting for {path}")
+  io.error(path, :busy)
 }
 
 // Like `read_at_most`, but the file has to have exactly this size.

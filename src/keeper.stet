@@ -11,6 +11,7 @@ import ./names { DriveName, VideoId }
 import ./placing { OldDamage }
 import ./recording
 import ./refusal { Refusal }
+import ./removals
 
 const probe_interval = 5s
 const retry_interval = 1m  // how long until work that failed is tried again
@@ -25,7 +26,7 @@ fn Recheck.after(self, now: MonotonicTime) -> Recheck {
 
 // The probes have a task of their own, since one video can keep the other busy for minutes.
 pub fn run(home: Path) {
-  _ = tasks.all(() => keep_probing(home), () => keep_working(home))
+  _ = tasks.all(() => keep_probing(home), () => keep_working(home), removals.run)
 }
 
 fn keep_probing(home: Path) {

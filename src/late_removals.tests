@@ -1,4 +1,5 @@
 // A removal can take effect long after the server has stopped waiting for it.
+import sim
 import system { At }
 import tasks
 import server/scenarios { read_file, remove_file, wait, write_file }
@@ -73,6 +74,7 @@ fn let_removals_through() {
 
 // Stores v on drives a and b, and adds a drive c. Each has just the room for it.
 fn with_video(scene: fn()) {
+  sim.set_max_delay(0ms)  // SlowRemovals would take a delay for a caller's time limit.
   scenarios.run(main, settings: server_settings().map(setting => setting[..]), () => {
     manage(["ADD a 40", "ADD b 40"])
     upload("ann", v)

@@ -21,6 +21,7 @@ import ./shape { PieceSize, max_piece_size }
 import ./talk
 import ./recovery
 import ./recording
+import ./removals
 
 // There's no way round the functions whose claims protect the videos.
 claim never uses files except [
@@ -31,13 +32,13 @@ claim never uses files except [
   drives.prepare,
   drives.write,
   drives.write_record,
-  drives.remove_strays,
-  drives.remove_file,
+  removals.run,
   inbox.receive,
   inbox.discard,
   inbox.sweep,
 ]
 
+claim never uses removals.remove except [drives.remove_strays, drives.remove_file]
 claim never uses drives.write except [placing.write_layout]
 claim never uses recording.publish except [placing.adopt]
 claim never uses drives.remove_strays except [placing.adopt, checks.check_video]

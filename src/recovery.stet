@@ -5,6 +5,7 @@ import ./catalog { Drive, DriveStatus, database }
 import ./checks
 import ./keeper
 import ./names { DriveName, VideoId }
+import ./removals
 import ./search { Findings }
 
 // A change to the catalog has to be small, and each takes a sync. So videos go in batches, which
@@ -22,6 +23,7 @@ pub type Report = Map<VideoId, Outcome>
 pub fn recover(home: Path) -> Report {
   // **It writes and removes nothing, on the drives or in the inbox.**
   claim never uses files except [files.read, saved_state.Store]
+  claim never uses removals.remove
 
   keeper.in_turn(() => recover_alone(home))
 }
