@@ -1,6 +1,6 @@
 // RECOVER, when the catalog and the drives' records disagree.
 import server/scenarios { day, move_clock, read_file_bytes, send_sigterm, start, wait, write_file }
-import ./lost_disk { found, v, w }
+import ./lost_disk { found, v, w, x }
 import ./scene {
   ask, begin, download, drive_rows, files_on, files_under, id_of, is_safe, lose_disk, manage, put,
   put_as, recover, remove_folder, remove_tree, rot, stage, upload, with_drives,
@@ -138,6 +138,22 @@ test "a newer record isn't followed to where the video can't be read" {
     expect recover() == ["OK 0"] and is_safe("ann", v) and drive_rows().size == 3
     lose_disk(() => remove_folder(each("a", "c")))
     expect recover() == [found(v), "OK 1"] and download("bo", v) == v
+  })
+}
+
+test "a newer record isn't followed onto rotten pieces" {
+  rotten: List<Text> = each(["c", "d"], ["c"], [])
+  with_drives([100, 100], () => {
+    upload("ann", x)
+    backup = back_up()
+    manage(["FAIL a", "ADD c 100", "FAIL b", "ADD d 100"])
+    lose_disk(() => {
+      for drive in rotten { rot(files_on(drive, x)[0]) }
+      put_back(backup)
+    })
+
+    expect recover() == if rotten.size == 2 { ["OK 0"] } else { [found(x), "OK 1"] }
+    expect download("bo", x) == x and is_safe("ann", x)
   })
 }
 
