@@ -1,5 +1,7 @@
 // RECOVER, when the catalog and the drives' records disagree.
-import server/scenarios { day, move_clock, read_file_bytes, send_sigterm, start, wait, write_file }
+import server/scenarios {
+  day, move_clock, read_file_bytes, remove_file, send_sigterm, start, wait, write_file,
+}
 import ./lost_disk { found, v, w, x }
 import ./scene {
   ask, begin, download, drive_rows, files_on, files_under, id_of, is_safe, lose_disk, manage, put,
@@ -244,4 +246,59 @@ test "a backup's waiting upload went with the inbox, so it can be dropped even w
     manage(["DROP {id_of(v)}"])
     expect recover() == [found(v), "OK 1"] and download("bo", v) == v
   })
+}
+
+// ## Harm to both layouts
+
+const clip = "first"  // a piece, a short one and their parity
+
+type Harm = intact | removed | rotten_start | rotten_end
+
+// Returns the reply to each of the clip's GETs.
+fn pieces_served() -> List<Text> { [0, 1].map(index => ask("bo", "GET {id_of(clip)} {index}")) }
+
+// The backup has the clip on a, b and c, and its newest record on d, e and f.
+fn expect_no_cost(harms: [Harm; 6]) {
+  with_drives([4, 4, 4], () => {
+    upload("ann", clip)
+    backup = back_up()
+    manage(["FAIL a", "ADD d 4", "FAIL b", "ADD e 4", "FAIL c", "ADD f 4"])
+    lose_disk(() => {
+      for at, harm in harms {
+        path = files_on("{Char(u8('a' + at))}", clip)[0]
+        match harm {
+          :intact => {}
+          :removed => remove_file(path)
+          :rotten_start => rot(path)
+          :rotten_end => rot(path, at: 3)
+        }
+      }
+
+      put_back(backup)
+    })
+
+    before = pieces_served()
+    reply = recover()
+    after = pieces_served()
+    for index, served in before { expect served == "ERR lost" or after[index] == served }
+
+    // It's followed if parity makes up for what's wrong there.
+    if harms[3..].count(harm => harm is not :intact) <= 1 { expect reply == [found(clip), "OK 1"] }
+  })
+}
+
+test "whatever has become of a newer record's pieces, RECOVER costs no piece that downloaded" {
+  set_time_limit(120s)
+  (first, short, parity) = (each(Harm.all), each(Harm.all), each(Harm.all))
+
+  // The second of these leaves only the short piece, which the long one's start still gives back.
+  (a, b): (Harm, Harm) = each((:intact, :intact), (:rotten_end, :removed))
+  expect_no_cost([a, b, :intact, first, short, parity])
+}
+
+test "whatever has become of both layouts, RECOVER costs no piece that downloaded" (
+  harms: [Harm; 6],
+) {
+  set_time_limit(120s)
+  expect_no_cost(harms)
 }
