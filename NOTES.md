@@ -30,6 +30,7 @@ None.
     else is wrong with its old drives.
 17. Nothing that the server removes, however late that takes effect, is a piece that a stored video
     then uses.
+18. `MOVE` and `RECOVER` never cost me any part of a video that I could download before.
 
 ## Other rules
 - `SPACE` names only videos that this phone has sent a `BEGIN` for and not `ERASED`, largest first.
@@ -83,9 +84,9 @@ None.
   A drive that won't take a record is left out of a new layout, so a rebuild moves its pieces too.
 - If a drive has a record of a newer layout than the catalog's, as after a backup is put back, the
   video isn't called safe and its leftovers stay, until `RECOVER` or a rebuild. The log says so.
-- A newer record doesn't win if that would cost a stored video a piece. If the catalog's layout can
-  give a piece that the record's can't, going by which files are there, `RECOVER` leaves the video
-  where the catalog has it, and gives it no row.
+- A newer record doesn't win if that would cost a stored video a piece. `RECOVER` reads each stored
+  video that seems to have moved, which can take minutes. If a piece downloads from the catalog's layout
+  and wouldn't from the record's, it leaves the video where the catalog has it, and gives it no row.
 - A layout is numbered above every other that the catalog or a drive knows of, whatever the clock says.
   The clock decides which of two is newer only if nothing links them: the catalog was lost, and every
   drive with the earlier record was unplugged or failed as the video was stored again.

@@ -278,12 +278,18 @@ fn expect_no_cost(harms: [Harm; 6]) {
     })
 
     before = pieces_served()
+    wait(1s)
+    was_rebuilt = harms[..2].any(harm => harm is not :intact) and stage(clip) == "protected"
     reply = recover()
     after = pieces_served()
     for index, served in before { expect served == "ERR lost" or after[index] == served }
 
-    // It's followed if parity makes up for what's wrong there.
-    if harms[3..].count(harm => harm is not :intact) <= 1 { expect reply == [found(clip), "OK 1"] }
+    // It's followed if parity makes up for what's wrong there. But if the GETs met damage and had
+    // the catalog's layout rebuilt, that's now the newer.
+    can_be_mended = harms[3..].count(harm => harm is not :intact) <= 1
+    if can_be_mended {
+      expect reply == if was_rebuilt { ["OK 0"] } else { [found(clip), "OK 1"] }
+    }
   })
 }
 

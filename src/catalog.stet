@@ -225,6 +225,8 @@ pub fn Catalog.is_working(self, name: DriveName) -> Bool {
 }
 
 pub fn Catalog.is_out_of_use(self, name: DriveName) -> Bool {
+  claim result == (@drives.row(name) is some(drive) and drive.status is not :working)
+
   @drives.has(name) and not @is_working(name)
 }
 

@@ -166,21 +166,22 @@ fn path_of(home: Path, drive: DriveName, id: VideoId, name: Str) -> Path {
 
 // Returns none if the piece can't be read. Its bytes haven't been checked.
 pub fn read(home: Path, id: VideoId, shape: Shape, group: Group, slot: Size) -> List<u8>? {
-  // A drive that isn't working is never read.
+  // A drive that's failed or missing is never read. RECOVER may read one that hasn't been added
+  // yet.
   claim before read_file(path, _) {
     path == path_of(home, group.pieces[slot].drive, id, file_name(group, slot))
-      and last catalog.Catalog.is_working(_, group.pieces[slot].drive) returned true
+      and last catalog.Catalog.is_out_of_use(_, group.pieces[slot].drive) returned false
   }
 
   claim if succeeds {
-    (result is none and catalog.Catalog.is_working(_, group.pieces[slot].drive) returned false)
+    (result is none and catalog.Catalog.is_out_of_use(_, group.pieces[slot].drive) returned true)
       or any read_file(_, size) returned found {
         size == group.size_of(slot, shape) and found == result
       }
   }
 
   drive = group.pieces[slot].drive
-  if not database.state().is_working(drive) { return none }
+  if database.state().is_out_of_use(drive) { return none }
   read_file(path_of(home, drive, id, file_name(group, slot)), group.size_of(slot, shape))
 }
 

@@ -316,15 +316,7 @@ pub fn Layout.pieces_at_hand(self, working: Set<DriveName>) -> List<Bool> {
   at_hand
 }
 
-// Whether each data piece can be downloaded from the working drives.
-pub fn Layout.readable_pieces(self, working: Set<DriveName>) -> List<Bool> {
-  @groups.flat_map(group => {
-    can_rebuild = group.losses(working) <= 1
-    group.pieces[..group.parity_slot()].map(piece => can_rebuild or piece.is_usable(working))
-  })
-}
-
-pub fn Group.losses(self, working: Set<DriveName>) -> Int {
+fn Group.losses(self, working: Set<DriveName>) -> Int {
   @pieces.count(piece => not piece.is_usable(working))
 }
 

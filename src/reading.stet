@@ -75,6 +75,26 @@ pub fn read_piece(home: Path, id: VideoId, video: Video, index: Size) -> List<u8
   read_data(home, id, video, group, slot) else rebuild_data(home, id, video, group, slot)
 }
 
+// Whether each data piece could be downloaded from just these drives. It tries them as `download`
+// would.
+pub fn downloadable(home: Path, id: VideoId, video: Video, usable: Set<DriveName>) -> List<Bool> {
+  var found = List<Bool>()
+  for at, group in video.layout.groups {
+    proof layout.groups_stay_inside(video.layout, at)
+    absent = group.pieces.count(piece => not usable.has(piece.drive))
+    for slot in 0..group.parity_slot() {
+      is_there = usable.has(group.pieces[slot].drive)
+      are_others_there = absent == if is_there { 0 } else { 1 }
+      found.push(
+        (is_there and read_data(home, id, video, group, slot) is not none)
+          or (are_others_there and rebuild_data(home, id, video, group, slot) is not none)
+      )
+    }
+  }
+
+  found
+}
+
 // Returns a data piece from its own drive, if it's there and right.
 fn read_data(home: Path, id: VideoId, video: Video, group: Group, slot: Size) -> List<u8>? {
   bytes = try drives.read(home, id, video.layout.shape, group, slot)

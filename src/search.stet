@@ -1,8 +1,9 @@
-// Looks through the drives for RECOVER. It changes nothing, and reads no piece.
+// Looks through the drives for RECOVER. It changes nothing, and reads a video's pieces only to
+// choose between two of its layouts.
 import ./drives { DriveFault }
 import ./files
-import ./layout { Spot }
 import ./names { Capacity, DriveName, VideoId }
+import ./reading
 import ./record { VideoRecord }
 import ./recording
 import ./verdict { Account }
@@ -79,35 +80,29 @@ fn Findings.prefers(self, home: Path, found: VideoRecord, other: Video) -> Bool 
 // Whether a record has its video somewhere else than `stored` does, and should be followed.
 pub fn Findings.shows_a_move(self, home: Path, found: VideoRecord, stored: Video) -> Bool {
   if found.video.edition < stored.edition or found.video.is_like(stored) { return false }
-  @account(home, found.id, found.video).replaces(@account(home, found.id, stored))
+
+  readable = reading.downloadable(home, found.id, found.video, @answering(home, found))
+  recorded = Account.of(found.video, readable)
+
+  // The other layout needn't be read if it would lose even with every piece.
+  recorded.replaces(Account.of(stored, List.filled(stored.checksums.size, true)))
+    or recorded.replaces(Account.of(stored, reading.downloadable(home, found.id, stored, @present)))
 }
 
-// It goes by which files are there, and their sizes.
-fn Findings.account(self, home: Path, id: VideoId, video: Video) -> Account {
-  var held = Map<DriveName, drives.Sizes>()
-  for drive in video.layout.drives().intersection(@present) {
-    held[drive] = drives.sizes(home, drive, id) catch DriveFault(fault) {
+// The drives that are there, and can list the video's folder. One that hangs would hang at every
+// piece.
+fn Findings.answering(self, home: Path, found: VideoRecord) -> Set<DriveName> {
+  var listed = Set<DriveName>()
+  for drive in found.video.layout.drives().intersection(@present) {
+    _ = drives.sizes(home, drive, found.id) catch DriveFault(fault) {
       Log.line("couldn't look for pieces: {fault}")
       continue
     }
+
+    listed.add(drive)
   }
 
-  var layout = copy video.layout, absent = List<Spot>()
-  for at, group in video.layout.groups {
-    for slot, piece in group.pieces {
-      size = held.get(piece.drive)?.get(drives.file_name(group, slot))
-      if piece.is_damaged or size != group.size_of(slot, layout.shape) {
-        absent.push(Spot { group: at, slot })
-      }
-    }
-  }
-
-  layout.mark_damage(absent, @present)
-  Account {
-    edition: video.edition,
-    shape: layout.shape,
-    readable: layout.readable_pieces(@present),
-  }
+  listed
 }
 
 fn Findings.find_unrecorded(edit self, home: Path, drive: DriveName) {

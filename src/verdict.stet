@@ -1,9 +1,14 @@
 // Decides between the catalog and a record, when they have a stored video in different places.
 import ./shape { Shape }
+import ./video { Video }
 
 // One account of where a video is, and whether each data piece can be had from there.
 pub data Account { edition: Int, shape: Shape, readable: List<Bool> }
   where readable.size == shape.piece_count()
+
+pub fn Account.of(video: Video, take readable: List<Bool>) -> Account {
+  Account { edition: video.edition, shape: video.layout.shape, readable }
+}
 
 fn Account.is_whole(self) -> Bool { not @readable.has(false) }
 
