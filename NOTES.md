@@ -104,6 +104,9 @@ None.
 - `MOVE` takes the videos that the catalog has on `from` as it begins. Rebuilds, uploads and other
   `MOVE`s get their turns between videos, and a video that they take off a working `from` gets no row.
   `SPACE` may leave out the video that's being moved.
+- A video that `MOVE` lays out afresh needs room for its whole new layout beside its old one, and needn't
+  end up on `to`. It's still `full` if `to` hasn't room for its pieces from `from`. A drive that's at
+  fault is left out, and if the rest then haven't the room, the video is `LEFT` with `fault`.
 - `MOVE` also removes `from`'s leftovers of each protected video that reads back whole. They get no row.
   What it copied of a video that's `LEFT` is a leftover, which stays if a drive went partway through.
 - If a move is cut off while its records are being written, the server puts them right unasked. A video

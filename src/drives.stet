@@ -351,24 +351,29 @@ pub fn remove_strays(home: Path, id: VideoId, layout: Layout) {
   }
 }
 
-// Removes the files on `from` that a video's new layout has on `to`, and fails unless they've all
-// gone. Unlike tidying, it needs no third drive, since each has a copy that has just read back
-// right.
-pub fn remove_moved(home: Path, id: VideoId, layout: Layout, from: DriveName, to: DriveName) {
+// Removes the files that a video had on `from`, now that its layout has none there, and fails
+// unless they've all gone. Unlike tidying, it needs only the drives that their bytes are `held_by`,
+// which have just read back right.
+pub fn remove_moved(
+  home: Path,
+  id: VideoId,
+  was: Layout,
+  now: Layout,
+  from: DriveName,
+  held_by: [DriveName],
+) {
   // **It spares every file in use.**
-  proved require every group in layout.groups {
-    every piece in group.pieces { piece.drive != from }
-  }
+  proved require now.is_off(from)
 
   claim never uses removals.remove except [remove_file]
-  claim before remove_file(_, drive, of_video, _, held_by) {
-    drive == from and of_video == id and held_by.has(to)
+  claim before remove_file(_, drive, of_video, _, holders) {
+    drive == from and of_video == id and holders == held_by
   }
 
-  in_use = files_in_use(layout)
+  old_files = files_in_use(was)
   check_present(home, from)
   for name in sizes(home, from, id).keys() {
-    if in_use.has((to, name)) { remove_file(home, from, id, name, [to]) }
+    if old_files.has((from, name)) { remove_file(home, from, id, name, held_by) }
   }
 
   check_present(home, from)  // A drive that has been unplugged looks empty.

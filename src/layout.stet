@@ -159,6 +159,12 @@ pub fn Layout.drives(self) -> Set<DriveName> {
   Set.of(@groups.flat_map(group => group.pieces.map(piece => piece.drive)))
 }
 
+pub spec fn Layout.is_off(self, drive: DriveName) -> Bool {
+  every group in @groups {
+    every piece in group.pieces { piece.drive != drive }
+  }
+}
+
 // The pieces that are marked as damaged.
 pub fn Layout.damage(self) -> List<Spot> {
   var spots = List<Spot>()

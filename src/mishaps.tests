@@ -71,12 +71,16 @@ fn Family.revive(edit self, drive: Str) {
 }
 
 fn Family.move(self, from: Str, to: Str) {
+  may_be_regrouped = Clip.all.filter(clip => not files_on(to, clip.bytes()).is_empty())
+  whole = @stored.keys().filter(clip => download("bo", clip.bytes()) == clip.bytes())
   reply = move(from, to)
   expect reply.last() != "ERR down"
+  for clip in whole { expect download("bo", clip.bytes()) == clip.bytes() }
   for clip in Clip.all {
     video = clip.bytes()
     if reply.has("MOVED {id_of(video)}") {
-      expect files_on(from, video) == [] and not files_on(to, video).is_empty()
+      expect files_on(from, video) == []
+      expect not files_on(to, video).is_empty() or may_be_regrouped.has(clip)
     }
 
     // Moved or left, a video stays safe.

@@ -7,7 +7,7 @@ import ./layout { Layout }
 import ./names { DriveName, VideoId }
 import ./obstacle { Obstacle }
 import ./placing { OldDamage, Unrecorded }
-import ./planner
+import ./planner { Rooms }
 import ./reading
 import ./recording
 import ./refusal { Refusal }
@@ -61,18 +61,25 @@ pub fn Move.take_video(self, id: VideoId) -> Outcome {
   keeper.in_turn(() => @take_alone(id)) catch Obstacle(why) { :left(why) }
 }
 
+type Route =
+  | straight(Layout)  // The old drive's pieces go on the new one, and no others move.
+  | afresh            // That would put two pieces of a group on one drive.
+
 fn Move.take_alone(self, id: VideoId) -> Outcome {
   require @from != @to
 
-  // Only a protected video is moved, with all of its pieces on `from`, into room that the catalog
-  // has.
-  claim before Move.carry(_, carried, video, layout) {
+  // Only a protected video is moved. All of its pieces on `from` go on `to`, into room that the
+  // catalog has, **and no other piece moves unless a group is in the way.**
+  claim before Move.carry(_, carried, video, route) {
     carried == id
       and catalog.Catalog.video(_, id) returned video
       and last catalog.Catalog.is_protected(_, id) returned true
-      and planner.is_moved(video.layout, layout, @from, @to)
       and last catalog.Catalog.room(_, @to) returned room
       and video.layout.bytes_on(@from) <= room
+      and match route {
+        :straight(layout) => planner.is_moved(video.layout, layout, @from, @to)
+        :afresh => any group in video.layout.groups { planner.has_both(group, @from, @to) }
+      }
   }
 
   video = database.state().video(id)
@@ -81,8 +88,22 @@ fn Move.take_alone(self, id: VideoId) -> Outcome {
   }
 
   @check_ready(id)
-  layout = planner.move(video.layout, @from, @to, database.state().room(@to))
-  @carry(id, video, layout) catch Obstacle(why) {
+  route = @route_for(video)
+  @carry(id, video, route) catch e {
+    why: Obstacle = match e {
+      Obstacle(obstacle) => obstacle
+      OldDamage(_) | Refusal(:lost) => :unprotected
+      Crowded(crowded) => {
+        Log.line("{crowded}")
+        :full
+      }
+      DriveFault(fault) | Unrecorded { fault } => {
+        Log.line("couldn't move {id}: {fault}")
+        :fault
+      }
+      else => fail e
+    }
+
     // This notes any damage, puts the records back and removes what was copied.
     _ = checks.check_video(@home, id)
     @check_ready(id)
@@ -95,22 +116,41 @@ fn Move.check_ready(self, id: VideoId) {
   if not @has_its_drives() { fail Obstacle.not_working }
 }
 
-fn Move.carry(self, id: VideoId, video: Video, layout: Layout) -> Outcome {
-  proved require every group in layout.groups {
-    every piece in group.pieces { piece.drive != @from }
+fn Move.route_for(self, video: Video) -> Route {
+  layout = planner.move(video.layout, @from, @to, database.state().room(@to)) catch Obstacle.same_group {
+    _ = @plan_afresh(video, database.state().rooms()) else fail Obstacle.same_group
+    return :afresh
   }
 
-  // **The old pieces stay until the new layout has been saved.**
-  claim before drives.remove_moved(_, of_video, saved, from, to) {
+  :straight(layout)
+}
+
+fn Move.plan_afresh(self, video: Video, take rooms: Rooms) -> Layout? {
+  rooms.swap_remove(@from)
+  planner.plan(video.layout.shape, rooms)
+}
+
+fn Move.carry(self, id: VideoId, video: Video, route: Route) -> Outcome {
+  proved require if route is :straight(layout) { layout.is_off(@from) }
+
+  // **The old pieces stay until the new layout has been saved,** and each goes only while the drive
+  // that has its bytes now is there.
+  claim before drives.remove_moved(_, of_video, _, saved, from, held_by) {
     of_video == id
       and from == @from
-      and to == @to
       and last placing.relocate(@home, id, _, saved, _) returned _
+      and if route is :straight(_) {
+        held_by.has(@to)
+      } else {
+        every group in saved.groups {
+          every piece in group.pieces { held_by.has(piece.drive) }
+        }
+      }
   }
 
-  // **A video that has been saved in its new place stays there,** and only then is it reported.
-  claim placing.relocate.calls.size <= 1
-  claim succeeds == (last placing.relocate(@home, id, _, layout, _) returned _)
+  // **A video that has been saved in its new place stays there,** and no other is said to have.
+  claim before placing.relocate(_, _, _, _, _) { not placing.relocate returned _ }
+  claim succeeds == placing.relocate returned _
   claim if succeeds and result is :moved { drives.remove_moved returned _ }
 
   // These come before any write, since neither would let the copies be removed again. A bad piece
@@ -122,10 +162,19 @@ fn Move.carry(self, id: VideoId, video: Video, layout: Layout) -> Outcome {
   }
 
   if not recording.mend_video(@home, id) { fail Obstacle.unrecorded }
-  relocate(@home, id, video, layout, [@from, @to])
+  (saved, held_by): (Layout, List<DriveName>) = match route {
+    :straight(layout) => {
+      placing.relocate(@home, id, video, layout, [@from, @to])
+      (copy layout, [@to])
+    }
+    :afresh => {
+      layout = @regroup(id, video)
+      (layout, layout.drives().keys())
+    }
+  }
 
   // The old pieces have usually been tidied away by now, but a fault there is only logged.
-  drives.remove_moved(@home, id, layout, @from, @to) catch e {
+  drives.remove_moved(@home, id, video.layout, saved, @from, held_by) catch e {
     Log.line("couldn't remove {id} from drive {@from}: {e}")
     return :copied
   }
@@ -133,19 +182,23 @@ fn Move.carry(self, id: VideoId, video: Video, layout: Layout) -> Outcome {
   :moved
 }
 
-fn relocate(home: Path, id: VideoId, video: Video, layout: Layout, needed: [DriveName]) {
-  placing.relocate(home, id, video, layout, needed) catch e {
-    match e {
-      Crowded(crowded) => {
-        Log.line("{crowded}")
-        fail Obstacle.full
-      }
-      DriveFault(fault) | Unrecorded { fault } => {
-        Log.line("couldn't move {id}: {fault}")
-        fail Obstacle.fault
-      }
-      OldDamage(_) | Refusal(:lost) => fail Obstacle.unprotected
-      else => fail e
-    }
+// Lays a video out afresh on the other drives, and returns the layout that was saved.
+fn Move.regroup(self, id: VideoId, video: Video) -> Layout {
+  // Nothing is written unless the whole layout fits in the room that the catalog had.
+  claim before placing.relocate(_, _, _, layout, _) {
+    last catalog.Catalog.rooms returned rooms
+      and every drive: DriveName { layout.bytes_on(drive) <= planner.room_of(rooms, drive) }
   }
+
+  working = database.state().working_drives()
+  placing.avoiding_faults(means => {
+    @check_ready(id)
+    layout = @plan_afresh(video, copy means.rooms) else {
+      has_met_fault = working.any(drive => not means.rooms.has(drive))
+      fail if has_met_fault { Obstacle.fault } else { Obstacle.same_group }
+    }
+
+    placing.relocate(@home, id, video, layout, [@from, @to])
+    layout
+  })
 }

@@ -103,7 +103,7 @@ pub fn rebuild(home: Path, id: VideoId, spoiled: [Spot]) {
   })
 }
 
-// Gives a stored video a layout that has the same groups, with some pieces on other drives.
+// Gives a stored video this layout, so long as the `needed` drives are there until it's saved.
 pub fn relocate(home: Path, id: VideoId, video: Video, layout: Layout, needed: [DriveName]) {
   // Nothing is written unless it fits beside what the drives really hold.
   claim before write_layout(_, _, planned, source) {
@@ -117,9 +117,10 @@ pub fn relocate(home: Path, id: VideoId, video: Video, layout: Layout, needed: [
       }
   }
 
-  var gains = layout.usage()
-  for drive, bytes in video.layout.usage() { gains.get_or_insert(drive, 0) -= bytes }
-  room.make(home, id, writes_for(layout, :drives(video)), gains)
+  writes = writes_for(layout, :drives(video))
+  var gains = Rooms()
+  for file in writes { gains.get_or_insert(file.drive, 0) += file.size }
+  room.make(home, id, writes, gains)
 
   moved = Video { ..video, layout }
   write_layout(home, id, moved, :drives(video))
@@ -127,13 +128,15 @@ pub fn relocate(home: Path, id: VideoId, video: Video, layout: Layout, needed: [
 }
 
 // What a job can still count on.
-data Means {
+pub data Means {
   rooms: Rooms,                    // for new pieces
   barred: Set<DriveName> = Set(),  // These won't take a record, so they can't keep a piece either.
 }
 
 // Runs `attempt`, and again without any drive that lets it down, or any room that isn't there.
-fn avoiding_faults<E>(attempt: fn(Means) fails E | DriveFault | Unrecorded | Crowded) {
+pub fn avoiding_faults<R: Owned, E>(
+  attempt: fn(Means) -> R fails E | DriveFault | Unrecorded | Crowded,
+) -> R {
   var means = Means { rooms: database.state().rooms() }
   spec at_first = means.rooms
   loop {
@@ -141,7 +144,7 @@ fn avoiding_faults<E>(attempt: fn(Means) fails E | DriveFault | Unrecorded | Cro
       planner.room_of(means.rooms, drive) <= planner.room_of(at_first, drive)
     }
 
-    attempt(means) catch e {
+    return attempt(means) catch e {
       match e {
         DriveFault(fault) => {
           Log.line("{fault}")
@@ -161,8 +164,6 @@ fn avoiding_faults<E>(attempt: fn(Means) fails E | DriveFault | Unrecorded | Cro
 
       continue
     }
-
-    return
   }
 }
 

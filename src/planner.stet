@@ -22,6 +22,11 @@ pub fn plan(shape: Shape, take rooms: Rooms) -> Layout? {
       and every drive: DriveName { planned.bytes_on(drive) <= room_of(old rooms, drive) }
   }
 
+  // A drive that isn't listed is given nothing.
+  claim every drive: DriveName {
+    if result is some(planned) and not (old rooms).has(drive) { planned.is_off(drive) }
+  }
+
   // It always finds a layout if two drives each have room for the whole video.
   claim every a: DriveName {
     every b: DriveName {
@@ -232,7 +237,7 @@ spec fn is_group_moved(was: Group, now: Group, from: DriveName, to: DriveName) -
     }
 }
 
-spec fn has_both(group: Group, a: DriveName, b: DriveName) -> Bool {
+pub spec fn has_both(group: Group, a: DriveName, b: DriveName) -> Bool {
   a != b
     and (any piece in group.pieces { piece.drive == a })
     and any piece in group.pieces { piece.drive == b }

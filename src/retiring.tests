@@ -1,11 +1,15 @@
 // README.md's steps for retiring a drive, and the videos that have to be laid out afresh for them.
 import tasks
 import server/scenarios
+import server/scenarios { power_loss, read_file_bytes, start, wait, write_file }
 import ./backups { copy_of }
-import ./judge { holds, outlasts_any_drive }
-import ./lost_disk { v, w }
-import ./moving { left, moved }
-import ./scene { ask, drive_rows, footage, is_safe, manage, move, upload, with_drives }
+import ./judge { holds, never_overfilled, outlasts_any_drive }
+import ./lost_disk { found, v, w }
+import ./moving { copied, left, moved }
+import ./scene {
+  ask, download, drive_rows, files_on, footage, is_safe, lose_disk, make_read_only, manage, move,
+  on_drive, record_of, recover, remove_folder, rot, stage, upload, with_drives,
+}
 
 with scenarios
 
@@ -27,6 +31,91 @@ test "a video is left as it was if the other drives haven't the room" {
     before = copy_of("data/drives")
     expect move("a", "b") == [left(v, "same_group"), "OK 0"]
     expect copy_of("data/drives") == before and is_safe("ann", v)
+  })
+}
+
+test "the room has to be there beside the old layout, and beside leftovers that must stay" {
+  (capacity, has_leftover) = each((60, false), (59, false), (60, true))
+  with_drives([60, 60, capacity], () => never_overfilled([60, 60, capacity], () => {
+    upload("ann", v)
+    if has_leftover { write_file(on_drive("c", "bath", "00000.data"), "bath") }
+    before = copy_of("data/drives")
+    if capacity == 60 and not has_leftover {
+      expect move("a", "b") == [moved(v), "OK 1"] and ["a", "b", "c"].map(holds) == [0, 40, 40]
+    } else {
+      expect move("a", "b") == [left(v, "same_group"), "OK 0"] and copy_of("data/drives") == before
+      manage(["ADD d 20"])
+      expect move("a", "d") == [moved(v), "OK 1"]
+    }
+  }))
+}
+
+test "a fresh layout goes round a read-only drive, and the old one may be read-only or rotten" {
+  (drive, has_spare, row) =
+    each(("a", false, copied(v)), ("c", true, moved(v)), ("c", false, left(v, "fault")))
+  with_drives([100, 100, 100], () => {
+    upload("ann", v)
+    if has_spare { manage(["ADD d 100"]) }
+    if row != left(v, "fault") { rot(files_on("a", v)[2]) }
+    make_read_only(drive)
+    before = copy_of("data/drives")
+    expect move("a", "b")[0] == row and is_safe("ann", v)
+    if row == left(v, "fault") {
+      expect copy_of("data/drives") == before
+    } else {
+      expect ask("admin", "FAIL a") == "OK" and is_safe("ann", v)
+    }
+  })
+}
+
+// ## Harm
+
+const clip = "first steps"
+
+test "a video is protected and downloads at every moment that it's being laid out afresh" {
+  set_time_limit(120s)
+  with_drives([20, 20, 20], () => {
+    upload("ann", clip)
+    (reply, _) = tasks.all(
+      () => move("a", "b"),
+      () => tasks.map_index(20, at => {
+        _ = tasks.sleep(5ms * at)
+        while holds("a") > 0 {
+          expect download("bo/{at}", clip) == clip
+          expect ask("bo/{at}", "LIST").contains(" protected ")
+        }
+      }),
+    )
+
+    expect reply == [moved(clip), "OK 1"]
+  })
+}
+
+test "wherever that's cut off, the video is kept, and another MOVE finishes the job" {
+  set_time_limit(120s)
+  (gone, step): (Text?, Int) = (each(none, "a", "b", "c"), each(0..=50))
+  with_drives([20, 20, 20], () => {
+    upload("ann", clip)
+    _ = tasks.all(
+      () => move("a", "b"),
+      () => {
+        _ = tasks.sleep(8ms * step)  // That's less than a save takes.
+        if step == 50 { expect read_file_bytes(record_of("a", clip)) is none }
+        if gone is some(drive) {
+          lose_disk(() => remove_folder(drive))
+          expect recover() == [found(clip), "OK 1"]
+        } else {
+          power_loss()
+          start([])
+        }
+      },
+    )
+
+    expect download("bo", clip) == clip
+    if gone is none {
+      expect move("a", "b").last() is some("OK 0" | "OK 1") and holds("a") == 0
+      expect outlasts_any_drive(["b", "c"], clip) and is_safe("ann", clip)
+    }
   })
 }
 
