@@ -159,6 +159,14 @@ pub fn Layout.drives(self) -> Set<DriveName> {
   Set.of(@groups.flat_map(group => group.pieces.map(piece => piece.drive)))
 }
 
+pub fn Layout.holders(self) -> List<DriveName> {
+  claim every group in @groups {
+    every piece in group.pieces { result.has(piece.drive) }
+  }
+
+  @drives().keys()
+}
+
 pub spec fn Layout.is_off(self, drive: DriveName) -> Bool {
   every group in @groups {
     every piece in group.pieces { piece.drive != drive }

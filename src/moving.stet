@@ -117,7 +117,8 @@ fn Move.check_ready(self, id: VideoId) {
 }
 
 fn Move.route_for(self, video: Video) -> Route {
-  layout = planner.move(video.layout, @from, @to, database.state().room(@to)) catch Obstacle.same_group {
+  free = database.state().room(@to)
+  layout = planner.move(video.layout, @from, @to, free) catch Obstacle.same_group {
     _ = @plan_afresh(video, database.state().rooms()) else fail Obstacle.same_group
     return :afresh
   }
@@ -162,16 +163,15 @@ fn Move.carry(self, id: VideoId, video: Video, route: Route) -> Outcome {
   }
 
   if not recording.mend_video(@home, id) { fail Obstacle.unrecorded }
-  (saved, held_by): (Layout, List<DriveName>) = match route {
+  saved = match route {
     :straight(layout) => {
       placing.relocate(@home, id, video, layout, [@from, @to])
-      (copy layout, [@to])
+      copy layout
     }
-    :afresh => {
-      layout = @regroup(id, video)
-      (layout, layout.drives().keys())
-    }
+    :afresh => @regroup(id, video)
   }
+
+  held_by: List<DriveName> = if route is :straight(_) { [@to] } else { saved.holders() }
 
   // The old pieces have usually been tidied away by now, but a fault there is only logged.
   drives.remove_moved(@home, id, video.layout, saved, @from, held_by) catch e {

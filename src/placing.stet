@@ -68,14 +68,16 @@ pub fn rebuild(home: Path, id: VideoId, spoiled: [Spot]) {
   // Nothing is written unless what each drive gains fits in the room that the catalog had.
   claim before write_layout(_, _, rebuilt, source) {
     source is :drives(known)
-      and last catalog.Catalog.video(_, id) returned stored
-      and known.layout.has_places_of(stored.layout)
       and last catalog.Catalog.rooms returned rooms
-      and rebuilt.checksums == stored.checksums
-      and rebuilt.layout.shape == stored.layout.shape
-      and every drive: DriveName {
-        rebuilt.layout.bytes_on(drive) - stored.layout.bytes_on(drive)
-          <= planner.room_of(rooms, drive)
+      and any catalog.Catalog.video(_, asked) returned stored {
+        asked == id
+          and known.layout.has_places_of(stored.layout)
+          and rebuilt.checksums == stored.checksums
+          and rebuilt.layout.shape == stored.layout.shape
+          and every drive: DriveName {
+            rebuilt.layout.bytes_on(drive) - stored.layout.bytes_on(drive)
+              <= planner.room_of(rooms, drive)
+          }
       }
   }
 

@@ -62,6 +62,9 @@ pub fn run() {
 }
 
 fn carry_out(path: Path) {
+  claim never uses files except [io.remove]
+  claim before io.remove(removed, _) { removed == path }
+
   cores.without_blocking(() => io.remove(path)) catch e {
     // A call that was interrupted or timed out may still be under way, so its file stays pending.
     if e is io.Error(error) and error.reason is not :busy { Removals.finish(path, error) }
