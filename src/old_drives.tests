@@ -39,6 +39,17 @@ test "a video on three drives is rebuilt off a read-only one, even if the spares
   })
 }
 
+test "with nowhere else to go, a bad piece beside a read-only drive is still mended in place" {
+  with_drives([40, 40], () => {
+    upload("ann", v)
+    make_read_only("b")
+    rot(files_on("a", v)[3])
+    expect download("bo", v) == v
+    wait(2s)
+    expect stage(v) == "protected" and outlasts_any_drive(["a", "b"], v)
+  })
+}
+
 test "wherever such a rebuild is cut off, the drives alone give the video back, and it's rebuilt" {
   set_time_limit(120s)
   step = each(0..40)

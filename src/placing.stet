@@ -95,8 +95,12 @@ pub fn rebuild(home: Path, id: VideoId, spoiled: [Spot]) {
     marked.mark_damage(stored.layout.damage() + spoiled, working)
     video = Video { ..stored, layout: marked }
     layout = planner.patch(video.layout, working.difference(means.barred), copy means.rooms)
-      else planner.plan(video.layout.shape, copy means.rooms)
-      else return
+      else planner.plan(video.layout.shape, copy means.rooms) else {
+        // The try that met a barred drive may have mended pieces in place, so have them checked.
+        if means.barred.is_empty() { return }
+        fail Refusal.full
+      }
+
     room.make(home, id, writes_for(layout, :drives(video)), means.rooms)
     rebuilt = Video { ..video, layout }
     write_layout(home, id, rebuilt, :drives(video))
