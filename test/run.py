@@ -153,6 +153,21 @@ def retire(video):
     done(f"retired a drive, and kept no download waiting over {slowest:.2f} s")
 
 
+def regroup():
+    """A video has pieces of a group on both drives of a MOVE, so it's laid out afresh."""
+    admin, bo, video = Phone("admin"), Phone("bo"), Video("Park.mov", SIZE)
+    for row in bo.ask("DRIVES")[:-1]:
+        admin.expect(f"FAIL {row.split()[1]}", "OK")
+    for name in "xyz":
+        admin.expect(f"ADD {name} {4 * SIZE}", "OK")
+    bo.upload(video, 0, video.count)
+    bo.wait_for("protected", video)
+    slowest = move("x", "y", [video.id], lambda: bo.get(video, random.randrange(video.count)))
+    admin.expect("FAIL x", "OK")
+    assert holds("y") == holds("z") == SIZE and bo.safe_ids() == [video.id]
+    done(f"laid a video out afresh, and kept no download waiting over {slowest:.2f} s")
+
+
 def lose_disk(*drives):
     server.kill()
     server.wait()
@@ -237,6 +252,7 @@ def main():
 
     recover(video)
     make_room()
+    regroup()
     server.terminate()
     assert server.wait(10) == 0, "the server didn't stop cleanly"
 
