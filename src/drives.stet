@@ -195,6 +195,9 @@ pub fn write(home: Path, id: VideoId, group: Group, slot: Size, bytes: [u8]) {
       and last has_label(home, group.pieces[slot].drive) returned true
   }
 
+  // **A piece isn't written while a late removal may take it.**
+  claim before io.save(path, _, _) { last removals.is_pending(path) returned false }
+
   claim if succeeds { io.save returned _ }
 
   drive = group.pieces[slot].drive
@@ -210,9 +213,6 @@ pub fn check_writable(home: Path, drive: DriveName) {
 }
 
 fn save(drive: DriveName, folder: Path, path: Path, bytes: [u8]) {
-  // **A file isn't written while a late removal may take it.**
-  claim before io.save(saved, _, _) { last removals.is_pending(saved) returned false }
-
   if removals.is_pending(path) {
     fail DriveFault { drive, cause: "it's still removing a file" }
   }
@@ -268,6 +268,7 @@ pub fn write_record(home: Path, drive: DriveName, name: Str, file: [u8]) {
       and durable
       and last catalog.Catalog.is_working(_, drive) returned true
       and last has_label(home, drive) returned true
+      and last removals.is_pending(path) returned false
   }
 
   claim if succeeds { io.save returned _ }
