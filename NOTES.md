@@ -1,7 +1,10 @@
 # Notes
 
 ## Open questions
-None.
+- **Should a video be rebuilt if it downloads only because its errors cancel out?** If the same bit flips
+  in all three files of a group, each piece comes right from the other two. Rule 16 asks for a rebuild,
+  but mending one file would lose the other piece if it were cut off. So we call it `lost` and leave its
+  files alone. It can be downloaded and uploaded again.
 
 ## What must always hold
 1. My phone is told that a video is safe to delete only when the server could still give it back
