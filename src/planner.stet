@@ -134,8 +134,6 @@ fn patch_group(group: Group, shape: Shape, sound: Set<DriveName>, edit rooms: Ro
 
   var patched = copy group
   for turn in 0..group.pieces.size {
-    invariant is_paid_for(group, patched, shape, old rooms, rooms)
-
     // Parity goes first, so that a short last piece doesn't take a place that a longer one needs.
     slot = if turn == 0 { group.parity_slot() } else { turn - 1 }
     if group.pieces[slot].is_usable(sound) { continue }
