@@ -327,6 +327,7 @@ fn list(drive: DriveName, folder: Path) -> List<io.Entry> {
 // Call it only when the whole layout has just read back right, and has its records.
 pub fn remove_strays(home: Path, id: VideoId, layout: Layout) {
   // **It spares every file in use,** and every other video's.
+  claim never uses files except [files.read]
   claim never uses removals.remove except [remove_file, remove_empty_folder, remove_record]
   claim before remove_record(_, drive, of_video) {
     of_video == id and every group in layout.groups {
@@ -366,6 +367,7 @@ pub fn remove_moved(
   // **It spares every file in use.**
   proved require now.is_off(from)
 
+  claim never uses files except [files.read]
   claim never uses removals.remove except [remove_file]
   claim before remove_file(_, drive, of_video, _, holders) {
     drive == from and of_video == id and holders == held_by
@@ -431,6 +433,7 @@ fn check_present(home: Path, drive: DriveName) {
 
 // Removes a leftover, so long as the drives that its video is `held_by` are all still there.
 pub fn remove_file(home: Path, drive: DriveName, id: VideoId, name: Str, held_by: [DriveName]) {
+  claim never uses files except [files.read]
   claim before removals.remove(path) { path == path_of(home, drive, id, name) }
   claim before removals.remove(_) { last has_label(home, drive) returned true }
   claim before removals.remove(_) {

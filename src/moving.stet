@@ -140,8 +140,8 @@ fn Move.carry(self, id: VideoId, video: Video, route: Route) -> Outcome {
     of_video == id
       and from == @from
       and last placing.relocate(@home, id, _, saved, _) returned _
-      and if route is :straight(_) {
-        held_by.has(@to)
+      and if route is :straight(layout) {
+        saved == layout and held_by.has(@to)
       } else {
         every group in saved.groups {
           every piece in group.pieces { held_by.has(piece.drive) }
