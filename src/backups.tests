@@ -2,30 +2,14 @@
 import server/scenarios {
   day, move_clock, read_file_bytes, remove_file, send_sigterm, start, wait, write_file,
 }
-import ./lost_disk { found, v, w, x }
+import ./samples { v, w, x }
 import ./scene {
-  ask, begin, download, drive_rows, files_on, files_under, id_of, is_safe, lose_disk, manage, put,
-  put_as, recover, remove_folder, remove_tree, rot, stage, upload, with_drives,
+  ask, back_up, begin, copy_of, download, drive_name, drive_rows, files_on, files_under, found,
+  id_of, is_safe, lose_disk, manage, put, put_as, put_back, recover, remove_folder, remove_tree,
+  rot, stage, upload, with_drives,
 }
 
 with scenarios
-
-pub type Backup = List<(Text, List<u8>)>
-
-pub fn copy_of(folder: Str) -> Backup {
-  files_under(folder).map(path => (copy path, read_file_bytes(path) else panic("it was listed")))
-}
-
-pub fn put_back(backup: Backup) {
-  for (path, file) in backup { write_file(path, file) }
-}
-
-pub fn back_up() -> Backup {
-  send_sigterm()
-  backup = copy_of("data/catalog")
-  start([])
-  backup
-}
 
 test "with an old catalog, a video that has moved is found where it is now" {
   with_drives([40, 40], () => {
@@ -265,7 +249,7 @@ fn expect_no_cost(harms: [Harm; 6]) {
     manage(["FAIL a", "ADD d 4", "FAIL b", "ADD e 4", "FAIL c", "ADD f 4"])
     lose_disk(() => {
       for at, harm in harms {
-        path = files_on("{Char(u8('a' + at))}", clip)[0]
+        path = files_on(drive_name(at), clip)[0]
         match harm {
           :intact => {}
           :removed => remove_file(path)

@@ -4,7 +4,9 @@ import server/scenarios {
   write_bytes_until, write_file,
 }
 import ./judge { outlasts_any_drive }
-import ./scene { ask, id_of, is_safe, lose_disk, on_drive, record_of, token, upload, with_drives }
+import ./scene {
+  ask, found, id_of, is_safe, lose_disk, on_drive, record_of, token, upload, with_drives,
+}
 
 with scenarios
 
@@ -81,6 +83,6 @@ test "RECOVER works round a drive that hangs" {
     upload("ann", video)
     lose_disk(() => {})
     set_disk_fault(:stalled(each("data/drives/a", "data/drives/a/records", record_of("a", video))))
-    expect ask_patiently("admin", "RECOVER") == "FOUND {id_of(video)}\nOK 1"
+    expect ask_patiently("admin", "RECOVER") == "{found(video)}\nOK 1"
   })
 }

@@ -2,8 +2,9 @@
 import tasks
 import server/scenarios { kill, power_loss, read_file_bytes, remove_file, start, wait, write_file }
 import ./judge { can_rebuild, outlasts_any_drive }
+import ./samples { footage }
 import ./scene {
-  ask, begin, download, drive_rows, files_on, footage, id_of, is_safe, lose_disk, manage, on_drive,
+  ask, begin, download, drive_rows, files_on, found, id_of, is_safe, lose_disk, manage, on_drive,
   piece_count, piece_of, put, record_of, recover, remove_folder, rot, stage, upload, with_drives,
 }
 
@@ -121,7 +122,7 @@ test "wherever a rebuild is cut off, the video can be recovered from the good dr
       },
     )
 
-    expect recover() == ["FOUND {id_of(video)}", "OK 1"]
+    expect recover() == [found(video), "OK 1"]
     expect download("bo", video) == video and stage(video) == "protected"
   })
 }
@@ -187,8 +188,8 @@ test "two RECOVERs, a BEGIN and an upload at once find each video once, and harm
       ),
     )
 
-    expect replies.count("FOUND {id_of("bath")}") == 1
-    expect (begun, replies.count("FOUND {id_of(video)}")) is ("OK 0 3 4", 0) | ("OK 3 3 4", 1)
+    expect replies.count(found("bath")) == 1
+    expect (begun, replies.count(found(video))) is ("OK 0 3 4", 0) | ("OK 3 3 4", 1)
     for clip in [video, "bath", "cake"] {
       upload("ann", clip)
       expect is_safe("ann", clip) and outlasts_any_drive(abc, clip)

@@ -2,7 +2,7 @@
 import system { Disks }
 import tasks
 import server/scenarios { main_host, read_file_bytes }
-import ./scene { files_on, piece_count, piece_of }
+import ./scene { drive_name, files_on, piece_count, piece_of }
 
 // A file whose bytes are right. It's one piece of the video, or the parity of a run of them.
 type Intact { drive: Text, first: Int, last: Int, is_parity: Bool }
@@ -79,7 +79,7 @@ pub fn never_overfilled(capacities: [Int], scene: concurrent fn()) {
     while tasks.sleep(1ms) is :woke {
       if Disks.change_count() == seen { continue }
       seen = Disks.change_count()
-      for at, capacity in capacities { expect holds("{Char(u8('a' + at))}") <= capacity }
+      for at, capacity in capacities { expect holds(drive_name(at)) <= capacity }
     }
   })
 }

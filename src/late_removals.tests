@@ -4,12 +4,11 @@ import system { At }
 import tasks
 import server/scenarios { read_file, remove_file, wait, write_file }
 import ./judge { outlasts_any_drive }
-import ./lost_disk { v }
 import ./main as server
-import ./moving { copied }
+import ./samples { v }
 import ./scene {
-  ask, download, drive_rows, files_under, id_of, is_safe, manage, move, server_settings, stage,
-  upload,
+  ask, copied, download, drive_rows, files_under, id_of, is_safe, manage, move, server_settings,
+  stage, upload,
 }
 
 with scenarios
@@ -97,30 +96,31 @@ test "a video whose old pieces are slow to go is COPIED, and loses nothing when 
 
 // ## Any job, while removals are held
 
-type Pick = Int where 0 <= it <= 2
-type Job = move(from: Pick, to: Pick) | fail_drive(Pick) | revive(Pick)
-
-const names: List<Text> = ["a", "b", "c"]
+type Drive = a | b | c
+type Job = move(from: Drive, to: Drive) | fail_drive(Drive) | revive(Drive)
 
 fn Job.run(self) {
   match self {
-    :move(from, to) => _ = move(names[from], names[to])
-    :fail_drive(pick) => manage(["FAIL {names[pick]}"])
-    :revive(pick) => manage(["REVIVE {names[pick]}"])
+    :move(from, to) => _ = move(from.name, to.name)
+    :fail_drive(drive) => manage(["FAIL {drive.name}"])
+    :revive(drive) => manage(["REVIVE {drive.name}"])
   }
 
   wait(65s)
 }
 
-fn expect_no_harm(slow: Pick, jobs: [Job]) {
+fn expect_no_harm(slow: Drive, jobs: [Job]) {
   with_video(() => {
-    hold_removals(names[slow])
+    hold_removals(slow.name)
     for job in jobs { job.run() }
 
     // The removals take no piece or record that the video is using.
     (was_whole, was_safe) = (download("bo", v) == v, is_safe("ann", v))
     let_removals_through()
-    if was_safe { expect is_safe("ann", v) and outlasts_any_drive(names, v) }
+    if was_safe {
+      expect is_safe("ann", v) and outlasts_any_drive(["a", "b", "c"], v)
+    }
+
     if was_whole { expect download("bo", v) == v }
 
     // Once they're over, the drive is as good as any other.
@@ -133,12 +133,12 @@ fn expect_no_harm(slow: Pick, jobs: [Job]) {
 
 test "whatever takes a video off a slow drive and whatever would bring it back, it loses nothing" {
   set_time_limit(120s)
-  away: List<Job> = each([:move(0, 2)], [:fail_drive(0), :revive(0)])
-  back: Job = each(:move(1, 0), :move(2, 0), :fail_drive(1), :fail_drive(2))
-  expect_no_harm(0, away + [back])
+  away: List<Job> = each([:move(:a, :c)], [:fail_drive(:a), :revive(:a)])
+  back: Job = each(:move(:b, :a), :move(:c, :a), :fail_drive(:b), :fail_drive(:c))
+  expect_no_harm(:a, away + [back])
 }
 
-test "no run of jobs lets a late removal take a piece that's in use" (slow: Pick, jobs: [Job; 5]) {
+test "no run of jobs lets a late removal take a piece that's in use" (slow: Drive, jobs: [Job; 5]) {
   set_time_limit(120s)
   expect_no_harm(slow, jobs)
 }

@@ -2,21 +2,13 @@
 import server/scenarios { move_clock, read_file_bytes, remove_file, wait, write_file }
 import ./record { DriveRecord }
 import ./names { DriveName }
+import ./samples { v, w, x }
 import ./scene {
-  ask, begin, download, drive_rows, files_on, id_of, is_safe, lose_disk, manage, put, records_on,
-  recover, remove_folder, stage, upload, with_drives,
+  ask, begin, download, drive_rows, files_on, found, id_of, is_safe, lose_disk, manage, put,
+  records_on, recover, remove_folder, stage, upload, with_drives,
 }
 
 with scenarios
-
-fn counting_from(first: Int) -> Text { List.filled_by(40, at => u8(first + at)).utf8_lossy() }
-
-// Their ids are in this order.
-pub const v = counting_from(0)
-pub const x = "abc"
-pub const w = counting_from(76)  // Scenes' videos are text, so no byte is over 127.
-
-pub fn found(video: Str) -> Text { "FOUND {id_of(video)}" }
 
 test "the videos and the drives come back as they were, whatever the piece size is now" {
   with_drives([100, 80, 60], () => {

@@ -1,11 +1,12 @@
 // Takes the server through drawn mishaps, in any order, and looks for harm after each one.
 import io
 import server/scenarios { main_host, power_loss, read_file_bytes, remove_file, start, wait }
-import ./backups { Backup, back_up, put_back }
 import ./judge { never_overfilled, outlasts_any_drive }
+import ./samples { Pick, footage }
 import ./scene {
-  ask, begin, download, drive_rows, files_on, files_under, footage, id_of, is_safe, lose_disk, move,
-  piece_count, put, records_on, recover, remove_folder, rot, stage, with_drives,
+  Backup, ask, back_up, begin, download, drive_name, drive_rows, files_on, files_under, id_of,
+  is_safe, lose_disk, move, piece_count, put, put_back, records_on, recover, remove_folder, rot,
+  stage, with_drives,
 }
 
 with scenarios
@@ -21,8 +22,6 @@ fn Room.bytes(self) -> Int {
     :ample(bytes) => bytes
   }
 }
-
-type Pick = Int where 0 <= it <= 59  // chooses one of however many there are
 
 table Clip | size: Int {
   short    | 2
@@ -60,7 +59,7 @@ type Family {
 fn Family.drive(self, pick: Pick) -> Text { @drives[pick % @drives.size] }
 
 fn Family.add_drive(edit self, capacity: Int) {
-  name = "{Char(u8('a' + @drives.size))}"
+  name = drive_name(@drives.size)
   expect ask("admin", "ADD {name} {capacity}") == "OK"
   @drives.push(name)
 }
@@ -205,7 +204,7 @@ fn go_through(rooms: [Int], steps: [Step]) {
   })
 
   with_drives(rooms, () => never_overfilled(rooms + added, () => {
-    var family = Family { drives: List.filled_by(rooms.size, at => "{Char(u8('a' + at))}") }
+    var family = Family { drives: List.filled_by(rooms.size, at => drive_name(at)) }
     for step in steps {
       family.take_step(step)
       family.look_for_harm()

@@ -1,20 +1,14 @@
 // MOVE, with nothing else going on.
 import server/scenarios { remove_file, wait, write_file }
-import ./backups { back_up, copy_of, put_back }
 import ./judge { holds, outlasts_any_drive }
-import ./lost_disk { found, v, w, x }
+import ./samples { v, w, x }
 import ./scene {
-  ask, download, drive_rows, files_on, id_of, is_safe, lose_disk, make_read_only, manage, move,
-  on_drive, record_of, records_on, recover, remove_folder, rot, stage, upload, with_drives,
+  ask, back_up, block, copied, copy_of, download, drive_rows, files_on, found, id_of, is_safe, left,
+  lose_disk, make_read_only, manage, move, moved, on_drive, put_back, record_of, records_on,
+  recover, remove_folder, rot, stage, upload, with_drives,
 }
 
 with scenarios
-
-pub fn moved(video: Str) -> Text { "MOVED {id_of(video)}" }
-
-pub fn copied(video: Str) -> Text { "COPIED {id_of(video)}" }
-
-pub fn left(video: Str, why: Str) -> Text { "LEFT {id_of(video)} {why}" }
 
 test "a drive that has been emptied can be failed with no loss of protection" {
   with_drives([40, 40], () => {
@@ -182,12 +176,6 @@ test "a drive that won't take a file leaves that video as it was, and the rest a
     expect drive_rows() == ["a working 100 40", "b working 100 43", "c working 100 3"]
     expect is_safe("ann", v) == (why == "fault")
   })
-}
-
-// Puts an empty folder where a file should go.
-fn block(path: Str) {
-  write_file("{path}/x", "x")
-  remove_file("{path}/x")
 }
 
 test "leftovers on the new drive count toward its room, and stay if they may be a last copy" {

@@ -4,11 +4,11 @@ import server/scenarios {
   kill, power_loss, read_file_bytes, remove_file, set_disk_fault, start, wait, write_file,
 }
 import ./judge { holds, never_overfilled, outlasts_any_drive }
-import ./lost_disk { v, w, x }
-import ./moving { copied, left, moved }
+import ./samples { v, w, x }
 import ./scene {
-  ask, begin, download, drive_rows, exchange, files_on, id_of, is_safe, lose_disk, manage, move,
-  on_drive, piece_of, put, record_of, recover, remove_folder, upload, with_drives,
+  ask, begin, copied, download, drive_rows, exchange, files_on, found, id_of, is_safe, left,
+  lose_disk, manage, move, moved, on_drive, piece_of, put, record_of, recover, remove_folder,
+  upload, with_drives,
 }
 
 with scenarios
@@ -201,7 +201,7 @@ test "wherever a move is cut off, the video is kept, and another MOVE finishes t
           start([])
         } else {
           lose_disk(() => if loss is :disk_and(drive) { remove_folder(drive) })
-          expect ask("admin", "RECOVER") == "FOUND {id_of(clip)}\nOK 1"
+          expect ask("admin", "RECOVER") == "{found(clip)}\nOK 1"
         }
       },
     )

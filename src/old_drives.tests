@@ -2,10 +2,10 @@
 import tasks
 import server/scenarios { remove_file, wait, write_file }
 import ./judge { holds, never_overfilled, outlasts_any_drive }
-import ./lost_disk { found, v }
+import ./samples { ClipSize, Pick, footage, v }
 import ./scene {
-  ask, download, drive_rows, files_on, footage, is_safe, lose_disk, make_read_only, manage,
-  on_drive, recover, remove_folder, remove_tree, rot, stage, upload, with_drives,
+  ask, block, download, drive_name, drive_rows, files_on, found, is_safe, lose_disk, make_read_only,
+  manage, on_drive, recover, remove_folder, remove_tree, rot, stage, upload, with_drives,
 }
 
 with scenarios
@@ -97,8 +97,6 @@ test "a video is rebuilt though that bit was known of, and is on a read-only dri
 
 // ## Every kind of flaw
 
-type Pick = Int where 0 <= it <= 59  // chooses one of however many there are
-type ClipSize = Int where 1 <= it <= 18
 type DriveCount = Int where 2 <= it <= 4
 
 type Flaw =
@@ -119,8 +117,7 @@ fn Flaw.strike(self, drive: Str, video: Str) {
     :blocked(file) => {
       path = paths[file % paths.size]
       remove_file(path)
-      write_file("{path}/x", "x")
-      remove_file("{path}/x")
+      block(path)
     }
   }
 }
@@ -129,7 +126,7 @@ fn Flaw.strike(self, drive: Str, video: Str) {
 fn expect_rebuild(size: Int, drive_count: Int, flaws: [(Flaw, Pick)], failed: Pick) {
   video = footage(size)
   capacities = List.filled(drive_count, size)
-  names = List.filled_by(capacities.size + 2, at => "{Char(u8('a' + at))}")
+  names = List.filled_by(capacities.size + 2, at => drive_name(at))
   with_drives(capacities, () => never_overfilled(capacities + [size, size], () => {
     upload("ann", video)
     holders = names.filter(drive => not files_on(drive, video).is_empty())

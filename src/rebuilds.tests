@@ -1,30 +1,25 @@
 // How a video gets its protection back after a drive fails.
 import server/scenarios { day, move_clock, remove_file, set_disk_fault, wait, write_file }
 import ./scene {
-  ask, begin, download, files_on, id_of, is_safe, on_drive, put, remove_folder, rot, stage, upload,
-  with_drives,
+  ask, begin, download, files_on, id_of, is_safe, manage, on_drive, put, remove_folder, rot, stage,
+  upload, with_drives,
 }
 
 with scenarios
 
 const video = "she took her first steps"  // six pieces
 
-fn fail_drive(drive: Str) {
-  expect ask("admin", "FAIL {drive}") == "OK"
-  wait(1s)
-}
-
 test "the advice is suspended until a new drive has taken the failed one's place" {
   with_drives([12, 12, 12], () => {
     upload("ann", video)
-    fail_drive(each("a", "c"))
+    manage(["FAIL {each("a", "c")}"], pause: 1s)
     wait(5m)
     expect not is_safe("ann", video)
 
     expect ask("admin", "ADD new 12") == "OK"
     wait(1s)
     expect is_safe("ann", video)
-    fail_drive("b")
+    manage(["FAIL b"], pause: 1s)
     expect download("ann", video) == video
   })
 }
@@ -32,13 +27,13 @@ test "the advice is suspended until a new drive has taken the failed one's place
 test "with no spare drive, a video is regrouped on the ones that are left" {
   with_drives([100, 100, 100], () => {
     upload("ann", video)
-    fail_drive("b")
+    manage(["FAIL b"], pause: 1s)
     expect is_safe("ann", video)
     expect ask("ann", "DRIVES")
       == "DRIVE a working 100 24\nDRIVE b failed 100 0\nDRIVE c working 100 24\nOK"
     expect files_on("a", video).size == 6 and files_on("c", video).size == 6
 
-    fail_drive(each("a", "c"))
+    manage(["FAIL {each("a", "c")}"], pause: 1s)
     expect not is_safe("ann", video) and download("ann", video) == video
   })
 }
@@ -46,7 +41,7 @@ test "with no spare drive, a video is regrouped on the ones that are left" {
 test "a lost video can be uploaded again, by a phone that still has it" {
   with_drives([100, 100], () => {
     upload("ann", video)
-    for drive in ["a", "b"] { fail_drive(drive) }
+    manage(["FAIL a", "FAIL b"], pause: 1s)
     for drive in ["c", "d"] { expect ask("admin", "ADD {drive} 24") == "OK" }
     expect stage(video) == "lost" and not is_safe("ann", video)
 
@@ -59,7 +54,7 @@ test "a lost video can be uploaded again, by a phone that still has it" {
 test "a lost video that comes back no longer holds room for its second upload" {
   with_drives([24, 24], () => {
     upload("ann", video)
-    for drive in ["a", "b"] { fail_drive(drive) }
+    manage(["FAIL a", "FAIL b"], pause: 1s)
     for drive in ["c", "d"] { expect ask("admin", "ADD {drive} 24") == "OK" }
     expect begin("ann", video) == "OK 0 6 4" and put("ann", video, 0) == "OK 1"
 
@@ -76,7 +71,7 @@ test "a lost video that comes back no longer holds room for its second upload" {
 test "a second upload is kept if the lost video's drives come back empty" {
   with_drives([24, 24], () => {
     upload("ann", video)
-    for drive in ["a", "b"] { fail_drive(drive) }
+    manage(["FAIL a", "FAIL b"], pause: 1s)
     for drive in ["c", "d"] { expect ask("admin", "ADD {drive} 24") == "OK" }
     expect begin("ann", video) == "OK 0 6 4" and put("ann", video, 0) == "OK 1"
 
@@ -95,7 +90,7 @@ fn with_mixed_layout(scene: fn()) {
   with_drives([100, 90, 4], () => {
     upload("ann", "first steps")
     for drive in ["d", "e"] { expect ask("admin", "ADD {drive} 8") == "OK" }
-    fail_drive("b")
+    manage(["FAIL b"], pause: 1s)
     scene()
   })
 }
@@ -103,7 +98,7 @@ fn with_mixed_layout(scene: fn()) {
 test "a video is rebuilt though its only spare drive has a bad piece of another group" {
   with_mixed_layout(() => {
     rot(on_drive("e", "first steps", "00002-00002.parity"))
-    fail_drive("c")
+    manage(["FAIL c"], pause: 1s)
     expect is_safe("ann", "first steps")
   })
 }
@@ -115,7 +110,7 @@ test "whichever piece has rotted and whichever drive fails, no rebuild waits for
     paths = drives.flat_map(drive => files_on(drive, "first steps"))
     expect paths.size == 5
     rot(paths[each(0..5)])
-    fail_drive(drives[each(0..4)])
+    manage(["FAIL {drives[each(0..4)]}"], pause: 1s)
     was_protected = stage("first steps") == "protected"
 
     move_clock(day * 30)
@@ -134,10 +129,10 @@ test "new room goes to a rebuild first, even if the keeper is busy with uploads"
     expect ask("admin", "ADD c 4") == "OK"
     for clip in ["bath", "cake day"] { _ = begin("bo", clip) }
     if arrival is not :added { expect ask("admin", "ADD new 8") == "OK" }
-    if arrival is :revived { fail_drive("new") }
+    if arrival is :revived { manage(["FAIL new"], pause: 1s) }
     if arrival is :plugged_in { remove_file("data/drives/new/label.txt") }
     wait(6s)
-    fail_drive("b")
+    manage(["FAIL b"], pause: 1s)
     upload("bo", "cake day")
 
     write_file(on_drive("a", "bath", "00000.data"), "left by a crash")

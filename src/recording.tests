@@ -6,8 +6,8 @@ import server/scenarios {
   write_file,
 }
 import ./scene {
-  ask, begin, download, id_of, is_safe, lose_disk, manage, record_of, records_on, recover, rot,
-  stage, upload, with_drives,
+  ask, begin, download, found, id_of, is_safe, lose_disk, manage, record_of, records_on, recover,
+  rot, stage, upload, with_drives,
 }
 
 with scenarios
@@ -88,18 +88,18 @@ test "an old record goes with its leftovers" {
 fn go_back_to_before_records(video: Str) {
   kill()
   id = VideoId(id_of(video))
-  found = VideoRecord.decode(contents(record_of("a", video)), id) else panic("it's damaged")
+  stored = VideoRecord.decode(contents(record_of("a", video)), id) else panic("it's damaged")
   for path in records_on("a") + records_on("b") { remove_file(path) }
-  main_host().run_function(() => make_old_catalog(found) catch e { panic("{e}") })
+  main_host().run_function(() => make_old_catalog(stored) catch e { panic("{e}") })
 }
 
-fn make_old_catalog(found: VideoRecord) {
+fn make_old_catalog(stored: VideoRecord) {
   io.remove_tree("data/catalog")
   with saved_state.Store = database.open_in("data/catalog") {
     catalog.change((state, now) => {
-      for drive, capacity in found.capacities { state.add_drive(drive, capacity) }
+      for drive, capacity in stored.capacities { state.add_drive(drive, capacity) }
       state.begin_patrol(now)
-      state.put_video(found.id, Video { ..found.video, edition: 0 })
+      state.put_video(stored.id, Video { ..stored.video, edition: 0 })
     })
   }
 }
@@ -113,7 +113,7 @@ test "videos from before there were records get theirs with no request" {
     expect records_on("a").size == 2 and records_on("b").size == 2
     if each(true, false) {
       lose_disk(() => {})
-      expect recover() == ["FOUND {id_of(clip)}", "OK 1"]
+      expect recover() == [found(clip), "OK 1"]
     }
 
     expect stage(clip) == "protected" and download("bo", clip) == clip

@@ -2,13 +2,12 @@
 import tasks
 import server/scenarios
 import server/scenarios { power_loss, read_file_bytes, start, wait, write_file }
-import ./backups { copy_of }
 import ./judge { holds, never_overfilled, outlasts_any_drive }
-import ./lost_disk { found, v, w }
-import ./moving { copied, left, moved }
+import ./samples { ClipSize, footage, v, w }
 import ./scene {
-  ask, download, drive_rows, files_on, footage, is_safe, lose_disk, make_read_only, manage, move,
-  on_drive, record_of, recover, remove_folder, rot, stage, upload, with_drives,
+  ask, copied, copy_of, download, drive_name, drive_rows, files_on, found, is_safe, left, lose_disk,
+  make_read_only, manage, move, moved, on_drive, record_of, recover, remove_folder, rot, stage,
+  upload, with_drives,
 }
 
 with scenarios
@@ -121,14 +120,13 @@ test "wherever that's cut off, the video is kept, and another MOVE finishes the 
 
 // ## Any uploads, at any time
 
-type ClipSize = Int where 1 <= it <= 18
 type OtherCount = Int where 1 <= it <= 3
 type Timing = before_adding | before_moving | while_moving | after_moving
 
 // Retires drive a as README.md says, onto a drive named new. Every drive has room to spare.
 fn expect_to_retire(others: Int, uploads: [(ClipSize, Timing)]) {
   clips = List.filled_by(uploads.size, at => footage(uploads[at].0, seed: at))
-  kept = List.filled_by(others, at => "{Char(u8('b' + at))}") + ["new"]
+  kept = List.filled_by(others, at => drive_name(1 + at)) + ["new"]
   with_drives(List.filled(1 + others, 200), () => {
     upload("ann", v)
     upload_those(:before_adding, uploads, clips)

@@ -2,10 +2,10 @@
 import codec
 import file_details
 import io
-import random
 import sha256
 import server/scenarios {
-  close, kill, main_host, read_file_bytes, start, wait, write_bytes, write_bytes_until, write_file,
+  close, kill, main_host, read_file_bytes, remove_file, send_sigterm, start, wait, write_bytes,
+  write_bytes_until, write_file,
 }
 import ./main
 
@@ -23,11 +23,14 @@ pub fn with_server(scene: fn()) {
   scenarios.run(main.main, settings: server_settings().map(setting => setting[..]), scene)
 }
 
-// Starts a server with drives of these sizes, named a, b, c and so on.
+// The scenes' drives are named a, b, c and so on.
+pub fn drive_name(at: Int) -> Text { "{Char(u8('a' + at))}" }
+
+// Starts a server with drives of these sizes.
 pub fn with_drives(capacities: [Int], scene: fn()) {
   with_server(() => {
     for at, capacity in capacities {
-      expect ask("admin", "ADD {Char(u8('a' + at))} {capacity}") == "OK"
+      expect ask("admin", "ADD {drive_name(at)} {capacity}") == "OK"
     }
 
     scene()
@@ -49,10 +52,10 @@ pub fn ask(connection: Str, request: Str) -> Text {
 }
 
 // Sends the admin's requests, and gives the keeper time to act on each.
-pub fn manage(requests: [Str]) {
+pub fn manage(requests: [Str], pause: Duration = 2s) {
   for request in requests {
     expect ask("admin", request) == "OK"
-    wait(2s)
+    wait(pause)
   }
 }
 
@@ -122,18 +125,17 @@ pub fn records_on(drive: Str) -> List<Text> { files_under("data/drives/{drive}/r
 
 pub fn record_of(drive: Str, video: Str) -> Text { "data/drives/{drive}/records/{id_of(video)}" }
 
-// A video of any size, made of random letters.
-pub fn footage(size: Int, seed: Int = 0) -> Text {
-  var rng = random.new(seed), text = ""
-  for _ in 0..size { text.push_char(Char(u8('a' + rng.below(26)))) }
-  text
-}
-
 // Changes a bit of a file, behind the server's back. `at` counts bytes, and wraps around.
 pub fn rot(path: Str, at: Int = 0) {
   var bytes = read_file_bytes(path) else panic("there's no {path}")
   bytes[at % bytes.size] ^= 1
   write_file(path, bytes)
+}
+
+// Puts an empty folder where a file should go.
+pub fn block(path: Str) {
+  write_file("{path}/x", "x")
+  remove_file("{path}/x")
 }
 
 // Removes a drive's whole folder, behind the server's back.
@@ -159,6 +161,25 @@ pub fn make_read_only(drive: Str) {
   })
 }
 
+// The path and the bytes of each file.
+pub type Backup = List<(Text, List<u8>)>
+
+pub fn copy_of(folder: Str) -> Backup {
+  files_under(folder).map(path => (copy path, read_file_bytes(path) else panic("it was listed")))
+}
+
+pub fn put_back(backup: Backup) {
+  for (path, file) in backup { write_file(path, file) }
+}
+
+// Stops the server for long enough to copy its catalog.
+pub fn back_up() -> Backup {
+  send_sigterm()
+  backup = copy_of("data/catalog")
+  start([])
+  backup
+}
+
 // Kills the server, and starts it with nothing but its drives, once `meanwhile` has run.
 pub fn lose_disk(meanwhile: fn(), new_piece_size: Int = piece_size) {
   kill()
@@ -175,6 +196,8 @@ pub fn recover() -> List<Text> {
   reply.lines().map(line => copy line)
 }
 
+pub fn found(video: Str) -> Text { "FOUND {id_of(video)}" }
+
 // Returns the lines of the reply to MOVE, the moment that it's complete.
 pub fn move(from: Str, to: Str, connection: Str = "admin/mover") -> List<Text> {
   request = "HELLO {token("admin")}\nMOVE {from} {to}\n"
@@ -186,6 +209,12 @@ pub fn move(from: Str, to: Str, connection: Str = "admin/mover") -> List<Text> {
 fn is_answered(sent: [u8]) -> Bool {
   sent.ends_with("\n") and (sent.contains("\nOK ") or sent.contains("ERR "))
 }
+
+pub fn moved(video: Str) -> Text { "MOVED {id_of(video)}" }
+
+pub fn copied(video: Str) -> Text { "COPIED {id_of(video)}" }
+
+pub fn left(video: Str, why: Str) -> Text { "LEFT {id_of(video)} {why}" }
 
 // Each drive's row, without its first word.
 pub fn drive_rows() -> List<Text> {
