@@ -4,8 +4,9 @@ import server/scenarios { kill, power_loss, read_file_bytes, remove_file, start,
 import ./judge { can_rebuild, outlasts_any_drive }
 import ./samples { footage }
 import ./scene {
-  ask, begin, download, drive_rows, files_on, found, id_of, is_safe, lose_disk, manage, on_drive,
-  piece_count, piece_of, put, record_of, recover, remove_folder, rot, stage, upload, with_drives,
+  ask, begin, cut_off_anywhere, download, drive_rows, files_on, found, id_of, is_safe, lose_disk,
+  manage, on_drive, piece_count, piece_of, put, record_of, recover, remove_folder, rot, stage,
+  upload, with_drives,
 }
 
 with scenarios
@@ -109,17 +110,16 @@ test "whatever fails as an old drive comes back and is tidied, the video stays p
 
 test "wherever a rebuild is cut off, the video can be recovered from the good drives" {
   set_time_limit(120s)
-  (has_spare, is_b_gone, step) = (each(true, false), each(true, false), each(0..=60))
+  (has_spare, is_b_gone) = (each(true, false), each(true, false))
   with_drives([100, 90, 80], () => {
     upload("ann", video)
     if has_spare { manage(["ADD d 70"]) }
-    _ = tasks.all(
-      () => ask("admin", "FAIL b"),
-      () => {
-        _ = tasks.sleep(6ms * step)  // That's less than a save takes.
-        if step == 60 { expect stage(video) == "protected" }
-        lose_disk(() => if is_b_gone { remove_folder("b") })
-      },
+    cut_off_anywhere(
+      () => { _ = ask("admin", "FAIL b") },
+      step: 6ms,
+      until: 360ms,
+      is_over: () => stage(video) == "protected",
+      crash: () => lose_disk(() => if is_b_gone { remove_folder("b") }),
     )
 
     expect recover() == [found(video), "OK 1"]

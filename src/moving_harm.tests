@@ -6,9 +6,9 @@ import server/scenarios {
 import ./judge { holds, never_overfilled, outlasts_any_drive }
 import ./samples { v, w, x }
 import ./scene {
-  ask, begin, copied, download, drive_rows, exchange, files_on, found, id_of, is_safe, left,
-  lose_disk, manage, move, moved, on_drive, piece_of, put, record_of, recover, remove_folder,
-  upload, with_drives,
+  ask, begin, copied, cut_off_anywhere, download, drive_rows, exchange, files_on, found, id_of,
+  is_safe, left, lose_disk, manage, move, moved, on_drive, piece_of, put, record_of, recover,
+  remove_folder, upload, with_drives,
 }
 
 with scenarios
@@ -189,20 +189,18 @@ type Loss = power | disk | disk_and(drive: Text)
 test "wherever a move is cut off, the video is kept, and another MOVE finishes the job" {
   set_time_limit(120s)
   loss: Loss = each(:power, :disk, :disk_and("a"), :disk_and("b"), :disk_and("d"))
-  step = each(0..=50)
   with_clip(() => {
-    _ = tasks.all(
-      () => move("a", "d"),
-      () => {
-        _ = tasks.sleep(5ms * step)  // That's less than a save takes.
-        if step == 50 { expect read_file_bytes(record_of("a", clip)) is none }
-        if loss is :power {
-          power_loss()
-          start([])
-        } else {
-          lose_disk(() => if loss is :disk_and(drive) { remove_folder(drive) })
-          expect ask("admin", "RECOVER") == "{found(clip)}\nOK 1"
-        }
+    cut_off_anywhere(
+      () => { _ = move("a", "d") },
+      step: 5ms,
+      until: 250ms,
+      is_over: () => read_file_bytes(record_of("a", clip)) is none,
+      crash: () => if loss is :power {
+        power_loss()
+        start([])
+      } else {
+        lose_disk(() => if loss is :disk_and(drive) { remove_folder(drive) })
+        expect ask("admin", "RECOVER") == "{found(clip)}\nOK 1"
       },
     )
 

@@ -1,11 +1,11 @@
 // A video that downloads whole is rebuilt, whatever else is wrong with its old drives.
-import tasks
 import server/scenarios { remove_file, wait, write_file }
 import ./judge { holds, never_overfilled, outlasts_any_drive }
 import ./samples { ClipSize, Pick, footage, v }
 import ./scene {
-  ask, block, download, drive_name, drive_rows, files_on, found, is_safe, lose_disk, make_read_only,
-  manage, on_drive, recover, remove_folder, remove_tree, rot, stage, upload, with_drives,
+  ask, block, cut_off_anywhere, download, drive_name, drive_rows, files_on, found, is_safe,
+  lose_disk, make_read_only, manage, on_drive, recover, remove_folder, remove_tree, rot, stage,
+  upload, with_drives,
 }
 
 with scenarios
@@ -52,18 +52,16 @@ test "with nowhere else to go, a bad piece beside a read-only drive is still men
 
 test "wherever such a rebuild is cut off, the drives alone give the video back, and it's rebuilt" {
   set_time_limit(120s)
-  step = each(0..40)
   with_drives([8, 8], () => {
     upload("ann", "bathtime")
     make_read_only("b")
     manage(["ADD c 8", "ADD d 8"])
-    _ = tasks.all(
-      () => ask("admin", "FAIL a"),
-      () => {
-        _ = tasks.sleep(10ms * step)
-        if step == 39 { expect holds("c") == 8 and holds("d") == 8 }
-        lose_disk(() => remove_folder("a"))
-      },
+    cut_off_anywhere(
+      () => { _ = ask("admin", "FAIL a") },
+      step: 10ms,
+      until: 390ms,
+      is_over: () => holds("c") == 8 and holds("d") == 8,
+      crash: () => lose_disk(() => remove_folder("a")),
     )
 
     expect recover() == [found("bathtime"), "OK 1"] and download("bo", "bathtime") == "bathtime"

@@ -5,9 +5,9 @@ import server/scenarios { power_loss, read_file_bytes, start, wait, write_file }
 import ./judge { holds, never_overfilled, outlasts_any_drive }
 import ./samples { ClipSize, footage, v, w }
 import ./scene {
-  ask, copied, copy_of, download, drive_name, drive_rows, files_on, found, is_safe, left, lose_disk,
-  make_read_only, manage, move, moved, on_drive, record_of, recover, remove_folder, rot, stage,
-  upload, with_drives,
+  ask, copied, copy_of, cut_off_anywhere, download, drive_name, drive_rows, files_on, found,
+  is_safe, left, lose_disk, make_read_only, manage, move, moved, on_drive, record_of, recover,
+  remove_folder, rot, stage, upload, with_drives,
 }
 
 with scenarios
@@ -92,21 +92,20 @@ test "a video is protected and downloads at every moment that it's being laid ou
 
 test "wherever that's cut off, the video is kept, and another MOVE finishes the job" {
   set_time_limit(120s)
-  (gone, step): (Text?, Int) = (each(none, "a", "b", "c"), each(0..=50))
+  gone: Text? = each(none, "a", "b", "c")
   with_drives([20, 20, 20], () => {
     upload("ann", clip)
-    _ = tasks.all(
-      () => move("a", "b"),
-      () => {
-        _ = tasks.sleep(8ms * step)  // That's less than a save takes.
-        if step == 50 { expect read_file_bytes(record_of("a", clip)) is none }
-        if gone is some(drive) {
-          lose_disk(() => remove_folder(drive))
-          expect recover() == [found(clip), "OK 1"]
-        } else {
-          power_loss()
-          start([])
-        }
+    cut_off_anywhere(
+      () => { _ = move("a", "b") },
+      step: 8ms,
+      until: 400ms,
+      is_over: () => read_file_bytes(record_of("a", clip)) is none,
+      crash: () => if gone is some(drive) {
+        lose_disk(() => remove_folder(drive))
+        expect recover() == [found(clip), "OK 1"]
+      } else {
+        power_loss()
+        start([])
       },
     )
 

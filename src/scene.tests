@@ -3,6 +3,7 @@ import codec
 import file_details
 import io
 import sha256
+import tasks
 import server/scenarios {
   close, kill, main_host, read_file_bytes, remove_file, send_sigterm, start, wait, write_bytes,
   write_bytes_until, write_file,
@@ -187,6 +188,24 @@ pub fn lose_disk(meanwhile: fn(), new_piece_size: Int = piece_size) {
   remove_tree("data/inbox")
   meanwhile()
   start(["--listen", "127.0.0.1:8090", "--piece-size", "{new_piece_size}"])
+}
+
+// Runs the test once for each moment at which `crash` can cut `job` off, from its start to `until`.
+// `step` has to be less than a save takes, or a moment could be missed. `is_over` has to hold at
+// the last one, to show that the moments reach far enough.
+pub fn cut_off_anywhere(
+  job: concurrent fn(),
+  step: Duration,
+  until: Duration,
+  is_over: concurrent fn() -> Bool,
+  crash: concurrent fn(),
+) {
+  moment = step * each(0..=until.ms() / step.ms())
+  _ = tasks.all(job, () => {
+    _ = tasks.sleep(moment)
+    if moment + step > until { expect is_over() }
+    crash()
+  })
 }
 
 // Returns the lines of the reply to RECOVER, once the keeper has had time to act.
