@@ -4,8 +4,8 @@ import ./judge { holds, outlasts_any_drive }
 import ./samples { v, w, x }
 import ./scene {
   ask, back_up, block, copied, copy_of, download, drive_rows, files_on, found, id_of, is_safe, left,
-  lose_disk, make_read_only, manage, move, moved, on_drive, put_back, record_of, records_on,
-  recover, remove_folder, rot, stage, upload, with_drives,
+  lose_disk, make_read_only, make_writable, manage, move, moved, on_drive, put_back, record_of,
+  records_on, recover, remove_folder, rot, stage, upload, with_drives,
 }
 
 with scenarios
@@ -30,6 +30,20 @@ test "videos are COPIED off a read-only drive, which can then be failed" {
     expect move("a", "c") == [copied(v), copied(x), "OK 2"]
     expect drive_rows() == ["a working 100 0", "b working 100 43", "c working 100 43"]
     expect ask("admin", "FAIL a") == "OK" and is_safe("ann", v) and is_safe("ann", x)
+  })
+}
+
+test "a COPIED video's old pieces go with the next MOVE, once the drive is writable" {
+  with_drives([100, 100], () => {
+    upload("ann", v)
+    manage(["ADD c 100"])
+    make_read_only("a")
+    expect move("a", "c") == [copied(v), "OK 1"]
+    wait(2s)
+    expect holds("a") == 40
+
+    make_writable("a")
+    expect move("a", "c") == ["OK 0"] and holds("a") == 0 and is_safe("ann", v)
   })
 }
 

@@ -1,7 +1,9 @@
 // Videos and drawn values that several tests use.
 import random
 
-fn counting_from(first: Int) -> Text { List.filled_by(40, at => u8(first + at)).utf8_lossy() }
+pub fn counting_from(first: Int, size: Int = 40) -> Text {
+  List.filled_by(size, at => u8(first + at)).utf8_lossy()
+}
 
 // Their ids are in this order.
 pub const v = counting_from(0)

@@ -147,15 +147,19 @@ pub fn remove_tree(folder: Path) {
 }
 
 // From now on, the drive answers every read, and refuses every write and removal.
-pub fn make_read_only(drive: Str) {
+pub fn make_read_only(drive: Str) { set_folder_modes(drive, 0o555) }
+
+pub fn make_writable(drive: Str) { set_folder_modes(drive, 0o700) }
+
+fn set_folder_modes(drive: Str, mode: u16) {
   top: Path = "data/drives/{drive}"
   main_host().run_function(() => {
     {
       for entry in io.list(top) {
-        if entry.stat.kind is :folder { file_details.chmod("{top}/{entry.name}", 0o555) }
+        if entry.stat.kind is :folder { file_details.chmod("{top}/{entry.name}", mode) }
       }
 
-      file_details.chmod(top, 0o555)
+      file_details.chmod(top, mode)
     } catch e {
       panic("{e}")
     }
