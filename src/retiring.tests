@@ -1,7 +1,6 @@
 // README.md's steps for retiring a drive, and the videos that have to be laid out afresh for them.
 import tasks
-import server/scenarios
-import server/scenarios { power_loss, read_file_bytes, start, wait, write_file }
+import server/scenarios { power_loss, read_file_bytes, set_disk_fault, start, wait, write_file }
 import ./judge { holds, never_overfilled, outlasts_any_drive }
 import ./samples { ClipSize, footage, v, w }
 import ./scene {
@@ -64,6 +63,34 @@ test "a fresh layout goes round a read-only drive, and the old one may be read-o
     } else {
       expect ask("admin", "FAIL a") == "OK" and is_safe("ann", v)
     }
+  })
+}
+
+test "a video that has no room to be laid out afresh is left unread" {
+  with_drives([20, 40, 20], () => {
+    upload("ann", v)
+    rot(files_on("c", v)[0])
+    expect move("a", "b") == [left(v, "same_group"), "OK 0"] and stage(v) == "protected"
+  })
+}
+
+test "a fresh layout goes by the drives that there are once the video has been read" {
+  is_replaced = each(true, false)
+  with_drives([40, 80], () => {
+    upload("ann", v)
+    manage(["ADD c 40"])
+    set_disk_fault(:stalled(files_on("a", v)[9]))
+    (reply, _) = tasks.all(
+      () => move("a", "b"),
+      () => {
+        _ = tasks.sleep(1s)
+        manage(["FAIL c"])
+        if is_replaced { manage(["ADD d 40"]) }
+        set_disk_fault(:ok)
+      },
+    )
+
+    expect reply == if is_replaced { [moved(v), "OK 1"] } else { [left(v, "same_group"), "OK 0"] }
   })
 }
 
