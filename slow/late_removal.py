@@ -7,7 +7,7 @@ os.environ.setdefault("PROGRAM", str(TOP / "tmp/main"))
 os.environ.setdefault("PORT", "7403")
 sys.path.insert(0, str(TOP / "test"))
 import run
-from run import PIECE, Phone, Video, done, holds, with_server
+from run import PIECE, Phone, Video, done, holds, manage, with_server
 
 DELAY = 70
 
@@ -15,10 +15,10 @@ DELAY = 70
 def main():
     video = Video("First steps.mov", 3 * PIECE)
     for drive in "ab":
-        Phone("admin").expect(f"ADD {drive} {video.size}", "OK")
+        manage(f"ADD {drive} {video.size}")
     Phone("ann").upload(video, 0, video.count)
     Phone("ann").wait_for("protected", video)
-    Phone("admin").expect(f"ADD c {video.size}", "OK")
+    manage(f"ADD c {video.size}")
 
     folder = os.path.abspath(f"data/drives/a/{video.id}")
     delay = ["-e", "trace=unlinkat", "-e", f"inject=unlinkat:delay_enter={DELAY}s"]
@@ -33,7 +33,7 @@ def main():
         tracer.terminate()
         tracer.wait()
 
-    Phone("admin").expect("FAIL b", "OK")
+    manage("FAIL b")
     Phone("bo").download(video)
     assert there == [f"COPIED {video.id}", "OK 1"] and back == [f"LEFT {video.id} fault", "OK 0"]
     Phone("bo").wait_for("protected", video)

@@ -6,12 +6,12 @@ TOP = pathlib.Path(__file__).resolve().parent.parent
 os.environ.setdefault("PROGRAM", str(TOP / "tmp/main"))
 os.environ.setdefault("PORT", "7402")
 sys.path.insert(0, str(TOP / "test"))
-from run import Phone, Video, done, lose_disk, move, with_server
+from run import Phone, Video, done, lose_disk, manage, move, with_server
 
 
 def main():
     for drive in "abc":
-        Phone("admin").expect(f"ADD {drive} {1 << 30}", "OK")
+        manage(f"ADD {drive} {1 << 30}")
     ann, clips = Phone("ann"), [Video(f"{number}.mov", 20 + number) for number in range(5000)]
     for clip in clips:
         ann.upload(clip, 0, 1)
@@ -37,7 +37,7 @@ def main():
     bo.wait_for_list(listed)
     done("rebuilt them")
 
-    Phone("admin").expect(f"ADD d {1 << 30}", "OK")
+    manage(f"ADD d {1 << 30}")
     slowest = move("b", "d", [clip.id for clip in clips], lambda: bo.ask("DRIVES"))
     assert slowest < 1
     done(f"moved them, and kept no other request waiting over {slowest:.2f} s")

@@ -2,13 +2,17 @@
 """Takes the built server through a drive's death and its own disk's, with real sockets, files and sizes.
 
 PROGRAM and PORT come from the test runner. The arguments, both optional, are the size of the large
-video and of a piece, in bytes.
+video and of a piece, in bytes. A step fails if it takes over five minutes, unless PATIENT is set.
+
+The server closes a connection that's idle for a minute, so none is kept across a step that it has no
+part in.
 """
 import concurrent.futures, contextlib, glob, hashlib, os, random, shutil, socket, subprocess, sys, time
 
 PORT = int(os.environ["PORT"])
 SIZE = int(sys.argv[1]) if len(sys.argv) > 1 else (100 << 20) + 12345
 PIECE = int(sys.argv[2]) if len(sys.argv) > 2 else 4 << 20
+PATIENCE = None if "PATIENT" in os.environ else 300  # in seconds
 TOKENS = {name: os.urandom(16).hex() for name in ["admin", "ann", "bo"]}
 NOISE = random.Random(1).randbytes(2 * PIECE)
 
@@ -30,7 +34,7 @@ class Video:
 
 class Phone:
     def __init__(self, name):
-        self.socket = socket.create_connection(("127.0.0.1", PORT), timeout=300)
+        self.socket = socket.create_connection(("127.0.0.1", PORT), timeout=PATIENCE)
         self.replies = self.socket.makefile("rb")
         self.expect(f"HELLO {TOKENS[name]}", f"OK {name}")
 
@@ -61,20 +65,33 @@ class Phone:
         for index in range(video.count):
             self.get(video, index)
 
+    def stage(self, video):
+        return self.ask(f"STATUS {video.id}")[0].split()[1]
+
     def wait_for(self, stage, video):
-        deadline = time.monotonic() + 300
-        while self.ask(f"STATUS {video.id}")[0].split()[1] != stage:
-            assert time.monotonic() < deadline, f"{video.title} never became {stage}"
-            time.sleep(0.05)
+        wait_until(lambda: self.stage(video) == stage, 0.05, f"{video.title} never became {stage}")
 
     def wait_for_list(self, rows):
-        deadline = time.monotonic() + 300
-        while self.ask("LIST")[:-1] != rows:
-            assert time.monotonic() < deadline, "LIST never came right"
-            time.sleep(0.2)
+        wait_until(lambda: self.ask("LIST")[:-1] == rows, 0.2, "LIST never came right")
 
     def safe_ids(self):
         return [line.split()[1] for line in self.ask(f"SPACE {1 << 50}")[:-1]]
+
+
+def wait_until(condition, pause, complaint):
+    began = time.monotonic()
+    while not condition():
+        assert PATIENCE is None or time.monotonic() - began < PATIENCE, complaint
+        time.sleep(pause)
+
+
+def manage(*requests):
+    for request in requests:
+        Phone("admin").expect(request, "OK")
+
+
+def fail_every_drive():
+    manage(*(f"FAIL {row.split()[1]}" for row in Phone("bo").ask("DRIVES")[:-1]))
 
 
 def start_server():
@@ -100,13 +117,8 @@ def holds(drive):
 
 def make_room():
     """A drive comes back full of leftovers, and an upload is waiting for it."""
-
-    def manage(*requests):
-        for request in requests:
-            Phone("admin").expect(request, "OK")
-
     old, new = Video("Bathtime.mov", SIZE), Video("Cake.mov", SIZE)
-    manage(*(f"FAIL {row.split()[1]}" for row in Phone("bo").ask("DRIVES")[:-1]))
+    fail_every_drive()
     manage(f"ADD a {SIZE}", f"ADD b {SIZE}")
     Phone("ann").upload(new, 0, new.count - 1)
     manage(f"DROP {new.id}")
@@ -120,10 +132,13 @@ def make_room():
     Phone("ann").wait_for("protected", old)
     Phone("ann").upload(new, 0, new.count)
     manage("REVIVE a")
-    ann, deadline = Phone("ann"), time.monotonic() + 300
-    while ann.ask(f"STATUS {new.id}")[0].split()[1] != "protected":
-        assert holds("a") <= SIZE and time.monotonic() < deadline
-        time.sleep(0.01)
+    ann = Phone("ann")
+
+    def is_stored():
+        assert holds("a") <= SIZE
+        return ann.stage(new) == "protected"
+
+    wait_until(is_stored, 0.01, f"{new.title} was never stored")
     assert f"DRIVE a working {SIZE} {holds('a')}" in ann.ask("DRIVES")
     done("cleared a drive that came back, for a waiting upload")
 
@@ -146,25 +161,24 @@ def move(old, new, ids, meanwhile):
 def retire(video):
     """An old drive is emptied onto one that has just the room, and then failed."""
     size, bo = holds("laptop"), Phone("bo")
-    Phone("admin").expect(f"ADD desk {size}", "OK")
+    manage(f"ADD desk {size}")
     slowest = move("laptop", "desk", [video.id], lambda: bo.get(video, random.randrange(video.count)))
-    Phone("admin").expect("FAIL laptop", "OK")
+    manage("FAIL laptop")
     assert holds("desk") == size and Phone("ann").safe_ids() == [video.id]
     done(f"retired a drive, and kept no download waiting over {slowest:.2f} s")
 
 
 def regroup():
     """A video has pieces of a group on both drives of a MOVE, so it's laid out afresh."""
-    admin, bo, video = Phone("admin"), Phone("bo"), Video("Park.mov", SIZE)
-    for row in bo.ask("DRIVES")[:-1]:
-        admin.expect(f"FAIL {row.split()[1]}", "OK")
-    for name in "xyz":
-        admin.expect(f"ADD {name} {4 * SIZE}", "OK")
+    video = Video("Park.mov", SIZE)
+    fail_every_drive()
+    manage(*(f"ADD {name} {4 * SIZE}" for name in "xyz"))
+    bo = Phone("bo")
     bo.upload(video, 0, video.count)
     bo.wait_for("protected", video)
     slowest = move("x", "y", [video.id], lambda: bo.get(video, random.randrange(video.count)))
-    admin.expect("FAIL x", "OK")
-    assert holds("y") == holds("z") == SIZE and bo.safe_ids() == [video.id]
+    manage("FAIL x")
+    assert holds("y") == holds("z") == SIZE and Phone("bo").safe_ids() == [video.id]
     done(f"laid a video out afresh, and kept no download waiting over {slowest:.2f} s")
 
 
@@ -186,23 +200,22 @@ def recover(video):
     done("recovered every video, without the catalog or a drive")
 
     Phone("bo").download(video)
-    Phone("admin").expect(f"ADD newer {2 * SIZE}", "OK")
+    manage(f"ADD newer {2 * SIZE}")
     Phone("bo").wait_for_list(listed)
     done("downloaded the large one, and rebuilt them")
 
 
 def main():
     video = Video("First steps.mov", SIZE)
-    admin = Phone("admin")
     for name, share in [("attic", 0.6), ("laptop", 0.5), ("stick", 0.3)]:
-        admin.expect(f"ADD {name} {int(SIZE * share) + SIZE // 10 + 2 * PIECE}", "OK")
+        manage(f"ADD {name} {int(SIZE * share) + SIZE // 10 + 2 * PIECE}")
     done("made up a video")
 
     Phone("ann").upload(video, 0, video.count // 2)
     server.kill()
     server.wait()
     start_server()
-    ann, admin = Phone("ann"), Phone("admin")
+    ann = Phone("ann")
     ann.upload(video, video.count // 2, video.count)
     done("uploaded it, across a kill")
 
@@ -214,12 +227,12 @@ def main():
     shutil.rmtree("data/drives/attic")
     assert ann.safe_ids() == []
     Phone("bo").download(video)
-    ann.wait_for("degraded", video)
+    Phone("ann").wait_for("degraded", video)
     done("downloaded it without the largest drive")
 
-    Phone("admin").expect(f"ADD new {2 * SIZE}", "OK")
-    ann.wait_for("protected", video)
-    assert ann.safe_ids() == [video.id]
+    manage(f"ADD new {2 * SIZE}")
+    Phone("ann").wait_for("protected", video)
+    assert Phone("ann").safe_ids() == [video.id]
     done("rebuilt it, and called it safe again")
     retire(video)
 
@@ -231,8 +244,8 @@ def main():
     assert whole.hexdigest() == video.id
     done("joined its pieces without the server")
 
-    Phone("admin").expect(f"ADD large {64 * PIECE}", "OK")
-    Phone("admin").expect(f"ADD larger {65 * PIECE}", "OK")
+    manage(f"ADD large {64 * PIECE}")
+    manage(f"ADD larger {65 * PIECE}")
 
     def round_trip(number):
         phone, clip = Phone("bo"), Video(f"clip {number}.mov", PIECE + 1 + number)
