@@ -6,9 +6,8 @@ import ./catalog { database }
 import ./checks
 import ./files
 import ./inbox
-import ./layout { Spot }
 import ./names { DriveName, VideoId }
-import ./placing { OldDamage }
+import ./placing
 import ./recording
 import ./refusal { Refusal }
 import ./removals
@@ -90,7 +89,7 @@ fn do_round(home: Path, edit rechecks: Rechecks) {
       // A move that was cut off may have left records that name a drive which looks unused.
       :protected if database.state().has_rival(id) => recheck(home, id, edit rechecks)
       :protected => rechecks.swap_remove(id)
-      :degraded => attempt_in_turn("rebuild {id}", () => rebuild(home, id))
+      :degraded => attempt_in_turn("rebuild {id}", () => placing.rebuild(home, id))
 
       // The read errors that made a video look lost may pass.
       :lost => if has_damage(id) { recheck(home, id, edit rechecks) }
@@ -121,21 +120,6 @@ fn record_old_videos(home: Path, wakeups: Int) {
   for id in database.state().never_recorded() {
     if database.state().wakeups != wakeups { return }
     attempt_in_turn("record {id}", () => { _ = recording.mend_video(home, id) })
-  }
-}
-
-fn rebuild(home: Path, id: VideoId) {
-  var spoiled = List<Spot>()
-  loop {
-    return placing.rebuild(home, id, spoiled) catch e {
-      // There may be more damage than the plan knew of.
-      _ = checks.check_video(home, id)
-      OldDamage { spots } = e else fail e
-
-      // A check can miss it. With a short piece gone, it can't see all of that group's parity.
-      spoiled.extend(spots)
-      continue
-    }
   }
 }
 

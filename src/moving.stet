@@ -6,11 +6,12 @@ import ./keeper
 import ./layout { Layout }
 import ./names { DriveName, VideoId }
 import ./obstacle { Obstacle }
-import ./placing { OldDamage, Unrecorded }
+import ./placing
 import ./planner { Rooms }
 import ./reading
 import ./recording
 import ./refusal { Refusal }
+import ./retries { OldDamage, RecordRefused }
 import ./room { Crowded }
 import ./video { Video }
 
@@ -97,7 +98,7 @@ fn Move.take_alone(self, id: VideoId) -> Outcome {
         Log.line("{crowded}")
         :full
       }
-      DriveFault(fault) | Unrecorded { fault } => {
+      DriveFault(fault) | RecordRefused { fault } => {
         Log.line("couldn't move {id}: {fault}")
         :fault
       }
@@ -190,12 +191,10 @@ fn Move.regroup(self, id: VideoId, video: Video) -> Layout {
       and every drive: DriveName { layout.bytes_on(drive) <= planner.room_of(rooms, drive) }
   }
 
-  working = database.state().working_drives()
-  placing.avoiding_faults(means => {
+  retries.run(:fresh_layout, means => {
     @check_ready(id)
     layout = @plan_afresh(video, copy means.rooms) else {
-      has_met_fault = working.any(drive => not means.rooms.has(drive))
-      fail if has_met_fault { Obstacle.fault } else { Obstacle.same_group }
+      fail if means.at_fault.is_empty() { Obstacle.same_group } else { Obstacle.fault }
     }
 
     placing.relocate(@home, id, video, layout, [@from, @to])

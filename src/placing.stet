@@ -1,6 +1,7 @@
 // Writes videos to the drives. Its callers take turns, so nothing else takes the room that a plan
 // has counted on.
 import ./catalog { Upload, database }
+import ./checks
 import ./contents { fits, right_bytes }
 import ./drives { DriveFault }
 import ./inbox
@@ -11,7 +12,8 @@ import ./planner { Rooms }
 import ./reading
 import ./recording
 import ./refusal { Refusal }
-import ./room { Crowded, Write }
+import ./retries { OldDamage, RecordRefused }
+import ./room { Write }
 import ./shape { Shape }
 import ./video { Video }
 
@@ -45,7 +47,7 @@ pub fn store_upload(home: Path, id: VideoId, upload: Upload) {
       or (restarted == id and fetch failed inbox.Spoiled)
   }
 
-  avoiding_faults(means => {
+  retries.run(:upload, means => {
     // A catalog from a backup can list an upload that went with the disk. If that waited for room,
     // it would keep RECOVER from its video.
     if not inbox.has_folder(home, upload) { _ = inbox.checksums(home, id, upload) }
@@ -63,8 +65,7 @@ pub fn store_upload(home: Path, id: VideoId, upload: Upload) {
 
 // Makes a degraded video protected again, if there's room. With spare drives, only the pieces that
 // can't stay are written. Without, the video is laid out afresh, in groups that are narrow enough.
-// The `spoiled` pieces count as damaged, whatever the catalog says.
-pub fn rebuild(home: Path, id: VideoId, spoiled: [Spot]) {
+pub fn rebuild(home: Path, id: VideoId) {
   // Nothing is written unless what each drive gains fits in the room that the catalog had.
   claim before write_layout(_, _, rebuilt, source) {
     source is :drives(known)
@@ -86,19 +87,18 @@ pub fn rebuild(home: Path, id: VideoId, spoiled: [Spot]) {
     has_made_room(home, id, planned.layout, source)
   }
 
-  avoiding_faults(means => {
+  retries.run(:rebuild(home, id), means => {
     stored = database.state().video(id)
     working = database.state().working_drives()
     if stored.layout.health(working) is not :degraded { return }
 
     var marked = copy stored.layout
-    marked.mark_damage(stored.layout.damage() + spoiled, working)
+    marked.mark_damage(stored.layout.damage() + means.bad_spots, working)
     video = Video { ..stored, layout: marked }
     layout = planner.patch(video.layout, working.difference(means.barred), copy means.rooms)
       else planner.plan(video.layout.shape, copy means.rooms) else {
-        // The try that met a barred drive may have mended pieces in place, so have them checked.
-        if means.barred.is_empty() { return }
-        fail Refusal.full
+        if not means.barred.is_empty() { keep_what_was_mended(home, id) }
+        return
       }
 
     room.make(home, id, writes_for(layout, :drives(video)), means.rooms)
@@ -107,6 +107,13 @@ pub fn rebuild(home: Path, id: VideoId, spoiled: [Spot]) {
     adopt(home, id, rebuilt, :drives(video))
     Log.line("rebuilt {id}")
   })
+}
+
+// A try that got as far as the records may have mended pieces in place. With nowhere else for the
+// video to go, only a check can tell the catalog that those are good now.
+fn keep_what_was_mended(home: Path, id: VideoId) {
+  _ = checks.check_video(home, id)
+  Log.line("couldn't rebuild {id}: the drives that take its record haven't the room")
 }
 
 // Gives a stored video this layout, so long as the `needed` drives are there until it's saved.
@@ -131,46 +138,6 @@ pub fn relocate(home: Path, id: VideoId, video: Video, layout: Layout, needed: [
   moved = Video { ..video, layout }
   write_layout(home, id, moved, :drives(video))
   adopt(home, id, moved, :drives(video), needed)
-}
-
-// What a job can still count on.
-pub data Means {
-  rooms: Rooms,                    // for new pieces
-  barred: Set<DriveName> = Set(),  // These won't take a record, so they can't keep a piece either.
-}
-
-// Runs `attempt`, and again without any drive that lets it down, or any room that isn't there.
-pub fn avoiding_faults<R: Owned, E>(
-  attempt: fn(Means) -> R fails E | DriveFault | Unrecorded | Crowded,
-) -> R {
-  var means = Means { rooms: database.state().rooms() }
-  spec at_first = means.rooms
-  loop {
-    invariant every drive: DriveName {
-      planner.room_of(means.rooms, drive) <= planner.room_of(at_first, drive)
-    }
-
-    return attempt(means) catch e {
-      match e {
-        DriveFault(fault) => {
-          Log.line("{fault}")
-          if means.rooms.swap_remove(fault.drive) is none { fail fault }
-        }
-        Unrecorded { fault } => {
-          Log.line("{fault}")
-          means.rooms.swap_remove(fault.drive)
-          if not means.barred.add(fault.drive) { fail fault }
-        }
-        Crowded(crowded) => {
-          Log.line("{crowded}")
-          means.rooms[crowded.drive] = min(means.rooms[crowded.drive], crowded.room)
-        }
-        else => fail e
-      }
-
-      continue
-    }
-  }
 }
 
 // ## Writing
@@ -344,16 +311,6 @@ fn fetch(home: Path, id: VideoId, video: Video, source: Source, index: Size) -> 
 
 // ## Saving
 
-// Pieces that the plan left in place are bad. That's no reason to stop writing to their drives.
-pub data OldDamage { spots: List<Spot> }
-
-pub OldDamage is Shown {
-  fn text(self) -> LogLine { "it has more damage than was known" }
-}
-
-// One of the layout's drives didn't take its record.
-pub data Unrecorded { fault: DriveFault }
-
 // Saves a layout whose pieces have been written, if they all read back right and the `needed`
 // drives are still there.
 fn adopt(home: Path, id: VideoId, video: Video, source: Source, needed: [DriveName] = []) {
@@ -395,7 +352,10 @@ fn adopt(home: Path, id: VideoId, video: Video, source: Source, needed: [DriveNa
     fail DriveFault { drive, cause: "a piece didn't read back" }
   }
 
-  edition = recording.publish(home, id, video) catch DriveFault(fault) { fail Unrecorded { fault } }
+  edition = recording.publish(home, id, video) catch DriveFault(fault) {
+    fail RecordRefused { fault }
+  }
+
   for drive in needed { drives.check_writable(home, drive) }
   catalog.change((state, _) => state.put_video(id, Video { ..video, edition }))
   drives.remove_strays(home, id, video.layout)
