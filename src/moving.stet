@@ -11,7 +11,7 @@ import ./planner { Rooms }
 import ./reading
 import ./recording
 import ./refusal { Refusal }
-import ./retries { OldDamage, RecordRefused }
+import ./retries { Means, OldDamage, RecordRefused }
 import ./room { Crowded }
 import ./video { Video }
 
@@ -64,7 +64,10 @@ pub fn Move.take_video(self, id: VideoId) -> Outcome {
 
 type Route =
   | straight(Layout)  // The old drive's pieces go on the new one, and no others move.
-  | afresh            // That would put two pieces of a group on one drive.
+  | afresh(Draft)     // That would put two pieces of a group on one drive.
+
+// A fresh layout, and the rooms that it was planned for.
+type Draft { layout: Layout, rooms: Rooms }
 
 fn Move.take_alone(self, id: VideoId) -> Outcome {
   require @from != @to
@@ -79,7 +82,7 @@ fn Move.take_alone(self, id: VideoId) -> Outcome {
       and video.layout.bytes_on(@from) <= room
       and match route {
         :straight(layout) => planner.is_moved(video.layout, layout, @from, @to)
-        :afresh => any group in video.layout.groups { planner.has_both(group, @from, @to) }
+        :afresh(_) => any group in video.layout.groups { planner.has_both(group, @from, @to) }
       }
   }
 
@@ -89,27 +92,8 @@ fn Move.take_alone(self, id: VideoId) -> Outcome {
   }
 
   @check_ready(id)
-  route = @route_for(video)
-  @carry(id, video, route) catch e {
-    why: Obstacle = match e {
-      Obstacle(obstacle) => obstacle
-      OldDamage(_) | Refusal(:lost) => :unprotected
-      Crowded(crowded) => {
-        Log.line("{crowded}")
-        :full
-      }
-      DriveFault(fault) | RecordRefused { fault } => {
-        Log.line("couldn't move {id}: {fault}")
-        :fault
-      }
-      else => fail e
-    }
-
-    // This notes any damage, puts the records back and removes what was copied.
-    _ = checks.check_video(@home, id)
-    @check_ready(id)
-    fail why
-  }
+  route = @choose_route(video)
+  @try_route(id, video, route) catch Obstacle(why) { fail @clean_up(id, why) }
 }
 
 fn Move.check_ready(self, id: VideoId) {
@@ -117,19 +101,51 @@ fn Move.check_ready(self, id: VideoId) {
   if not @has_its_drives() { fail Obstacle.not_working }
 }
 
-fn Move.route_for(self, video: Video) -> Route {
+// This goes by the catalog alone, so a video that has nowhere to go is left without being read.
+fn Move.choose_route(self, video: Video) -> Route {
   free = database.state().room(@to)
   layout = planner.move(video.layout, @from, @to, free) catch Obstacle.same_group {
-    _ = @plan_afresh(video, database.state().rooms()) else fail Obstacle.same_group
-    return :afresh
+    return :afresh(@draft(video, Means { rooms: database.state().rooms() }))
   }
 
   :straight(layout)
 }
 
-fn Move.plan_afresh(self, video: Video, take rooms: Rooms) -> Layout? {
-  rooms.swap_remove(@from)
-  planner.plan(video.layout.shape, rooms)
+fn Move.draft(self, video: Video, means: Means) -> Draft {
+  var others = copy means.rooms
+  others.swap_remove(@from)
+  layout = planner.plan(video.layout.shape, others)
+    else fail if means.at_fault.is_empty() { Obstacle.same_group } else { Obstacle.fault }
+  Draft { layout, rooms: means.rooms }
+}
+
+// Carries a video, and turns whatever stops that into the reason for its row.
+fn Move.try_route(self, id: VideoId, video: Video, route: Route) -> Outcome {
+  @carry(id, video, route) catch e {
+    match e {
+      OldDamage(_) | Refusal(:lost) => fail Obstacle.unprotected
+      Crowded(crowded) => {
+        Log.line("{crowded}")
+        fail Obstacle.full
+      }
+      DriveFault(fault) | RecordRefused { fault } => {
+        Log.line("couldn't move {id}: {fault}")
+        fail Obstacle.fault
+      }
+      else => fail e
+    }
+  }
+}
+
+// Undoes a try that `met` an obstacle, and returns the reason to give.
+fn Move.clean_up(self, id: VideoId, met: Obstacle) -> Obstacle {
+  // This notes any damage, puts the records back and removes what was copied.
+  _ = checks.check_video(@home, id)
+
+  // A drive that went during the try shows up first as a fault or a bad piece. The row gives the
+  // first reason that fits, so `unprotected` and `not_working` outrank what the try met.
+  @check_ready(id) catch Obstacle(cause) { return cause }
+  met
 }
 
 fn Move.carry(self, id: VideoId, video: Video, route: Route) -> Outcome {
@@ -164,15 +180,16 @@ fn Move.carry(self, id: VideoId, video: Video, route: Route) -> Outcome {
   }
 
   if not recording.mend_video(@home, id) { fail Obstacle.unrecorded }
-  saved = match route {
+  (saved, held_by): (Layout, List<DriveName>) = match route {
     :straight(layout) => {
       placing.relocate(@home, id, video, layout, [@from, @to])
-      copy layout
+      (copy layout, [@to])
     }
-    :afresh => @regroup(id, video)
+    :afresh(draft) => {
+      layout = @regroup(id, video, draft)
+      (layout, layout.holders())
+    }
   }
-
-  held_by: List<DriveName> = if route is :straight(_) { [@to] } else { saved.holders() }
 
   // The old pieces have usually been tidied away by now, but a fault there is only logged.
   drives.remove_moved(@home, id, video.layout, saved, @from, held_by) catch e {
@@ -184,7 +201,7 @@ fn Move.carry(self, id: VideoId, video: Video, route: Route) -> Outcome {
 }
 
 // Lays a video out afresh on the other drives, and returns the layout that was saved.
-fn Move.regroup(self, id: VideoId, video: Video) -> Layout {
+fn Move.regroup(self, id: VideoId, video: Video, draft: Draft) -> Layout {
   // Nothing is written unless the whole layout fits in the room that the catalog had.
   claim before placing.relocate(_, _, _, layout, _) {
     last catalog.Catalog.rooms returned rooms
@@ -193,8 +210,12 @@ fn Move.regroup(self, id: VideoId, video: Video) -> Layout {
 
   retries.run(:fresh_layout, means => {
     @check_ready(id)
-    layout = @plan_afresh(video, copy means.rooms) else {
-      fail if means.at_fault.is_empty() { Obstacle.same_group } else { Obstacle.fault }
+
+    // The draft stands unless a try has failed, or the drives changed while the video was read.
+    layout = if means.rooms == draft.rooms {
+      copy draft.layout
+    } else {
+      @draft(video, means).layout
     }
 
     placing.relocate(@home, id, video, layout, [@from, @to])
