@@ -3,7 +3,7 @@
 import server/saved_state
 import ./catalog { database }
 import ./contents { is_content_of }
-import ./drives
+import ./labels
 import ./names { Title, VideoId }
 import ./reading
 import ./recording
@@ -48,7 +48,7 @@ pub fn confirm(home: Path, candidate: Candidate) -> Safe? {
   // The catalog lags behind the drives, so each of the video's was also seen after the reading.
   claim if succeeds and result is not none {
     after reading.find_damage(_, _, video) returned _ {
-      drives.all_have_labels(home, video.layout) returned true
+      labels.all_have_labels(home, video.layout) returned true
     }
   }
 
@@ -75,7 +75,7 @@ pub fn confirm(home: Path, candidate: Candidate) -> Safe? {
   // Nothing else holds the advice back.
   claim if succeeds and result is none {
     catalog.Catalog.protects returned false
-      or drives.all_have_labels returned false
+      or labels.all_have_labels returned false
       or recording.are_right returned false
       or any reading.find_damage(_, _, _) returned damage { not damage.is_empty() }
   }
@@ -89,7 +89,7 @@ pub fn confirm(home: Path, candidate: Candidate) -> Safe? {
   }
 
   // A drive may have failed while that was being read.
-  if not drives.all_have_labels(home, video.layout) { return none }
+  if not labels.all_have_labels(home, video.layout) { return none }
   if not database.state().protects(candidate.id, video.layout) { return none }
   Safe { original: candidate }
 }

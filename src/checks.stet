@@ -1,10 +1,11 @@
 // Finds the failures that nobody has reported.
 import ./catalog { database }
-import ./drives
+import ./labels
 import ./layout { Spot }
 import ./names { DriveName, VideoId }
 import ./reading
 import ./recording
+import ./tidying
 
 // Notes whether a drive has gone, or has come back.
 pub fn probe_drive(home: Path, name: DriveName) {
@@ -15,7 +16,7 @@ pub fn probe_drive(home: Path, name: DriveName) {
 
   status = database.state().drive(name).status
   if status is :failed { return }
-  has_label = drives.has_label(home, name)
+  has_label = labels.has_label(home, name)
   if status.after_probe(has_label) == status { return }
 
   Log.line("drive {name} is {status.after_probe(has_label).name}")
@@ -31,7 +32,7 @@ pub fn probe_drive(home: Path, name: DriveName) {
 pub fn check_video(home: Path, id: VideoId) -> List<Spot> {
   // Files are removed only after a clean reading of the layout that the catalog has, once that has
   // its records.
-  claim before drives.remove_strays(tidied_home, tidied, layout) {
+  claim before tidying.remove_strays(tidied_home, tidied, layout) {
     tidied_home == home
       and tidied == id
       and last catalog.Catalog.video(_, id) returned stored
@@ -60,7 +61,7 @@ pub fn check_video(home: Path, id: VideoId) -> List<Spot> {
 
   catalog.change((state, _) => state.record_check(id, damage))
   is_recorded = recording.mend_video(home, id)
-  if is_recorded and damage.is_empty() { drives.remove_strays(home, id, video.layout) }
+  if is_recorded and damage.is_empty() { tidying.remove_strays(home, id, video.layout) }
   damage
 }
 

@@ -3,12 +3,14 @@
 import server/saved_state
 import ./catalog { Upload, database }
 import ./checks
-import ./drives { Sizes }
 import ./inbox
 import ./layout { Group, Layout, Spot }
+import ./measuring { Sizes }
 import ./names { DriveName, VideoId }
+import ./piece_files
 import ./recording
 import ./shape { Shape }
+import ./tidying
 
 // What there is of a video, apart from its leftovers.
 data Stock {
@@ -20,7 +22,7 @@ data Stock {
 // Returns none for a file that could be made from any of the pieces, such as half of a save, or one
 // from a lost catalog that had another piece size.
 fn Stock.pieces_in(self, name: Str, size: Int) -> (Int, Int)? {
-  (first, end) = try drives.pieces_in(name, @at_hand.size)
+  (first, end) = try piece_files.pieces_in(name, @at_hand.size)
   if size == @shape.size_of(first) { (first, end) } else { none }
 }
 
@@ -42,15 +44,16 @@ pub fn seeming_spare(home: Path, drive: DriveName, id: VideoId) -> Sizes {
       and if state.videos.row(id) is some(video) {
         every group in video.layout.groups {
           every slot, piece in group.pieces {
-            piece.drive != drive or not result.has(drives.file_name(group, slot))
+            piece.drive != drive or not result.has(piece_files.file_name(group, slot))
           }
         }
       }
   }
 
   stock = expected_stock(id) else return Map()
-  var found = drives.sizes(home, drive, id)
-  in_use = database.state().videos.read(id, video => drives.files_in_use(video.layout)) else Set()
+  var found = measuring.sizes(home, drive, id)
+  in_use =
+    database.state().videos.read(id, video => piece_files.files_in_use(video.layout)) else Set()
   found.retain((name, size) => not in_use.has((drive, name)) and stock.can_spare(name, size))
   found
 }
@@ -78,7 +81,7 @@ pub fn clear(home: Path, drive: DriveName, id: VideoId, reused: Sizes, working: 
 }
 
 fn remove_spare(home: Path, drive: DriveName, id: VideoId, unwanted: Sizes, stock: Stock) {
-  claim before drives.remove_file(_, from, of_video, name, held_by) {
+  claim before tidying.remove_file(_, from, of_video, name, held_by) {
     from == drive
       and of_video == id
       and unwanted.has(name)
@@ -87,9 +90,9 @@ fn remove_spare(home: Path, drive: DriveName, id: VideoId, unwanted: Sizes, stoc
   }
 
   // A video that reads back whole has just been tidied.
-  for name in drives.sizes(home, drive, id).keys() {
+  for name in measuring.sizes(home, drive, id).keys() {
     if unwanted.has(name) and stock.can_spare(name, unwanted[name]) {
-      drives.remove_file(home, drive, id, name, stock.held_by)
+      tidying.remove_file(home, drive, id, name, stock.held_by)
     }
   }
 }

@@ -11,17 +11,20 @@ import server/listener
 import server/saved_state
 import ./catalog { database }
 import ./checks
-import ./drives
 import ./inbox
 import ./keeper
+import ./labels
 import ./leftovers
 import ./moving
+import ./piece_files
 import ./placing
+import ./record_files
+import ./recording
+import ./recovery
+import ./removals
 import ./shape { PieceSize, max_piece_size }
 import ./talk
-import ./recovery
-import ./recording
-import ./removals
+import ./tidying
 
 // There's no way round the functions whose claims protect the videos.
 claim never uses files except [
@@ -29,27 +32,27 @@ claim never uses files except [
   saved_state.Database.open_in,
   saved_state.Database.attend,
   saved_state.Store,
-  drives.prepare,
-  drives.write,
-  drives.write_record,
+  labels.prepare,
+  piece_files.write,
+  record_files.write_record,
   removals.run,
   inbox.receive,
   inbox.discard,
   inbox.sweep,
 ]
 
-claim never uses removals.remove except [drives.remove_strays, drives.remove_file]
-claim never uses drives.write except [placing.write_layout]
+claim never uses removals.remove except [tidying.remove_strays, tidying.remove_file]
+claim never uses piece_files.write except [placing.write_layout]
 claim never uses recording.publish except [placing.adopt]
-claim never uses drives.remove_strays except [placing.adopt, checks.check_video]
+claim never uses tidying.remove_strays except [placing.adopt, checks.check_video]
 
-claim never uses drives.remove_file except [
-  drives.remove_strays,
-  drives.remove_moved,
+claim never uses tidying.remove_file except [
+  tidying.remove_strays,
+  tidying.remove_moved,
   leftovers.remove_spare,
 ]
 
-claim never uses drives.remove_moved except [moving.Move.carry]
+claim never uses tidying.remove_moved except [moving.Move.carry]
 claim never uses leftovers.remove_spare except [leftovers.clear]
 claim never uses catalog.Catalog.put_video except [placing.adopt]
 claim never uses catalog.Catalog.record_check except [checks.check_video]

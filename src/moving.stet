@@ -3,7 +3,9 @@ import ./catalog { database }
 import ./checks
 import ./drives { DriveFault }
 import ./keeper
+import ./labels
 import ./layout { Layout }
+import ./measuring
 import ./names { DriveName, VideoId }
 import ./obstacle { Obstacle }
 import ./placing
@@ -13,6 +15,7 @@ import ./recording
 import ./refusal { Refusal }
 import ./retries { Means, OldDamage, RecordRefused }
 import ./room { Crowded }
+import ./tidying
 import ./video { Video }
 
 pub data Move { home: Path, from: DriveName, to: DriveName }
@@ -38,7 +41,7 @@ pub fn Move.begin(self) -> List<VideoId> {
 
 // An earlier MOVE may have been cut off before it had removed a moved video's old pieces.
 fn Move.tidy(self, to_move: Set<VideoId>) {
-  folders = drives.video_folders(@home, @from) catch DriveFault(fault) {
+  folders = measuring.video_folders(@home, @from) catch DriveFault(fault) {
     Log.line("couldn't look for leftovers: {fault}")
     return
   }
@@ -54,7 +57,7 @@ pub fn finish() { catalog.change((state, _) => state.wake_keeper()) }
 
 // The catalog can be a few seconds behind a drive that has been unplugged.
 fn Move.has_its_drives(self) -> Bool {
-  [@from, @to].all(drive => database.state().is_working(drive) and drives.has_label(@home, drive))
+  [@from, @to].all(drive => database.state().is_working(drive) and labels.has_label(@home, drive))
 }
 
 // Each video has its own turn, since a whole drive can take hours and a rebuild mustn't wait.
@@ -153,7 +156,7 @@ fn Move.carry(self, id: VideoId, video: Video, route: Route) -> Outcome {
 
   // **The old pieces stay until the new layout has been saved,** and each goes only while the drive
   // that has its bytes now is there.
-  claim before drives.remove_moved(_, of_video, _, saved, from, held_by) {
+  claim before tidying.remove_moved(_, of_video, _, saved, from, held_by) {
     of_video == id
       and from == @from
       and last placing.relocate(@home, id, _, saved, _) returned _
@@ -169,7 +172,7 @@ fn Move.carry(self, id: VideoId, video: Video, route: Route) -> Outcome {
   // **A video that has been saved in its new place stays there,** and no other is said to have.
   claim before placing.relocate(_, _, _, _, _) { not placing.relocate returned _ }
   claim succeeds == placing.relocate returned _
-  claim if succeeds and result is :moved { drives.remove_moved returned _ }
+  claim if succeeds and result is :moved { tidying.remove_moved returned _ }
 
   // These come before any write, since neither would let the copies be removed again. A bad piece
   // on the old drive is no obstacle, since it's made afresh from its group.
@@ -192,7 +195,7 @@ fn Move.carry(self, id: VideoId, video: Video, route: Route) -> Outcome {
   }
 
   // The old pieces have usually been tidied away by now, but a fault there is only logged.
-  drives.remove_moved(@home, id, video.layout, saved, @from, held_by) catch e {
+  tidying.remove_moved(@home, id, video.layout, saved, @from, held_by) catch e {
     Log.line("couldn't remove {id} from drive {@from}: {e}")
     return :copied
   }

@@ -5,9 +5,11 @@ import ./checks
 import ./contents { fits, right_bytes }
 import ./drives { DriveFault }
 import ./inbox
+import ./labels
 import ./layout { Group, Layout, Spot }
 import ./names { DriveName, VideoId }
 import ./parity
+import ./piece_files
 import ./planner { Rooms }
 import ./reading
 import ./recording
@@ -15,6 +17,7 @@ import ./refusal { Refusal }
 import ./retries { OldDamage, RecordRefused }
 import ./room { Write }
 import ./shape { Shape }
+import ./tidying
 import ./video { Video }
 
 // Moves a complete upload to the drives. If there's no room, it stays in the inbox.
@@ -180,7 +183,7 @@ spec fn lists_groups(writes: [Write], layout: Layout, source: Source, count: Int
 spec fn lists(writes: [Write], shape: Shape, group: Group, slot: Size) -> Bool {
   any file in writes {
     group.pieces.get(slot)?.drive == file.drive
-      and file.name == drives.file_name(group, slot)
+      and file.name == piece_files.file_name(group, slot)
       and file.size == group.exact_size_of(slot, shape)
   }
 }
@@ -197,7 +200,7 @@ fn writes_for(layout: Layout, source: Source) -> List<Write> {
 
       writes.push(Write {
         drive: group.pieces[slot].drive,
-        name: drives.file_name(group, slot),
+        name: piece_files.file_name(group, slot),
         size: group.size_of(slot, layout.shape),
       })
     }
@@ -215,7 +218,7 @@ spec fn fetched_no_collision(video: Video, content: [List<u8>]) -> Bool {
 }
 
 spec fn was_written(home: Path, id: VideoId, group: Group, slot: Int) -> Bool {
-  any drives.write(to_home, to_id, to_group, to_slot, _) returned _ {
+  any piece_files.write(to_home, to_id, to_group, to_slot, _) returned _ {
     to_home == home and to_id == id and to_group == group and to_slot == slot
   }
 }
@@ -224,7 +227,7 @@ fn write_layout(home: Path, id: VideoId, video: Video, source: Source) {
   proved require source.is_of(video)
 
   // **What's written to a slot is what belongs there,** be it a piece or its group's parity.
-  claim before drives.write(_, to_id, group, slot, bytes) {
+  claim before piece_files.write(_, to_id, group, slot, bytes) {
     to_id == id and video.layout.groups.has(group) and every content: List<List<u8>> {
       if fetched_no_collision(video, content) { bytes == right_bytes(content, group, slot) }
     }
@@ -260,7 +263,7 @@ fn write_group(
   needed: [Size],
 ) {
   proved require source.is_of(video)
-  claim before drives.write(_, to_id, to_group, slot, bytes) {
+  claim before piece_files.write(_, to_id, to_group, slot, bytes) {
     to_id == id and to_group == group and every content: List<List<u8>> {
       if fetched_no_collision(video, content) { bytes == right_bytes(content, group, slot) }
     }
@@ -287,11 +290,13 @@ fn write_group(
     }
 
     piece = fetch(home, id, video, source, group.first + slot)
-    if needed.has(slot) { drives.write(home, id, group, slot, piece) }
+    if needed.has(slot) { piece_files.write(home, id, group, slot, piece) }
     parity.mix(edit sum, piece)
   }
 
-  if needed.has(group.parity_slot()) { drives.write(home, id, group, group.parity_slot(), sum) }
+  if needed.has(group.parity_slot()) {
+    piece_files.write(home, id, group, group.parity_slot(), sum)
+  }
 }
 
 // Returns a data piece that has the right checksum.
@@ -336,7 +341,7 @@ fn adopt(home: Path, id: VideoId, video: Video, source: Source, needed: [DriveNa
   }
 
   // The old pieces stay until the new layout is on disk.
-  claim before drives.remove_strays(_, tidied, layout) {
+  claim before tidying.remove_strays(_, tidied, layout) {
     tidied == id and layout == video.layout and catalog.change<()>(_) returned _
   }
 
@@ -356,7 +361,7 @@ fn adopt(home: Path, id: VideoId, video: Video, source: Source, needed: [DriveNa
     fail RecordRefused { fault }
   }
 
-  for drive in needed { drives.check_writable(home, drive) }
+  for drive in needed { labels.check_writable(home, drive) }
   catalog.change((state, _) => state.put_video(id, Video { ..video, edition }))
-  drives.remove_strays(home, id, video.layout)
+  tidying.remove_strays(home, id, video.layout)
 }

@@ -1,16 +1,16 @@
 // Reads videos back from the drives, and trusts no byte that hasn't been checked.
 import ./catalog { database }
 import ./contents { fits, is_content_of, right_bytes }
-import ./drives
 import ./layout { Group, Spot }
 import ./names { DriveName, VideoId }
 import ./parity
+import ./piece_files
 import ./refusal { Refusal }
 import ./video { Video }
 
 // Whether every read so far gave the right bytes, but for those from one drive.
 spec fn all_read_right_except(lost: DriveName, content: [List<u8>]) -> Bool {
-  every drives.read(_, _, _, group, slot) returned found {
+  every piece_files.read(_, _, _, group, slot) returned found {
     group.pieces.get(slot)?.drive == lost
       or (found is some(bytes) and bytes == right_bytes(content, group, slot))
   }
@@ -35,7 +35,7 @@ pub fn download(home: Path, id: VideoId, index: Size) -> List<u8> {
           and (every catalog.Catalog.video(_, _) returned stored {
             is_content_of(stored, content)
           }) {
-        succeeds or catalog.Catalog.video failed _ or drives.read failed _
+        succeeds or catalog.Catalog.video failed _ or piece_files.read failed _
       }
     }
   }
@@ -97,7 +97,7 @@ pub fn downloadable(home: Path, id: VideoId, video: Video, usable: Set<DriveName
 
 // Returns a data piece from its own drive, if it's there and right.
 fn read_data(home: Path, id: VideoId, video: Video, group: Group, slot: Size) -> List<u8>? {
-  bytes = try drives.read(home, id, video.layout.shape, group, slot)
+  bytes = try piece_files.read(home, id, video.layout.shape, group, slot)
   if video.has_piece(group.first + slot, bytes) { bytes } else { none }
 }
 
@@ -105,7 +105,7 @@ fn read_data(home: Path, id: VideoId, video: Video, group: Group, slot: Size) ->
 fn rebuild_data(home: Path, id: VideoId, video: Video, group: Group, lost: Size) -> List<u8>? {
   proved require lost < group.parity_slot() and group.end() <= video.checksums.size
   claim if succeeds and result is some(bytes) { video.has_piece(group.first + lost, bytes) }
-  claim if fails { drives.read failed _ }
+  claim if fails { piece_files.read failed _ }
 
   // It mixes the right pieces.
   claim every content: List<List<u8>> {
@@ -144,7 +144,7 @@ fn rebuild_data(home: Path, id: VideoId, video: Video, group: Group, lost: Size)
     }
 
     if slot != lost {
-      parity.mix(edit sum, try drives.read(home, id, shape, group, slot))
+      parity.mix(edit sum, try piece_files.read(home, id, shape, group, slot))
     }
   }
 
@@ -157,7 +157,7 @@ fn rebuild_data(home: Path, id: VideoId, video: Video, group: Group, lost: Size)
 // Whether no data piece that was read had the right checksum but the wrong bytes. That would take a
 // collision in SHA-256.
 pub spec fn met_no_collision(video: Video, content: [List<u8>]) -> Bool {
-  every drives.read(_, _, _, group, slot) returned found {
+  every piece_files.read(_, _, _, group, slot) returned found {
     if found is some(bytes)
         and slot < group.parity_slot()
         and fits(video, group.first + slot, bytes) {
@@ -174,7 +174,7 @@ spec fn was_read_right(
   group: Group,
   slot: Int,
 ) -> Bool {
-  any drives.read(read_home, read_id, _, read_group, read_slot) returned some(bytes) {
+  any piece_files.read(read_home, read_id, _, read_group, read_slot) returned some(bytes) {
     read_home == home
       and read_id == id
       and read_group == group
@@ -184,7 +184,7 @@ spec fn was_read_right(
 }
 
 spec fn all_read_right(content: [List<u8>]) -> Bool {
-  every drives.read(_, _, _, group, slot) returned found {
+  every piece_files.read(_, _, _, group, slot) returned found {
     found is some(bytes) and bytes == right_bytes(content, group, slot)
   }
 }
@@ -213,7 +213,7 @@ pub fn find_damage(home: Path, id: VideoId, video: Video) -> List<Spot> {
     if succeeds and is_content_of(video, content) and all_read_right(content) { result.is_empty() }
   }
 
-  claim if fails { drives.read failed _ }
+  claim if fails { piece_files.read failed _ }
 
   var damage = List<Spot>()
   for at, group in video.layout.groups {
@@ -249,7 +249,7 @@ fn find_bad_slots(home: Path, id: VideoId, video: Video, group: Group) -> List<S
     if succeeds and is_content_of(video, content) and all_read_right(content) { result.is_empty() }
   }
 
-  claim if fails { drives.read failed _ }
+  claim if fails { piece_files.read failed _ }
 
   var sum = List<u8>(), bad = List<Size>()
   for slot in 0..group.parity_slot() {
@@ -274,8 +274,8 @@ fn find_bad_slots(home: Path, id: VideoId, video: Video, group: Group) -> List<S
   }
 
   shape = video.layout.shape
-  stored =
-    drives.read(home, id, shape, group, group.parity_slot()) else return bad + [group.parity_slot()]
+  stored = piece_files.read(home, id, shape, group, group.parity_slot())
+    else return bad + [group.parity_slot()]
   is_parity_wrong = match bad {
     [] => stored != sum
     [slot] => {

@@ -2,8 +2,10 @@
 // has one of its pieces, so it outlasts any loss that the pieces do.
 import ./catalog { database }
 import ./drives
+import ./labels
 import ./names { DriveName, VideoId }
 import ./record { DriveRecord, VideoRecord }
+import ./record_files
 import ./video { Video }
 
 const drive_file = "drive"  // A video's file is named by its id.
@@ -11,7 +13,7 @@ const drive_file = "drive"  // A video's file is named by its id.
 // ## Drives
 
 pub fn read_drive(home: Path, drive: DriveName) -> DriveRecord? {
-  DriveRecord.decode(try drives.read_record(home, drive, drive_file), drive)
+  DriveRecord.decode(try record_files.read_record(home, drive, drive_file), drive)
 }
 
 fn drive_record(drive: DriveName) -> DriveRecord {
@@ -29,7 +31,7 @@ pub fn mend_drive(home: Path, drive: DriveName) {
 // ## Videos
 
 pub fn read_video(home: Path, drive: DriveName, id: VideoId) -> VideoRecord? {
-  VideoRecord.decode(try drives.read_record(home, drive, id), id)
+  VideoRecord.decode(try record_files.read_record(home, drive, id), id)
 }
 
 // Damage isn't recorded, since a recovered video is read back anyway.
@@ -46,7 +48,9 @@ fn video_record(id: VideoId, video: Video) -> VideoRecord {
 pub fn publish(home: Path, id: VideoId, video: Video) -> Int {
   claim if succeeds {
     every group in video.layout.groups {
-      every piece in group.pieces { drives.write_record(home, piece.drive, id, _) returned _ }
+      every piece in group.pieces {
+        record_files.write_record(home, piece.drive, id, _) returned _
+      }
     }
   }
 
@@ -58,9 +62,11 @@ pub fn publish(home: Path, id: VideoId, video: Video) -> Int {
   file = video_record(id, Video { ..video, edition }).encode()
   holders = video.layout.drives().keys()
   for at, drive in holders {
-    invariant every done in holders[..at] { drives.write_record(home, done, id, _) returned _ }
+    invariant every done in holders[..at] {
+      record_files.write_record(home, done, id, _) returned _
+    }
 
-    drives.write_record(home, drive, id, file)
+    record_files.write_record(home, drive, id, file)
   }
 
   edition
@@ -76,7 +82,7 @@ fn edition_due(home: Path, id: VideoId, video: Video) -> Int? {
   var due = if has_rival or known == 0 { known + 1 } else { known }
   for drive in drives.in_sight(home) {
     found = read_video(home, drive, id) else continue
-    if found.video.edition <= known or not drives.has_label(home, drive) { continue }
+    if found.video.edition <= known or not labels.has_label(home, drive) { continue }
     if not found.video.is_like(video) { return none }
     due = max(due, found.video.edition)
   }
@@ -156,7 +162,7 @@ pub fn overrule_on(home: Path, drive: DriveName, id: VideoId) -> Bool {
 }
 
 fn try_to_write(home: Path, drive: DriveName, name: Str, file: [u8]) -> Bool {
-  drives.write_record(home, drive, name, file) catch drives.DriveFault(fault) {
+  record_files.write_record(home, drive, name, file) catch drives.DriveFault(fault) {
     Log.line("couldn't write a record: {fault}")
     return false
   }

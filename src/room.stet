@@ -1,8 +1,9 @@
 // Keeps each drive within its capacity. A plan goes by the catalog, but a drive's folder may also
 // have leftovers from a rebuild, a crash or the time before it failed.
 import ./catalog { database }
-import ./drives { DriveFault, Sizes }
+import ./drives { DriveFault }
 import ./leftovers
+import ./measuring { Sizes }
 import ./names { DriveName, VideoId }
 import ./planner { Rooms }
 
@@ -18,7 +19,7 @@ pub Crowded is Shown {
 
 // Whether a drive was measured, and either had room for these files or wouldn't grow by them.
 spec fn was_seen_to_fit(home: Path, drive: DriveName, id: VideoId, files: [Write]) -> Bool {
-  any drives.sizes(in_home, measured, of_video) returned present {
+  any measuring.sizes(in_home, measured, of_video) returned present {
     in_home == home
       and measured == drive
       and of_video == id
@@ -28,7 +29,7 @@ spec fn was_seen_to_fit(home: Path, drive: DriveName, id: VideoId, files: [Write
 }
 
 spec fn was_seen_with_room(drive: DriveName, bytes: Int) -> Bool {
-  any drives.holdings(_, measured) returned held {
+  any measuring.holdings(_, measured) returned held {
     measured == drive and any catalog.Catalog.capacity(_, asked) returned capacity {
       asked == drive and held.values().sum() + bytes <= capacity
     }
@@ -104,15 +105,15 @@ fn clear(
   reused: [Write],
   working: Set<DriveName>,
 ) -> Int {
-  before = drives.sizes(home, drive, id).values().sum()
+  before = measuring.sizes(home, drive, id).values().sum()
   leftovers.clear(home, drive, id, Map.of(reused, file => (file.name, Int(file.size))), working)
-  before - drives.sizes(home, drive, id).values().sum()
+  before - measuring.sizes(home, drive, id).values().sum()
 }
 
 // How much each video seems able to give up on a drive, for the sake of video `id`.
 fn spare_bytes(home: Path, drive: DriveName, id: VideoId) -> Map<VideoId, Int> {
   var spare = Map<VideoId, Int>()
-  for owner, held in drives.holdings(home, drive) {
+  for owner, held in measuring.holdings(home, drive) {
     // No other video can have the room that the catalog has given to this one.
     used =
       database.state().videos.read(owner, video => video.layout.usage().get(drive) else 0) else 0
@@ -125,7 +126,7 @@ fn spare_bytes(home: Path, drive: DriveName, id: VideoId) -> Map<VideoId, Int> {
 
 // How many bytes have to go before a drive can take these files.
 fn shortfall(home: Path, drive: DriveName, id: VideoId, files: [Write]) -> Int {
-  needed = growth(drives.sizes(home, drive, id), files)
+  needed = growth(measuring.sizes(home, drive, id), files)
   if needed == 0 { return 0 }
   max(needed - free_bytes(home, drive), 0)
 }
@@ -137,5 +138,5 @@ fn growth(present: Sizes, files: [Write]) -> Int {
 }
 
 fn free_bytes(home: Path, drive: DriveName) -> Int {
-  database.state().capacity(drive) - drives.holdings(home, drive).values().sum()
+  database.state().capacity(drive) - measuring.holdings(home, drive).values().sum()
 }

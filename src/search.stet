@@ -2,9 +2,13 @@
 // choose between two of its layouts.
 import ./drives { DriveFault }
 import ./files
+import ./labels
+import ./measuring
 import ./names { Capacity, DriveName, VideoId }
+import ./piece_files
 import ./reading
 import ./record { VideoRecord }
+import ./record_files
 import ./recording
 import ./verdict { Account }
 import ./video { Video }
@@ -28,7 +32,7 @@ pub fn Findings.capacity(self, drive: DriveName) -> Capacity? {
 }
 
 pub fn look(home: Path) -> Findings {
-  present = drives.in_sight(home).filter(drive => drives.has_label(home, drive))
+  present = drives.in_sight(home).filter(drive => labels.has_label(home, drive))
   var findings = Findings { present: Set.of(present) }
   var searched = List<DriveName>()
   for drive in present {
@@ -52,7 +56,7 @@ pub fn look(home: Path) -> Findings {
 fn Findings.read_records(edit self, home: Path, drive: DriveName) {
   if recording.read_drive(home, drive) is some(own) { @own_capacities[drive] = own.capacity }
 
-  for id in drives.recorded_videos(home, drive) {
+  for id in record_files.recorded_videos(home, drive) {
     began = Clock.monotonic()
     if recording.read_video(home, drive, id) is some(found) { @add(home, found) }
     if Clock.monotonic() - began >= files.hang_limit {
@@ -94,7 +98,7 @@ pub fn Findings.shows_a_move(self, home: Path, found: VideoRecord, stored: Video
 fn Findings.answering(self, home: Path, found: VideoRecord) -> Set<DriveName> {
   var listed = Set<DriveName>()
   for drive in found.video.layout.drives().intersection(@present) {
-    _ = drives.sizes(home, drive, found.id) catch DriveFault(fault) {
+    _ = measuring.sizes(home, drive, found.id) catch DriveFault(fault) {
       Log.line("couldn't look for pieces: {fault}")
       continue
     }
@@ -106,8 +110,10 @@ fn Findings.answering(self, home: Path, found: VideoRecord) -> Set<DriveName> {
 }
 
 fn Findings.find_unrecorded(edit self, home: Path, drive: DriveName) {
-  for id in drives.video_folders(home, drive).keys() {
+  for id in measuring.video_folders(home, drive).keys() {
     if @newest.has(id) or @unrecorded.has(id) { continue }
-    if drives.sizes(home, drive, id).any((name, _) => drives.is_piece(name)) { @unrecorded.add(id) }
+    if measuring.sizes(home, drive, id).any((name, _) => piece_files.is_piece(name)) {
+      @unrecorded.add(id)
+    }
   }
 }

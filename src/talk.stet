@@ -7,16 +7,18 @@ import server/config
 import server/listener { Connection }
 import ./advice { Safe }
 import ./catalog { Summary, database }
-import ./drives
 import ./inbox
+import ./labels
 import ./moving { Move }
 import ./names { VideoId }
+import ./piece_files
 import ./protocol { AdminCommand, Request }
 import ./reading
 import ./recording
 import ./recovery
 import ./refusal { Refusal }
 import ./shape { PieceSize, max_piece_size }
+import ./tidying
 
 const max_line_size = 1024
 const admin = "admin"  // the name in TOKENS that may send an `AdminCommand`
@@ -34,9 +36,9 @@ pub data Settings { home: Path, piece_size: PieceSize, tokens: config.Tokens }
 
 pub fn handle_connection(edit connection: Connection, settings: Settings) {
   // No request but MOVE writes pieces, removes them or makes a new layout.
-  claim never uses drives.write except [Move.take_video]
-  claim never uses drives.remove_strays except [Move.begin, Move.take_video]
-  claim never uses drives.remove_file except [Move.begin, Move.take_video]
+  claim never uses piece_files.write except [Move.take_video]
+  claim never uses tidying.remove_strays except [Move.begin, Move.take_video]
+  claim never uses tidying.remove_file except [Move.begin, Move.take_video]
   claim never uses catalog.Catalog.put_video except [Move.take_video]
   claim never uses recording.mend_video except [Move.begin, Move.take_video]
 
@@ -185,14 +187,14 @@ fn manage(edit connection: Connection, home: Path, command: AdminCommand) {
   match command {
     :add(name, capacity) => {
       database.state().check_new_drive(name)
-      drives.prepare(home, name)
+      labels.prepare(home, name)
       catalog.change((state, _) => state.add_drive(name, capacity))
       recording.mend_drive(home, name)  // The keeper may be busy for minutes.
     }
     :mark_failed(name) => catalog.change((state, _) => state.set_drive_status(name, :failed))
     :revive(name) => {
       _ = database.state().drive(name)
-      drives.prepare(home, name)
+      labels.prepare(home, name)
       catalog.change((state, _) => state.set_drive_status(name, :working))
     }
     :move(from, to) => return move_videos(edit connection, Move { home, from, to })
