@@ -32,7 +32,7 @@ pub fn probe_drive(home: Path, name: DriveName) {
 pub fn check_video(home: Path, id: VideoId) -> List<Spot> {
   // Files are removed only after a clean reading of the layout that the catalog has, once that has
   // its records.
-  claim before tidying.remove_strays(tidied_home, tidied, layout) {
+  claim before tidying.remove_leftovers(tidied_home, tidied, layout) {
     tidied_home == home
       and tidied == id
       and last catalog.Catalog.video(_, id) returned stored
@@ -61,7 +61,7 @@ pub fn check_video(home: Path, id: VideoId) -> List<Spot> {
 
   catalog.change((state, _) => state.record_check(id, damage))
   is_recorded = recording.mend_video(home, id)
-  if is_recorded and damage.is_empty() { tidying.remove_strays(home, id, video.layout) }
+  if is_recorded and damage.is_empty() { tidying.remove_leftovers(home, id, video.layout) }
   damage
 }
 

@@ -7,7 +7,7 @@ import ./files
 import ./names { DriveName }
 import ./removals
 
-pub const read_patience = 100ms  // It's short, since parity can stand in for the piece.
+const read_patience = 100ms  // It's short, since parity can stand in for the piece.
 
 // A drive didn't take a piece, give it back, list it or remove it.
 pub data DriveFault { drive: DriveName, cause: Text }
@@ -16,8 +16,8 @@ pub DriveFault is Shown {
   fn text(self) -> LogLine { "drive {@drive} is at fault: {@cause}" }
 }
 
-// A file that hangs, or is still being removed, is one that can't be read.
-pub fn read_file(path: Path, size: Size) -> List<u8>? {
+// Returns none if the file can't be read, or isn't this size.
+pub fn read_exactly(path: Path, size: Size) -> List<u8>? {
   claim before files.read_exactly(from, expected, _) { from == path and expected == size }
   claim if succeeds {
     files.read_exactly returned result
@@ -28,13 +28,18 @@ pub fn read_file(path: Path, size: Size) -> List<u8>? {
   // **So no reading counts on a piece that a late removal may take.**
   claim before files.read_exactly(_, _, _) { last removals.is_pending(path) returned false }
 
+  read_unless_stuck(path, () => files.read_exactly(path, size, read_patience))
+}
+
+// The same, for a file that may be smaller.
+pub fn read_at_most(path: Path, size: Size) -> List<u8>? {
+  read_unless_stuck(path, () => files.read_at_most(path, size, read_patience))
+}
+
+// A file that hangs, or is still being removed, is one that can't be read.
+fn read_unless_stuck(path: Path, read: concurrent fn() -> List<u8>? fails io.Error) -> List<u8>? {
   if removals.is_pending(path) { return none }
-  files.unless_hung(
-    path,
-    () => files.read_exactly(path, size, read_patience),
-  ) catch io.Error { reason: :busy, .. } {
-    none
-  }
+  files.unless_hung(path, read) catch io.Error { reason: :busy, .. } { none }
 }
 
 pub fn save(drive: DriveName, folder: Path, path: Path, bytes: [u8]) {

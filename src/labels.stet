@@ -46,7 +46,7 @@ pub fn has_label(home: Path, drive: DriveName) -> Bool {
     any io.read(path, _) returned label { path == label_path(home, drive) and label == drive.bytes }
   }
 
-  label = drives.read_file(label_path(home, drive), drive.size) else return false
+  label = drives.read_exactly(label_path(home, drive), drive.size) else return false
   label == drive.bytes
 }
 
@@ -68,8 +68,12 @@ pub fn all_have_labels(home: Path, layout: Layout) -> Bool {
   true
 }
 
-pub fn check_writable(home: Path, drive: DriveName) {
-  if not (database.state().is_working(drive) and has_label(home, drive)) {
-    fail DriveFault { drive, cause: "it isn't working" }
-  }
+// Whether a drive is working, and has its label. The catalog alone can be a few seconds behind a
+// drive that has been unplugged.
+pub fn is_present(home: Path, drive: DriveName) -> Bool {
+  database.state().is_working(drive) and has_label(home, drive)
+}
+
+pub fn check_present(home: Path, drive: DriveName) {
+  if not is_present(home, drive) { fail DriveFault { drive, cause: "it isn't working" } }
 }

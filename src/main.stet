@@ -41,13 +41,13 @@ claim never uses files except [
   inbox.sweep,
 ]
 
-claim never uses removals.remove except [tidying.remove_strays, tidying.remove_file]
+claim never uses removals.remove except [tidying.remove_leftovers, tidying.remove_file]
 claim never uses piece_files.write except [placing.write_layout]
 claim never uses recording.publish except [placing.adopt]
-claim never uses tidying.remove_strays except [placing.adopt, checks.check_video]
+claim never uses tidying.remove_leftovers except [placing.adopt, checks.check_video]
 
 claim never uses tidying.remove_file except [
-  tidying.remove_strays,
+  tidying.remove_leftovers,
   tidying.remove_moved,
   leftovers.remove_spare,
 ]

@@ -55,10 +55,7 @@ fn Move.tidy(self, to_move: Set<VideoId>) {
 // A rebuild or an upload may be waiting for the room that has been freed.
 pub fn finish() { catalog.change((state, _) => state.wake_keeper()) }
 
-// The catalog can be a few seconds behind a drive that has been unplugged.
-fn Move.has_its_drives(self) -> Bool {
-  [@from, @to].all(drive => database.state().is_working(drive) and labels.has_label(@home, drive))
-}
+fn Move.has_its_drives(self) -> Bool { [@from, @to].all(drive => labels.is_present(@home, drive)) }
 
 // Each video has its own turn, since a whole drive can take hours and a rebuild mustn't wait.
 pub fn Move.take_video(self, id: VideoId) -> Outcome {

@@ -76,21 +76,21 @@ pub fn path_of(home: Path, drive: DriveName, id: VideoId, name: Str) -> Path {
 pub fn read(home: Path, id: VideoId, shape: Shape, group: Group, slot: Size) -> List<u8>? {
   // A drive that's failed or missing is never read. RECOVER may read one that hasn't been added
   // yet.
-  claim before drives.read_file(path, _) {
+  claim before drives.read_exactly(path, _) {
     path == path_of(home, group.pieces[slot].drive, id, file_name(group, slot))
       and last catalog.Catalog.is_out_of_use(_, group.pieces[slot].drive) returned false
   }
 
   claim if succeeds {
     (result is none and catalog.Catalog.is_out_of_use(_, group.pieces[slot].drive) returned true)
-      or any drives.read_file(_, size) returned found {
+      or any drives.read_exactly(_, size) returned found {
         size == group.size_of(slot, shape) and found == result
       }
   }
 
   drive = group.pieces[slot].drive
   if database.state().is_out_of_use(drive) { return none }
-  drives.read_file(path_of(home, drive, id, file_name(group, slot)), group.size_of(slot, shape))
+  drives.read_exactly(path_of(home, drive, id, file_name(group, slot)), group.size_of(slot, shape))
 }
 
 // The piece is on disk when this returns.
@@ -109,7 +109,7 @@ pub fn write(home: Path, id: VideoId, group: Group, slot: Size, bytes: [u8]) {
   claim if succeeds { io.save returned _ }
 
   drive = group.pieces[slot].drive
-  labels.check_writable(home, drive)
+  labels.check_present(home, drive)
   Tallies.forget(drive, id)
   drives.save(
     drive,

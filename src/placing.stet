@@ -341,7 +341,7 @@ fn adopt(home: Path, id: VideoId, video: Video, source: Source, needed: [DriveNa
   }
 
   // The old pieces stay until the new layout is on disk.
-  claim before tidying.remove_strays(_, tidied, layout) {
+  claim before tidying.remove_leftovers(_, tidied, layout) {
     tidied == id and layout == video.layout and catalog.change<()>(_) returned _
   }
 
@@ -361,7 +361,7 @@ fn adopt(home: Path, id: VideoId, video: Video, source: Source, needed: [DriveNa
     fail RecordRefused { fault }
   }
 
-  for drive in needed { labels.check_writable(home, drive) }
+  for drive in needed { labels.check_present(home, drive) }
   catalog.change((state, _) => state.put_video(id, Video { ..video, edition }))
-  tidying.remove_strays(home, id, video.layout)
+  tidying.remove_leftovers(home, id, video.layout)
 }

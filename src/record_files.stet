@@ -2,7 +2,6 @@
 import io
 import ./catalog { database }
 import ./drives
-import ./files
 import ./labels
 import ./names { DriveName, VideoId }
 import ./record
@@ -21,14 +20,7 @@ pub fn recorded_videos(home: Path, drive: DriveName) -> List<VideoId> {
 // Returns none if the record can't be read. Its bytes haven't been checked.
 pub fn read_record(home: Path, drive: DriveName, name: Str) -> List<u8>? {
   if database.state().is_out_of_use(drive) { return none }
-  path = record_path(home, drive, name)
-  if removals.is_pending(path) { return none }
-  files.unless_hung(
-    path,
-    () => files.read_at_most(path, record.max_size, drives.read_patience),
-  ) catch io.Error { reason: :busy, .. } {
-    none
-  }
+  drives.read_at_most(record_path(home, drive, name), record.max_size)
 }
 
 // The record is on disk when this returns.
@@ -45,6 +37,6 @@ pub fn write_record(home: Path, drive: DriveName, name: Str, file: [u8]) {
 
   claim if succeeds { io.save returned _ }
 
-  labels.check_writable(home, drive)
+  labels.check_present(home, drive)
   drives.save(drive, records_folder(home, drive), record_path(home, drive, name), file)
 }

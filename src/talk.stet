@@ -37,7 +37,7 @@ pub data Settings { home: Path, piece_size: PieceSize, tokens: config.Tokens }
 pub fn handle_connection(edit connection: Connection, settings: Settings) {
   // No request but MOVE writes pieces, removes them or makes a new layout.
   claim never uses piece_files.write except [Move.take_video]
-  claim never uses tidying.remove_strays except [Move.begin, Move.take_video]
+  claim never uses tidying.remove_leftovers except [Move.begin, Move.take_video]
   claim never uses tidying.remove_file except [Move.begin, Move.take_video]
   claim never uses catalog.Catalog.put_video except [Move.take_video]
   claim never uses recording.mend_video except [Move.begin, Move.take_video]

@@ -12,9 +12,9 @@ import ./record_files
 import ./removals
 import ./tallies { Tallies }
 
-// Removes a video's files that aren't part of its layout, as a rebuild or a crash leaves behind.
+// Removes all of a video's leftovers, such as a rebuild or a crash leaves behind.
 // Call it only when the whole layout has just read back right, and has its records.
-pub fn remove_strays(home: Path, id: VideoId, layout: Layout) {
+pub fn remove_leftovers(home: Path, id: VideoId, layout: Layout) {
   // **It spares every file in use,** and every other video's.
   claim never uses files except [files.read]
   claim never uses removals.remove except [remove_file, remove_empty_folder, remove_record]
@@ -36,7 +36,7 @@ pub fn remove_strays(home: Path, id: VideoId, layout: Layout) {
   held_by = layout.drives().keys()
   for drive in database.state().working_drives() {
     {
-      remove_others(home, drive, id, in_use, held_by)
+      tidy_folder(home, drive, id, in_use, held_by)
       if not held_by.has(drive) { remove_record(home, drive, id) }
     } catch e {
       Log.line("couldn't tidy drive {drive}: {e}")
@@ -45,8 +45,8 @@ pub fn remove_strays(home: Path, id: VideoId, layout: Layout) {
 }
 
 // Removes the files that a video had on `from`, now that its layout has none there, and fails
-// unless they've all gone. Unlike tidying, it needs only the drives that their bytes are `held_by`,
-// which have just read back right.
+// unless they've all gone. Unlike `remove_leftovers`, it needs only the drives that their bytes are
+// `held_by`, which have just read back right.
 pub fn remove_moved(
   home: Path,
   id: VideoId,
@@ -65,15 +65,15 @@ pub fn remove_moved(
   }
 
   old_files = piece_files.files_in_use(was)
-  check_present(home, from)
+  stop_if_gone(home, from)
   for name in measuring.sizes(home, from, id).keys() {
     if old_files.has((from, name)) { remove_file(home, from, id, name, held_by) }
   }
 
-  check_present(home, from)  // A drive that has been unplugged looks empty.
+  stop_if_gone(home, from)  // A drive that has been unplugged looks empty.
 }
 
-fn remove_others(
+fn tidy_folder(
   home: Path,
   drive: DriveName,
   id: VideoId,
@@ -105,10 +105,9 @@ pub Gone is Shown {
   fn text(self) -> LogLine { "drive {@drive} has gone" }
 }
 
-fn check_present(home: Path, drive: DriveName) {
-  if not (database.state().is_working(drive) and labels.has_label(home, drive)) {
-    fail Gone { drive }
-  }
+// This isn't a `DriveFault`, since another try without the drive wouldn't make the removal safe.
+fn stop_if_gone(home: Path, drive: DriveName) {
+  if not labels.is_present(home, drive) { fail Gone { drive } }
 }
 
 // Removes a leftover, so long as the drives that its video is `held_by` are all still there.
@@ -123,8 +122,8 @@ pub fn remove_file(home: Path, drive: DriveName, id: VideoId, name: Str, held_by
     }
   }
 
-  for holder in held_by { check_present(home, holder) }
-  check_present(home, drive)
+  for holder in held_by { stop_if_gone(home, holder) }
+  stop_if_gone(home, drive)
 
   Tallies.forget(drive, id)
   removals.remove(piece_files.path_of(home, drive, id, name)) catch e {
@@ -146,6 +145,6 @@ fn remove_record(home: Path, drive: DriveName, id: VideoId) {
 
   file = record_files.record_path(home, drive, id)
   if not files.unless_hung(file, () => io.exists(file)) { return }  // That saves a sync.
-  check_present(home, drive)
+  stop_if_gone(home, drive)
   removals.remove(file)
 }
