@@ -32,7 +32,7 @@ pub fn confirm(home: Path, candidate: Candidate) -> Safe? {
     safe.original == candidate and any reading.find_damage(_, id, video) returned damage {
       id == candidate.id
         and damage.is_empty()
-        and last catalog.Catalog.protects(_, id, video.layout) returned true
+        and last catalog.Catalog.has_protected_layout(_, id, video.layout) returned true
     }
   }
 
@@ -40,7 +40,7 @@ pub fn confirm(home: Path, candidate: Candidate) -> Safe? {
   claim if succeeds and result is not none {
     after reading.find_damage(_, id, video) returned _ {
       any saved_state.Database<catalog.Catalog>.state(_) returned state {
-        state.protects(id, video.layout)
+        state.has_protected_layout(id, video.layout)
       }
     }
   }
@@ -56,7 +56,7 @@ pub fn confirm(home: Path, candidate: Candidate) -> Safe? {
   claim if succeeds and result is not none {
     any catalog.Catalog.video(_, id) returned stored {
       id == candidate.id
-        and last catalog.Catalog.protects(_, id, stored.layout) returned true
+        and last catalog.Catalog.has_protected_layout(_, id, stored.layout) returned true
         and every content: List<List<u8>> {
           if is_content_of(stored, content) and reading.met_no_collision(stored, content) {
             reading.was_read_whole(home, id, stored, content)
@@ -74,14 +74,14 @@ pub fn confirm(home: Path, candidate: Candidate) -> Safe? {
 
   // Nothing else holds the advice back.
   claim if succeeds and result is none {
-    catalog.Catalog.protects returned false
+    catalog.Catalog.has_protected_layout returned false
       or labels.all_have_labels returned false
       or recording.are_right returned false
       or any reading.find_damage(_, _, _) returned damage { not damage.is_empty() }
   }
 
   video = database.state().video(candidate.id)
-  if not database.state().protects(candidate.id, video.layout) { return none }
+  if not database.state().has_protected_layout(candidate.id, video.layout) { return none }
   if not reading.find_damage(home, candidate.id, video).is_empty()
       or not recording.are_right(home, candidate.id, video) {
     reading.report_damage(candidate.id)
@@ -90,6 +90,6 @@ pub fn confirm(home: Path, candidate: Candidate) -> Safe? {
 
   // A drive may have failed while that was being read.
   if not labels.all_have_labels(home, video.layout) { return none }
-  if not database.state().protects(candidate.id, video.layout) { return none }
+  if not database.state().has_protected_layout(candidate.id, video.layout) { return none }
   Safe { original: candidate }
 }

@@ -439,7 +439,7 @@ pub fn Catalog.health(self, id: VideoId) -> Health? {
 }
 
 // Whether this is a video's layout now, and would outlast any one drive.
-pub fn Catalog.protects(self, id: VideoId, layout: Layout) -> Bool {
+pub fn Catalog.has_protected_layout(self, id: VideoId, layout: Layout) -> Bool {
   // **A failed drive suspends the advice** for every video that has a piece on it, and no others.
   claim result
     == (@videos.row(id) is some(video) and video.layout == layout and every group in layout.groups {
@@ -475,8 +475,8 @@ pub fn Catalog.summary(self, id: VideoId) -> Summary? {
   })
 }
 
-// Whether STATUS calls a video protected.
-pub fn Catalog.is_protected(self, id: VideoId) -> Bool {
+// Whether STATUS calls a video protected. It doesn't while the video is being uploaded again.
+pub fn Catalog.is_listed_as_protected(self, id: VideoId) -> Bool {
   @summary(id)?.stage == Stage.stored(:protected)
 }
 
@@ -663,7 +663,7 @@ fn Catalog.put_back_capacities(edit self, earlier: Map<DriveName, Drive>) {
 
 // Keeps a stored video where it is, against a record of this edition. The keeper reads the video,
 // and then gives it records that win.
-pub fn Catalog.overrule(edit self, id: VideoId, edition: Int) {
+pub fn Catalog.note_rival(edit self, id: VideoId, edition: Int) {
   @rivals.put(id, Rival { edition: max(@last_edition(id), edition) })
   @suspect(id)
 }

@@ -1,4 +1,5 @@
-// Reading from a disk that may be failing.
+// Copes with a disk that may be failing. It puts a time limit on reads, writes and listings, and
+// gives a read more than one try.
 import cores
 import io
 import tasks

@@ -15,13 +15,15 @@ import ./removals
 const probe_interval = 5s
 const retry_interval = 1m  // how long until work that failed is tried again
 
-// When to look again at each video that seems to be lost to damage, or whose records have a rival.
-type Rechecks = Map<VideoId, Recheck>
-type Recheck { due: MonotonicTime, delay: Duration = retry_interval }
+// When to try something again. Each delay is twice the one before.
+type Backoff { due: MonotonicTime, delay: Duration = retry_interval }
 
-fn Recheck.after(self, now: MonotonicTime) -> Recheck {
-  Recheck { due: now + @delay, delay: @delay * 2 }
+fn Backoff.after(self, now: MonotonicTime) -> Backoff {
+  Backoff { due: now + @delay, delay: @delay * 2 }
 }
+
+// When to look again at each video that seems to be lost to damage, or whose records have a rival.
+type Rechecks = Map<VideoId, Backoff>
 
 // The probes have a task of their own, since one video can keep the other busy for minutes.
 pub fn run(home: Path) {
@@ -30,11 +32,11 @@ pub fn run(home: Path) {
 
 fn keep_probing(home: Path) {
   // Each probe that hangs keeps a thread until the drive answers, so they mustn't pile up.
-  var hung = Map<DriveName, Recheck>()
+  var hung = Map<DriveName, Backoff>()
   loop {
     for drive in database.state().drives.all().keys() {
       began = Clock.monotonic()
-      next = hung.get(drive) else Recheck { due: began }
+      next = hung.get(drive) else Backoff { due: began }
       if began < next.due and not database.state().is_working(drive) { continue }
 
       attempt("probe drive {drive}", () => checks.probe_drive(home, drive))
@@ -130,7 +132,7 @@ fn has_damage(id: VideoId) -> Bool {
 // Checks a video again, less and less often.
 fn recheck(home: Path, id: VideoId, edit rechecks: Rechecks) {
   now = Clock.monotonic()
-  next = rechecks.get(id) else Recheck { due: now }
+  next = rechecks.get(id) else Backoff { due: now }
   if now < next.due { return }
   rechecks[id] = next.after(now)
   attempt_in_turn("check {id}", () => { _ = checks.check_video(home, id) })

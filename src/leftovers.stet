@@ -140,7 +140,7 @@ fn take_stock(home: Path, drive: DriveName, id: VideoId, working: Set<DriveName>
   claim if succeeds and result is not none {
     inbox.checksums(home, id, _) returned _
       or last recording.mend_video(home, id) returned true
-      or last recording.overrule_on(home, drive, id) returned true
+      or last recording.mend_video_on(home, drive, id) returned true
   }
 
   claim before inbox.start_over(restarted, _) {
@@ -158,7 +158,10 @@ fn take_stock(home: Path, drive: DriveName, id: VideoId, working: Set<DriveName>
 
   video = database.state().video(id)
   damage = checks.check_video(home, id)
-  if not (recording.mend_video(home, id) or recording.overrule_on(home, drive, id)) { return none }
+  if not (recording.mend_video(home, id) or recording.mend_video_on(home, drive, id)) {
+    return none
+  }
+
   on_drives(video.layout, damage, working)
 }
 

@@ -47,7 +47,7 @@ fn Move.tidy(self, to_move: Set<VideoId>) {
   }
 
   for id in folders.keys() {
-    if to_move.has(id) or not database.state().is_protected(id) { continue }
+    if to_move.has(id) or not database.state().is_listed_as_protected(id) { continue }
     _ = keeper.in_turn(() => checks.check_video(@home, id))
   }
 }
@@ -77,7 +77,7 @@ fn Move.take_alone(self, id: VideoId) -> Outcome {
   claim before Move.carry(_, carried, video, route) {
     carried == id
       and catalog.Catalog.video(_, id) returned video
-      and last catalog.Catalog.is_protected(_, id) returned true
+      and last catalog.Catalog.is_listed_as_protected(_, id) returned true
       and last catalog.Catalog.room(_, @to) returned room
       and video.layout.bytes_on(@from) <= room
       and match route {
@@ -97,7 +97,7 @@ fn Move.take_alone(self, id: VideoId) -> Outcome {
 }
 
 fn Move.check_ready(self, id: VideoId) {
-  if not database.state().is_protected(id) { fail Obstacle.unprotected }
+  if not database.state().is_listed_as_protected(id) { fail Obstacle.unprotected }
   if not @has_its_drives() { fail Obstacle.not_working }
 }
 

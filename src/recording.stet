@@ -155,7 +155,7 @@ pub fn mend_video(home: Path, id: VideoId) -> Bool {
 // Has one drive's own record lead to the catalog's layout, for when `mend_video` can't have them
 // all do so. If this returns true, that record wins for as long as the drive lasts, so no other
 // record needs the leftovers there.
-pub fn overrule_on(home: Path, drive: DriveName, id: VideoId) -> Bool {
+pub fn mend_video_on(home: Path, drive: DriveName, id: VideoId) -> Bool {
   video = database.state().videos.get(id) else panic("a stored video is never dropped")
   edition = edition_due(home, id, video) else return false
   try_to_write(home, drive, id, video_record(id, Video { ..video, edition }).encode())

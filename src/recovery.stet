@@ -34,7 +34,7 @@ fn recover_alone(home: Path) -> Report {
 
   findings = search.look(home)
   var report = Report()
-  for id in findings.unrecorded {
+  for id in findings.unknown {
     if database.state().progress(id) is none { report[id] = :unknown }
   }
 
@@ -49,7 +49,7 @@ fn recover_alone(home: Path) -> Report {
   returning = drives_for(findings, wanted)
   earlier = catalog.change((state, _) => {
     state.recover_drives(returning)
-    for id in news.overruled { state.overrule(id, findings.newest[id].video.edition) }
+    for id in news.rivals { state.note_rival(id, findings.newest[id].video.edition) }
     state.drives.all().to_map()
   })
 
@@ -67,7 +67,11 @@ fn recover_alone(home: Path) -> Report {
 }
 
 // The videos whose newest records differ from the catalog.
-type News { moved: List<VideoId> = [], added: List<VideoId> = [], overruled: List<VideoId> = [] }
+type News {
+  moved: List<VideoId> = [],
+  added: List<VideoId> = [],
+  rivals: List<VideoId> = [],  // Their records are newer, but aren't to be followed.
+}
 
 fn compare(home: Path, findings: Findings) -> News {
   var news = News {}
@@ -78,7 +82,7 @@ fn compare(home: Path, findings: Findings) -> News {
       some(stored) => if findings.shows_a_move(home, found.value, stored) {
         news.moved.push(id)
       } else if found.video.edition > stored.edition {
-        news.overruled.push(id)
+        news.rivals.push(id)
       }
     }
   }

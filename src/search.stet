@@ -15,7 +15,7 @@ import ./video { Video }
 
 pub type Findings {
   pub readonly present: Set<DriveName>,  // the drives that have their labels, and haven't failed
-  pub readonly unrecorded: Set<VideoId> = Set(),  // These have pieces, and no good record.
+  pub readonly unknown: Set<VideoId> = Set(),  // These have pieces, and no good record.
 
   // Together they're as large as a catalog. Being frozen, they aren't held to a connection's
   // memory.
@@ -45,7 +45,7 @@ pub fn look(home: Path) -> Findings {
   }
 
   for drive in searched {
-    findings.find_unrecorded(home, drive) catch DriveFault(fault) {
+    findings.find_unknown(home, drive) catch DriveFault(fault) {
       Log.line("couldn't look for pieces: {fault}")
     }
   }
@@ -109,11 +109,11 @@ fn Findings.answering(self, home: Path, found: VideoRecord) -> Set<DriveName> {
   listed
 }
 
-fn Findings.find_unrecorded(edit self, home: Path, drive: DriveName) {
+fn Findings.find_unknown(edit self, home: Path, drive: DriveName) {
   for id in measuring.video_folders(home, drive).keys() {
-    if @newest.has(id) or @unrecorded.has(id) { continue }
+    if @newest.has(id) or @unknown.has(id) { continue }
     if measuring.sizes(home, drive, id).any((name, _) => piece_files.is_piece(name)) {
-      @unrecorded.add(id)
+      @unknown.add(id)
     }
   }
 }
