@@ -192,7 +192,7 @@ pub fn Catalog.check_new_drive(self, name: DriveName) {
 pub fn Catalog.add_drive(edit self, name: DriveName, capacity: Capacity) {
   @check_new_drive(name)
   @drives.insert(name, Drive { capacity })
-  @wakeups += 1
+  @wake_keeper()
 }
 
 pub fn Catalog.drive(self, name: DriveName) -> Drive { @drives.get(name) else fail Refusal.missing }
@@ -209,8 +209,7 @@ pub fn Catalog.set_drive_status(edit self, name: DriveName, status: DriveStatus)
   @drives.put(name, Drive { ..@drive(name), status })
 
   // A drive that comes back may have lost pieces, or have some that were rebuilt elsewhere.
-  if status is :working { @patrol_began = none }
-  @wakeups += 1
+  if status is :working { @owe_patrol() } else { @wake_keeper() }
 }
 
 // The status that a drive should have, after a look for its label.
@@ -327,7 +326,7 @@ pub fn Catalog.forget_original(edit self, phone: Str, id: VideoId) {
   is_unfinished = @uploads.get(id) is some(upload) and not upload.is_complete()
   if is_unfinished and @originals.count_by(it => it.video, id) == 0 {
     @uploads.remove(id)
-    @wakeups += 1
+    @wake_keeper()
   }
 }
 
@@ -373,7 +372,7 @@ pub fn Catalog.record_piece(
     touched: now,
   })
 
-  if index + 1 == upload.shape.piece_count() { @wakeups += 1 }
+  if index + 1 == upload.shape.piece_count() { @wake_keeper() }
 }
 
 pub fn Catalog.restart_upload(edit self, id: VideoId, ticket: Int, now: Moment) {
@@ -422,7 +421,7 @@ pub fn Catalog.drop_upload(edit self, id: VideoId) {
   if upload.is_complete() { fail Refusal.complete }
   @uploads.remove(id)
   @last_dropped = upload.ticket
-  @wakeups += 1
+  @wake_keeper()
 }
 
 // ## Videos
@@ -432,6 +431,13 @@ pub fn Catalog.video(self, id: VideoId) -> Video {
 
   @videos.get(id) else fail if @uploads.has(id) { Refusal.not_yet } else { Refusal.missing }
 }
+
+// Looks at a video that's known to be stored, without copying it.
+pub fn Catalog.read_stored<R: Owned>(self, id: VideoId, look: fn(Video) -> R) -> R {
+  @videos.read(id, look) else panic("a stored video is never dropped")
+}
+
+pub fn Catalog.stored_video(self, id: VideoId) -> Video { @read_stored(id, video => copy video) }
 
 pub fn Catalog.health(self, id: VideoId) -> Health? {
   working = @working_drives()
@@ -558,7 +564,7 @@ pub fn Catalog.issue_edition(edit self, id: VideoId, seen: Int, now: Moment) -> 
 
 // Notes that a stored video's records have been given this edition.
 pub fn Catalog.set_edition(edit self, id: VideoId, edition: Int) {
-  video = @videos.get(id) else panic("a stored video is never dropped")
+  video = @stored_video(id)
   @videos.put(id, Video { ..video, edition })
   @rivals.remove(id)
 }
@@ -672,7 +678,7 @@ pub fn Catalog.note_rival(edit self, id: VideoId, edition: Int) {
 
 pub fn Catalog.suspect(edit self, id: VideoId) {
   @suspects.put(id, Suspect {})
-  @wakeups += 1
+  @wake_keeper()
 }
 
 // Records what the keeper found when it read a whole video.
@@ -685,14 +691,14 @@ pub fn Catalog.record_check(edit self, id: VideoId, damage: [Spot]) {
   }
 
   @suspects.remove(id)
-  video = @videos.get(id) else panic("a stored video is never dropped")
+  video = @stored_video(id)
   if damage.is_empty() { @uploads.remove(id) }
 
   var layout = copy video.layout
   layout.mark_damage(damage, @working_drives())
   if layout != video.layout {
     @videos.put(id, Video { ..video, layout })
-    @wakeups += 1
+    @wake_keeper()
   }
 }
 
@@ -710,7 +716,7 @@ pub fn Catalog.is_patrol_due(self, now: Moment) -> Bool {
 
 fn Catalog.owe_patrol(edit self) {
   @patrol_began = none
-  @wakeups += 1
+  @wake_keeper()
 }
 
 pub fn Catalog.begin_patrol(edit self, now: Moment) {

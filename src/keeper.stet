@@ -6,6 +6,7 @@ import ./catalog { database }
 import ./checks
 import ./files
 import ./inbox
+import ./layout { Health }
 import ./names { DriveName, VideoId }
 import ./placing
 import ./recording
@@ -87,7 +88,7 @@ fn do_round(home: Path, edit rechecks: Rechecks) {
 
   for id in database.state().videos.all().keys() {
     if not tasks.yield_now() { return }
-    match database.state().health(id) else panic("a stored video is never dropped") {
+    match health_of(id) {
       // A move that was cut off may have left records that name a drive which looks unused.
       :protected if database.state().has_rival(id) => recheck(home, id, edit rechecks)
       :protected => rechecks.swap_remove(id)
@@ -125,8 +126,13 @@ fn record_old_videos(home: Path, wakeups: Int) {
   }
 }
 
+fn health_of(id: VideoId) -> Health {
+  working = database.state().working_drives()
+  database.state().read_stored(id, video => video.layout.health(working))
+}
+
 fn has_damage(id: VideoId) -> Bool {
-  database.state().videos.read(id, video => video.layout.has_damage()) == true
+  database.state().read_stored(id, video => video.layout.has_damage())
 }
 
 // Checks a video again, less and less often.

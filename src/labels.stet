@@ -58,7 +58,7 @@ pub fn all_have_labels(home: Path, layout: Layout) -> Bool {
     }
   }
 
-  in_use = layout.drives().keys()
+  in_use = layout.holders()
   for at, drive in in_use {
     invariant every seen in in_use[..at] { has_label(home, seen) returned true }
 

@@ -159,6 +159,7 @@ pub fn Layout.drives(self) -> Set<DriveName> {
   Set.of(@groups.flat_map(group => group.pieces.map(piece => piece.drive)))
 }
 
+// The same drives, in the order of their first pieces.
 pub fn Layout.holders(self) -> List<DriveName> {
   claim every group in @groups {
     every piece in group.pieces { result.has(piece.drive) }

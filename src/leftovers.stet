@@ -173,7 +173,7 @@ fn on_drives(layout: Layout, damage: [Spot], working: Set<DriveName>) -> Stock {
   stock = Stock {
     shape: layout.shape,
     at_hand: as_read.pieces_at_hand(working),
-    held_by: layout.drives().keys().filter(drive => working.has(drive)),
+    held_by: layout.holders().filter(drive => working.has(drive)),
   }
 
   prove every group in layout.groups {

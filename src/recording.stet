@@ -40,7 +40,7 @@ fn video_record(id: VideoId, video: Video) -> VideoRecord {
   VideoRecord {
     id,
     video: Video { ..video, layout: video.layout.unmarked() },
-    capacities: Map.of(video.layout.drives().keys(), drive => (drive, state.capacity(drive))),
+    capacities: Map.of(video.layout.holders(), drive => (drive, state.capacity(drive))),
   }
 }
 
@@ -60,7 +60,7 @@ pub fn publish(home: Path, id: VideoId, video: Video) -> Int {
   edition = catalog.change((state, now) => state.issue_edition(id, seen.max() else 0, now))
 
   file = video_record(id, Video { ..video, edition }).encode()
-  holders = video.layout.drives().keys()
+  holders = video.layout.holders()
   for at, drive in holders {
     invariant every done in holders[..at] {
       record_files.write_record(home, done, id, _) returned _
@@ -90,6 +90,12 @@ fn edition_due(home: Path, id: VideoId, video: Video) -> Int? {
   due
 }
 
+// The record that a stored video's drives should have. Returns none if no edition is due.
+fn record_due(home: Path, id: VideoId) -> VideoRecord? {
+  video = database.state().stored_video(id)
+  video_record(id, Video { ..video, edition: try edition_due(home, id, video) })
+}
+
 spec fn describes(recorded: Video, video: Video) -> Bool {
   recorded.title == video.title
     and recorded.edition == video.edition
@@ -117,7 +123,7 @@ pub fn are_right(home: Path, id: VideoId, video: Video) -> Bool {
   if edition_due(home, id, video) != video.edition { return false }
 
   wanted = video_record(id, video)
-  holders = video.layout.drives().keys()
+  holders = video.layout.holders()
   for at, drive in holders {
     invariant every seen in holders[..at] { was_seen_recorded(home, seen, id, video) }
 
@@ -132,20 +138,19 @@ pub fn are_right(home: Path, id: VideoId, video: Video) -> Bool {
 // this returns true, some other record may be the one that wins, so the video's leftovers must
 // stay.
 pub fn mend_video(home: Path, id: VideoId) -> Bool {
-  video = database.state().videos.get(id) else panic("a stored video is never dropped")
-  edition = edition_due(home, id, video) else {
+  wanted = record_due(home, id) else {
     Log.line("the drives may know more of {id} than the catalog does, so send RECOVER")
     return false
   }
 
-  wanted = video_record(id, Video { ..video, edition })
   var is_mended = true
-  for drive in video.layout.drives().keys() {
+  for drive in wanted.video.layout.holders() {
     if not database.state().is_working(drive) or read_video(home, drive, id) == wanted { continue }
     if not try_to_write(home, drive, id, wanted.encode()) { is_mended = false }
   }
 
-  if is_mended and edition != video.edition {
+  edition = wanted.video.edition
+  if is_mended and edition != database.state().read_stored(id, video => video.edition) {
     catalog.change((state, _) => state.set_edition(id, edition))
   }
 
@@ -156,9 +161,8 @@ pub fn mend_video(home: Path, id: VideoId) -> Bool {
 // all do so. If this returns true, that record wins for as long as the drive lasts, so no other
 // record needs the leftovers there.
 pub fn mend_video_on(home: Path, drive: DriveName, id: VideoId) -> Bool {
-  video = database.state().videos.get(id) else panic("a stored video is never dropped")
-  edition = edition_due(home, id, video) else return false
-  try_to_write(home, drive, id, video_record(id, Video { ..video, edition }).encode())
+  wanted = record_due(home, id) else return false
+  try_to_write(home, drive, id, wanted.encode())
 }
 
 fn try_to_write(home: Path, drive: DriveName, name: Str, file: [u8]) -> Bool {

@@ -33,7 +33,7 @@ pub fn remove_leftovers(home: Path, id: VideoId, layout: Layout) {
   }
 
   in_use = piece_files.files_in_use(layout)
-  held_by = layout.drives().keys()
+  held_by = layout.holders()
   for drive in database.state().working_drives() {
     {
       tidy_folder(home, drive, id, in_use, held_by)
