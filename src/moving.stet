@@ -68,6 +68,14 @@ type Route =
 
 // A fresh layout, and the rooms that it was planned for.
 type Draft { layout: Layout, rooms: Rooms }
+  claim every drive: DriveName { @layout.bytes_on(drive) <= planner.room_of(@rooms, drive) }
+
+spec fn Route.is_off(self, drive: DriveName) -> Bool {
+  match self {
+    :straight(layout) => layout.is_off(drive)
+    :afresh(draft) => draft.layout.is_off(drive)
+  }
+}
 
 fn Move.take_alone(self, id: VideoId) -> Outcome {
   require @from != @to
@@ -121,6 +129,8 @@ fn Move.draft(self, video: Video, means: Means) -> Draft {
 
 // Carries a video, and turns whatever stops that into the reason for its row.
 fn Move.try_route(self, id: VideoId, video: Video, route: Route) -> Outcome {
+  proved require route.is_off(@from)
+
   @carry(id, video, route) catch e {
     match e {
       OldDamage(_) | Refusal(:lost) => fail Obstacle.unprotected
@@ -149,7 +159,7 @@ fn Move.clean_up(self, id: VideoId, met: Obstacle) -> Obstacle {
 }
 
 fn Move.carry(self, id: VideoId, video: Video, route: Route) -> Outcome {
-  proved require if route is :straight(layout) { layout.is_off(@from) }
+  proved require route.is_off(@from)
 
   // **The old pieces stay until the new layout has been saved,** and each goes only while the drive
   // that has its bytes now is there.
@@ -202,6 +212,8 @@ fn Move.carry(self, id: VideoId, video: Video, route: Route) -> Outcome {
 
 // Lays a video out afresh on the other drives, and returns the layout that was saved.
 fn Move.regroup(self, id: VideoId, video: Video, draft: Draft) -> Layout {
+  proved require draft.layout.is_off(@from)
+
   // Nothing is written unless the whole layout fits in the room that the catalog had.
   claim before placing.relocate(_, _, _, layout, _) {
     last catalog.Catalog.rooms returned rooms

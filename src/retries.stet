@@ -35,18 +35,20 @@ pub data Means {
   bad_spots: List<Spot> = [],  // These count as damaged, whatever the catalog says.
 }
 
+spec fn Means.is_within(self, rooms: Rooms) -> Bool {
+  every drive: DriveName {
+    planner.room_of(@rooms, drive) <= planner.room_of(rooms, drive)
+  }
+}
+
 // Runs `attempt` until it returns, or meets a setback that another try wouldn't get round.
 pub fn run<R: Owned, E>(
   job: Job,
   attempt: fn(Means) -> R fails E | DriveFault | RecordRefused | Crowded | OldDamage,
 ) -> R {
   var means = Means { rooms: database.state().rooms() }
-  spec var from_catalog = means.rooms
   loop {
-    invariant last catalog.Catalog.rooms returned from_catalog
-    invariant every drive: DriveName {
-      planner.room_of(means.rooms, drive) <= planner.room_of(from_catalog, drive)
-    }
+    invariant last catalog.Catalog.rooms returned rooms and means.is_within(rooms)
 
     return attempt(means) catch e {
       has_learned = match e {
@@ -56,6 +58,7 @@ pub fn run<R: Owned, E>(
         else => false
       }
 
+      prove last catalog.Catalog.rooms returned still and means.is_within(still)
       if has_learned { continue }
 
       // Only a rebuild goes further, since its video may have more damage than its plan knew of.
@@ -66,7 +69,7 @@ pub fn run<R: Owned, E>(
       // group's parity. So the rebuild begins again, and knows of both.
       OldDamage { spots } = e else fail e
       means = Means { rooms: database.state().rooms(), bad_spots: means.bad_spots + spots }
-      spec from_catalog = means.rooms
+      prove last catalog.Catalog.rooms returned fresh and identical(means.rooms, fresh)
       continue
     }
   }
@@ -74,6 +77,8 @@ pub fn run<R: Owned, E>(
 
 // Returns false if the drive wasn't to be given any piece anyway.
 fn Means.leave_out(edit self, fault: DriveFault) -> Bool {
+  claim @is_within((old self).rooms)
+
   Log.line("{fault}")
   @at_fault.add(fault.drive)
   @rooms.swap_remove(fault.drive) is not none
@@ -87,6 +92,8 @@ fn Means.bar(edit self, fault: DriveFault) -> Bool {
 
 // This always returns true, since a drive is `Crowded` only if it has less room than was planned.
 fn Means.make_do_with(edit self, crowded: Crowded) -> Bool {
+  claim @is_within((old self).rooms)
+
   Log.line("{crowded}")
   @rooms[crowded.drive] = min(@rooms[crowded.drive], crowded.room)
   true
