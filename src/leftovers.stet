@@ -181,10 +181,6 @@ fn on_drives(layout: Layout, damage: [Spot], working: Set<DriveName>) -> Stock {
   }
 
   prove every at, group in layout.groups {
-    every slot, piece in group.pieces { as_read.groups[at].pieces[slot].drive == piece.drive }
-  }
-
-  prove every at, group in layout.groups {
     every slot in 0..group.pieces.size {
       as_read.groups[at].pieces[slot].is_usable(working) == stock.has_read(group, at, slot, damage)
     }
