@@ -113,7 +113,7 @@ fn Move.check_ready(self, id: VideoId) {
 fn Move.choose_route(self, video: Video) -> Route {
   free = database.state().room(@to)
   layout = planner.move(video.layout, @from, @to, free) catch Obstacle.same_group {
-    return :afresh(@draft(video, Means { rooms: database.state().rooms() }))
+    return :afresh(@draft(video, Means()))
   }
 
   :straight(layout)

@@ -35,6 +35,13 @@ pub data Means {
   bad_spots: List<Spot> = [],  // These count as damaged, whatever the catalog says.
 }
 
+// A job begins by counting on all the room that the catalog has.
+pub fn Means.new(take bad_spots: List<Spot> = []) -> Means {
+  claim last catalog.Catalog.rooms returned rooms and result.is_within(rooms)
+
+  Means { rooms: database.state().rooms(), bad_spots }
+}
+
 spec fn Means.is_within(self, rooms: Rooms) -> Bool {
   every drive: DriveName {
     planner.room_of(@rooms, drive) <= planner.room_of(rooms, drive)
@@ -46,11 +53,12 @@ pub fn run<R: Owned, E>(
   job: Job,
   attempt: fn(Means) -> R fails E | DriveFault | RecordRefused | Crowded | OldDamage,
 ) -> R {
-  var means = Means { rooms: database.state().rooms() }
+  var means = Means()
   loop {
     invariant last catalog.Catalog.rooms returned rooms and means.is_within(rooms)
 
     return attempt(means) catch e {
+      spec had = means.rooms
       has_learned = match e {
         DriveFault(fault) => means.leave_out(fault)
         RecordRefused { fault } => means.bar(fault)
@@ -58,6 +66,8 @@ pub fn run<R: Owned, E>(
         else => false
       }
 
+      // No setback gives the job more room.
+      prove means.is_within(had)
       prove last catalog.Catalog.rooms returned still and means.is_within(still)
       if has_learned { continue }
 
@@ -68,8 +78,7 @@ pub fn run<R: Owned, E>(
       // The check can miss what the try found. With a short piece gone, it can't see all of that
       // group's parity. So the rebuild begins again, and knows of both.
       OldDamage { spots } = e else fail e
-      means = Means { rooms: database.state().rooms(), bad_spots: means.bad_spots + spots }
-      prove last catalog.Catalog.rooms returned fresh and identical(means.rooms, fresh)
+      means = Means(means.bad_spots + spots)
       continue
     }
   }
@@ -86,6 +95,8 @@ fn Means.leave_out(edit self, fault: DriveFault) -> Bool {
 
 // Returns false if the drive was barred already.
 fn Means.bar(edit self, fault: DriveFault) -> Bool {
+  claim @is_within((old self).rooms)
+
   _ = @leave_out(fault)
   @barred.add(fault.drive)
 }
