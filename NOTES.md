@@ -66,7 +66,7 @@
 
 ### Layouts and rebuilds
 - A group has one video's pieces, on as many drives as have room. A video of one piece is kept twice.
-- Every video is read back each 30 days, and after a drive comes back. A bad piece is rebuilt.
+- Besides the monthly patrol, every video is read back after a drive comes back.
 - A video is rebuilt whole or not at all, and rebuilds go before uploads. A failed drive's `used` falls
   as its videos are rebuilt, and at 0 nothing needs it.
 - A rebuild with no spare drive lays the video out afresh. That takes room for the whole new layout
